@@ -1,0 +1,50 @@
+# Notes
+
+## Open questions
+
+- **Is a condition a date, a number of companies, or both?** The brief can be read either way, so the manager may set either or both. With both, whichever comes first earns the hearing.
+- **Who says which company someone is from?** If people chose, one person could pose as five companies, or read a rival's requests. So managers keep the list of companies. Someone is placed by the domain of their confirmed email address, or else by a manager.
+- **May customers see requests that their company didn't make?** Yes, once a manager has accepted or postponed one and so has written a public title for it. That lets them add their voice without making a duplicate.
+- **When does a date arrive?** At midnight UTC, so that everyone sees the same thing.
+- **Can a company take a request back?** Not today. It would take an earned hearing away from the others who asked.
+
+## Rules that always hold
+
+### Who may see and do what
+
+- A **visitor** can only sign in, join or reset a password.
+- Someone who is **waiting** to be placed in a company sees no requests, and can't ask.
+- A **customer** asks in their own name, for their own company, and can reword only their own reason. They see what their colleagues wrote. Of every accepted or postponed request, they see the public title, the decisions, the condition and the progress toward it.
+- A **product manager** sees everything, decides, keeps the list of companies, and invites, places and disables customers. They can't ask on a company's behalf.
+- An **admin** is a product manager who also gives out roles.
+
+### Conditions
+
+- Every postponed request has a condition, which wasn't already met when it was set.
+- A company counts once toward a condition, however many of its people ask and however many duplicates are joined.
+- A postponed request is on the desk whenever its condition is met, beside the private reasoning from last time. Only a decision takes it off.
+- What a company has asked for is never removed, and never passes to another company.
+
+### Decisions
+
+- Only a product manager decides, in their own name, and every decision has its private reasoning.
+- A condition can be replaced only by a new recorded decision. So can an acceptance or a join.
+- A recorded decision and its reasoning are never changed or removed.
+- A request is never joined to itself, or to one that has itself been joined to another.
+
+### Secrets
+
+- Customers never see which other companies asked, who their people are, or anything that they wrote. They see only how many companies asked.
+- Customers never see the private reasoning.
+
+## Other rules that a user would notice
+
+- There's no way to reject a request. The nearest thing to "no" is a condition.
+- A joined request shares the fate of the one that it's joined to, whose condition stays as it was. Its own duplicates go with it.
+- Deciding a joined request again separates it, with the companies that asked for it. That may leave the other short of its condition again.
+- Until a request has a public title, each company sees it under the title that its own people asked by.
+- A public title or message is refused if it has the full name of a company that asked for that request.
+- A person asks for a request once. They can reword their reason later, and it's then marked as edited.
+- When someone is moved to another company, what they asked for stays with the old one, and they can no longer see it.
+- No two companies have the same name or the same email domain, and a well-known public mail service can't be a company's domain.
+- A domain places people as they join or are invited. Setting one later doesn't move anyone.
