@@ -1,0 +1,46 @@
+import test_tabs { css }
+import server/scenarios
+import ./account { joined, signed_in }
+import ./main { play }
+
+// Adds a company whose people have addresses at `domain`, and returns its id.
+pub fn add_company(name: Str, domain: Text? = none) -> Text {
+  signed_in("admin").send(Server.companies.add(CompanyDetails { name, domain }))
+}
+
+test "a manager adds a company, and corrects its name" with scenarios, test_tabs {
+  play(() => {
+    _ = add_company("Birch")
+    tab = signed_in("admin").open_tab("/companies")
+    tab.click("Add a company")
+    tab.type("Company name", "Acne")
+    tab.type("Email domain", " @Acme.example")
+    tab.click("Save")
+    tab.click("Edit Acne")
+    tab.type("Company name", "Acme")
+    tab.click("Save")
+    expect tab.texts(css("td strong")) == ["Acme", "Birch"]
+    expect tab.is_visible("@acme.example")
+  })
+}
+
+test "a company can't be listed twice, or have a domain that isn't its own" with scenarios {
+  play(() => {
+    _ = add_company("Émile & Co", "emile.example")
+    expect add_company(" ÉMILE & co") fails e and e.message.contains("already a company")
+    expect add_company("Other", "EMILE.example") fails e and e.message.contains("Another company")
+    expect add_company("Other", "Gmail.com") fails e and e.message.contains("Anyone can get")
+    expect add_company("Other", "bo@other.example") fails e and e.message.contains("after the @")
+  })
+}
+
+test "a customer can't see or change the list of companies" with scenarios {
+  play(() => {
+    (id, ann) = (add_company("Acme"), joined("ann"))
+    details = CompanyDetails { name: "Acme", domain: none }
+    expect ann.send(Server.companies.list()) fails e and e.kind is :forbidden
+    expect ann.send(Server.companies.add(details)) fails e and e.kind is :forbidden
+    expect ann.send(Server.companies.update(id, Edit.of(details, details))) fails e
+      and e.kind is :forbidden
+  })
+}
