@@ -14,6 +14,10 @@
 .field { display: grid; gap: .3rem; align-content: start }
 .short-form { max-width: 28rem }
 
+/* Tables */
+.person { display: flex; align-items: center; gap: .75rem }
+.person > div { display: grid; line-height: 1.3 }
+
 /* Signing in */
 .sign-in { width: 100%; max-width: 24rem; margin-inline: auto }
 .signed-out { visibility: hidden }

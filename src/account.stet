@@ -30,6 +30,9 @@ export mutation join(
   account_mail.check_can_send()
   backend.sign_up_with_code(edit session, email, password, code, database, (draft, user) => {
     draft.state.names.insert(user.id, name)
+    if draft.state.company_by_email(draft.tx.members, user.id) is some(company_id) {
+      draft.state.placements.insert(user.id, company_id)
+    }
   })
 }
 

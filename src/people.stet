@@ -4,9 +4,13 @@
 //
 // Nothing here sets a password or an address, since whoever can do that can sign in as anyone, and
 // read what's private to them. People choose their own passwords, by a link that's mailed to them.
+import calls
+import fields
+import unicode
 import server/backend { After, Staff, Tx }
 import server/members
 import server/password_reset
+import ./access
 import ./account_mail
 import ./records { UserName }
 import ./roles { Role }
@@ -29,33 +33,69 @@ pub data Person {
   name: Text,
   email: Text,
   role: Role,
+  company: Text?,
+  is_waiting: Bool,
   is_invited: Bool,
   is_disabled: Bool,
   may_change: Bool,
 }
 
+pub Person is fields.Fields
+
+// Customers who are waiting to be placed come first.
 export query list(staff: Staff) -> List<Person> {
-  database.members().list().items.map(member => Person {
+  db = database.state()
+  everyone = database.members().list().items.map(member => describe(staff, db, member))
+  everyone.sorted_by(person => (not person.is_waiting, unicode.name_key(person.name)))
+}
+
+fn describe(staff: Staff, db: State, member: members.Member) -> Person {
+  role = roles.with_rank(member.role)
+  company_id = if role is :customer { db.placements.get(member.id) } else { none }
+  Person {
     id: member.id,
-    name: database.state().name_of(member.id),
+    name: db.name_of(member.id),
     email: member.name,
-    role: roles.with_rank(member.role),
+    role,
+    company: company_id.map(id => access.company_name(staff, db, id)),
+    is_waiting: role is :customer and company_id is none and not member.disabled,
     is_invited: member.invited,
     is_disabled: member.disabled,
     may_change: member.role < staff.role
       or (member.role == staff.role and staff.role >= Role.admin.rank() and member.id != staff.id),
-  })
+  }
+}
+
+// What they've already asked for stays with the company that they asked for.
+export mutation place(_: Staff, edit db: State, edit tx: Tx, id: Text, company_id: Text) {
+  member = tx.members.get(id) else fail calls.not_found("That account no longer exists.")
+  if roles.with_rank(member.role) is not :customer {
+    fail calls.invalid("Only a customer can be placed in a company.")
+  }
+
+  put_in_company(edit db, id, company_id)
+}
+
+fn put_in_company(edit db: State, user_id: Str, company_id: Str) {
+  if not db.companies.has(company_id) { fail calls.not_found("There's no such company.") }
+  db.placements.put(user_id, company_id)
 }
 
 // Adds a member, and mails them a link. Until they've used it, inviting them again sends a new one.
 // Checking the mail settings needs a port, which a transaction can't use. So this returns `After`,
 // and Invitation's `save` is the transaction.
-export mutation invite(_: Staff, name: UserName, email: Text, role: Role) -> After<Invitation, ()> {
+export mutation invite(
+  _: Staff,
+  role: Role,
+  name: UserName,
+  email: Text,
+  company_id: Text? = none,
+) -> After<Invitation, ()> {
   account_mail.check_can_send()
-  After(Invitation { name, email, role })
+  After(Invitation { name, email, role, company_id })
 }
 
-data Invitation { name: UserName, email: Text, role: Role }
+data Invitation { name: UserName, email: Text, role: Role, company_id: Text? }
 
 Invitation is backend.Change {
   fn save(self, staff: Staff, edit db: State, edit tx: Tx) {
@@ -63,6 +103,13 @@ Invitation is backend.Change {
     member = password_reset.invite(edit tx, @email, members.as_staff(staff), database)
     members.set_role(edit tx, member.id, @role.rank(), members.as_staff(staff), database)
     db.names.put(member.id, @name)
+    company = if @company_id is none {
+      db.company_by_email(tx.members, member.id)
+    } else {
+      @company_id
+    }
+
+    if @role is :customer and company is some(id) { put_in_company(edit db, member.id, id) }
   }
 }
 
@@ -70,6 +117,7 @@ Invitation is backend.Change {
 export mutation withdraw(staff: Staff, edit db: State, edit tx: Tx, id: Text) {
   members.withdraw_invitation(edit tx, id, members.as_staff(staff), database)
   db.names.remove(id)
+  db.placements.remove(id)
 }
 
 export mutation set_role(staff: Staff, edit _db: State, edit tx: Tx, id: Text, role: Role) {

@@ -1,6 +1,7 @@
-import test_tabs { open_tab }
+import test_tabs { css }
 import server/scenarios { TestClient, anonymous, checkpoint }
-import ./account { mailed_code, signed_in }
+import ./account { email_of, joined, mailed_code, signed_in }
+import ./companies { add_company }
 import ./main { play }
 import ./people
 import ./reset
@@ -9,14 +10,14 @@ import ./roles { Role }
 // Returns someone whom the admin has invited, and their account's id.
 pub fn invited(name: Str, role: Role = :customer) -> (TestClient, Text) {
   (admin, since) = (signed_in("admin"), checkpoint())
-  admin.send(Server.people.invite(name, "{name}@example.com", role))
+  admin.send(Server.people.invite(role, name, email_of(name)))
   anonymous().send(Server.reset.set_password(mailed_code(name, since), "a-password"))
   (signed_in(name), id_of(admin, name))
 }
 
-fn id_of(staff: TestClient, name: Str) -> Text {
+pub fn id_of(staff: TestClient, name: Str) -> Text {
   everyone = staff.send(Server.people.list())
-  copy (everyone.first_where(it => it.email == "{name}@example.com") else panic("not listed")).id
+  copy (everyone.first_where(it => it.email == email_of(name)) else panic("not listed")).id
 }
 
 test "an admin invites someone as a manager, demotes them, and disables them"
@@ -24,6 +25,7 @@ test "an admin invites someone as a manager, demotes them, and disables them"
   play(() => {
     (office, since) = (signed_in("admin").open_tab("/account"), checkpoint())
     office.click("People")
+    office.click("Invite someone")
     office.type("Their name", "ann")
     office.type("Their email", "ann@example.com")
     office.type("Their role", "manager")
@@ -32,9 +34,11 @@ test "an admin invites someone as a manager, demotes them, and disables them"
 
     ann = signed_in("ann")
     expect ann.send(Server.people.list()).size == 2
-    office.click("Make ann@example.com customer")
+    office.click("Change ann@example.com")
+    office.click("Make customer")
     expect ann.send(Server.people.list()) fails e and e.kind is :forbidden
-    office.click("Disable ann@example.com")
+    office.click("Change ann@example.com")
+    office.click("Disable")
     expect ann.send(Server.people.list()) fails e and e.kind is :signed_out
   })
 }
@@ -42,7 +46,7 @@ test "an admin invites someone as a manager, demotes them, and disables them"
 test "managers can't give a role, or change their equals or an admin" with scenarios {
   play(() => {
     ((ann, _), _) = (invited("ann", :manager), invited("bo", :manager))
-    inviting = Server.people.invite("cy", "cy@example.com", :manager)
+    inviting = Server.people.invite(:manager, "cy", "cy@example.com")
     expect ann.send(inviting) fails e and e.kind is :forbidden
     for person in ann.send(Server.people.list()) {
       expect ann.send(Server.people.set_disabled(person.id, true)) fails e and e.kind is :forbidden
@@ -56,5 +60,55 @@ test "an admin can disable another, even the first, but not themselves" with sce
     ann.send(Server.people.set_disabled(id_of(ann, "admin"), true))
     expect first.send(Server.people.list()) fails e and e.kind is :signed_out
     expect ann.send(Server.people.set_disabled(ann_id, true)) fails e and e.kind is :forbidden
+  })
+}
+
+fn company_of(name: Str) -> Text? {
+  everyone = signed_in("admin").send(Server.people.list())
+  everyone.first_where(person => person.email == email_of(name))?.company
+}
+
+test "someone who joins or is invited is placed by their email's exact domain" with scenarios {
+  play(() => {
+    _ = add_company("Acme", "acme.example")
+    for name in ["ann@ACME", "mal@notacme", "max@acme.example.evil"] { _ = joined(name) }
+    _ = invited("al@acme")
+    expect company_of("ann@ACME") == "Acme" and company_of("al@acme") == "Acme"
+    expect company_of("mal@notacme") is none and company_of("max@acme.example.evil") is none
+  })
+}
+
+test "a manager places a newcomer, moves them, and invites a colleague" with scenarios, test_tabs {
+  play(() => {
+    _ = (add_company("Acme", "acme.example"), add_company("Birch"), joined("zoe"))
+    tab = signed_in("admin").open_tab("/people")
+    expect tab.texts(css("td strong")) == ["zoe", "Admin"]
+    tab.click("Place zoe@example.com")
+    tab.type("Their company", "Acme")
+    tab.click("Place")
+    expect company_of("zoe") == "Acme"
+
+    tab.click("Change zoe@example.com")
+    tab.click("Move to another company")
+    tab.type("Their company", "Birch")
+    tab.click("Place")
+    expect company_of("zoe") == "Birch"
+
+    tab.click("Invite someone")
+    tab.type("Their name", "bo")
+    tab.type("Their email", "bo@acme.example")
+    tab.type("Their company", "Birch")
+    tab.click("Invite")
+    expect company_of("bo@acme") == "Birch"
+  })
+}
+
+test "nobody places themselves, and only a customer is placed, in a real company" with scenarios {
+  play(() => {
+    (acme, admin, (mal, mal_id)) = (add_company("Acme"), signed_in("admin"), invited("mal"))
+    expect mal.send(Server.people.place(mal_id, acme)) fails e and e.kind is :forbidden
+    expect admin.send(Server.people.place(mal_id, "nowhere")) fails e and e.kind is :not_found
+    expect admin.send(Server.people.place(id_of(admin, "admin"), acme)) fails e
+      and e.kind is :invalid
   })
 }

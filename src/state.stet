@@ -15,6 +15,9 @@ pub type State {
   // By id. Each company owns its own row.
   pub companies: store.Table<Text, Private<Company>, store.InMemory, CompanyIndexes> =
     store.Table(),
+
+  // The id of each customer's company, by user id.
+  pub placements: store.Table<Text, Text> = store.Table(),
 }
 
 pub State is store.Tables
@@ -33,6 +36,14 @@ pub fn State.name_of(self, user_id: Str) -> Text { @names.get(user_id) else "" }
 
 // Returns the id of the company that has this email domain.
 pub fn State.company_at(self, domain: Str) -> Text? { @companies.find(it => it.domain, domain)?.0 }
+
+// Returns the id of the company that an account's email address puts it in. An address that hasn't
+// been confirmed may be someone else's.
+pub fn State.company_by_email(self, accounts: members.Members, user_id: Str) -> Text? {
+  account = try accounts.get(user_id)
+  if account.unconfirmed { return none }
+  @company_at((try account.name.cut_last('@').1).lower_ascii())
+}
 
 pub const database = saved_state.Database<State>.new()
 
@@ -55,7 +66,7 @@ pub State is saved_state.Stored {
   // This runs after every change, whichever mutation, job or sign-up made it. If a rule is broken,
   // nothing is saved. Each `proved require` has `stet prove` show that no change breaks its rule.
   fn rules(before: State, after: State, edit tx: saved_state.Tx) {
-    State { names, companies } = after
+    State { names, companies, placements } = after
     is_manager = tx.role >= Role.manager.rank()
 
     only_own_name = names.all_changes(before.names, (id, _, _) => is_manager or id == tx.user_id)
@@ -70,5 +81,14 @@ pub State is saved_state.Stored {
       companies_are_managed,
     )
     proved require kept_companies
+
+    placed_properly = placements.all_changes(before.placements, (id, old_company, company) => {
+      is_manager
+        or (id == tx.user_id
+          and old_company is none
+          and company == before.company_by_email(tx.members, id))
+    })
+
+    tx.guard_rule("people are placed by a manager, or by their email's domain", placed_properly)
   }
 }
