@@ -4,7 +4,7 @@
 //
 // Nothing here sets a password or an address, since whoever can do that can sign in as anyone, and
 // read what's private to them. People choose their own passwords, by a link that's mailed to them.
-import calls
+import calls { Seen }
 import fields
 import unicode
 import server/backend { After, Staff, Tx }
@@ -67,8 +67,16 @@ fn describe(staff: Staff, db: State, member: members.Member) -> Person {
 }
 
 // What they've already asked for stays with the company that they asked for.
-export mutation place(_: Staff, edit db: State, edit tx: Tx, id: Text, company_id: Text) {
+export mutation place(
+  staff: Staff,
+  edit db: State,
+  edit tx: Tx,
+  seen: Seen<Person>,
+  company_id: Text,
+) {
+  id = seen.value.id
   member = tx.members.get(id) else fail calls.not_found("That account no longer exists.")
+  seen.check_unchanged(describe(staff, db, member))
   if roles.with_rank(member.role) is not :customer {
     fail calls.invalid("Only a customer can be placed in a company.")
   }

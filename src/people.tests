@@ -12,12 +12,12 @@ pub fn invited(name: Str, role: Role = :customer) -> (TestClient, Text) {
   (admin, since) = (signed_in("admin"), checkpoint())
   admin.send(Server.people.invite(role, name, email_of(name)))
   anonymous().send(Server.reset.set_password(mailed_code(name, since), "a-password"))
-  (signed_in(name), id_of(admin, name))
+  (signed_in(name), person_named(name).id)
 }
 
-pub fn id_of(staff: TestClient, name: Str) -> Text {
-  everyone = staff.send(Server.people.list())
-  copy (everyone.first_where(it => it.email == email_of(name)) else panic("not listed")).id
+pub fn person_named(name: Str) -> Person {
+  everyone = signed_in("admin").send(Server.people.list())
+  everyone.first_where(person => person.email == email_of(name)) else panic("not listed")
 }
 
 test "an admin invites someone as a manager, demotes them, and disables them"
@@ -57,16 +57,13 @@ test "managers can't give a role, or change their equals or an admin" with scena
 test "an admin can disable another, even the first, but not themselves" with scenarios {
   play(() => {
     ((ann, ann_id), first) = (invited("ann", :admin), signed_in("admin"))
-    ann.send(Server.people.set_disabled(id_of(ann, "admin"), true))
+    ann.send(Server.people.set_disabled(person_named("admin").id, true))
     expect first.send(Server.people.list()) fails e and e.kind is :signed_out
     expect ann.send(Server.people.set_disabled(ann_id, true)) fails e and e.kind is :forbidden
   })
 }
 
-fn company_of(name: Str) -> Text? {
-  everyone = signed_in("admin").send(Server.people.list())
-  everyone.first_where(person => person.email == email_of(name))?.company
-}
+fn company_of(name: Str) -> Text? { person_named(name).company }
 
 test "someone who joins or is invited is placed by their email's exact domain" with scenarios {
   play(() => {
@@ -105,10 +102,20 @@ test "a manager places a newcomer, moves them, and invites a colleague" with sce
 
 test "nobody places themselves, and only a customer is placed, in a real company" with scenarios {
   play(() => {
-    (acme, admin, (mal, mal_id)) = (add_company("Acme"), signed_in("admin"), invited("mal"))
-    expect mal.send(Server.people.place(mal_id, acme)) fails e and e.kind is :forbidden
-    expect admin.send(Server.people.place(mal_id, "nowhere")) fails e and e.kind is :not_found
-    expect admin.send(Server.people.place(id_of(admin, "admin"), acme)) fails e
-      and e.kind is :invalid
+    (acme, admin, mal) = (add_company("Acme"), signed_in("admin"), joined("mal"))
+    (customer, manager) = (Seen.of(person_named("mal")), Seen.of(person_named("admin")))
+    expect mal.send(Server.people.place(customer, acme)) fails e and e.kind is :forbidden
+    expect admin.send(Server.people.place(customer, "nowhere")) fails e and e.kind is :not_found
+    expect admin.send(Server.people.place(manager, acme)) fails e and e.kind is :invalid
+  })
+}
+
+test "a screen that's out of date doesn't undo another manager's placing" with scenarios {
+  play(() => {
+    (acme, birch, admin, _) =
+      (add_company("Acme"), add_company("Birch"), signed_in("admin"), joined("zoe"))
+    seen = Seen.of(person_named("zoe"))
+    admin.send(Server.people.place(seen, acme))
+    expect admin.send(Server.people.place(seen, birch)) fails e and e.code == "changed_elsewhere"
   })
 }

@@ -1,4 +1,5 @@
 // Inviting someone, and placing a customer in a company.
+import calls
 import text_search
 import widgets/combobox { Option, SearchableSelect }
 import widgets/dialog { Dialog }
@@ -13,6 +14,7 @@ pub view InviteDialog(choices: [ListedCompany], is_admin: Bool, on.close) {
   <Dialog aria-label="Invitation" on.close={on.close()}>
     <form
       on.submit={
+        // allow(unchecked-edit): The form starts blank, and only offers the saved companies.
         await Server.people.invite(@role, form)
         on.close()
       }
@@ -46,10 +48,12 @@ pub view InviteDialog(choices: [ListedCompany], is_admin: Bool, on.close) {
 }
 
 pub view PlaceDialog(person: Person, choices: [ListedCompany], on.close) {
+  live decision = calls.deciding_on(person)
+
   <Dialog aria-label="Choose a company" on.close={on.close()}>
     <form
       on.submit={
-        await Server.people.place(person.id, form)
+        await Server.people.place(@decision.seen, form)
         on.close()
       }
     >
