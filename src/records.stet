@@ -1,4 +1,5 @@
 // The rows that the server saves. A form shows the message that follows each `where`.
+import ../share/conditions { Condition }
 
 pub type UserName = Text
   where not it.is_blank() and it.char_count() <= 100, "Enter a name of up to 100 characters."
@@ -8,3 +9,38 @@ pub type CompanyName = Text
 
 // Whoever joins with an email address at `domain` is placed in the company.
 pub data Company { name: CompanyName, domain: Text? }
+
+pub type Title = Text
+  where not it.is_blank() and it.char_count() <= 120, "Enter a title of up to 120 characters."
+
+pub type Reason = Text
+  where not it.is_blank() and it.char_count() <= 4_000, "Say why, in up to 4,000 characters."
+
+pub type Message = Text where it.char_count() <= 2_000, "Keep the message to 2,000 characters."
+
+// One person's voice for a request. `title` is the one that they asked by.
+pub data Ask {
+  author_id: Text,
+  title: Title,
+  reason: Reason,
+  asked_at: Moment,
+  is_edited: Bool = false,
+}
+
+// What a manager tells the customers. Every one of them can read it.
+pub data Notice { title: Title, message: Message }
+
+pub type Outcome = accepted(Notice) | postponed(Notice, Condition) | joined(request_id: Text)
+
+// `company_count` is how many companies had asked at the time.
+pub data Decision { outcome: Outcome, manager_id: Text, decided_at: Moment, company_count: Int }
+
+// A request has no status or condition of its own to edit. Both are read from its last decision.
+pub data Request { decisions: List<Decision> = [] }
+
+pub fn Request.outcome(self) -> Outcome? { @decisions.last()?.outcome }
+
+// Returns the id of the request that this is a duplicate of.
+pub fn Request.joined_to(self) -> Text? {
+  if @outcome() is some(:joined(id)) { id } else { none }
+}

@@ -5,8 +5,9 @@ import server/members
 import server/private_rows { Private }
 import server/saved_state
 import server/store
-import ./records { Company, UserName }
+import ./records { Ask, Company, Reason, Request, UserName }
 import ./roles { Role }
+import ./rules
 
 // A private row can only be opened through access.stet.
 pub type State {
@@ -18,9 +19,21 @@ pub type State {
 
   // The id of each customer's company, by user id.
   pub placements: store.Table<Text, Text> = store.Table(),
+
+  // By id. Nothing in these rows says who asked.
+  pub requests: store.Table<Text, Request, store.InMemory, RequestIndexes> = store.Table(),
+
+  // By the request's id and their own. Each is owned by the company that it was made for.
+  pub asks: store.Table<(Text, Text), Private<Ask>> = store.Table(),
+
+  // By the request's id and the decision's position. No company owns these.
+  pub reasonings: store.Table<(Text, Int), Private<Reason>> = store.Table(),
 }
 
 pub State is store.Tables
+
+// The owner of the rows that only managers may read. It isn't any company's id.
+pub const managers = "managers"
 
 pub data CompanyIndexes { name: store.Index<Text>, domain: store.Index<Text> }
 
@@ -29,6 +42,14 @@ pub CompanyIndexes is store.Indexes<Text, Private<Company>> {
     company = stored.read_for_index(@name)
     @name.add_unique(unicode.name_key(company.name))
     if company.domain is some(domain) { @domain.add_unique(domain) }
+  }
+}
+
+pub data RequestIndexes { joined_to: store.Index<Text> }
+
+pub RequestIndexes is store.Indexes<Text, Request> {
+  fn add_keys(edit self, _id: Text, request: Request) {
+    if request.joined_to() is some(target_id) { @joined_to.add(target_id) }
   }
 }
 
@@ -66,7 +87,7 @@ pub State is saved_state.Stored {
   // This runs after every change, whichever mutation, job or sign-up made it. If a rule is broken,
   // nothing is saved. Each `proved require` has `stet prove` show that no change breaks its rule.
   fn rules(before: State, after: State, edit tx: saved_state.Tx) {
-    State { names, companies, placements } = after
+    State { names, companies, placements, asks, requests: _, reasonings: _ } = after
     is_manager = tx.role >= Role.manager.rank()
 
     only_own_name = names.all_changes(before.names, (id, _, _) => is_manager or id == tx.user_id)
@@ -90,5 +111,47 @@ pub State is saved_state.Stored {
     })
 
     tx.guard_rule("people are placed by a manager, or by their email's domain", placed_properly)
+
+    kept_asks = tx.keeps_rule(
+      "a customer asks for their own company, and the ask stays with it for good",
+      rules.asks_stay_with_their_company(before, after, tx),
+    )
+    proved require kept_asks
+
+    only_own_words = asks.all_changes(before.asks, (_, old_row, new_row) => {
+      row = new_row else return true
+      reader = private_rows.read_as(row.owner)
+      row.read(reader) is some(ask) and rules.is_own_wording(tx.user_id, old_row?.read(reader), ask)
+    })
+
+    kept_words = tx.keeps_rule(
+      "people ask in their own name, and reword only their own reason",
+      only_own_words,
+    )
+    proved require kept_words
+
+    kept_record = tx.keeps_rule(
+      "a request changes only by a new decision, and the earlier ones stay as they were",
+      rules.record_only_grows(before, after),
+    )
+    proved require kept_record
+
+    kept_signed = tx.keeps_rule(
+      "only a manager decides, in their own name and with their reasoning",
+      rules.decisions_are_signed(before, after, tx),
+    )
+    proved require kept_signed
+
+    kept_unmet = tx.keeps_rule(
+      "a condition isn't already met when it's set",
+      rules.conditions_start_unmet(before, after),
+    )
+    proved require kept_unmet
+
+    kept_joins = tx.keeps_rule(
+      "a request is only joined to one that stands by itself",
+      rules.joins_lead_somewhere(before, after),
+    )
+    proved require kept_joins
   }
 }

@@ -1,10 +1,44 @@
 // These tests break each rule in `State.rules` on purpose. The mutations never do, so nothing else
 // would notice if a rule were weakened or removed.
+import time
+import ../share/conditions { Condition }
+import ./records { Decision, Notice, Outcome }
 
+const notice = Notice { title: "Export", message: "" }
+
+// Ann and Al work at Acme, and Bo at Birch. Ann has asked for "export", which is postponed, and
+// "csv" is joined to it. "fresh" has had no decision.
 fn sample_state() -> State {
   var db = State {}
   for id in ["acme", "birch"] { put_company(edit db, id, id) }
+  for id in ["ann", "al"] { db.placements.put(id, "acme") }
+  db.placements.put("bo", "birch")
+  for id in ["export", "csv", "fresh"] { db.requests.put(id, Request {}) }
+  put_ask(edit db, "1", "acme", ask_by("ann"))
+  decide(edit db, "export", by_mia(until_companies(3)))
+  decide(edit db, "csv", by_mia(:joined("export")))
   db
+}
+
+fn ask_by(author_id: Str) -> Ask {
+  Ask { author_id, title: "Export", reason: "For audits", asked_at: Moment.epoch() }
+}
+
+fn put_ask(edit db: State, id: Str, company_id: Str, ask: Ask) {
+  db.asks.put(("export", id), Private(company_id, ask))
+}
+
+fn until_companies(count: Int) -> Outcome { :postponed(notice, Condition { companies: count }) }
+
+fn by_mia(outcome: Outcome) -> Decision {
+  Decision { outcome, manager_id: "mia", decided_at: Moment.epoch(), company_count: 2 }
+}
+
+fn decide(edit db: State, id: Str, decision: Decision) {
+  var request = db.requests.get(id) else panic("it's in the sample")
+  db.reasonings.put((id, request.decisions.size), Private(managers, "Too costly"))
+  request.decisions.push(decision)
+  db.requests.put(id, request)
 }
 
 fn put_company(edit db: State, id: Str, name: Str) {
@@ -30,4 +64,70 @@ test "only a manager can add or edit a company, and nobody can remove one" {
   expect is_allowed("mia", db => put_company(edit db, id, "Renamed"))
   expect not is_allowed("ann", db => put_company(edit db, id, "Renamed"))
   expect not is_allowed("mia", db => db.companies.remove("acme"))
+}
+
+test "customers can't choose their own company, or anyone else's" {
+  expect is_allowed("mia", db => db.placements.put("ann", "birch"))
+  expect not is_allowed(each("ann", "bo"), db => db.placements.put("ann", "birch"))
+  expect not is_allowed("newcomer", db => db.placements.put("newcomer", "birch"))
+}
+
+test "a customer asks in their own name, for their own company" {
+  expect is_allowed("bo", db => put_ask(edit db, "2", "birch", ask_by("bo")))
+  expect not is_allowed("bo", db => put_ask(edit db, "2", "acme", ask_by("bo")))
+  expect not is_allowed("al", db => put_ask(edit db, "2", "acme", ask_by("ann")))
+  expect not is_allowed("mia", db => put_ask(edit db, "2", "acme", ask_by("mia")))
+  expect not is_allowed("bo", db => db.asks.put(("nothing", "2"), Private("birch", ask_by("bo"))))
+}
+
+test "an ask is never removed or moved, and only its author rewords it" {
+  reworded = Ask { ..ask_by("ann"), reason: "For tax", is_edited: true }
+  expect is_allowed("ann", db => put_ask(edit db, "1", "acme", reworded))
+  expect not is_allowed(each("al", "mia"), db => put_ask(edit db, "1", "acme", reworded))
+  expect not is_allowed("ann", db => put_ask(edit db, "1", "birch", reworded))
+  expect not is_allowed("ann", db => put_ask(edit db, "1", "acme", Ask {
+    ..reworded,
+    is_edited: false,
+  }))
+
+  expect not is_allowed(each("ann", "mia"), db => db.asks.remove(("export", "1")))
+}
+
+test "a condition can be replaced only by a new recorded decision" {
+  harder = by_mia(until_companies(9))
+  expect is_allowed("mia", db => decide(edit db, "export", harder))
+  expect not is_allowed("mia", db => db.requests.put("export", Request { decisions: [harder] }))
+  expect not is_allowed("mia", db => {
+    db.requests.put("export", Request { decisions: [harder] })
+    decide(edit db, "export", harder)
+  })
+}
+
+test "a decision and its reasoning are never changed or removed" {
+  expect not is_allowed("mia", db => db.requests.put("export", Request {}))
+  expect not is_allowed("mia", db => db.requests.remove("export"))
+  expect not is_allowed("mia", db => db.reasonings.remove(("export", 0)))
+  expect not is_allowed("mia", db => db.reasonings.put(("export", 0), Private(managers, "Other")))
+}
+
+test "only a manager decides, in their own name and with their reasoning" {
+  accepted = by_mia(:accepted(notice))
+  by_ann = Decision { ..accepted, manager_id: "ann" }
+  misdated = Decision { ..accepted, decided_at: Moment.epoch() + 1h }
+  expect is_allowed("mia", db => decide(edit db, "fresh", accepted))
+  expect not is_allowed(each("ann", "mia"), db => decide(edit db, "fresh", by_ann))
+  expect not is_allowed("mia", db => decide(edit db, "fresh", misdated))
+  expect not is_allowed("mia", db => db.requests.put("fresh", Request { decisions: [accepted] }))
+}
+
+test "a condition isn't already met when it's set" {
+  until_today = Outcome.postponed(notice, Condition { date: time.date(Moment.epoch()) })
+  expect not is_allowed("mia", db => decide(edit db, "fresh", by_mia(until_today)))
+  expect not is_allowed("mia", db => decide(edit db, "fresh", by_mia(until_companies(2))))
+}
+
+test "a request is only joined to one that stands by itself" {
+  expect is_allowed("mia", db => decide(edit db, "export", by_mia(:joined("fresh"))))
+  target = each("export", "csv", "nothing")
+  expect not is_allowed("mia", db => decide(edit db, "export", by_mia(:joined(target))))
 }

@@ -1,0 +1,65 @@
+// The rules about requests, which `State.rules` applies to every change. Each looks only at the
+// rows that changed, where a row is none before it's added and after it's removed.
+import time
+import server/saved_state { Tx }
+import ./records { Ask, Decision }
+import ./roles { Role }
+import ./state { State }
+
+pub fn asks_stay_with_their_company(before: State, after: State, tx: Tx) -> Bool {
+  after.asks.all_changes(before.asks, (key, old_ask, new_ask) => {
+    ask = new_ask else return false
+    if old_ask is some(earlier) and earlier.owner != ask.owner { return false }
+    before.placements.get(tx.user_id) == ask.owner
+      and (old_ask is not none or after.requests.has(key.0))
+  })
+}
+
+// Whether `user_id` may save this ask. They may only change the reason of one that they've made.
+pub fn is_own_wording(user_id: Str, old_ask: Ask?, ask: Ask) -> Bool {
+  earlier = old_ask else return ask.author_id == user_id
+  earlier.author_id == user_id and ask == Ask { ..earlier, reason: ask.reason, is_edited: true }
+}
+
+pub fn record_only_grows(before: State, after: State) -> Bool {
+  has_one_more = after.requests.all_changes(before.requests, (_, old_request, new_request) => {
+    decisions = (new_request else return false).decisions
+    earlier = (old_request else return decisions.is_empty()).decisions
+    decisions.size == earlier.size + 1 and decisions[..earlier.size] == earlier
+  })
+
+  has_one_more and after.reasonings.all_old_rows(before.reasonings, _ => false)
+}
+
+pub fn decisions_are_signed(before: State, after: State, tx: Tx) -> Bool {
+  after.requests.all_changes(before.requests, (id, _, request) => {
+    decisions = (request else return true).decisions
+    decision = decisions.last() else return true
+    tx.role >= Role.manager.rank()
+      and decision.manager_id == tx.user_id
+      and decision.decided_at == tx.now
+      and after.reasonings.get((id, decisions.size - 1))?.owner == state.managers
+  })
+}
+
+pub fn conditions_start_unmet(before: State, after: State) -> Bool {
+  all_new_decisions(before, after, decision => {
+    :postponed(_, condition) = decision.outcome else return true
+    not condition.is_met(time.date(decision.decided_at), decision.company_count)
+  })
+}
+
+// This keeps joins from going round in a circle, where no manager would ever see them again.
+pub fn joins_lead_somewhere(before: State, after: State) -> Bool {
+  all_new_decisions(before, after, decision => {
+    :joined(target_id) = decision.outcome else return true
+    after.requests.get(target_id) is some(target) and target.joined_to() is none
+  })
+}
+
+fn all_new_decisions(before: State, after: State, rule: fn(Decision) -> Bool) -> Bool {
+  after.requests.all_changes(before.requests, (_, _, request) => {
+    decision = request?.decisions.last() else return true
+    rule(decision)
+  })
+}
