@@ -1,7 +1,49 @@
 // Who may see what. A private row can only be opened here, so an export has to say who is asking.
-import server/backend { Staff }
+import calls
+import server/backend { Staff, User }
 import server/private_rows { Private }
+import ./cases { Case }
+import ./records { Title }
+import ./roles { Role }
 import ./state { State }
+
+// ## Customers
+
+// Someone who may use the customers' screens. A manager has no company, and so sees there just what
+// any customer could. Only this module can make one.
+pub check Viewer { company_id: Text? }
+
+// Returns none for someone who is waiting to be placed.
+pub fn find_viewer(db: State, user: User) -> Viewer? {
+  claim if result?.company_id is some(id) { db.placements.get(user.id) == id }
+
+  if user.role >= Role.manager.rank() { return Viewer { company_id: none } }
+  Viewer { company_id: try db.placements.get(user.id) }
+}
+
+pub fn viewer(db: State, user: User) -> Viewer {
+  find_viewer(db, user) else fail calls.forbidden("A manager has yet to place you in your company.")
+}
+
+pub fn Viewer.company_to_ask_for(self) -> Text {
+  @company_id else fail calls.forbidden("Only customers can ask.")
+}
+
+// Returns none if the row isn't their company's.
+pub fn Viewer.own<T: Copy + Owned>(self, stored: Private<T>) -> T? {
+  claim (result is not none) == (@company_id == stored.owner)
+
+  stored.read(private_rows.read_as(try @company_id))
+}
+
+// Returns none if they may not see the case. A title that another company wrote might say who that
+// is, so they get the manager's, or else their own.
+pub fn Viewer.title_of(self, case: Case) -> Title? {
+  if case.request.public_title() is some(title) { return title }
+  case.asks.filter_map(ask => @own(ask.row)).first()?.title
+}
+
+// ## Managers
 
 // Managers may read every row. Only the server can make a `Staff`, and only for a manager.
 pub fn open<T: Copy + Owned>(_manager: Staff, stored: Private<T>) -> T {

@@ -44,3 +44,15 @@ pub fn Request.outcome(self) -> Outcome? { @decisions.last()?.outcome }
 pub fn Request.joined_to(self) -> Text? {
   if @outcome() is some(:joined(id)) { id } else { none }
 }
+
+pub fn Decision.notice(self) -> Notice? {
+  match @outcome {
+    :accepted(notice) | :postponed(notice, _) => notice
+    :joined(_) => none
+  }
+}
+
+// Returns the title that a manager last gave it.
+pub fn Request.public_title(self) -> Title? {
+  @decisions.filter_map(decision => decision.notice()).last()?.title
+}
