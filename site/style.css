@@ -3,14 +3,42 @@
 /* Ink on warm paper, like a court's docket. */
 @palette { color: #4b3f9e; gray: warm }
 
-:root { --font-heading: "Iowan Old Style", "Palatino Linotype", Charter, Georgia, serif }
+:root {
+  --font-heading: "Iowan Old Style", "Palatino Linotype", Charter, Georgia, "Liberation Serif", serif;
+  --font-size: 15px;
+  --earned: #d98a0b;
+}
+
+h1 { font-size: 2rem }
+h2 { font-size: 1.35rem }
+h1, h2, h3 { overflow-wrap: anywhere }
 
 /* The frame */
 .brand { font-family: var(--font-heading); font-size: 1.15rem; white-space: nowrap }
 .brand em { color: var(--primary-text) }
 .me { display: flex; align-items: center; gap: .5rem; color: inherit; text-decoration: none; line-height: 1.2 }
+.me small { display: block }
+.two-columns { display: grid; gap: 2rem 3rem; align-items: start; grid-template-columns: minmax(0, 1fr) }
+@media (min-width: 56rem) { .two-columns { grid-template-columns: repeat(2, minmax(0, 1fr)) } }
+
+/* Requests */
+.cards { display: grid; gap: 1rem; padding: 0; list-style: none }
+.request-card { display: grid; gap: .9rem }
+.request-card > header { display: flex; justify-content: space-between; align-items: start; gap: 1rem }
+.request-card h3 { font-family: var(--font-heading); font-size: 1.25rem }
+.request-card h3 a { color: inherit; text-decoration: none }
+.request-card h3 a:hover { color: var(--primary-text); text-decoration: underline }
+.asks { display: grid; gap: 1.25rem; padding: 0; list-style: none }
+.asks > li { display: grid; grid-template-columns: auto minmax(0, 1fr); gap: .15rem .75rem }
+.asks > li > :first-child { grid-row: span 2 }
+.asks > li > :not(:first-child) { grid-column: 2 }
+.cards:empty, .asks:empty { display: none }
+.byline { display: flex; flex-wrap: wrap; align-items: baseline; gap: 0 .6rem; color: var(--muted-foreground); font-size: .875rem }
+.byline strong { color: var(--foreground) }
+.written { white-space: pre-wrap; overflow-wrap: anywhere }
 
 /* Forms */
+textarea { min-height: 5.5rem }
 .field { display: grid; gap: .3rem; align-content: start }
 .short-form { max-width: 28rem }
 

@@ -36,6 +36,10 @@ pub fn Viewer.own<T: Copy + Owned>(self, stored: Private<T>) -> T? {
   stored.read(private_rows.read_as(try @company_id))
 }
 
+pub fn Viewer.company_name(self, db: State) -> Text? {
+  @own(try db.companies.get(try @company_id))?.name
+}
+
 // Returns none if they may not see the case. A title that another company wrote might say who that
 // is, so they get the manager's, or else their own.
 pub fn Viewer.title_of(self, case: Case) -> Title? {

@@ -2,15 +2,17 @@
 import calls
 import server/backend { Password, Session, User }
 import ../share/joining { anyone_may_join }
+import ./access
 import ./account_mail
 import ./records { UserName }
 import ./roles { Role }
 import ./state { database, State }
 
-pub data Me { name: Text, role: Role }
+pub data Me { name: Text, role: Role, company: Text? }
 
 export query me(user: User, db: State) -> Me {
-  Me { name: db.name_of(user.id), role: roles.with_rank(user.role) }
+  company = access.find_viewer(db, user)?.company_name(db)
+  Me { name: db.name_of(user.id), role: roles.with_rank(user.role), company }
 }
 
 // The page calls this twice: the first call mails a code, and the second brings it. Without that, a

@@ -4,9 +4,12 @@ import calls { CallError }
 import site
 import ./layout { Layout }
 import ./account_screen
+import ./ask_screen
 import ./companies_screen
 import ./home_screen
+import ./our_requests_screen
 import ./people_screen
+import ./request_screen
 import ./reset_screens
 import ./sign_in { SignInForm }
 

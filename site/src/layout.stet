@@ -36,12 +36,18 @@ pub view Shell(children: view()) in Layout {
         if @me.role is not :customer {
           <NavLink to="/companies"><Icon name={icons.building_2}/>"Companies"</NavLink>
           <NavLink to="/people"><Icon name={icons.users}/>"People"</NavLink>
+        } else if @me.company is not none {
+          <NavLink to="/requests"><Icon name={icons.inbox}/>"Our requests"</NavLink>
+          <NavLink to="/ask"><Icon name={icons.message_square_plus}/>"Ask"</NavLink>
         }
       </nav>
       <div class="row">
         <a class="me" href="/account" aria-label="Your account">
           <Avatar name={@me.name}/>
-          <span class="wide-only">{@me.name}</span>
+          <span class="wide-only">
+            {@me.name}
+            if @me.company is some(company) { <small class="muted">{company}</small> }
+          </span>
         </a>
         <button
           class="ghost icon"
@@ -71,6 +77,13 @@ view NavLink(to: Href, children: view()) {
 pub view Field(label: Str, hint: Str = "", ...input) {
   <div class="field">
     <label>{label} <input .../></label>
+    if not hint.is_empty() { <small class="muted">{hint}</small> }
+  </div>
+}
+
+pub view TextArea(label: Str, hint: Str = "", ...textarea) {
+  <div class="field">
+    <label>{label} <textarea ...></textarea></label>
     if not hint.is_empty() { <small class="muted">{hint}</small> }
   </div>
 }

@@ -1,0 +1,48 @@
+// One request, as a customer sees it.
+import avatar { Avatar }
+import widgets/relative_time { RelativeTime }
+import ../../src/requests { OurAsk }
+import ../../src/standing { Status }
+import ./layout { Shell }
+import ./standing_views { ConditionPanel, StatusBadge, companies_text }
+
+table what_is_next(status: Status) -> Str {
+  :undecided or :joined => "It's on the product team's desk, waiting for its first hearing."
+  :postponed            => "It returns to the product team's desk as soon as its condition is met."
+  :due                  => "Its condition has been met, so it's back on the product team's desk."
+  :accepted             => "The product team has said yes."
+}
+
+view RequestScreen(id: Text) at "/requests/{id}" in Shell {
+  live details = await Server.requests.details(id)
+  live request = @details.summary
+  live standing = @request.standing
+
+  <title>{@request.title}</title>
+  <header>
+    <hgroup>
+      <h1>{@request.title}</h1>
+      <p>"Asked by {companies_text(@standing.company_count)}. {what_is_next(@standing.status)}"</p>
+    </hgroup>
+    <StatusBadge status={@standing.status}/>
+  </header>
+  <ConditionPanel standing={@standing}/>
+  <div class="two-columns">
+    <section class="stack">
+      <h2>"Why your company needs it"</h2>
+      <ul class="asks">
+        for ask in @details.our_asks { <OurAskItem ask={ask}/> }
+      </ul>
+    </section>
+  </div>
+}
+
+view OurAskItem(ask: OurAsk) {
+  <li>
+    <Avatar name={ask.author}/>
+    <p class="byline">
+      <strong>{ask.author}</strong><RelativeTime at={ask.asked_at} is_past={true}/>
+    </p>
+    <p class="written">{ask.reason}</p>
+  </li>
+}
