@@ -5,6 +5,8 @@ import ./account
 import ./account_mail
 import ./asking
 import ./companies
+import ./deciding
+import ./desk
 import ./people
 import ./requests
 import ./reset
@@ -22,6 +24,8 @@ pub fn add(edit router: backend.Router) {
   account.add_routes(edit router)
   asking.add_routes(edit router)
   companies.add_routes(edit router)
+  deciding.add_routes(edit router)
+  desk.add_routes(edit router)
   people.add_routes(edit router)
   requests.add_routes(edit router)
   reset.add_routes(edit router)

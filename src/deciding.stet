@@ -1,0 +1,117 @@
+// The three decisions that a manager can make. Each is added to the request's record.
+import calls { Seen }
+import time
+import server/backend { Staff, Tx }
+import server/private_rows { Private }
+import ../share/conditions { Condition }
+import ../share/wording
+import ./access
+import ./cases { Case }
+import ./records { Decision, Notice, Outcome, Reason }
+import ./state { State }
+
+// What a decision rests on. If any of it has changed since the manager looked, they're asked again.
+pub data Revision { id: Text, decision_count: Int, company_count: Int }
+
+pub fn revision_of(case: Case) -> Revision {
+  Revision {
+    id: case.id,
+    decision_count: case.request.decisions.size,
+    company_count: case.company_ids().size,
+  }
+}
+
+export mutation accept(
+  manager: Staff,
+  edit db: State,
+  edit tx: Tx,
+  seen: Seen<Revision>,
+  notice: Notice,
+  reasoning: Reason,
+) {
+  case = unchanged_case(db, seen)
+  check_names_nobody(manager, db, case, notice)
+  record(edit db, tx, case, :accepted(notice), reasoning)
+}
+
+export mutation postpone(
+  manager: Staff,
+  edit db: State,
+  edit tx: Tx,
+  seen: Seen<Revision>,
+  notice: Notice,
+  condition: Condition,
+  reasoning: Reason,
+) {
+  case = unchanged_case(db, seen)
+  check_not_met(condition, time.date(tx.now), case.company_ids().size)
+  check_names_nobody(manager, db, case, notice)
+  record(edit db, tx, case, :postponed(notice, condition), reasoning)
+}
+
+export mutation join(
+  _: Staff,
+  edit db: State,
+  edit tx: Tx,
+  seen: Seen<Revision>,
+  seen_target: Seen<Revision>,
+  reasoning: Reason,
+) {
+  (case, target) = (unchanged_case(db, seen), cases.headed_by(db, seen_target.value.id))
+  if target.id == case.id { fail calls.invalid("A request can't be joined to itself.") }
+  if target.request.joined_to() is not none {
+    fail calls.invalid("That request has itself been joined to another. Choose again.")
+  }
+
+  if case.request.joined_to() == target.id { fail calls.invalid("Those two are already joined.") }
+  seen_target.check_unchanged(
+    revision_of(target),
+    "The other request has just changed. Look at it again before you join them.",
+  )
+  record(edit db, tx, case, :joined(target.id), reasoning)
+}
+
+fn unchanged_case(db: State, seen: Seen<Revision>) -> Case {
+  case = cases.headed_by(db, seen.value.id)
+  seen.check_unchanged(revision_of(case))
+  case
+}
+
+// Such a condition would put the request straight back on the desk.
+fn check_not_met(condition: Condition, today: time.Date, company_count: Int) {
+  claim fails == condition.is_met(today, company_count)
+
+  if condition.has_date_come(today) {
+    fail calls.invalid("Choose a date after today, which is {today} in UTC.", field: "date")
+  }
+
+  if condition.has_enough(company_count) {
+    fail calls.invalid(
+      "{company_count} companies have already asked. Choose a higher number.",
+      field: "companies",
+    )
+  }
+}
+
+// This catches a slip, such as leaving a customer's own title as it was. It can't catch a hint.
+fn check_names_nobody(manager: Staff, db: State, case: Case, notice: Notice) {
+  for id in case.company_ids() {
+    name = access.company_name(manager, db, id)
+    refusal = "This names {name}, and every customer would see it. Reword it."
+    if wording.mentions(notice.title, name) { fail calls.invalid(refusal, field: "title") }
+    if wording.mentions(notice.message, name) { fail calls.invalid(refusal, field: "message") }
+  }
+}
+
+fn record(edit db: State, tx: Tx, case: Case, outcome: Outcome, reasoning: Reason) {
+  var request = copy case.request
+  db.reasonings.insert((case.id, request.decisions.size), Private(state.managers, reasoning))
+  request.decisions.push(Decision {
+    outcome,
+    manager_id: tx.user_id,
+    decided_at: tx.now,
+    company_count: case.company_ids().size,
+  })
+
+  db.requests.put(case.id, request)
+}

@@ -1,0 +1,163 @@
+import tasks
+import server/scenarios { TestClient, wait }
+import ./account { signed_in }
+import ./asking { ask_for }
+import ./companies { customer }
+import ./desk
+import ./main { play }
+import ./people { invited }
+import ./standing { Standing }
+
+// ## Helpers for every scene
+
+// A scene starts on March 1, just after 09:00 UTC.
+pub fn march(day: Int) -> time.Date { time.Date.of(2027, 3, day) else panic("March has that day") }
+
+pub fn as_seen(manager: TestClient, id: Str) -> Seen<Revision> {
+  Seen.of(entry(manager, id).revision)
+}
+
+pub fn standing(manager: TestClient, id: Str) -> Standing { entry(manager, id).standing }
+
+fn entry(manager: TestClient, id: Str) -> desk.Entry {
+  manager.send(Server.desk.list()).first_where(it => it.id == id) else panic("not listed")
+}
+
+pub fn postpone_until(
+  manager: TestClient,
+  id: Str,
+  condition: Condition,
+  title: Str = "Export",
+  reasoning: Str = "Too costly",
+) {
+  notice = Notice { title, message: "" }
+  manager.send(Server.deciding.postpone(as_seen(manager, id), notice, condition, reasoning))
+}
+
+pub fn accept_as(manager: TestClient, id: Str, title: Str, message: Str = "") {
+  manager.send(Server.deciding.accept(as_seen(manager, id), Notice { title, message }, "Worth it"))
+}
+
+pub fn join_to(manager: TestClient, id: Str, target_id: Str) {
+  manager.send(Server.deciding.join(as_seen(manager, id), as_seen(manager, target_id), "The same"))
+}
+
+// ## Conditions
+
+test "a request is due from the first minute of its date" with scenarios {
+  play(() => {
+    (mia, id) = (signed_in("admin"), ask_for(customer("ann@acme"), "Export"))
+    postpone_until(mia, id, Condition { date: march(2) })
+    wait(14h + 58m)
+    expect standing(mia, id).status is :postponed
+    wait(2m)
+    expect standing(mia, id).status is :due
+  })
+}
+
+test "a company counts once, through its people and a chain of duplicates" with scenarios {
+  play(() => {
+    (mia, ann, bo) = (signed_in("admin"), customer("ann@acme"), customer("bo@birch"))
+    id = ask_for(ann, "Export")
+    postpone_until(mia, id, Condition { companies: 3 })
+    join_to(mia, ask_for(customer("al@acme"), "CSV"), id)
+    expect standing(mia, id).company_count == 1
+
+    download = ask_for(ann, "Download")
+    for title in ["Excel", "Spreadsheet"] { join_to(mia, ask_for(bo, title), download) }
+    join_to(mia, download, id)
+    expect standing(mia, id) is Standing { status: :postponed, company_count: 2, .. }
+    join_to(mia, ask_for(customer("cy@cove"), "Backup"), id)
+    expect standing(mia, id) is Standing { status: :due, company_count: 3, .. }
+  })
+}
+
+test "a condition that's already met is refused, and one that's far off isn't" with scenarios {
+  play(() => {
+    (mia, id) = (signed_in("admin"), ask_for(customer("ann@acme"), "Export"))
+    join_to(mia, ask_for(customer("bo@birch"), "CSV"), id)
+    wait(24h)
+    for day in [1, 2] {
+      expect postpone_until(mia, id, Condition { date: march(day), companies: 9 }) fails e
+        and e.message == "Choose a date after today, which is 2027-03-02 in UTC."
+    }
+
+    expect postpone_until(mia, id, Condition { date: march(9), companies: 2 }) fails e
+      and e.message == "2 companies have already asked. Choose a higher number."
+    postpone_until(mia, id, Condition { date: time.Date.of(9999, 12, 31), companies: 3 })
+    expect standing(mia, id).status is :postponed
+  })
+}
+
+test "what customers will read can't name a company that asked" with scenarios {
+  play(() => {
+    (mia, id) = (signed_in("admin"), ask_for(customer("ann@acme"), "Export"))
+    join_to(mia, ask_for(customer("bo@birch"), "CSV"), id)
+    expect accept_as(mia, id, "Export", "As Birch asked") fails e
+      and e.message.starts_with("This names birch")
+    expect postpone_until(mia, id, Condition { companies: 3 }, "Acme's export") fails e
+      and e.message.starts_with("This names acme")
+  })
+}
+
+// ## Between people
+
+const any_notice = Notice { title: "Export", message: "" }
+
+test "a customer can't decide, even their own request" with scenarios {
+  play(() => {
+    (mia, ann) = (signed_in("admin"), customer("ann@acme"))
+    (seen, other) = (as_seen(mia, ask_for(ann, "Export")), as_seen(mia, ask_for(ann, "CSV")))
+    for call in [
+      Server.deciding.accept(seen, any_notice, "Please"),
+      Server.deciding.postpone(seen, any_notice, Condition { companies: 2 }, "Please"),
+      Server.deciding.join(seen, other, "Please"),
+    ] {
+      expect ann.send(call) fails e and e.kind is :forbidden
+    }
+  })
+}
+
+test "of three managers who decide at once, one succeeds and the others are told" with scenarios {
+  play(() => {
+    managers = ["mia", "max", "mo"].map(name => invited(name, :manager).0)
+    id = ask_for(customer("ann@acme"), "Export")
+    seen = as_seen(managers[0], id)
+    replies = simulate(only: [], () => tasks.map_index(3, i => {
+      condition = Condition { companies: 10 + i }
+      managers[i].post_call(Server.deciding.postpone(seen, any_notice, condition, "Mine"))
+    }))
+
+    winner = replies.find_where(reply => reply.status() == 200) else panic("nobody succeeded")
+    expect replies.count(reply => reply.contains("changed since you saw it")) == 2
+    expect standing(managers[0], id).wait?.condition.companies == 10 + winner
+  })
+}
+
+test "two requests can't be joined to each other, even at the same moment" with scenarios {
+  play(() => {
+    (mia, ann) = (signed_in("admin"), customer("ann@acme"))
+    seen = ["Export", "CSV"].map(title => as_seen(mia, ask_for(ann, title)))
+    expect mia.send(Server.deciding.join(seen[0], seen[0], "Same")) fails e
+      and e.message == "A request can't be joined to itself."
+    replies = simulate(only: [], () => {
+      tasks.map_index(2, i => mia.post_call(Server.deciding.join(seen[i], seen[1 - i], "Same")))
+    })
+
+    expect replies.count(reply => reply.contains("has itself been joined")) == 1
+    expect mia.send(Server.desk.list()).size == 1
+  })
+}
+
+test "a decision is refused if another company has asked since the manager looked" with scenarios {
+  play(() => {
+    (mia, ann) = (signed_in("admin"), customer("ann@acme"))
+    (id, other) = (ask_for(ann, "Export"), ask_for(ann, "Download"))
+    stale = as_seen(mia, id)
+    join_to(mia, ask_for(customer("bo@birch"), "CSV"), id)
+    expect mia.send(Server.deciding.accept(stale, any_notice, "Yes")) fails e
+      and e.code == "changed_elsewhere"
+    expect mia.send(Server.deciding.join(as_seen(mia, other), stale, "Same")) fails e
+      and e.message.starts_with("The other request has just changed")
+  })
+}
