@@ -32,10 +32,18 @@ h1, h2, h3 { overflow-wrap: anywhere }
 .asks > li { display: grid; grid-template-columns: auto minmax(0, 1fr); gap: .15rem .75rem }
 .asks > li > :first-child { grid-row: span 2 }
 .asks > li > :not(:first-child) { grid-column: 2 }
-.cards:empty, .asks:empty { display: none }
+.cards:empty, .list:empty, .asks:empty { display: none }
 .byline { display: flex; flex-wrap: wrap; align-items: baseline; gap: 0 .6rem; color: var(--muted-foreground); font-size: .875rem }
 .byline strong { color: var(--foreground) }
 .written { white-space: pre-wrap; overflow-wrap: anywhere }
+
+/* The desk */
+.tight { --gap: .5rem }
+.due { border-color: color-mix(in oklab, var(--earned) 55%, var(--border)) }
+.due > header { flex-wrap: wrap }
+.side-by-side { display: grid; gap: 1rem; grid-template-columns: repeat(auto-fit, minmax(min(20rem, 100%), 1fr)) }
+.entry a { font-weight: 600; overflow-wrap: anywhere }
+.entry > span { white-space: nowrap }
 
 /* Forms */
 textarea { min-height: 5.5rem }

@@ -3,6 +3,7 @@ import server/backend { Now, Staff }
 import ./access
 import ./cases { Case }
 import ./deciding { Revision, revision_of }
+import ./records { Outcome }
 import ./standing { Standing }
 import ./state { State }
 
@@ -13,6 +14,45 @@ pub data Entry {
   companies: List<Text>,
   first_asked_at: Moment,
   revision: Revision,
+}
+
+// A decision, with the parts that customers never see.
+pub data Ruling {
+  key position: Int,
+  outcome: Outcome,
+  manager: Text,
+  decided_at: Moment,
+  company_count: Int,
+  reasoning: Text,
+}
+
+pub data DueEntry { entry: Entry, last_ruling: Ruling }
+
+// Each list has the oldest request first.
+pub data Queue {
+  due: List<DueEntry>,
+  undecided: List<Entry>,
+  postponed: List<Entry>,
+  accepted_count: Int,
+}
+
+export query queue(manager: Staff, db: State, now: Now) -> Queue {
+  var sorted = Queue { due: [], undecided: [], postponed: [], accepted_count: 0 }
+  for case in cases.all(db) {
+    entry = entry_for(manager, db, case, now)
+    match entry.standing.status {
+      :due => {
+        last_ruling = ruling_at(manager, db, case, case.request.decisions.size - 1)
+        sorted.due.push(DueEntry { entry, last_ruling })
+      }
+      :undecided => sorted.undecided.push(entry)
+      :postponed => sorted.postponed.push(entry)
+      :accepted => sorted.accepted_count += 1
+      :joined => {}
+    }
+  }
+
+  sorted
 }
 
 // Lists every request but the duplicates, oldest first.
@@ -30,5 +70,18 @@ pub fn entry_for(manager: Staff, db: State, case: Case, now: Moment) -> Entry {
     companies: case.company_ids().map(id => access.company_name(manager, db, id)),
     first_asked_at: first_ask.asked_at,
     revision: revision_of(case),
+  }
+}
+
+pub fn ruling_at(manager: Staff, db: State, case: Case, position: Int) -> Ruling {
+  decision = case.request.decisions[position]
+  reasoning = db.reasonings.get((case.id, position)) else panic("every decision has its reasoning")
+  Ruling {
+    position,
+    outcome: decision.outcome,
+    manager: db.name_of(decision.manager_id),
+    decided_at: decision.decided_at,
+    company_count: decision.company_count,
+    reasoning: access.open(manager, reasoning),
   }
 }

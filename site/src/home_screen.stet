@@ -11,7 +11,7 @@ view HomeScreen() at "/" in Shell {
   task move_on {
     run while not @is_waiting
 
-    router.replace(if @me.role is :customer { "/requests" } else { "/companies" })
+    router.replace(if @me.role is :customer { "/requests" } else { "/desk" })
   }
 
   if @is_waiting {

@@ -34,6 +34,7 @@ pub view Shell(children: view()) in Layout {
       </a>
       <nav>
         if @me.role is not :customer {
+          <NavLink to="/desk"><Icon name={icons.gavel}/>"Desk"</NavLink>
           <NavLink to="/companies"><Icon name={icons.building_2}/>"Companies"</NavLink>
           <NavLink to="/people"><Icon name={icons.users}/>"People"</NavLink>
         } else if @me.company is not none {
