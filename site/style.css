@@ -33,12 +33,16 @@ h1, h2, h3 { overflow-wrap: anywhere }
 .asks > li > :first-child { grid-row: span 2 }
 .asks > li > :not(:first-child) { grid-column: 2 }
 .cards:empty, .list:empty, .asks:empty { display: none }
+.record { padding: 0; list-style: none }
 .byline { display: flex; flex-wrap: wrap; align-items: baseline; gap: 0 .6rem; color: var(--muted-foreground); font-size: .875rem }
 .byline strong { color: var(--foreground) }
 .written { white-space: pre-wrap; overflow-wrap: anywhere }
 
 /* The desk */
 .tight { --gap: .5rem }
+.loose { --gap: 2.25rem }
+.loose > * { --gap: 1rem }
+.voice > div + div { margin-top: .5rem }
 .due { border-color: color-mix(in oklab, var(--earned) 55%, var(--border)) }
 .due > header { flex-wrap: wrap }
 .side-by-side { display: grid; gap: 1rem; grid-template-columns: repeat(auto-fit, minmax(min(20rem, 100%), 1fr)) }

@@ -35,22 +35,22 @@ pub type Outcome = accepted(Notice) | postponed(Notice, Condition) | joined(requ
 // `company_count` is how many companies had asked at the time.
 pub data Decision { outcome: Outcome, manager_id: Text, decided_at: Moment, company_count: Int }
 
-// A request has no status or condition of its own to edit. Both are read from its last decision.
-pub data Request { decisions: List<Decision> = [] }
-
-pub fn Request.outcome(self) -> Outcome? { @decisions.last()?.outcome }
-
-// Returns the id of the request that this is a duplicate of.
-pub fn Request.joined_to(self) -> Text? {
-  if @outcome() is some(:joined(id)) { id } else { none }
-}
-
 pub fn Decision.notice(self) -> Notice? {
   match @outcome {
     :accepted(notice) | :postponed(notice, _) => notice
     :joined(_) => none
   }
 }
+
+pub fn Decision.joined_to(self) -> Text? {
+  if @outcome is :joined(id) { id } else { none }
+}
+
+// A request has no status or condition of its own to edit. Both are read from its last decision.
+pub data Request { decisions: List<Decision> = [] }
+
+// Returns the id of the request that this is a duplicate of.
+pub fn Request.joined_to(self) -> Text? { @decisions.last()?.joined_to() }
 
 // Returns the title that a manager last gave it.
 pub fn Request.public_title(self) -> Title? {

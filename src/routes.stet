@@ -7,6 +7,7 @@ import ./asking
 import ./companies
 import ./deciding
 import ./desk
+import ./hearing
 import ./people
 import ./requests
 import ./reset
@@ -26,6 +27,7 @@ pub fn add(edit router: backend.Router) {
   companies.add_routes(edit router)
   deciding.add_routes(edit router)
   desk.add_routes(edit router)
+  hearing.add_routes(edit router)
   people.add_routes(edit router)
   requests.add_routes(edit router)
   reset.add_routes(edit router)

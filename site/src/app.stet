@@ -7,6 +7,7 @@ import ./account_screen
 import ./ask_screen
 import ./companies_screen
 import ./desk_screen
+import ./hearing_screen
 import ./home_screen
 import ./our_requests_screen
 import ./people_screen

@@ -1,0 +1,96 @@
+// One request, as a manager sees it: who asked and why, and what has been decided so far.
+import avatar { Avatar }
+import widgets/relative_time { RelativeTime }
+import ../../src/desk { Entry, Ruling }
+import ../../src/hearing { Voice }
+import ./layout { Shell }
+import ./manager_views { PrivateReasoning }
+import ./record_views { RecordItem }
+import ./standing_views { ConditionPanel, StatusBadge, companies_text }
+
+view HearingScreen(id: Text) at "/desk/{id}" in Shell {
+  live heard = await Server.hearing.open(id)
+  live entry = @heard.entry
+  live ask_count = @heard.voices.sum(voice => voice.asks.size)
+
+  <title>{@entry.title}</title>
+  <header>
+    <hgroup>
+      <h1>{@entry.title}</h1>
+      <p>
+        "Asked {@ask_count.with_noun("time", "times")}, by {companies_text(@entry.standing.company_count)}"
+      </p>
+    </hgroup>
+    <StatusBadge status={@entry.standing.status}/>
+  </header>
+  <ConditionPanel standing={@entry.standing}/>
+  <div class="two-columns">
+    <div class="stack loose">
+      if not @heard.rulings.is_empty() {
+        <section class="stack">
+          <h2>"The record"</h2>
+          <ol class="record">
+            for ruling in @heard.rulings.reversed() {
+              <RulingItem ruling={ruling} targets={@heard.targets}/>
+            }
+          </ol>
+        </section>
+      }
+      <section class="stack">
+        <h2>"Who asked, and why"</h2>
+        <ul class="asks">
+          for voice in @heard.voices { <VoiceItem voice={voice} title={@entry.title}/> }
+        </ul>
+      </section>
+      if not @heard.duplicates.is_empty() { <Duplicates entries={@heard.duplicates}/> }
+    </div>
+  </div>
+}
+
+view RulingItem(ruling: Ruling, targets: [Entry]) {
+  <RecordItem
+    outcome={ruling.outcome}
+    at={ruling.decided_at}
+    note="by {ruling.manager}, when {companies_text(ruling.company_count)} had asked"
+  >
+    if ruling.outcome is :joined(id) and targets.first_where(it => it.id == id) is some(target) {
+      <p>"A duplicate of " <a href="/desk/{id}">{target.title}</a></p>
+    }
+    <PrivateReasoning text={ruling.reasoning}/>
+  </RecordItem>
+}
+
+view VoiceItem(voice: Voice, title: Str) {
+  <li class="voice">
+    <Avatar name={voice.company}/>
+    <h3>{voice.company}</h3>
+    for ask in voice.asks {
+      <div>
+        <p class="byline">
+          <strong>{ask.author}</strong>
+          <RelativeTime at={ask.asked_at} is_past={true}/>
+          if ask.is_edited { <span>"edited"</span> }
+          if ask.title != title { <q>{ask.title}</q> }
+        </p>
+        <p class="written">{ask.reason}</p>
+      </div>
+    }
+  </li>
+}
+
+view Duplicates(entries: [Entry]) {
+  <section class="stack tight" id="duplicates">
+    <h2>"Joined to this"</h2>
+    <p class="muted">
+      "If one isn't really a duplicate, open it and give it a decision of its own."
+    </p>
+    <ul class="list">
+      for entry in entries {
+        <li class="entry">
+          <div><a href="/desk/{entry.id}">{entry.title}</a></div>
+          <span class="muted">{companies_text(entry.standing.company_count)}</span>
+        </li>
+      }
+    </ul>
+  </section>
+}

@@ -1,0 +1,58 @@
+// All that a manager needs to decide one request.
+import server/backend { Now, Staff }
+import ./access
+import ./cases { Case }
+import ./desk { Entry, Ruling }
+import ./records { Ask }
+import ./state { State }
+
+pub data HeardAsk {
+  key id: Text,
+  author: Text,
+  title: Text,
+  reason: Text,
+  asked_at: Moment,
+  is_edited: Bool,
+}
+
+// A company that asked, with what each of its people said.
+pub data Voice { key company_id: Text, company: Text, asks: List<HeardAsk> }
+
+// `rulings` has the oldest first. `duplicates` are joined to this request, and `targets` are those
+// that it has ever been joined to.
+pub data Hearing {
+  entry: Entry,
+  voices: List<Voice>,
+  rulings: List<Ruling>,
+  duplicates: List<Entry>,
+  targets: List<Entry>,
+}
+
+export query open(manager: Staff, db: State, now: Now, id: Text) -> Hearing {
+  case = cases.headed_by(db, id)
+  decisions = case.request.decisions
+  target_ids = Set.of(decisions.filter_map(decision => decision.joined_to())).into_list()
+  Hearing {
+    entry: desk.entry_for(manager, db, case, now),
+    voices: case.company_ids().map(company_id => voice_of(manager, db, case, company_id)),
+    rulings: List.filled_by(
+      decisions.size,
+      position => desk.ruling_at(manager, db, case, position),
+    ),
+    duplicates: entries_for(manager, db, cases.duplicates_of(db, id), now),
+    targets: entries_for(manager, db, target_ids, now),
+  }
+}
+
+fn entries_for(manager: Staff, db: State, ids: [Text], now: Moment) -> List<Entry> {
+  ids.map(id => desk.entry_for(manager, db, cases.headed_by(db, id), now))
+}
+
+fn voice_of(manager: Staff, db: State, case: Case, company_id: Str) -> Voice {
+  asks = case.asks.filter(filed => filed.row.owner == company_id).map(filed => {
+    Ask { author_id, title, reason, asked_at, is_edited } = access.open(manager, filed.row)
+    HeardAsk { id: filed.id, author: db.name_of(author_id), title, reason, asked_at, is_edited }
+  })
+
+  Voice { company_id, company: access.company_name(manager, db, company_id), asks }
+}
