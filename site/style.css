@@ -52,6 +52,8 @@ h1, h2, h3 { overflow-wrap: anywhere }
 /* Forms */
 textarea { min-height: 5.5rem }
 .field { display: grid; gap: .3rem; align-content: start }
+.decision fieldset { padding: 0; border: 0 }
+.condition-fields { display: grid; gap: 1rem; grid-template-columns: repeat(auto-fit, minmax(13.5rem, 1fr)) }
 .short-form { max-width: 28rem }
 
 /* Tables */

@@ -1,10 +1,10 @@
 import test_tabs { css }
-import server/scenarios { wait }
+import server/scenarios { becomes_true, wait }
 import ../share/conditions { Condition }
 import ./account { signed_in }
 import ./asking { ask_for }
 import ./companies { customer }
-import ./deciding { accept_as, join_to, postpone_until }
+import ./deciding { accept_as, join_to, postpone_until, standing }
 import ./main { play }
 import ./people { invited }
 
@@ -43,5 +43,79 @@ test "a customer can't open the desk, or the hearing of their own request" with 
     expect ann.send(Server.hearing.open(ask_for(ann, "Export"))) fails e and e.kind is :forbidden
     expect ann.send(Server.desk.queue()) fails e and e.kind is :forbidden
     expect ann.send(Server.desk.list()) fails e and e.kind is :forbidden
+  })
+}
+
+// ## The form
+
+test "a manager is told what's wrong with a condition, and then postpones once"
+    with scenarios, test_tabs {
+  play(() => {
+    (mia, id) = (signed_in("admin"), ask_for(customer("ann@acme"), "Export for Acme"))
+    tab = mia.open_tab("/desk/{id}")
+    tab.type("Your reasoning", "Too costly")
+    tab.click("Postpone it")
+    expect tab.has_text(css("form"), "Choose a date, a number of companies, or both.")
+    tab.type("Or until this date", "2027-02-27")
+    tab.click("Postpone it")
+    expect tab.is_visible("Choose a date after today, which is 2027-03-01 in UTC.")
+    tab.type("Or until this date", "2027-03-11")
+    tab.type("Until this many companies ask", "4")
+    tab.click("Postpone it")
+    expect tab.is_visible("This names acme, and every customer would see it. Reword it.")
+
+    tab.type("Public title", "Export")
+    tab.set_network(:lost_reply(1))
+    tab.click("Postpone it")
+    wait(45s)
+    expect tab.texts(css("h1")) == ["Export"] and tab.count(css(".record > li")) == 1
+    expect tab.texts(css(".meter :is(strong, small)"))
+      == ["1 of 4 companies", "3 more to go", "Mar 11, 2027", "10 days to go"]
+    expect tab.value("Your reasoning") == "" and tab.value("Public title") == "Export"
+  })
+}
+
+test "a manager sees what a join would do, makes it, and takes it back" with scenarios, test_tabs {
+  play(() => {
+    (mia, ann, bo) = (signed_in("admin"), customer("ann@acme"), customer("bo@birch"))
+    (_, id, duplicate) =
+      (ask_for(ann, "Themes"), ask_for(ann, "Export"), ask_for(bo, "CSV exports"))
+    join_to(mia, ask_for(ann, "Download"), duplicate)
+    postpone_until(mia, id, Condition { companies: 2 })
+
+    tab = mia.open_tab("/desk/{duplicate}")
+    tab.type("Your reasoning", "The same")
+    tab.click("Join")
+    tab.click("Join them")
+    expect tab.is_visible("Choose the request that this one duplicates.")
+    tab.press_in("It's a duplicate of", "arrowdown")
+    expect tab.texts(css("[role=option] > span:first-child")) == ["Export", "Themes"]
+    tab.press("enter")
+    expect tab.is_visible("Together, 2 companies will have asked. Its condition will be met.")
+    tab.click("Join them")
+    expect standing(mia, id).status is :due
+
+    tab.click("Accept")
+    tab.type("Your reasoning", "It's smaller than the other")
+    tab.click("Accept it")
+    expect tab.texts(css(".record strong")) == ["Accepted", "Joined"]
+    expect standing(mia, id).company_count == 1 and standing(mia, duplicate).company_count == 2
+  })
+}
+
+test "a manager doesn't replace a colleague's new decision unawares" with scenarios, test_tabs {
+  play(() => {
+    (mia, id) = (signed_in("admin"), ask_for(customer("ann@acme"), "Export"))
+    tab = invited("max", :manager).0.open_tab("/desk/{id}")
+    tab.type("Until this many companies ask", "9")
+    tab.type("Your reasoning", "Niche")
+    postpone_until(mia, id, Condition { companies: 3 })
+    expect becomes_true(5s, () => tab.is_visible("1 of 3 companies"))
+    wait(1s)
+
+    tab.click("Postpone it")
+    expect tab.has_text(css("body"), "has changed since") and tab.is_visible("1 of 3 companies")
+    tab.click("Postpone it")
+    expect tab.is_visible("1 of 9 companies") and tab.count(css(".record > li")) == 2
   })
 }

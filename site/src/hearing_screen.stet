@@ -3,6 +3,7 @@ import avatar { Avatar }
 import widgets/relative_time { RelativeTime }
 import ../../src/desk { Entry, Ruling }
 import ../../src/hearing { Voice }
+import ./decision_form { DecisionForm }
 import ./layout { Shell }
 import ./manager_views { PrivateReasoning }
 import ./record_views { RecordItem }
@@ -10,6 +11,7 @@ import ./standing_views { ConditionPanel, StatusBadge, companies_text }
 
 view HearingScreen(id: Text) at "/desk/{id}" in Shell {
   live heard = await Server.hearing.open(id)
+  live entries = await Server.desk.list()
   live entry = @heard.entry
   live ask_count = @heard.voices.sum(voice => voice.asks.size)
 
@@ -44,6 +46,7 @@ view HearingScreen(id: Text) at "/desk/{id}" in Shell {
       </section>
       if not @heard.duplicates.is_empty() { <Duplicates entries={@heard.duplicates}/> }
     </div>
+    <DecisionForm entry={@entry} others={@entries.filter(other => other.id != id)}/>
   </div>
 }
 

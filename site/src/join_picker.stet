@@ -1,0 +1,50 @@
+// Finds the request that another duplicates, and says what joining them would do.
+import text_search
+import widgets/combobox { Combobox }
+import ../../share/conditions { different_companies }
+import ../../share/wording
+import ../../src/desk { Entry }
+import ./standing_views { StatusBadge, companies_text, condition_text }
+
+const max_options = 50
+
+// `on.pick` gets none when the manager types over their choice.
+pub view JoinPicker(entry: Entry, others: [Entry], target: Entry?, on.pick: Text?) {
+  var typed = ""
+  live likeliest_first = others.sorted_by(other => -wording.likeness(entry.title, other.title))
+  live matches = @likeliest_first.filter(other => text_search.contains(other.title, @typed))
+
+  <div class="field">
+    <label for="join-target">"It's a duplicate of"</label>
+    <Combobox
+      id="join-target"
+      placeholder="Search, or pick from the likeliest"
+      text={target?.title else @typed}
+      options={@matches[..min(@matches.size, max_options)]}
+      mode={:auto_highlight}
+      on.input={
+        @typed = value
+        on.pick(none)
+      }
+      on.pick={
+        @typed = ""
+        on.pick(value.id)
+      }
+    >
+      view row(other) {
+        <span>{other.title}</span>
+        <span class="end"><StatusBadge status={other.standing.status}/></span>
+      }
+    </Combobox>
+  </div>
+  if target is some(other) { <p class="alert" role="status">{preview(entry, other)}</p> }
+}
+
+// No two companies have the same name, so their names can be counted.
+fn preview(entry: Entry, target: Entry) -> Text {
+  count = different_companies(entry.companies + target.companies).size
+  together = "Together, {companies_text(count)} will have asked."
+  wait = target.standing.wait else return together
+  if wait.condition.is_met(wait.today, count) { return "{together} Its condition will be met." }
+  "{together} Its condition stays: {condition_text(wait.condition)}."
+}
