@@ -31,7 +31,7 @@ export mutation accept(
 ) {
   case = unchanged_case(db, seen)
   check_names_nobody(manager, db, case, notice)
-  record(edit db, tx, case, :accepted(notice), reasoning)
+  record(edit db, tx, case, :accepted, notice, reasoning)
 }
 
 export mutation postpone(
@@ -46,7 +46,7 @@ export mutation postpone(
   case = unchanged_case(db, seen)
   check_not_met(condition, time.date(tx.now), case.company_ids().size)
   check_names_nobody(manager, db, case, notice)
-  record(edit db, tx, case, :postponed(notice, condition), reasoning)
+  record(edit db, tx, case, :postponed(condition), notice, reasoning)
 }
 
 export mutation join(
@@ -68,7 +68,7 @@ export mutation join(
     revision_of(target),
     "The other request has just changed. Look at it again before you join them.",
   )
-  record(edit db, tx, case, :joined(target.id), reasoning)
+  record(edit db, tx, case, :joined(target.id), none, reasoning)
 }
 
 fn unchanged_case(db: State, seen: Seen<Revision>) -> Case {
@@ -103,11 +103,19 @@ fn check_names_nobody(manager: Staff, db: State, case: Case, notice: Notice) {
   }
 }
 
-fn record(edit db: State, tx: Tx, case: Case, outcome: Outcome, reasoning: Reason) {
+fn record(
+  edit db: State,
+  tx: Tx,
+  case: Case,
+  outcome: Outcome,
+  notice: Notice?,
+  reasoning: Reason,
+) {
   var request = copy case.request
   db.reasonings.insert((case.id, request.decisions.size), Private(state.managers, reasoning))
   request.decisions.push(Decision {
     outcome,
+    notice,
     manager_id: tx.user_id,
     decided_at: tx.now,
     company_count: case.company_ids().size,

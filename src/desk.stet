@@ -20,6 +20,7 @@ pub data Entry {
 pub data Ruling {
   key position: Int,
   outcome: Outcome,
+  message: Text,
   manager: Text,
   decided_at: Moment,
   company_count: Int,
@@ -79,6 +80,7 @@ pub fn ruling_at(manager: Staff, db: State, case: Case, position: Int) -> Ruling
   Ruling {
     position,
     outcome: decision.outcome,
+    message: decision.notice?.message else "",
     manager: db.name_of(decision.manager_id),
     decided_at: decision.decided_at,
     company_count: decision.company_count,

@@ -30,17 +30,17 @@ pub data Ask {
 // What a manager tells the customers. Every one of them can read it.
 pub data Notice { title: Title, message: Message }
 
-pub type Outcome = accepted(Notice) | postponed(Notice, Condition) | joined(request_id: Text)
+pub type Outcome = accepted | postponed(Condition) | joined(request_id: Text)
 
-// `company_count` is how many companies had asked at the time.
-pub data Decision { outcome: Outcome, manager_id: Text, decided_at: Moment, company_count: Int }
-
-pub fn Decision.notice(self) -> Notice? {
-  match @outcome {
-    :accepted(notice) | :postponed(notice, _) => notice
-    :joined(_) => none
-  }
-}
+// `company_count` is how many companies had asked at the time. A join has no notice, since
+// customers are shown the other request's.
+pub data Decision {
+  outcome: Outcome,
+  notice: Notice?,
+  manager_id: Text,
+  decided_at: Moment,
+  company_count: Int,
+} where (notice is none) == (outcome is :joined(_))
 
 pub fn Decision.joined_to(self) -> Text? {
   if @outcome is :joined(id) { id } else { none }
@@ -54,5 +54,5 @@ pub fn Request.joined_to(self) -> Text? { @decisions.last()?.joined_to() }
 
 // Returns the title that a manager last gave it.
 pub fn Request.public_title(self) -> Title? {
-  @decisions.filter_map(decision => decision.notice()).last()?.title
+  @decisions.filter_map(decision => decision.notice).last()?.title
 }

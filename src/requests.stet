@@ -3,15 +3,27 @@
 import server/backend { Now, User }
 import ./access { Viewer }
 import ./cases { Case }
+import ./records { Outcome, Request }
 import ./standing { Standing }
 import ./state { State }
 
 pub data Summary { key id: Text, title: Text, standing: Standing, is_ours: Bool }
 
-// What the viewer or one of their colleagues wrote.
-pub data OurAsk { key id: Text, author: Text, reason: Text, asked_at: Moment }
+// What the viewer or one of their colleagues wrote. If they asked for a duplicate, `joined_at` is
+// when that was joined.
+pub data OurAsk {
+  key id: Text,
+  author: Text,
+  title: Text,
+  reason: Text,
+  asked_at: Moment,
+  joined_at: Moment?,
+}
 
-pub data Details { summary: Summary, our_asks: List<OurAsk> }
+pub data PublicDecision { outcome: Outcome, message: Text, decided_at: Moment, company_count: Int }
+
+// `decisions` has the newest first.
+pub data Details { summary: Summary, our_asks: List<OurAsk>, decisions: List<PublicDecision> }
 
 // Lists what the user's company has asked for, newest first.
 export query ours(user: User, db: State, now: Now) -> List<Summary> {
@@ -24,7 +36,7 @@ export query ours(user: User, db: State, now: Now) -> List<Summary> {
 export query details(user: User, db: State, now: Now, id: Text) -> Details {
   (viewer, case) = (access.viewer(db, user), cases.containing(db, id))
   summary = summarize(viewer, case, now) else fail cases.no_such_request()
-  Details { summary, our_asks: our_asks(db, viewer, case) }
+  Details { summary, our_asks: our_asks(db, viewer, case), decisions: public_record(case.request) }
 }
 
 fn summarize(viewer: Viewer, case: Case, now: Moment) -> Summary? {
@@ -42,8 +54,31 @@ fn our_asks(db: State, viewer: Viewer, case: Case) -> List<OurAsk> {
     some(OurAsk {
       id: filed.id,
       author: db.name_of(ask.author_id),
+      title: ask.title,
       reason: ask.reason,
       asked_at: ask.asked_at,
+      joined_at: joined_at(db, filed.request_id),
     })
   })
+}
+
+fn joined_at(db: State, request_id: Str) -> Moment? {
+  request = try db.requests.get(request_id)
+  if request.joined_to() is none { none } else { request.decisions.last()?.decided_at }
+}
+
+// Only the newest message is shown, so that a manager who has said too much can take it back.
+fn public_record(request: Request) -> List<PublicDecision> {
+  var shown = List<PublicDecision>()
+  for decision in reverse request.decisions {
+    notice = decision.notice else continue
+    shown.push(PublicDecision {
+      outcome: decision.outcome,
+      message: if shown.is_empty() { notice.message } else { "" },
+      decided_at: decision.decided_at,
+      company_count: decision.company_count,
+    })
+  }
+
+  shown
 }

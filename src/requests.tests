@@ -1,9 +1,12 @@
 // The customers' screens.
 import calls { Seen }
-import test_tabs { css, open_tab }
+import test_tabs { BrowserTab, css, open_tab }
 import server/scenarios { becomes_true, wait }
+import ../share/conditions { Condition }
 import ./account { join_by_form, signed_in }
+import ./asking { ask_for }
 import ./companies { add_company, customer }
+import ./deciding { accept_as, join_to, march, postpone_until }
 import ./main { play }
 import ./people { person_named }
 
@@ -35,5 +38,68 @@ test "a customer has to say why, and their request is then sent once" with scena
     tab.click("Our requests")
     expect tab.texts(css(".request-card :is(h3, p, .badge)"))
       == ["Export", "Asked by 1 company", "Not yet heard"]
+  })
+}
+
+fn bar(tab: BrowserTab, label: Str) -> Text {
+  progress = css("progress[aria-label='{label}']")
+  "{tab.attribute(progress, "value") else ""}/{tab.attribute(progress, "max") else ""}"
+}
+
+test "a customer sees the condition, and the progress toward it" with scenarios, test_tabs {
+  play(() => {
+    (mia, ann) = (signed_in("admin"), customer("ann@acme"))
+    id = ask_for(ann, "Export")
+    postpone_until(mia, id, Condition { date: march(11), companies: 5 })
+    for name in ["al@acme", "bo@birch"] { join_to(mia, ask_for(customer(name), "CSV"), id) }
+    wait(72h)
+
+    tab = ann.open_tab(if each(true, false) { "/requests" } else { "/requests/{id}" })
+    expect tab.texts(css(".condition :is(p, strong, small)")) == [
+      "Heard again on Mar 11, 2027, or sooner if 5 different companies ask",
+      "2 of 5 companies",
+      "3 more to go",
+      "Mar 11, 2027",
+      "7 days to go",
+    ]
+    expect bar(tab, "2 of 5 companies") == "2/5" and bar(tab, "Mar 11, 2027") == "3/10"
+  })
+}
+
+test "a customer sees every decision, but only the newest message" with scenarios, test_tabs {
+  play(() => {
+    (mia, ann) = (signed_in("admin"), customer("ann@acme"))
+    id = ask_for(ann, "Export")
+    postpone_until(mia, id, Condition { companies: 4 })
+    accept_as(mia, id, "Export", "Our biggest customer wants it")
+    accept_as(mia, id, "Export to CSV", "Coming in May")
+
+    tab = ann.open_tab("/requests/{id}")
+    expect tab.texts(css("h1, .badge")) == ["Export to CSV", "Accepted"]
+      and tab.count(css(".meter")) == 0
+    expect tab.texts(css(".record :is(strong, .terms, .written)")) == [
+      "Accepted",
+      "Coming in May",
+      "Accepted",
+      "Postponed",
+      "Heard again once 4 different companies have asked",
+    ]
+  })
+}
+
+test "a duplicate follows the other request, without its asker's words" with scenarios, test_tabs {
+  play(() => {
+    (mia, bo) = (signed_in("admin"), customer("bo@birch"))
+    (id, duplicate) = (ask_for(customer("ann@acme"), "Export for Acme"), ask_for(bo, "CSV"))
+    join_to(mia, duplicate, id)
+
+    tab = bo.open_tab("/requests/{duplicate}")
+    expect tab.texts(css("h1")) == ["CSV"] and tab.texts(css(".asks strong")) == ["bo"]
+    expect tab.is_visible("Asked as “CSV”, and joined as a duplicate on Mar 1, 2027.")
+    postpone_until(mia, id, Condition { companies: 3 })
+    expect becomes_true(
+      5s,
+      () => tab.texts(css("h1, .meter strong")) == ["Export", "2 of 3 companies"],
+    )
   })
 }

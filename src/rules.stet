@@ -44,7 +44,7 @@ pub fn decisions_are_signed(before: State, after: State, tx: Tx) -> Bool {
 
 pub fn conditions_start_unmet(before: State, after: State) -> Bool {
   all_new_decisions(before, after, decision => {
-    :postponed(_, condition) = decision.outcome else return true
+    :postponed(condition) = decision.outcome else return true
     not condition.is_met(time.date(decision.decided_at), decision.company_count)
   })
 }

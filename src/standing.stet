@@ -15,7 +15,7 @@ pub data Standing { status: Status, company_count: Int, wait: Wait? = none }
 pub fn standing_of(request: Request, today: Date, company_count: Int) -> Standing {
   claim result.company_count == company_count
   claim (result.status is :undecided) == request.decisions.is_empty()
-  claim if request.decisions.last() is some(last) and last.outcome is :postponed(_, condition) {
+  claim if request.decisions.last() is some(last) and last.outcome is :postponed(condition) {
     result.wait?.condition == condition
       and result.status
         == (if condition.is_met(today, company_count) { Status.due } else { Status.postponed })
@@ -25,9 +25,9 @@ pub fn standing_of(request: Request, today: Date, company_count: Int) -> Standin
 
   decision = request.decisions.last() else return Standing { status: :undecided, company_count }
   match decision.outcome {
-    :accepted(_) => Standing { status: :accepted, company_count }
+    :accepted => Standing { status: :accepted, company_count }
     :joined(_) => Standing { status: :joined, company_count }
-    :postponed(_, condition) => Standing {
+    :postponed(condition) => Standing {
       status: if condition.is_met(today, company_count) { :due } else { :postponed },
       company_count,
       wait: Wait { condition, since: time.date(decision.decided_at), today },

@@ -4,8 +4,6 @@ import time
 import ../share/conditions { Condition }
 import ./records { Decision, Notice, Outcome }
 
-const notice = Notice { title: "Export", message: "" }
-
 // Ann and Al work at Acme, and Bo at Birch. Ann has asked for "export", which is postponed, and
 // "csv" is joined to it. "fresh" has had no decision.
 fn sample_state() -> State {
@@ -28,10 +26,11 @@ fn put_ask(edit db: State, id: Str, company_id: Str, ask: Ask) {
   db.asks.put(("export", id), Private(company_id, ask))
 }
 
-fn until_companies(count: Int) -> Outcome { :postponed(notice, Condition { companies: count }) }
+fn until_companies(count: Int) -> Outcome { :postponed(Condition { companies: count }) }
 
 fn by_mia(outcome: Outcome) -> Decision {
-  Decision { outcome, manager_id: "mia", decided_at: Moment.epoch(), company_count: 2 }
+  notice = if outcome is :joined(_) { none } else { some(Notice { title: "Export", message: "" }) }
+  Decision { outcome, notice, manager_id: "mia", decided_at: Moment.epoch(), company_count: 2 }
 }
 
 fn decide(edit db: State, id: Str, decision: Decision) {
@@ -111,7 +110,7 @@ test "a decision and its reasoning are never changed or removed" {
 }
 
 test "only a manager decides, in their own name and with their reasoning" {
-  accepted = by_mia(:accepted(notice))
+  accepted = by_mia(:accepted)
   by_ann = Decision { ..accepted, manager_id: "ann" }
   misdated = Decision { ..accepted, decided_at: Moment.epoch() + 1h }
   expect is_allowed("mia", db => decide(edit db, "fresh", accepted))
@@ -121,7 +120,7 @@ test "only a manager decides, in their own name and with their reasoning" {
 }
 
 test "a condition isn't already met when it's set" {
-  until_today = Outcome.postponed(notice, Condition { date: time.date(Moment.epoch()) })
+  until_today = Outcome.postponed(Condition { date: time.date(Moment.epoch()) })
   expect not is_allowed("mia", db => decide(edit db, "fresh", by_mia(until_today)))
   expect not is_allowed("mia", db => decide(edit db, "fresh", by_mia(until_companies(2))))
 }

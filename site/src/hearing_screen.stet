@@ -53,6 +53,7 @@ view HearingScreen(id: Text) at "/desk/{id}" in Shell {
 view RulingItem(ruling: Ruling, targets: [Entry]) {
   <RecordItem
     outcome={ruling.outcome}
+    message={ruling.message}
     at={ruling.decided_at}
     note="by {ruling.manager}, when {companies_text(ruling.company_count)} had asked"
   >

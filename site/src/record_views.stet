@@ -1,26 +1,23 @@
 // A decision in a request's record.
 import icons { Icon }
 import locale
-import ../../src/records { Notice, Outcome }
+import ../../src/records { Outcome }
 import ./standing_views { condition_text }
 
 // Draws what everyone may see of a decision, and then its children.
-pub view RecordItem(outcome: Outcome, at: Moment, note: Str, children: view()) {
+pub view RecordItem(outcome: Outcome, message: Str, at: Moment, note: Str, children: view()) {
   live byline = "{locale.moment_date(at)}, {note}"
 
   <li>
     match outcome {
-      :accepted(notice) => {
-        <Heading label="Accepted" byline={@byline}><Icon name={icons.check}/></Heading>
-        <Message notice={notice}/>
-      }
-      :postponed(notice, condition) => {
+      :accepted => <Heading label="Accepted" byline={@byline}><Icon name={icons.check}/></Heading>
+      :postponed(condition) => {
         <Heading label="Postponed" byline={@byline}><Icon name={icons.hourglass}/></Heading>
         <p class="terms">{condition_text(condition)}</p>
-        <Message notice={notice}/>
       }
       :joined(_) => <Heading label="Joined" byline={@byline}><Icon name={icons.merge}/></Heading>
     }
+    if not message.is_blank() { <p class="written">{message}</p> }
     children()
   </li>
 }
@@ -28,8 +25,4 @@ pub view RecordItem(outcome: Outcome, at: Moment, note: Str, children: view()) {
 view Heading(label: Str, byline: Str, children: view()) {
   <span class="marker">children()</span>
   <p class="byline"><strong>{label}</strong><span>{byline}</span></p>
-}
-
-view Message(notice: Notice) {
-  if not notice.message.is_blank() { <p class="written">{notice.message}</p> }
 }

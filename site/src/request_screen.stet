@@ -1,9 +1,11 @@
 // One request, as a customer sees it.
 import avatar { Avatar }
+import locale
 import widgets/relative_time { RelativeTime }
 import ../../src/requests { OurAsk }
 import ../../src/standing { Status }
 import ./layout { Shell }
+import ./record_views { RecordItem }
 import ./standing_views { ConditionPanel, StatusBadge, companies_text }
 
 table what_is_next(status: Status) -> Str {
@@ -34,6 +36,22 @@ view RequestScreen(id: Text) at "/requests/{id}" in Shell {
         for ask in @details.our_asks { <OurAskItem ask={ask}/> }
       </ul>
     </section>
+    <section class="stack">
+      <h2>"The record"</h2>
+      if @details.decisions.is_empty() {
+        <p class="empty">"Each decision will be recorded here."</p>
+      }
+      <ol class="record">
+        for i, decision in @details.decisions key i {
+          <RecordItem
+            outcome={decision.outcome}
+            message={decision.message}
+            at={decision.decided_at}
+            note="when {companies_text(decision.company_count)} had asked"
+          />
+        }
+      </ol>
+    </section>
   </div>
 }
 
@@ -44,5 +62,10 @@ view OurAskItem(ask: OurAsk) {
       <strong>{ask.author}</strong><RelativeTime at={ask.asked_at} is_past={true}/>
     </p>
     <p class="written">{ask.reason}</p>
+    if ask.joined_at is some(at) {
+      <small class="muted">
+        "Asked as “{ask.title}”, and joined as a duplicate on {locale.moment_date(at)}."
+      </small>
+    }
   </li>
 }
