@@ -23,7 +23,9 @@ h1, h2, h3 { overflow-wrap: anywhere }
 
 /* Requests */
 .cards { display: grid; gap: 1rem; padding: 0; list-style: none }
-.request-card { display: grid; gap: .9rem }
+.tiles { grid-template-columns: repeat(auto-fill, minmax(min(24rem, 100%), 1fr)) }
+.search { width: 16rem }
+.request-card { display: grid; align-content: start; gap: .9rem }
 .request-card > header { display: flex; justify-content: space-between; align-items: start; gap: 1rem }
 .request-card h3 { font-family: var(--font-heading); font-size: 1.25rem }
 .request-card h3 a { color: inherit; text-decoration: none }

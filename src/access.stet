@@ -11,14 +11,14 @@ import ./state { State }
 
 // Someone who may use the customers' screens. A manager has no company, and so sees there just what
 // any customer could. Only this module can make one.
-pub check Viewer { company_id: Text? }
+pub check Viewer { id: Text, company_id: Text? }
 
 // Returns none for someone who is waiting to be placed.
 pub fn find_viewer(db: State, user: User) -> Viewer? {
   claim if result?.company_id is some(id) { db.placements.get(user.id) == id }
 
-  if user.role >= Role.manager.rank() { return Viewer { company_id: none } }
-  Viewer { company_id: try db.placements.get(user.id) }
+  if user.role >= Role.manager.rank() { return Viewer { id: user.id, company_id: none } }
+  Viewer { id: user.id, company_id: try db.placements.get(user.id) }
 }
 
 pub fn viewer(db: State, user: User) -> Viewer {
@@ -45,6 +45,11 @@ pub fn Viewer.company_name(self, db: State) -> Text? {
 pub fn Viewer.title_of(self, case: Case) -> Title? {
   if case.request.public_title() is some(title) { return title }
   case.asks.filter_map(ask => @own(ask.row)).first()?.title
+}
+
+// A customer may add their voice to a case once.
+pub fn Viewer.may_second(self, case: Case) -> Bool {
+  @company_id is not none and not case.asks.any(ask => @own(ask.row)?.author_id == @id)
 }
 
 // ## Managers

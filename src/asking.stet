@@ -1,7 +1,9 @@
 // What customers write.
+import calls { Seen }
 import server/backend { Tx, User }
 import server/private_rows { Private }
 import ./access
+import ./cases
 import ./records { Ask, Reason, Request, Title }
 import ./state { State }
 
@@ -19,4 +21,25 @@ export mutation submit(
   ask = Ask { author_id: tx.user_id, title, reason, asked_at: tx.now }
   db.asks.insert((id, tx.new_id()), Private(company_id, ask))
   id
+}
+
+// What a customer was looking at when they said that they need it too.
+pub data Subject { id: Text, title: Text }
+
+// Adds the user's voice to a request that someone else has made.
+export mutation second(
+  user: User,
+  edit db: State,
+  edit tx: Tx,
+  seen: Seen<Subject>,
+  reason: Reason,
+) {
+  viewer = access.viewer(db, user)
+  company_id = viewer.company_to_ask_for()
+  case = cases.containing(db, seen.value.id)
+  title = viewer.title_of(case) else fail cases.no_such_request()
+  seen.check_unchanged(Subject { id: case.id, title })
+  if not viewer.may_second(case) { fail calls.invalid("You've already asked for this.") }
+  ask = Ask { author_id: tx.user_id, title, reason, asked_at: tx.now }
+  db.asks.insert((case.id, tx.new_id()), Private(company_id, ask))
 }

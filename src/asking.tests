@@ -1,12 +1,19 @@
+import tasks
 import server/scenarios { TestClient, anonymous, kill, start }
+import ../share/conditions { Condition }
 import ./account { joined, signed_in }
 import ./companies { customer }
+import ./deciding { accept_as, join_to, postpone_until, standing }
 import ./main { play }
 import ./requests
 
 // Asks for something new, and returns the request's id.
 pub fn ask_for(asker: TestClient, title: Str, reason: Str = "It would save us time.") -> Text {
   asker.send(Server.asking.submit(title, reason))
+}
+
+pub fn seconding(id: Str, title: Str = "Export", reason: Str = "Us too.") -> calls.ExportCall<()> {
+  Server.asking.second(Seen.of(Subject { id, title }), reason)
 }
 
 test "an undecided request is seen by its own company, and by no other" with scenarios {
@@ -40,5 +47,42 @@ test "a request is saved once, even if it's sent again after the server is kille
     start([])
     expect ask_for(same_call, "Export") == id
     expect ann.send(Server.requests.ours()).size == 1
+  })
+}
+
+test "five people from three companies ask at once, and count as three" with scenarios {
+  play(() => {
+    (mia, id) = (signed_in("admin"), ask_for(customer("ann@acme"), "Export"))
+    postpone_until(mia, id, Condition { companies: 4 })
+    askers = ["al@acme", "bo@birch", "bea@birch", "cy@cove", "cat@cove"].map(name => customer(name))
+    replies = simulate(only: [], () => tasks.map_index(5, i => askers[i].post_call(seconding(id))))
+    expect replies.all(reply => reply.status() == 200)
+    expect standing(mia, id).company_count == 3 and standing(mia, id).status is :postponed
+  })
+}
+
+test "nobody seconds what they can't see, or what they've already asked for" with scenarios {
+  play(() => {
+    (mia, ann, bo) = (signed_in("admin"), customer("ann@acme"), customer("bo@birch"))
+    id = ask_for(ann, "Export")
+    expect bo.send(seconding(id)) fails e and e.kind is :not_found
+    postpone_until(mia, id, Condition { companies: 4 })
+    join_to(mia, ask_for(bo, "CSV"), id)
+    for asker in [ann, bo] {
+      expect asker.send(seconding(id)) fails e and e.message == "You've already asked for this."
+    }
+
+    for outsider in [mia, joined("zoe")] {
+      expect outsider.send(seconding(id)) fails e and e.kind is :forbidden
+    }
+  })
+}
+
+test "nobody seconds a request that has become something else since they looked" with scenarios {
+  play(() => {
+    (mia, id) = (signed_in("admin"), ask_for(customer("ann@acme"), "Export"))
+    accept_as(mia, id, "Export, for a fee")
+    expect customer("bo@birch").send(seconding(id, "Export")) fails e
+      and e.code == "changed_elsewhere"
   })
 }

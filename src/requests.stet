@@ -23,7 +23,12 @@ pub data OurAsk {
 pub data PublicDecision { outcome: Outcome, message: Text, decided_at: Moment, company_count: Int }
 
 // `decisions` has the newest first.
-pub data Details { summary: Summary, our_asks: List<OurAsk>, decisions: List<PublicDecision> }
+pub data Details {
+  summary: Summary,
+  our_asks: List<OurAsk>,
+  decisions: List<PublicDecision>,
+  may_second: Bool,
+}
 
 // Lists what the user's company has asked for, newest first.
 export query ours(user: User, db: State, now: Now) -> List<Summary> {
@@ -32,11 +37,25 @@ export query ours(user: User, db: State, now: Now) -> List<Summary> {
   visible.filter(summary => summary.is_ours).reversed()
 }
 
+// Lists what has been accepted or postponed, with the most widely wanted first.
+export query board(user: User, db: State, now: Now) -> List<Summary> {
+  viewer = access.viewer(db, user)
+  published = cases.all(db).filter(case => case.request.public_title() is not none)
+  published
+    .filter_map(case => summarize(viewer, case, now))
+    .sorted_by(it => -it.standing.company_count)
+}
+
 // A request that has been joined to another is shown as that one.
 export query details(user: User, db: State, now: Now, id: Text) -> Details {
   (viewer, case) = (access.viewer(db, user), cases.containing(db, id))
   summary = summarize(viewer, case, now) else fail cases.no_such_request()
-  Details { summary, our_asks: our_asks(db, viewer, case), decisions: public_record(case.request) }
+  Details {
+    summary,
+    our_asks: our_asks(db, viewer, case),
+    decisions: public_record(case.request),
+    may_second: viewer.may_second(case),
+  }
 }
 
 fn summarize(viewer: Viewer, case: Case, now: Moment) -> Summary? {

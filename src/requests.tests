@@ -37,7 +37,7 @@ test "a customer has to say why, and their request is then sent once" with scena
     expect tab.texts(css("h1")) == ["Export"] and tab.is_visible("For our audit")
     tab.click("Our requests")
     expect tab.texts(css(".request-card :is(h3, p, .badge)"))
-      == ["Export", "Asked by 1 company", "Not yet heard"]
+      == ["Export", "Asked by your company", "Not yet heard"]
   })
 }
 
@@ -101,5 +101,46 @@ test "a duplicate follows the other request, without its asker's words" with sce
       5s,
       () => tab.texts(css("h1, .meter strong")) == ["Export", "2 of 3 companies"],
     )
+  })
+}
+
+test "the board has what's been decided, and the company's list has only its own"
+    with scenarios, test_tabs {
+  play(() => {
+    (mia, ann, bo) = (signed_in("admin"), customer("ann@acme"), customer("bo@birch"))
+    ids = ["Themes", "Export", "Search", "Undecided"].map(title => ask_for(ann, title))
+    postpone_until(mia, ids[0], Condition { date: march(9) }, "Themes")
+    postpone_until(mia, ids[1], Condition { companies: 2 }, "Export")
+    accept_as(mia, ids[2], "Search")
+    join_to(mia, ask_for(bo, "CSV"), ids[1])
+    _ = ask_for(bo, "Maps")
+
+    tab = bo.open_tab("/requests")
+    expect tab.texts(css("h3, .badge")) == ["Export", "Earned a hearing", "Maps", "Not yet heard"]
+    tab.click("Board")
+    expect tab.texts(css(".request-card hgroup > *"))
+      == ["Export", "Asked by your company and 1 other", "Themes", "Asked by 1 company"]
+    tab.click("Accepted (1)")
+    expect tab.texts(css("h3")) == ["Search"]
+    tab.type("Search the board", "them")
+    expect tab.texts(css("[role=tab]")) == ["Not yet (1)", "Accepted (0)"]
+  })
+}
+
+test "a customer is shown a likely duplicate, and earns it a hearing" with scenarios, test_tabs {
+  play(() => {
+    (mia, ann) = (signed_in("admin"), customer("ann@acme"))
+    for title in ["Themes", "Export"] {
+      postpone_until(mia, ask_for(ann, title), Condition { companies: 2 }, title)
+    }
+
+    tab = customer("bo@birch").open_tab("/ask")
+    tab.type("What would you like?", "Nightly exports")
+    expect tab.texts(css("h3")) == ["Export"]
+    tab.click("We need this too: Export")
+    tab.type("Why do you need it?", "For charts")
+    tab.click("Add my voice")
+    expect tab.texts(css(".badge, .meter strong")) == ["Earned a hearing", "2 of 2 companies"]
+    expect tab.texts(css(".asks .written")) == ["For charts"] and not tab.is_visible("Add my voice")
   })
 }

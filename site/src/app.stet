@@ -5,6 +5,7 @@ import site
 import ./layout { Layout }
 import ./account_screen
 import ./ask_screen
+import ./board_screen
 import ./companies_screen
 import ./desk_screen
 import ./hearing_screen

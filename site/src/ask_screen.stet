@@ -1,10 +1,20 @@
 // Where a customer asks for something new.
 import router
 import widgets/toasts
+import ../../share/wording
 import ../../src/asking
+import ../../src/requests { Summary }
+import ./how_it_works { HowItWorks }
 import ./layout { Field, Shell, TextArea }
+import ./request_card { RequestCard }
+
+const max_suggestions = 3
 
 view AskScreen() at "/ask" in Shell {
+  live published = await Server.requests.board()
+  var typed_title = ""
+  live similar = most_like(@typed_title, @published)
+
   <title>"Ask for something"</title>
   <hgroup>
     <h1>"Ask for something"</h1>
@@ -19,7 +29,14 @@ view AskScreen() at "/ask" in Shell {
         router.push("/requests/{id}")
       }
     >
-      <Field label="What would you like?" name="title" required autocomplete="off" autofocus/>
+      <Field
+        label="What would you like?"
+        name="title"
+        required
+        autocomplete="off"
+        autofocus
+        on.input={@typed_title = value}
+      />
       <TextArea
         label="Why do you need it?"
         hint="Only your colleagues and our product team can read what you write."
@@ -29,5 +46,22 @@ view AskScreen() at "/ask" in Shell {
       />
       <footer><button class="primary">"Send request"</button></footer>
     </form>
+    <aside class="stack">
+      if @similar.is_empty() {
+        <HowItWorks/>
+      } else {
+        <h2>"Is it one of these?"</h2>
+        <ul class="cards">
+          for request in @similar { <RequestCard request={request}/> }
+        </ul>
+      }
+    </aside>
   </div>
+}
+
+fn most_like(title: Str, published: [Summary]) -> List<Summary> {
+  var similar = published.filter(request => wording.likeness(title, request.title) > 0)
+  similar.sort_by(request => -wording.likeness(title, request.title))
+  similar.truncate(max_suggestions)
+  similar
 }

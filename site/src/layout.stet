@@ -39,6 +39,7 @@ pub view Shell(children: view()) in Layout {
           <NavLink to="/people"><Icon name={icons.users}/>"People"</NavLink>
         } else if @me.company is not none {
           <NavLink to="/requests"><Icon name={icons.inbox}/>"Our requests"</NavLink>
+          <NavLink to="/board"><Icon name={icons.layout_grid}/>"Board"</NavLink>
           <NavLink to="/ask"><Icon name={icons.message_square_plus}/>"Ask"</NavLink>
         }
       </nav>

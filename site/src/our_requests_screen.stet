@@ -20,7 +20,7 @@ view OurRequestsScreen() at "/requests" in Shell {
       "Nobody at your company has asked for anything yet. What would make your work easier?"
     </p>
   }
-  <ul class="cards">
+  <ul class="cards tiles">
     for request in @ours.sorted_by(it => Int(it.standing.status)) {
       <RequestCard request={request}/>
     }

@@ -1,11 +1,14 @@
 // One request, as a customer sees it.
 import avatar { Avatar }
+import calls
 import locale
 import widgets/relative_time { RelativeTime }
-import ../../src/requests { OurAsk }
+import ../../src/asking { Subject }
+import ../../src/requests { OurAsk, Summary }
 import ../../src/standing { Status }
-import ./layout { Shell }
+import ./layout { Shell, TextArea }
 import ./record_views { RecordItem }
+import ./request_card { askers_text }
 import ./standing_views { ConditionPanel, StatusBadge, companies_text }
 
 table what_is_next(status: Status) -> Str {
@@ -24,17 +27,20 @@ view RequestScreen(id: Text) at "/requests/{id}" in Shell {
   <header>
     <hgroup>
       <h1>{@request.title}</h1>
-      <p>"Asked by {companies_text(@standing.company_count)}. {what_is_next(@standing.status)}"</p>
+      <p>"{askers_text(@request)}. {what_is_next(@standing.status)}"</p>
     </hgroup>
     <StatusBadge status={@standing.status}/>
   </header>
   <ConditionPanel standing={@standing}/>
   <div class="two-columns">
     <section class="stack">
-      <h2>"Why your company needs it"</h2>
+      <h2>
+        if @request.is_ours { "Why your company needs it" } else { "Do you need this too?" }
+      </h2>
       <ul class="asks">
         for ask in @details.our_asks { <OurAskItem ask={ask}/> }
       </ul>
+      if @details.may_second { <SecondForm request={@request}/> }
     </section>
     <section class="stack">
       <h2>"The record"</h2>
@@ -68,4 +74,18 @@ view OurAskItem(ask: OurAsk) {
       </small>
     }
   </li>
+}
+
+view SecondForm(request: Summary) {
+  live decision = calls.deciding_on(Subject { id: request.id, title: request.title })
+  live hint = if request.is_ours {
+    "Your company already counts, and counts once. Your reason still reaches the product team."
+  } else {
+    "Other customers will see the count go up, but not who you are or what you wrote."
+  }
+
+  <form class="card" on.submit={await Server.asking.second(@decision.seen, form)}>
+    <TextArea label="Why do you need it?" hint={@hint} name="reason" required/>
+    <footer><button class="primary">"Add my voice"</button></footer>
+  </form>
 }
