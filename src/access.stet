@@ -3,7 +3,7 @@ import calls
 import server/backend { Staff, User }
 import server/private_rows { Private }
 import ./cases { Case }
-import ./records { Title }
+import ./records { Ask, Title }
 import ./roles { Role }
 import ./state { State }
 
@@ -47,9 +47,15 @@ pub fn Viewer.title_of(self, case: Case) -> Title? {
   case.asks.filter_map(ask => @own(ask.row)).first()?.title
 }
 
+// Returns none unless they wrote it themselves, for the company that they're in now.
+pub fn Viewer.written(self, stored: Private<Ask>) -> Ask? {
+  ask = try @own(stored)
+  if ask.author_id == @id { ask } else { none }
+}
+
 // A customer may add their voice to a case once.
 pub fn Viewer.may_second(self, case: Case) -> Bool {
-  @company_id is not none and not case.asks.any(ask => @own(ask.row)?.author_id == @id)
+  @company_id is not none and case.asks.all(ask => @written(ask.row) is none)
 }
 
 // ## Managers

@@ -1,5 +1,5 @@
 // What customers write.
-import calls { Seen }
+import calls { Edit, Seen }
 import server/backend { Tx, User }
 import server/private_rows { Private }
 import ./access
@@ -42,4 +42,23 @@ export mutation second(
   if not viewer.may_second(case) { fail calls.invalid("You've already asked for this.") }
   ask = Ask { author_id: tx.user_id, title, reason, asked_at: tx.now }
   db.asks.insert((case.id, tx.new_id()), Private(company_id, ask))
+}
+
+export mutation reword(
+  user: User,
+  edit db: State,
+  request_id: Text,
+  id: Text,
+  change: Edit<Reason>,
+) -> Reason {
+  viewer = access.viewer(db, user)
+  not_theirs = calls.not_found("You can only reword what you've written yourself.")
+  stored = db.asks.get((request_id, id)) else fail not_theirs
+  ask = viewer.written(stored) else fail not_theirs
+  reason = change.over(ask.reason)
+  if reason != ask.reason {
+    db.asks.put((request_id, id), Private(stored.owner, Ask { ..ask, reason, is_edited: true }))
+  }
+
+  reason
 }

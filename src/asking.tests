@@ -2,9 +2,10 @@ import tasks
 import server/scenarios { TestClient, anonymous, kill, start }
 import ../share/conditions { Condition }
 import ./account { joined, signed_in }
-import ./companies { customer }
+import ./companies { add_company, customer }
 import ./deciding { accept_as, join_to, postpone_until, standing }
 import ./main { play }
+import ./people { person_named }
 import ./requests
 
 // Asks for something new, and returns the request's id.
@@ -84,5 +85,31 @@ test "nobody seconds a request that has become something else since they looked"
     accept_as(mia, id, "Export, for a fee")
     expect customer("bo@birch").send(seconding(id, "Export")) fails e
       and e.code == "changed_elsewhere"
+  })
+}
+
+test "only its author rewords a reason, and not over a newer wording" with scenarios {
+  play(() => {
+    ann = customer("ann@acme")
+    id = ask_for(ann, "Export", "For audits")
+    ask_id = copy ann.send(Server.requests.details(id)).our_asks[0].id
+    rewording = Server.asking.reword(id, ask_id, Edit.of("For audits", "For fun"))
+    for other in [customer("al@acme"), customer("bo@birch"), signed_in("admin")] {
+      expect other.send(rewording) fails e and e.kind is :not_found
+    }
+
+    _ = ann.send(Server.asking.reword(id, ask_id, Edit.of("For audits", "For tax")))
+    expect ann.send(rewording) fails e and e.code == "changed_elsewhere"
+  })
+}
+
+test "what someone asked stays with the company that they've left" with scenarios {
+  play(() => {
+    (ann, al) = (customer("ann@acme"), customer("al@acme"))
+    id = ask_for(ann, "Export")
+    signed_in("admin")
+      .send(Server.people.place(Seen.of(person_named("ann@acme")), add_company("Birch")))
+    expect ann.send(Server.requests.details(id)) fails e and e.kind is :not_found
+    expect al.send(Server.requests.ours()).size == 1
   })
 }

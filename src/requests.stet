@@ -3,7 +3,7 @@
 import server/backend { Now, User }
 import ./access { Viewer }
 import ./cases { Case }
-import ./records { Outcome, Request }
+import ./records { Outcome, Reason, Request }
 import ./standing { Standing }
 import ./state { State }
 
@@ -13,11 +13,14 @@ pub data Summary { key id: Text, title: Text, standing: Standing, is_ours: Bool 
 // when that was joined.
 pub data OurAsk {
   key id: Text,
+  request_id: Text,
   author: Text,
   title: Text,
-  reason: Text,
+  reason: Reason,
   asked_at: Moment,
   joined_at: Moment?,
+  is_edited: Bool,
+  may_reword: Bool,
 }
 
 pub data PublicDecision { outcome: Outcome, message: Text, decided_at: Moment, company_count: Int }
@@ -72,11 +75,14 @@ fn our_asks(db: State, viewer: Viewer, case: Case) -> List<OurAsk> {
     ask = try viewer.own(filed.row)
     some(OurAsk {
       id: filed.id,
+      request_id: filed.request_id,
       author: db.name_of(ask.author_id),
       title: ask.title,
       reason: ask.reason,
       asked_at: ask.asked_at,
       joined_at: joined_at(db, filed.request_id),
+      is_edited: ask.is_edited,
+      may_reword: viewer.written(filed.row) is not none,
     })
   })
 }

@@ -144,3 +144,19 @@ test "a customer is shown a likely duplicate, and earns it a hearing" with scena
     expect tab.texts(css(".asks .written")) == ["For charts"] and not tab.is_visible("Add my voice")
   })
 }
+
+test "a customer rewords their reason, and a colleague sees that it's edited"
+    with scenarios, test_tabs {
+  play(() => {
+    ann = customer("ann@acme")
+    address = "/requests/{ask_for(ann, "Export", "For audits")}"
+    tab = ann.open_tab(address)
+    tab.click("Reword")
+    tab.type("Your reason", "For tax audits")
+    tab.click("Save")
+
+    colleague = customer("al@acme").open_tab(address)
+    expect colleague.texts(css(".asks .written")) == ["For tax audits"]
+    expect colleague.is_visible("edited") and not colleague.is_visible("Reword")
+  })
+}

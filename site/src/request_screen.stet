@@ -1,12 +1,10 @@
 // One request, as a customer sees it.
-import avatar { Avatar }
 import calls
-import locale
-import widgets/relative_time { RelativeTime }
 import ../../src/asking { Subject }
 import ../../src/requests { OurAsk, Summary }
 import ../../src/standing { Status }
 import ./layout { Shell, TextArea }
+import ./our_ask { OurAskItem }
 import ./record_views { RecordItem }
 import ./request_card { askers_text }
 import ./standing_views { ConditionPanel, StatusBadge, companies_text }
@@ -59,21 +57,6 @@ view RequestScreen(id: Text) at "/requests/{id}" in Shell {
       </ol>
     </section>
   </div>
-}
-
-view OurAskItem(ask: OurAsk) {
-  <li>
-    <Avatar name={ask.author}/>
-    <p class="byline">
-      <strong>{ask.author}</strong><RelativeTime at={ask.asked_at} is_past={true}/>
-    </p>
-    <p class="written">{ask.reason}</p>
-    if ask.joined_at is some(at) {
-      <small class="muted">
-        "Asked as “{ask.title}”, and joined as a duplicate on {locale.moment_date(at)}."
-      </small>
-    }
-  </li>
 }
 
 view SecondForm(request: Summary) {
