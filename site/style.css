@@ -60,7 +60,7 @@ textarea { min-height: 5.5rem }
 
 /* Tables */
 .person { display: flex; align-items: center; gap: .75rem }
-.person > div { display: grid; line-height: 1.3 }
+.two-lines { display: grid; line-height: 1.3 }
 
 /* Signing in */
 .sign-in { width: 100%; max-width: 24rem; margin-inline: auto }

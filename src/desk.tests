@@ -76,3 +76,19 @@ test "a date that passes while the server is down still earns its hearing"
     expect tab.is_visible("Too costly")
   })
 }
+
+test "the table has the most widely wanted first, and finds a company's requests"
+    with scenarios, test_tabs {
+  play(() => {
+    (mia, ann) = (signed_in("admin"), customer("ann@acme"))
+    (_, id) = (ask_for(ann, "Themes"), ask_for(ann, "Export"))
+    postpone_until(mia, id, Condition { date: march(9), companies: 5 })
+    join_to(mia, ask_for(customer("bo@birch"), "CSV"), id)
+
+    tab = mia.open_tab("/all-requests")
+    expect tab.texts(css("td a")) == ["Export", "Themes"]
+    tab.type(css("input[type=search]"), "birch")
+    expect becomes_true(2s, () => tab.texts(css("td a")) == ["Export"])
+    expect tab.texts(css("td + td")) == ["Postponed", "2", "5", "Mar 9, 2027"]
+  })
+}

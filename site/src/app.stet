@@ -4,6 +4,7 @@ import calls { CallError }
 import site
 import ./layout { Layout }
 import ./account_screen
+import ./all_requests_screen
 import ./ask_screen
 import ./board_screen
 import ./companies_screen

@@ -35,6 +35,7 @@ pub view Shell(children: view()) in Layout {
       <nav>
         if @me.role is not :customer {
           <NavLink to="/desk"><Icon name={icons.gavel}/>"Desk"</NavLink>
+          <NavLink to="/all-requests"><Icon name={icons.list}/>"Requests"</NavLink>
           <NavLink to="/companies"><Icon name={icons.building_2}/>"Companies"</NavLink>
           <NavLink to="/people"><Icon name={icons.users}/>"People"</NavLink>
         } else if @me.company is not none {

@@ -64,7 +64,9 @@ view PeopleScreen() at "/people" in Shell {
 view NameCell(person: Person) {
   <div class="person">
     <Avatar name={person.name}/>
-    <div><strong>{person.name}</strong><small class="muted">{person.email}</small></div>
+    <div class="two-lines">
+      <strong>{person.name}</strong><small class="muted">{person.email}</small>
+    </div>
     if person.is_invited { <span class="badge">"Invited"</span> }
     if person.is_disabled { <span class="badge danger">"Disabled"</span> }
   </div>
