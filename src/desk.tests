@@ -35,9 +35,9 @@ test "the desk sorts requests by where they stand, and leaves out duplicates"
     expect tab.has_text(css("#undecided"), "acme and birch")
     expect tab.texts(css("#postponed :is(a, small)")) == [
       "D",
-      "Heard again on Mar 9, 2027",
+      "Another hearing on Mar 9, 2027",
       "E",
-      "Heard again on Mar 20, 2027, or sooner if 4 different companies ask",
+      "Another hearing on Mar 20, 2027, or sooner if 4 different companies ask",
     ]
   })
 }

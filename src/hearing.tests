@@ -28,7 +28,7 @@ test "a hearing groups the asks by company, and keeps every decision" with scena
       "Worth it",
       "Postponed",
       "Mar 1, 2027, by Admin, when 1 company had asked",
-      "Heard again once 2 different companies have asked",
+      "Another hearing once 2 different companies have asked",
       "Too costly",
     ]
     expect tab.texts(css("#duplicates a")) == ["CSV", "Backup"]

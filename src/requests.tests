@@ -56,7 +56,7 @@ test "a customer sees the condition, and the progress toward it" with scenarios,
 
     tab = ann.open_tab(if each(true, false) { "/requests" } else { "/requests/{id}" })
     expect tab.texts(css(".condition :is(p, strong, small)")) == [
-      "Heard again on Mar 11, 2027, or sooner if 5 different companies ask",
+      "Another hearing on Mar 11, 2027, or sooner if 5 different companies ask",
       "2 of 5 companies",
       "3 more to go",
       "Mar 11, 2027",
@@ -82,7 +82,7 @@ test "a customer sees every decision, but only the newest message" with scenario
       "Coming in May",
       "Accepted",
       "Postponed",
-      "Heard again once 4 different companies have asked",
+      "Another hearing once 4 different companies have asked",
     ]
   })
 }

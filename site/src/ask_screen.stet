@@ -31,6 +31,7 @@ view AskScreen() at "/ask" in Shell {
     >
       <Field
         label="What would you like?"
+        hint="A few words. They may become its title on the board, which never says who asked."
         name="title"
         required
         autocomplete="off"
@@ -39,7 +40,7 @@ view AskScreen() at "/ask" in Shell {
       />
       <TextArea
         label="Why do you need it?"
-        hint="Only your colleagues and our product team can read what you write."
+        hint="Only your colleagues and our product team can read this."
         name="reason"
         placeholder="What are you trying to do, and what gets in the way today?"
         required

@@ -17,7 +17,7 @@ table Choice | label: Str | button: Str   | confirmation: Str {
 
 table heading(status: Status) -> Str {
   :undecided => "First hearing"
-  :due       => "Another hearing"
+  :due       => "Hear it again"
   :postponed => "Replace the condition"
   :accepted  => "Decide it again"
   :joined    => "Separate it again"

@@ -68,7 +68,7 @@ pub view Shell(children: view()) in Layout {
 }
 
 view NavLink(to: Href, children: view()) {
-  live is_current = "/{router.segments().first() else ""}" == "{to}"
+  live is_current = "/{router.segments().join("/")}" == "{to}"
 
   <a href={to} aria-current={if @is_current { "page" }}>
     children()

@@ -1,5 +1,6 @@
 // One request, as a customer sees it.
 import calls
+import ../../src/account
 import ../../src/asking { Subject }
 import ../../src/requests { OurAsk, Summary }
 import ../../src/standing { Status }
@@ -18,6 +19,7 @@ table what_is_next(status: Status) -> Str {
 
 view RequestScreen(id: Text) at "/requests/{id}" in Shell {
   live details = await Server.requests.details(id)
+  live me = await Server.account.me()
   live request = @details.summary
   live standing = @request.standing
 
@@ -38,6 +40,12 @@ view RequestScreen(id: Text) at "/requests/{id}" in Shell {
       <ul class="asks">
         for ask in @details.our_asks { <OurAskItem ask={ask}/> }
       </ul>
+      if @me.role is not :customer {
+        <p class="muted">
+          "This is where a customer adds their voice. "
+          <a href="/desk/{@request.id}">"Open its hearing"</a>
+        </p>
+      }
       if @details.may_second { <SecondForm request={@request}/> }
     </section>
     <section class="stack">

@@ -9,7 +9,7 @@ pub view SignInForm() {
   var is_joining = false
 
   <div class="card stack sign-in">
-    <h1>"Welcome"</h1>
+    <h2>"Welcome"</h2>
     if @is_joining {
       <JoinForm/>
     } else {
@@ -56,6 +56,7 @@ view JoinForm() {
   <form on.submit={join(form)}>
     <Field
       label="Email"
+      hint="Use your work address, so that we can tell which company you're with."
       name="email"
       type="email"
       required

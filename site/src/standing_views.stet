@@ -29,9 +29,9 @@ pub fn companies_text(count: Int) -> Text { count.with_noun("company", "companie
 pub fn condition_text(condition: Condition) -> Text {
   match (condition.date, condition.companies) {
     (some(date), some(count)) =>
-      "Heard again on {locale.date(date)}, or sooner if {count} different companies ask"
-    (some(date), none) => "Heard again on {locale.date(date)}"
-    (none, some(count)) => "Heard again once {count} different companies have asked"
+      "Another hearing on {locale.date(date)}, or sooner if {count} different companies ask"
+    (some(date), none) => "Another hearing on {locale.date(date)}"
+    (none, some(count)) => "Another hearing once {count} different companies have asked"
     (none, none) => never
   }
 }
