@@ -66,7 +66,7 @@ export mutation join(
   if case.request.joined_to() == target.id { fail calls.invalid("Those two are already joined.") }
   seen_target.check_unchanged(
     revision_of(target),
-    "The other request has just changed. Look at it again before you join them.",
+    "The other request has just changed. Choose it again, to see where it stands now.",
   )
   record(edit db, tx, case, :joined(target.id), none, reasoning)
 }

@@ -119,3 +119,21 @@ test "a manager doesn't replace a colleague's new decision unawares" with scenar
     expect tab.is_visible("1 of 9 companies") and tab.count(css(".record > li")) == 2
   })
 }
+
+test "a join is stopped if the other request is decided after it was picked"
+    with scenarios, test_tabs {
+  play(() => {
+    (mia, ann) = (signed_in("admin"), customer("ann@acme"))
+    (id, duplicate) = (ask_for(ann, "Export"), ask_for(ann, "CSV"))
+    tab = mia.open_tab("/desk/{duplicate}")
+    tab.click("Join")
+    tab.type("It's a duplicate of", "exp")
+    tab.press("enter")
+    tab.type("Your reasoning", "The same")
+    postpone_until(mia, id, Condition { companies: 50 })
+    wait(5s)
+    tab.click("Join them")
+    expect tab.has_text(css("body"), "The other request has just changed.")
+    expect standing(mia, duplicate).status is :undecided
+  })
+}

@@ -26,8 +26,9 @@ table heading(status: Status) -> Str {
 pub view DecisionForm(entry: Entry, others: [Entry]) {
   live decision = calls.deciding_on(entry.revision)
   var choice = Choice.postpone
-  var target_id: Text? = none
-  live target = others.first_where(other => other.id == @target_id)
+
+  // This stays as it was when it was picked, so that the server refuses if it has changed since.
+  var target: Entry? = none
 
   <form
     class="card decision"
@@ -37,12 +38,14 @@ pub view DecisionForm(entry: Entry, others: [Entry]) {
         :accept => await Server.deciding.accept(@decision.seen, form)
         :join => {
           other = @target else fail calls.invalid("Choose the request that this one duplicates.")
+
+          // allow(unchecked-edit): A refresh doesn't change `target`.
           await Server.deciding.join(@decision.seen, Seen.of(other.revision), form)
         }
       }
 
       toasts.show(@choice.confirmation, kind: :success)
-      @target_id = none
+      @target = none
       form.reset()
     }
   >
@@ -61,7 +64,7 @@ pub view DecisionForm(entry: Entry, others: [Entry]) {
         <ConditionFields company_count={entry.standing.company_count}/>
       }
       if @choice is :join {
-        <JoinPicker entry={entry} others={others} target={@target} on.pick={@target_id = value}/>
+        <JoinPicker entry={entry} others={others} target={@target} on.pick={@target = value}/>
       } else {
         <Field
           label="Public title"

@@ -9,7 +9,7 @@ import ./standing_views { StatusBadge, companies_text, condition_text }
 const max_options = 50
 
 // `on.pick` gets none when the manager types over their choice.
-pub view JoinPicker(entry: Entry, others: [Entry], target: Entry?, on.pick: Text?) {
+pub view JoinPicker(entry: Entry, others: [Entry], target: Entry?, on.pick: Entry?) {
   var typed = ""
   live likeliest_first = others.sorted_by(other => -wording.likeness(entry.title, other.title))
   live matches = @likeliest_first.filter(other => text_search.contains(other.title, @typed))
@@ -28,7 +28,7 @@ pub view JoinPicker(entry: Entry, others: [Entry], target: Entry?, on.pick: Text
       }
       on.pick={
         @typed = ""
-        on.pick(value.id)
+        on.pick(value)
       }
     >
       view row(other) {
