@@ -1,26 +1,32 @@
+import calls { Edit }
 import server/access_test { Customer }
 import server/scenarios { anonymous }
 import server/two_worlds
+import ../share/conditions { Condition }
 import ./account { joined, signed_in }
+import ./asking { ask_for, seconding }
 import ./companies { customer }
+import ./deciding { as_seen, join_to, postpone_until }
 import ./main { play }
 import ./people { invited }
+import ./records { Notice }
+import ./requests
+import ./desk
 
-// This fails if a user can see or change what's another's, or use what's only for staff. It finds
-// each export by itself, so keep it when you replace the example. If the app is meant to share
-// something, list that here.
+// This finds each export by itself, and fails if one lets a company see or change what's another's,
+// or use what's only for managers. Each company has a request that's still private to it.
 test "each route keeps users apart" with scenarios {
   set_time_limit(5m)
   access_test.run(play, set_up_users, [
     :shared("/_calls/account/join"),
     :shared("/_calls/reset/*"),
+    :shared_reply("/_calls/requests/board"),
   ])
 }
 
-// The test above lets a `:shared` route send anything. This one plays a scene twice, changing only
-// a secret, and fails if any route then sends an outsider something different. Copy it for each
-// thing that your app hides, such as a private title or a bid.
-test "only staff can tell what a member's email address is" with scenarios {
+// The tests below each play a scene twice, changing only a secret, and fail if any route then sends
+// an outsider something different.
+test "only managers can tell what a customer's email address is" with scenarios {
   set_time_limit(5m)
   two_worlds.run(play, worlds => {
     (admin, (bo, _)) = (signed_in("admin"), invited("bo"))
@@ -29,6 +35,54 @@ test "only staff can tell what a member's email address is" with scenarios {
       outsiders: [bo, anonymous()],
       () => admin.post_call(Server.people.invite(:customer, "Ann", "ann@example.com")),
       () => admin.post_call(Server.people.invite(:customer, "Ann", "amy@example.com")),
+    )
+  })
+}
+
+test "a customer can't tell which other company asked, or what it wrote" with scenarios {
+  set_time_limit(5m)
+  two_worlds.run(play, worlds => {
+    (mia, ann, bo, cy) =
+      (signed_in("admin"), customer("ann@acme"), customer("bo@birch"), customer("cy@cove"))
+    id = ask_for(ann, "Export")
+    postpone_until(mia, id, Condition { companies: 3 })
+    _ = worlds.secretly_either(
+      owner: mia,
+      outsiders: [ann, customer("di@dune"), joined("zoe"), anonymous()],
+      () => bo.post_call(seconding(id, reason: "For Birch's charts")),
+      () => cy.post_call(seconding(id, reason: "For Cove's backups")),
+    )
+  })
+}
+
+test "a join doesn't tell a customer whose request theirs was joined to" with scenarios {
+  set_time_limit(5m)
+  two_worlds.run(play, worlds => {
+    (mia, ann, bo, cy) =
+      (signed_in("admin"), customer("ann@acme"), customer("bo@birch"), customer("cy@cove"))
+    _ = worlds.secretly_either(
+      owner: mia,
+      outsiders: [copy ann, customer("di@dune")],
+      () => bo.post_call(Server.asking.submit("Export for Birch", "Charts")),
+      () => cy.post_call(Server.asking.submit("Export for Cove", "Backups")),
+    )
+
+    theirs = copy mia.send(Server.desk.list())[0].id
+    join_to(mia, ask_for(ann, "CSV"), theirs)
+  })
+}
+
+test "a customer can't tell what the private reasoning says" with scenarios {
+  set_time_limit(5m)
+  two_worlds.run(play, worlds => {
+    (mia, ann) = (signed_in("admin"), customer("ann@acme"))
+    seen = as_seen(mia, ask_for(ann, "Export"))
+    (notice, condition) = (Notice { title: "Export", message: "" }, Condition { companies: 3 })
+    _ = worlds.secretly_either(
+      owner: mia,
+      outsiders: [ann, anonymous()],
+      () => mia.post_call(Server.deciding.postpone(seen, notice, condition, "Too costly")),
+      () => mia.post_call(Server.deciding.postpone(seen, notice, condition, "They'll stay anyway")),
     )
   })
 }
@@ -46,8 +100,13 @@ fn set_up_users(name: Str) -> Customer {
   expect signed_out.post("/_calls/sign_out", "").status() == 204
   ((clerk, _), (leaver, leaver_id)) =
     (invited("clerk-{name}", :manager), invited("left-{name}", :manager))
+  colleague = customer("other-{name}@{name}")
+  id = ask_for(user, "Export for {name}", "{name} has audits")
+  ask_id = copy user.send(Server.requests.details(id)).our_asks[0].id
+  _ = user.send(Server.asking.reword(id, ask_id, Edit.of("{name} has audits", "{name} pays tax")))
+  colleague.send(seconding(id, "Export for {name}", "{name} has charts"))
   Customer {
-    people: [user],
+    people: [user, colleague],
     staff: [copy admin, copy clerk],  // They may see every user's data.
     staff_only: [
       "/_calls/companies/*", "/_calls/deciding/*", "/_calls/desk/*", "/_calls/hearing/*",
