@@ -60,15 +60,18 @@ test "a join doesn't tell a customer whose request theirs was joined to" with sc
   two_worlds.run(play, worlds => {
     (mia, ann, bo, cy) =
       (signed_in("admin"), customer("ann@acme"), customer("bo@birch"), customer("cy@cove"))
+    di = customer("di@dune")
     _ = worlds.secretly_either(
       owner: mia,
-      outsiders: [copy ann, customer("di@dune")],
+      outsiders: [copy ann, copy di],
       () => bo.post_call(Server.asking.submit("Export for Birch", "Charts")),
       () => cy.post_call(Server.asking.submit("Export for Cove", "Backups")),
     )
 
     theirs = copy mia.send(Server.desk.list())[0].id
     join_to(mia, ask_for(ann, "CSV"), theirs)
+    expect di.send(seconding(theirs, "Export for Birch")) fails e and e.kind is :not_found
+    expect ann.send(seconding(theirs, "Export for Birch")) fails e and e.code == "changed_elsewhere"
   })
 }
 
@@ -76,14 +79,16 @@ test "a customer can't tell what the private reasoning says" with scenarios {
   set_time_limit(5m)
   two_worlds.run(play, worlds => {
     (mia, ann) = (signed_in("admin"), customer("ann@acme"))
-    seen = as_seen(mia, ask_for(ann, "Export"))
+    (bo, seen) = (customer("bo@birch"), as_seen(mia, ask_for(ann, "Export")))
     (notice, condition) = (Notice { title: "Export", message: "" }, Condition { companies: 3 })
     _ = worlds.secretly_either(
       owner: mia,
-      outsiders: [ann, anonymous()],
+      outsiders: [copy bo, ann, anonymous()],
       () => mia.post_call(Server.deciding.postpone(seen, notice, condition, "Too costly")),
       () => mia.post_call(Server.deciding.postpone(seen, notice, condition, "They'll stay anyway")),
     )
+
+    bo.send(seconding(seen.value.id))
   })
 }
 

@@ -29,6 +29,12 @@ pub fn Case.standing(self, now: Moment) -> Standing {
 
 // Every request is in exactly one of these.
 pub fn all(db: State) -> List<Case> {
+  claim every id: Text {
+    if db.requests.row(id) is some(request) and request.joined_to() is none {
+      any case in result { case.id == id and case.request == request }
+    }
+  }
+
   leads = db.requests.all().to_list().filter(((_, request)) => request.joined_to() is none)
   leads.map(((id, request)) => Case { id, request, asks: asks_under(db, id) })
 }

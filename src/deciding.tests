@@ -4,6 +4,7 @@ import ./account { signed_in }
 import ./asking { ask_for }
 import ./companies { customer }
 import ./desk
+import ./hearing
 import ./main { play }
 import ./people { invited }
 import ./standing { Standing }
@@ -19,9 +20,7 @@ pub fn as_seen(manager: TestClient, id: Str) -> Seen<Revision> {
 
 pub fn standing(manager: TestClient, id: Str) -> Standing { entry(manager, id).standing }
 
-fn entry(manager: TestClient, id: Str) -> desk.Entry {
-  manager.send(Server.desk.list()).first_where(it => it.id == id) else panic("not listed")
-}
+fn entry(manager: TestClient, id: Str) -> desk.Entry { manager.send(Server.hearing.open(id)).entry }
 
 pub fn postpone_until(
   manager: TestClient,
@@ -159,5 +158,21 @@ test "a decision is refused if another company has asked since the manager looke
       and e.code == "changed_elsewhere"
     expect mia.send(Server.deciding.join(as_seen(mia, other), stale, "Same")) fails e
       and e.message.starts_with("The other request has just changed")
+  })
+}
+
+test "a decision is recorded once, even if the server crashes or its disk fails" with scenarios {
+  play(() => {
+    (mia, id) = (signed_in("admin"), ask_for(customer("ann@acme"), "Export"))
+    postponing = Server.deciding.postpone(
+      as_seen(mia, id),
+      any_notice,
+      Condition { companies: 3 },
+      "Too costly",
+    )
+    same_call = mia.with_header("idempotency-key", "k1")
+    _ = simulate(() => same_call.post_call(postponing))
+    same_call.send(postponing)
+    expect mia.send(Server.hearing.open(id)).rulings.map(it => it.reasoning) == ["Too costly"]
   })
 }

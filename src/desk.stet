@@ -38,22 +38,29 @@ pub data Queue {
 }
 
 export query queue(manager: Staff, db: State, now: Now) -> Queue {
-  var sorted = Queue { due: [], undecided: [], postponed: [], accepted_count: 0 }
-  for case in cases.all(db) {
-    entry = entry_for(manager, db, case, now)
-    match entry.standing.status {
-      :due => {
-        last_ruling = ruling_at(manager, db, case, case.request.decisions.size - 1)
-        sorted.due.push(DueEntry { entry, last_ruling })
+  // No case that has earned a hearing is left off, or shown with some other reasoning than its
+  // last.
+  claim if succeeds {
+    every case in cases.all(db) {
+      if case.standing(now).status is :due {
+        any due in result.due {
+          due.entry.id == case.id and due.last_ruling.position == case.request.decisions.size - 1
+        }
       }
-      :undecided => sorted.undecided.push(entry)
-      :postponed => sorted.postponed.push(entry)
-      :accepted => sorted.accepted_count += 1
-      :joined => {}
     }
   }
 
-  sorted
+  all_cases = cases.all(db)
+  entries = all_cases.map(case => entry_for(manager, db, case, now))
+  Queue {
+    due: all_cases.filter(case => case.standing(now).status is :due).map(case => DueEntry {
+      entry: entry_for(manager, db, case, now),
+      last_ruling: ruling_at(manager, db, case, case.request.decisions.size - 1),
+    }),
+    undecided: entries.filter(entry => entry.standing.status is :undecided),
+    postponed: entries.filter(entry => entry.standing.status is :postponed),
+    accepted_count: entries.count(entry => entry.standing.status is :accepted),
+  }
 }
 
 // Lists every request but the duplicates, oldest first.
