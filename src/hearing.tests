@@ -125,10 +125,12 @@ test "a join is stopped if the other request is decided after it was picked"
   play(() => {
     (mia, ann) = (signed_in("admin"), customer("ann@acme"))
     (id, duplicate) = (ask_for(ann, "Export"), ask_for(ann, "CSV"))
+    postpone_until(mia, id, Condition { companies: 2 })
     tab = mia.open_tab("/desk/{duplicate}")
     tab.click("Join")
     tab.type("It's a duplicate of", "exp")
     tab.press("enter")
+    expect tab.has_text(css(".alert"), "Together, 1 company will have asked. Its condition stays")
     tab.type("Your reasoning", "The same")
     postpone_until(mia, id, Condition { companies: 50 })
     wait(5s)

@@ -160,3 +160,28 @@ test "a customer rewords their reason, and a colleague sees that it's edited"
     expect colleague.is_visible("edited") and not colleague.is_visible("Reword")
   })
 }
+
+test "an old link follows a chain of joins, to a record that keeps its counts"
+    with scenarios, test_tabs {
+  play(() => {
+    (mia, ann, bo) = (signed_in("admin"), customer("ann@acme"), customer("bo@birch"))
+    (id, middle, last) = (ask_for(ann, "Export"), ask_for(ann, "Download"), ask_for(bo, "CSV"))
+    postpone_until(mia, id, Condition { companies: 3 })
+    join_to(mia, last, middle)
+    join_to(mia, middle, id)
+
+    tab = bo.open_tab("/requests/{last}")
+    expect tab.texts(css("h1, .meter strong")) == ["Export", "2 of 3 companies"]
+    expect tab.is_visible("Mar 1, 2027, when 1 company had asked")
+    expect mia.open_tab("/desk/{id}").texts(css("#duplicates li > *"))
+      == ["Download", "2 companies"]
+  })
+}
+
+test "a company's newest request comes first" with scenarios, test_tabs {
+  play(() => {
+    ann = customer("ann@acme")
+    for title in ["Maps", "Export", "Themes"] { _ = ask_for(ann, title) }
+    expect ann.open_tab("/requests").texts(css("h3")) == ["Themes", "Export", "Maps"]
+  })
+}
