@@ -34,7 +34,7 @@
 
 ### Secrets
 
-- Customers never see which other companies asked, who their people are, or anything that they wrote. They see only how many companies asked.
+- Customers never see which other companies asked, who their people are, or their reasons. They see only how many companies asked. Another company's title is seen only if a manager makes it the public one.
 - Customers never see the private reasoning.
 
 ## Other rules that a user would notice
