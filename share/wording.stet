@@ -1,8 +1,17 @@
 // Comparing what people have written, word by word.
 import text_search
 
-// People usually leave these off when they mention a company.
-const legal_forms: List<Text> = ["ag", "bv", "co", "corp", "gmbh", "inc", "llc", "ltd", "plc", "sa"]
+// People usually leave these off when they mention a company. Each is written without its dots and
+// spaces, so "sa" also stands for "S.A.", and "andco" for "and Co".
+const endings: List<Text> = [
+  "ab", "ag", "aktiebolag", "aktiengesellschaft", "andco", "andcompany", "aps", "as", "asa", "bhd",
+  "bv", "cie", "co", "company", "corp", "corporation", "gmbh", "group", "holding", "holdings",
+  "inc", "incorporated", "kg", "kk", "limited", "limitedliabilitycompany",
+  "limitedliabilitypartnership", "llc", "llp", "lp", "ltd", "ltda", "nv", "oy", "oyj",
+  "partnership", "pbc", "plc", "pllc", "privatelimited", "proprietarylimited", "pte", "pty",
+  "publiclimitedcompany", "pvt", "sa", "sarl", "sas", "sdn", "se", "sl", "societeanonyme", "spa",
+  "spzoo", "srl", "sro", "ug",
+]
 
 const filler_words: List<Text> = [
   "add", "all", "and", "any", "are", "can", "for", "from", "have", "into", "let", "need", "not",
@@ -11,9 +20,25 @@ const filler_words: List<Text> = [
 
 // Returns whether `text` has the company's name, as whole words and in any case.
 pub fn mentions(text: Str, company_name: Str) -> Bool {
-  var name = words(company_name)
-  while name.size > 1 and legal_forms.has(name[name.size - 1]) { name.truncate(name.size - 1) }
+  name = short_name(company_name)
   not name.is_empty() and " {words(text).join(" ")} ".contains(" {name.join(" ")} ")
+}
+
+// Returns a name's words, without its endings or a leading "The". It never drops the only one left.
+fn short_name(company_name: Str) -> List<Text> {
+  var name = words(company_name)
+  if name.size > 1 and name[0] == "the" { name.remove(0) }
+  while start_of_ending(name) is some(start) { name.truncate(start) }
+  name
+}
+
+// Finds the longest ending, which may be several words.
+fn start_of_ending(name: [Text]) -> Int? {
+  for start in 1..name.size {
+    if endings.has(name[start..].join("")) { return start }
+  }
+
+  none
 }
 
 // Counts the telling words that two titles share, to suggest which may be duplicates.

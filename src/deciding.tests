@@ -1,8 +1,8 @@
 import tasks
 import server/scenarios { TestClient, wait }
-import ./account { signed_in }
+import ./account { joined, signed_in }
 import ./asking { ask_for }
-import ./companies { customer }
+import ./companies { add_company, customer }
 import ./desk
 import ./hearing
 import ./main { play }
@@ -96,6 +96,22 @@ test "what customers will read can't name a company that asked" with scenarios {
       and e.message.starts_with("This names birch")
     expect postpone_until(mia, id, Condition { companies: 3 }, "Acme's export") fails e
       and e.message.starts_with("This names acme")
+  })
+}
+
+test "a company's name is refused without its spelled-out ending too" with scenarios {
+  play(() => {
+    _ = (
+      add_company("Acme Corporation", "acme.example"),
+      add_company("Dune Limited", "dune.example"),
+    )
+    (mia, id) = (signed_in("admin"), ask_for(joined("ann@acme"), "SSO"))
+    join_to(mia, ask_for(joined("di@dune"), "SAML"), id)
+    expect accept_as(mia, id, "SSO for Acme") fails e
+      and e.message.starts_with("This names Acme Corporation")
+    expect postpone_until(mia, id, Condition { companies: 3 }, "SSO for Dune") fails e
+      and e.message.starts_with("This names Dune Limited")
+    accept_as(mia, id, "Limited SSO for any corporation")
   })
 }
 
