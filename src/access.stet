@@ -42,9 +42,10 @@ pub fn Viewer.company_name(self, db: State) -> Text? {
 
 // Returns none if they may not see the case. A title that another company wrote might say who that
 // is, so they get the manager's, or else their own.
-pub fn Viewer.title_of(self, case: Case) -> Title? {
+pub fn Viewer.title_of(self, db: State, case: Case) -> Title? {
   if case.request.public_title() is some(title) { return title }
-  case.asks.filter_map(ask => @own(ask.row)).first()?.title
+  first = try case.asks.first_where(ask => @own(ask.row) is not none)
+  db.requests.get(first.request_id)?.title_asked_by(try @own(first.row))
 }
 
 // Returns none unless they wrote it themselves, for the company that they're in now.

@@ -88,6 +88,22 @@ test "nobody seconds a request that has become something else since they looked"
   })
 }
 
+test "a title that a manager took back doesn't live on in the voices added under it"
+    with scenarios {
+  play(() => {
+    (mia, ann, bo) = (signed_in("admin"), customer("ann@acme"), customer("bo@birch"))
+    id = ask_for(ann, "SSO for anvil makers")
+    accept_as(mia, id, "SSO for anvil makers")
+    bo.send(seconding(id, "SSO for anvil makers"))
+    accept_as(mia, id, "SSO")
+    if each(false, true) { join_to(mia, id, ask_for(customer("cy@cove"), "SAML")) }
+
+    shown = bo.send(Server.requests.details(id))
+    expect shown.summary.title == "SSO" and shown.our_asks.map(it => it.title) == ["SSO"]
+    expect ann.send(Server.requests.details(id)).our_asks[0].title == "SSO for anvil makers"
+  })
+}
+
 test "only its author rewords a reason, and not over a newer wording" with scenarios {
   play(() => {
     ann = customer("ann@acme")

@@ -56,3 +56,10 @@ pub fn Request.joined_to(self) -> Text? { @decisions.last()?.joined_to() }
 pub fn Request.public_title(self) -> Title? {
   @decisions.filter_map(decision => decision.notice).last()?.title
 }
+
+// Returns the title that customers see on one of this request's asks. A voice that was added under
+// a public title follows the newest, so that a manager who has said too much can take it back.
+pub fn Request.title_asked_by(self, ask: Ask) -> Title {
+  was_public = @decisions.any(it => it.notice?.title == ask.title and it.decided_at <= ask.asked_at)
+  if was_public and @public_title() is some(newest) { newest } else { ask.title }
+}

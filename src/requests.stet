@@ -36,7 +36,7 @@ pub data Details {
 // Lists what the user's company has asked for, newest first.
 export query ours(user: User, db: State, now: Now) -> List<Summary> {
   viewer = access.viewer(db, user)
-  visible = cases.all(db).filter_map(case => summarize(viewer, case, now))
+  visible = cases.all(db).filter_map(case => summarize(db, viewer, case, now))
   visible.filter(summary => summary.is_ours).reversed()
 }
 
@@ -45,14 +45,14 @@ export query board(user: User, db: State, now: Now) -> List<Summary> {
   viewer = access.viewer(db, user)
   published = cases.all(db).filter(case => case.request.public_title() is not none)
   published
-    .filter_map(case => summarize(viewer, case, now))
+    .filter_map(case => summarize(db, viewer, case, now))
     .sorted_by(it => -it.standing.company_count)
 }
 
 // A request that has been joined to another is shown as that one.
 export query details(user: User, db: State, now: Now, id: Text) -> Details {
   (viewer, case) = (access.viewer(db, user), cases.containing(db, id))
-  summary = summarize(viewer, case, now) else fail cases.no_such_request()
+  summary = summarize(db, viewer, case, now) else fail cases.no_such_request()
   Details {
     summary,
     our_asks: our_asks(db, viewer, case),
@@ -61,10 +61,10 @@ export query details(user: User, db: State, now: Now, id: Text) -> Details {
   }
 }
 
-fn summarize(viewer: Viewer, case: Case, now: Moment) -> Summary? {
+fn summarize(db: State, viewer: Viewer, case: Case, now: Moment) -> Summary? {
   Summary {
     id: case.id,
-    title: try viewer.title_of(case),
+    title: try viewer.title_of(db, case),
     standing: case.standing(now),
     is_ours: case.asks.any(ask => viewer.own(ask.row) is not none),
   }
@@ -77,7 +77,7 @@ fn our_asks(db: State, viewer: Viewer, case: Case) -> List<OurAsk> {
       id: filed.id,
       request_id: filed.request_id,
       author: db.name_of(ask.author_id),
-      title: ask.title,
+      title: try db.requests.get(filed.request_id)?.title_asked_by(ask),
       reason: ask.reason,
       asked_at: ask.asked_at,
       joined_at: joined_at(db, filed.request_id),
