@@ -1,17 +1,30 @@
-// Plays generated histories against the real server, and compares its desk with a plain model's.
+// Plays generated histories against the real server, and compares what the manager and each
+// customer then see with a plain model.
+import calls { Seen }
 import server/scenarios { TestClient, wait }
 import ../share/conditions { Condition }
-import ./account { signed_in }
-import ./asking { ask_for }
-import ./companies { customer }
+import ./account { joined, signed_in }
+import ./asking { ask_for, seconding }
+import ./companies { add_company }
 import ./deciding { accept_as, join_to, march, postpone_until }
 import ./desk
 import ./main { play }
+import ./people { person_named }
+import ./requests
+import ./standing { Status }
 
-// The company that made each of the requests.
-const askers = [0, 0, 1, 1, 2]
+// ## The model
+
+const company_names: List<Text> = ["acme", "birch", "cove", "dune"]
+const names: List<Text> = ["ann@acme", "al@acme", "bo@birch", "cy@cove"]
+const first_employers: List<Int> = [0, 0, 1, 2]
+
+// The person who made each of the requests.
+const askers = [0, 1, 2, 2, 3]
 
 type Position = Int where 0 <= it < 5
+type Person = Int where 0 <= it < 4
+type Company = Int where 0 <= it < 4
 type Few = Int where 1 <= it <= 2
 
 type Step =
@@ -20,33 +33,73 @@ type Step =
   | wait_for_companies(Position, Few)
   | wait_for_days(Position, Few)
   | next_day
+  | add_voice(Person, Position)
+  | move(Person, Company)
 
 type Fate = undecided | accepted | duplicate_of(Int) | until_companies(Int) | until_day(Int)
 
-data Model { fates: List<Fate>, day: Int = 1 }
+data Voice { request: Int, person: Int, company: Int, reason: Text }
+
+data Model {
+  fates: List<Fate> = List.filled(5, Fate.undecided),
+  is_published: List<Bool> = List.filled(5, false),
+  reasonings: List<Text> = List.filled(5, ""),
+  employers: List<Int> = first_employers,
+  voices: List<Voice> = [],
+  day: Int = 1,
+}
+
+data Progress { status: Status, company_count: Int, condition: Condition? }
 
 fn Model.lead_of(self, request: Int) -> Int {
   if @fates[request] is :duplicate_of(other) { @lead_of(other) } else { request }
 }
 
-fn Model.company_count(self, lead: Int) -> Int {
-  var has_asked = [false; 3]
-  for request, company in askers {
-    if @lead_of(request) == lead { has_asked[company] = true }
-  }
+fn Model.leads(self) -> List<Int> {
+  [0, 1, 2, 3, 4].filter(request => @lead_of(request) == request)
+}
 
+fn Model.voices_for(self, lead: Int) -> List<Voice> {
+  @voices.filter(voice => @lead_of(voice.request) == lead)
+}
+
+fn Model.company_count(self, lead: Int) -> Int {
+  var has_asked = [false; 4]
+  for voice in @voices_for(lead) { has_asked[voice.company] = true }
   has_asked.count(it => it)
 }
 
-fn Model.is_due(self, request: Int) -> Bool {
-  match @fates[request] {
-    :until_companies(count) => @company_count(request) >= count
-    :until_day(day) => @day >= day
-    else => false
+fn Model.progress(self, lead: Int) -> Progress {
+  company_count = @company_count(lead)
+  (is_met, condition) = match @fates[lead] {
+    :until_companies(count) => (company_count >= count, Condition { companies: count })
+    :until_day(day) => (@day >= day, Condition { date: march(day) })
+    :accepted => return Progress { status: :accepted, company_count, condition: none }
+    else => return Progress { status: :undecided, company_count, condition: none }
   }
+
+  Progress { status: if is_met { :due } else { :postponed }, company_count, condition }
 }
 
-fn take_step(step: Step, edit model: Model, mia: TestClient, ids: [Text]) {
+fn Model.own_voices(self, person: Int, lead: Int) -> List<Voice> {
+  @voices_for(lead).filter(voice => voice.company == @employers[person])
+}
+
+fn Model.may_see(self, person: Int, lead: Int) -> Bool {
+  @is_published[lead] or not @own_voices(person, lead).is_empty()
+}
+
+fn Model.may_add_voice(self, person: Int, lead: Int) -> Bool {
+  @may_see(person, lead) and @own_voices(person, lead).all(voice => voice.person != person)
+}
+
+// ## Playing a history
+
+data Cast { mia: TestClient, customers: List<TestClient>, company_ids: List<Text>, ids: List<Text> }
+
+// `words` differs at each step, so that one step's reason can't pass for another's.
+fn take_step(step: Step, edit model: Model, cast: Cast, words: Str) {
+  Cast { mia, customers, company_ids, ids } = cast
   match step {
     :join(request, target) => {
       is_allowed = request != target
@@ -57,43 +110,136 @@ fn take_step(step: Step, edit model: Model, mia: TestClient, ids: [Text]) {
     }
     :accept(request) => {
       model.fates[request] = :accepted
+      model.is_published[request] = true
       accept_as(mia, ids[request], "Export")
     }
     :wait_for_companies(request, more) => {
       model.fates[request] = :undecided
-      count = model.company_count(request) + more
-      model.fates[request] = :until_companies(count)
-      postpone_until(mia, ids[request], Condition { companies: count })
+      postpone(
+        edit model,
+        cast,
+        request,
+        :until_companies(model.company_count(request) + more),
+        words,
+      )
     }
-    :wait_for_days(request, days) => {
-      model.fates[request] = :until_day(model.day + days)
-      postpone_until(mia, ids[request], Condition { date: march(days).plus_days(model.day) })
-    }
+    :wait_for_days(request, days) =>
+      postpone(edit model, cast, request, :until_day(model.day + days), words)
     :next_day => {
       model.day += 1
       wait(24h)
     }
+    :add_voice(person, request) => {
+      lead = model.lead_of(request)
+      is_allowed = model.may_add_voice(person, lead)
+      expect is_allowed != (customers[person].send(seconding(ids[lead], reason: words)) fails _)
+      voice = Voice { request: lead, person, company: model.employers[person], reason: words }
+      if is_allowed { model.voices.push(voice) }
+    }
+    :move(person, company) => {
+      model.employers[person] = company
+      mia.send(Server.people.place(Seen.of(person_named(names[person])), company_ids[company]))
+    }
   }
 }
 
-fn check_desk(model: Model, mia: TestClient, ids: [Text]) {
-  leads = [0, 1, 2, 3, 4].filter(request => model.lead_of(request) == request)
-  expect mia.send(Server.desk.list()).map(entry => (entry.id, entry.standing.company_count))
-    == leads.map(lead => (ids[lead], model.company_count(lead)))
-  expect mia.send(Server.desk.queue()).due.map(due => due.entry.id)
-    == leads.filter(lead => model.is_due(lead)).map(lead => ids[lead])
+fn postpone(edit model: Model, cast: Cast, request: Int, until: Fate, reasoning: Str) {
+  model.fates[request] = until
+  model.is_published[request] = true
+  model.reasonings[request] = reasoning
+  condition = model.progress(request).condition else panic("that fate has a condition")
+  postpone_until(cast.mia, cast.ids[request], condition, reasoning: reasoning)
 }
 
-test "the desk agrees with a plain model after every step" (steps: [Step; 16]) with scenarios {
-  set_time_limit(5m)
+fn progress_in(shown: Standing) -> Progress {
+  Progress {
+    status: shown.status,
+    company_count: shown.company_count,
+    condition: shown.wait?.condition,
+  }
+}
+
+fn check_desk(model: Model, cast: Cast) {
+  expect cast.mia.send(Server.desk.list()).map(entry => (entry.id, progress_in(entry.standing)))
+    == model.leads().map(lead => (cast.ids[lead], model.progress(lead)))
+
+  due = model.leads().filter(lead => model.progress(lead).status is :due)
+  expect cast.mia.send(Server.desk.queue()).due.map(it => (it.entry.id, it.last_ruling.reasoning))
+    == due.map(lead => (cast.ids[lead], model.reasonings[lead]))
+}
+
+fn check_lists(model: Model, cast: Cast, person: Int) {
+  client = cast.customers[person]
+  ours = model.leads().filter(lead => not model.own_voices(person, lead).is_empty()).reversed()
+  expect client.send(Server.requests.ours()).map(it => (it.id, progress_in(it.standing)))
+    == ours.map(lead => (cast.ids[lead], model.progress(lead)))
+
+  published = model.leads().filter(lead => model.is_published[lead])
+  board = published.sorted_by(lead => -model.company_count(lead))
+  expect client.send(Server.requests.board())
+      .map(it => (it.id, progress_in(it.standing), it.is_ours))
+    == board.map(lead => (cast.ids[lead], model.progress(lead), ours.has(lead)))
+}
+
+fn check_page(model: Model, cast: Cast, person: Int, request: Int) {
+  (client, lead) = (cast.customers[person], model.lead_of(request))
+  opening = Server.requests.details(cast.ids[request])
+  if not model.may_see(person, lead) {
+    expect client.send(opening) fails e and e.message == "There's no such request."
+    return
+  }
+
+  page = client.send(opening)
+  expect page.summary.id == cast.ids[lead]
+  expect progress_in(page.summary.standing) == model.progress(lead)
+  expect page.our_asks.map(ask => ask.reason) == model.own_voices(person, lead).map(it => it.reason)
+  expect page.may_second == model.may_add_voice(person, lead)
+}
+
+// The customers take turns to look after a step, and at the end each of them opens everything.
+fn play_history(steps: [Step]) {
   play(() => {
-    (mia, people) =
-      (signed_in("admin"), ["ann@acme", "bo@birch", "cy@cove"].map(name => customer(name)))
-    ids = askers.map(company => ask_for(people[company], "Export"))
-    var model = Model { fates: List.filled(askers.size, Fate.undecided) }
-    for step in steps {
-      take_step(step, edit model, mia, ids)
-      check_desk(model, mia, ids)
+    company_ids = company_names.map(name => add_company(name, "{name}.example"))
+    customers = names.map(name => joined(name))
+    var model = Model {}, ids = List<Text>()
+    for request, person in askers {
+      reason: Text = "Request {request}"
+      ids.push(ask_for(customers[person], "Export", reason))
+      model.voices.push(Voice { request, person, company: first_employers[person], reason })
+    }
+
+    cast = Cast { mia: signed_in("admin"), customers, company_ids, ids }
+    for turn, step in steps {
+      take_step(step, edit model, cast, "Step {turn}")
+      check_desk(model, cast)
+      check_lists(model, cast, turn % names.size)
+    }
+
+    for person in 0..names.size {
+      check_lists(model, cast, person)
+      for request in 0..askers.size { check_page(model, cast, person, request) }
     }
   })
+}
+
+test "the desk and the customers' screens agree with a plain model" (steps: [Step; 16])
+    with scenarios {
+  set_time_limit(5m)
+  play_history(steps)
+}
+
+test "a voice follows its request through joins, and stays with the company that it was added for"
+    with scenarios {
+  steps: List<Step> = [
+    :wait_for_companies(0, 2),
+    :accept(2),
+    :add_voice(0, 2),
+    :join(2, 1),
+    :join(1, 0),
+    :add_voice(2, 0),  // Bo has already asked, through a duplicate.
+    :move(2, 3),
+    :add_voice(2, 0),      // He now speaks for Dune, which earns the hearing.
+    :wait_for_days(2, 1),  // Birch leaves with its request, so the other is short again.
+  ]
+  play_history(steps[..each(5..=9)])
 }
