@@ -1,17 +1,19 @@
 import calls { Edit }
 import server/access_test { Customer }
-import server/scenarios { anonymous }
+import server/scenarios { TestClient, anonymous, checkpoint }
 import server/two_worlds
 import ../share/conditions { Condition }
-import ./account { joined, signed_in }
+import ./account { email_of, joined, mailed_code, signed_in }
 import ./asking { ask_for, seconding }
-import ./companies { customer }
+import ./companies { add_company, customer }
 import ./deciding { as_seen, join_to, postpone_until }
+import ./hearing
 import ./main { play }
-import ./people { invited }
+import ./people { invited, person_named }
 import ./records { Notice }
 import ./requests
 import ./desk
+import ./reset
 
 // This finds each export by itself, and fails if one lets a company see or change what's another's,
 // or use what's only for managers. Each company has a request that's still private to it.
@@ -39,19 +41,41 @@ test "only managers can tell what a customer's email address is" with scenarios 
   })
 }
 
+test "a customer can't tell who another company's people are" with scenarios {
+  set_time_limit(5m)
+  two_worlds.run(play, worlds => {
+    (mia, ann, birch) = (signed_in("admin"), customer("ann@acme"), add_company("Birch"))
+    (id, since) = (postponed_export(mia, ann), checkpoint())
+    _ = worlds.secretly_either(
+      owner: mia,
+      outsiders: [ann],
+      () => mia.post_call(Server.people.invite(:customer, "Bo", email_of("bo"), birch)),
+      () => mia.post_call(Server.people.invite(:customer, "Boris", email_of("bo"), birch)),
+    )
+
+    anonymous().send(Server.reset.set_password(mailed_code("bo", since), "a-password"))
+    signed_in("bo").send(seconding(id))
+  })
+}
+
 test "a customer can't tell which other company asked, or what it wrote" with scenarios {
   set_time_limit(5m)
   two_worlds.run(play, worlds => {
     (mia, ann, bo, cy) =
       (signed_in("admin"), customer("ann@acme"), customer("bo@birch"), customer("cy@cove"))
-    id = ask_for(ann, "Export")
-    postpone_until(mia, id, Condition { companies: 3 })
+    (id, di) = (postponed_export(mia, ann), customer("di@dune"))
     _ = worlds.secretly_either(
       owner: mia,
-      outsiders: [ann, customer("di@dune"), joined("zoe"), anonymous()],
+      outsiders: [copy ann, copy di, waiting_customer(mia), anonymous()],
       () => bo.post_call(seconding(id, reason: "For Birch's charts")),
       () => cy.post_call(seconding(id, reason: "For Cove's backups")),
     )
+
+    // Even a right guess at the ask's id and its reason tells them nothing.
+    ask_id = copy mia.send(Server.hearing.open(id)).voices[1].asks[0].id
+    guess = Server.asking.reword(id, ask_id, Edit.of("For Birch's charts", "Mine"))
+    for outsider in [ann, copy di] { expect outsider.send(guess) fails e and e.kind is :not_found }
+    di.send(seconding(id))
   })
 }
 
@@ -60,10 +84,10 @@ test "a join doesn't tell a customer whose request theirs was joined to" with sc
   two_worlds.run(play, worlds => {
     (mia, ann, bo, cy) =
       (signed_in("admin"), customer("ann@acme"), customer("bo@birch"), customer("cy@cove"))
-    di = customer("di@dune")
+    (al, di) = (invited("al@acme").0, customer("di@dune"))
     _ = worlds.secretly_either(
       owner: mia,
-      outsiders: [copy ann, copy di],
+      outsiders: [copy ann, copy al, copy di],
       () => bo.post_call(Server.asking.submit("Export for Birch", "Charts")),
       () => cy.post_call(Server.asking.submit("Export for Cove", "Backups")),
     )
@@ -72,24 +96,40 @@ test "a join doesn't tell a customer whose request theirs was joined to" with sc
     join_to(mia, ask_for(ann, "CSV"), theirs)
     expect di.send(seconding(theirs, "Export for Birch")) fails e and e.kind is :not_found
     expect ann.send(seconding(theirs, "Export for Birch")) fails e and e.code == "changed_elsewhere"
+    al.send(seconding(theirs, "CSV"))
   })
 }
 
 test "a customer can't tell what the private reasoning says" with scenarios {
   set_time_limit(5m)
   two_worlds.run(play, worlds => {
-    (mia, ann) = (signed_in("admin"), customer("ann@acme"))
-    (bo, seen) = (customer("bo@birch"), as_seen(mia, ask_for(ann, "Export")))
+    (mia, ann, bo) = (signed_in("admin"), customer("ann@acme"), customer("bo@birch"))
+    seen = as_seen(mia, postponed_export(mia, ann))
     (notice, condition) = (Notice { title: "Export", message: "" }, Condition { companies: 3 })
     _ = worlds.secretly_either(
       owner: mia,
-      outsiders: [copy bo, ann, anonymous()],
+      outsiders: [copy bo, ann, waiting_customer(mia), anonymous()],
       () => mia.post_call(Server.deciding.postpone(seen, notice, condition, "Too costly")),
       () => mia.post_call(Server.deciding.postpone(seen, notice, condition, "They'll stay anyway")),
     )
 
     bo.send(seconding(seen.value.id))
   })
+}
+
+// The request has a duplicate, which also shows two_worlds how to call `join`.
+fn postponed_export(manager: TestClient, asker: TestClient) -> Text {
+  id = ask_for(asker, "Export")
+  join_to(manager, ask_for(asker, "CSV"), id)
+  postpone_until(manager, id, Condition { companies: 3 })
+  id
+}
+
+// This also shows two_worlds how to accept an invitation, and how to withdraw one.
+fn waiting_customer(manager: TestClient) -> TestClient {
+  manager.send(Server.people.invite(:customer, "Zed", email_of("zed")))
+  manager.send(Server.people.withdraw(person_named("zed").id))
+  invited("zoe").0
 }
 
 // List what a lower role may use after `except`, so that a route that's added later is refused too.
