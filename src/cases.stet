@@ -4,6 +4,7 @@ import calls
 import time
 import server/private_rows { Private }
 import ../share/conditions { different_companies }
+import ./joins
 import ./records { Ask, Request }
 import ./standing { Standing, standing_of }
 import ./state { State }
@@ -45,11 +46,9 @@ pub fn headed_by(db: State, id: Str) -> Case {
   Case { id, request, asks: asks_under(db, id) }
 }
 
-// Returns the whole case that a request is part of. `State.rules` lets no joins form a circle.
+// Returns the whole case that a request is part of.
 pub fn containing(db: State, id: Str) -> Case {
-  var lead_id: Text = id
-  while db.requests.get(lead_id)?.joined_to() is some(target_id) { lead_id = target_id }
-  headed_by(db, lead_id)
+  headed_by(db, joins.lead_of(db.requests, id) else panic("joins never form a circle"))
 }
 
 pub fn no_such_request() -> calls.CallError { calls.not_found("There's no such request.") }

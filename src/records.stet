@@ -50,7 +50,11 @@ pub fn Decision.joined_to(self) -> Text? {
 pub data Request { decisions: List<Decision> = [] }
 
 // Returns the id of the request that this is a duplicate of.
-pub fn Request.joined_to(self) -> Text? { @decisions.last()?.joined_to() }
+pub fn Request.joined_to(self) -> Text? {
+  claim if @decisions.last()?.outcome is some(:joined(id)) { result == id } else { result is none }
+
+  @decisions.last()?.joined_to()
+}
 
 // Returns the title that a manager last gave it.
 pub fn Request.public_title(self) -> Title? {

@@ -50,6 +50,7 @@ pub fn conditions_start_unmet(before: State, after: State) -> Bool {
 }
 
 // This keeps joins from going round in a circle, where no manager would ever see them again.
+// `State.invariants` has the proof.
 pub fn joins_lead_somewhere(before: State, after: State) -> Bool {
   all_new_decisions(before, after, decision => {
     :joined(target_id) = decision.outcome else return true

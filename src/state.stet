@@ -5,6 +5,7 @@ import server/members
 import server/private_rows { Private }
 import server/saved_state
 import server/store
+import ./joins
 import ./records { Ask, Company, Reason, Request, UserName }
 import ./roles { Role }
 import ./rules
@@ -44,6 +45,8 @@ pub CompanyIndexes is store.Indexes<Text, Private<Company>> {
     if company.domain is some(domain) { @domain.add_unique(domain) }
   }
 }
+
+pub type Requests = store.Table<Text, Request, store.InMemory, RequestIndexes>
 
 pub data RequestIndexes { joined_to: store.Index<Text> }
 
@@ -154,4 +157,19 @@ pub State is saved_state.Stored {
     )
     proved require kept_joins
   }
+
+  // These are true of all the rows, so a start also tests those that another release saved.
+  fn invariants(before: State, after: State, edit checks: saved_state.Checks) {
+    // A start comes from an empty State. After that, the rule about each new join is enough.
+    joins_end = before.requests.size() > 0 or joins.all_have_leads(after.requests)
+    checks.guard_rule("joins never go round in a circle", joins_end)
+
+    prove if before.requests.size() == 0 and checks.have_passed() { after.is_valid() }
+    proof joins.only_changed_rows_can_close_a_circle(before.requests, after.requests)
+    proved require if before.is_valid() and checks.have_passed() { after.is_valid() }
+  }
 }
+
+pub spec fn State.is_valid(self) -> Bool { joins.form_no_circle(@requests) }
+
+pub proof fn new_state_is_valid() { claim State {}.is_valid() }

@@ -130,3 +130,10 @@ test "a request is only joined to one that stands by itself" {
   target = each("export", "csv", "nothing")
   expect not is_allowed("mia", db => decide(edit db, "export", by_mia(:joined(target))))
 }
+
+test "the test that a start makes finds a circle among the saved joins" {
+  var db = sample_state()
+  target = each("fresh", "export", "csv")
+  decide(edit db, "export", by_mia(:joined(target)))
+  expect joins.all_have_leads(db.requests) == (target == "fresh")
+}

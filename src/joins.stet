@@ -1,0 +1,80 @@
+// Following the joins between requests.
+part proofs/joins
+
+import ./state { Requests }
+
+// ## What the claims mean
+
+pub spec fn target_of(requests: Requests, id: Text) -> Text? { requests.row(id)?.joined_to() }
+
+spec data Steps { count: Int }
+
+spec fn leads_within(requests: Requests, id: Text, lead_id: Text, steps: Int) -> Bool {
+  if id == lead_id { return true }
+  steps > 0
+    and target_of(requests, id) is some(target_id)
+    and leads_within(requests, target_id, lead_id, steps - 1)
+}
+
+// Whether a request is `lead_id`, or is joined to it through any number of others.
+pub spec fn leads_to(requests: Requests, id: Text, lead_id: Text) -> Bool {
+  any steps: Steps { leads_within(requests, id, lead_id, steps.count) }
+}
+
+// Whether its joins end at a request that stands by itself.
+pub spec fn has_lead(requests: Requests, id: Text) -> Bool {
+  any lead_id: Text {
+    leads_to(requests, id, lead_id) and target_of(requests, lead_id) is none
+  }
+}
+
+pub spec fn form_no_circle(requests: Requests) -> Bool {
+  every id: Text { has_lead(requests, id) }
+}
+
+// ## The walks
+
+// Follows a request's joins to the one that stands by itself. Returns none if they go round in a
+// circle.
+pub fn lead_of(requests: Requests, id: Text) -> Text? {
+  claim terminates
+  claim (result is none) == not has_lead(requests, id)
+  claim if result is some(lead_id) {
+    leads_to(requests, id, lead_id) and target_of(requests, lead_id) is none
+  }
+
+  var current = id, passed = Set<Text>()
+  proof leads_to_itself(requests, id)
+  while requests.get(current)?.joined_to() is some(target_id) {
+    decreases requests.entries().size - passed.size
+    invariant leads_to(requests, id, current) and (current == id or passed.has(id))
+    invariant every earlier in passed {
+      target_of(requests, earlier) is some(next) and (passed.has(next) or next == current)
+    }
+
+    if passed.has(current) {
+      proof circle_has_no_lead(requests, passed, id)
+      return none
+    }
+
+    passed.add(current)
+    proof no_more_than_exist(requests, passed)
+    proof leads_one_further(requests, id, current, target_id)
+    current = target_id
+  }
+
+  current
+}
+
+pub fn all_have_leads(requests: Requests) -> Bool {
+  claim result == form_no_circle(requests)
+
+  ids = requests.all().keys()
+  for at, id in ids {
+    invariant every earlier in ids[..at] { has_lead(requests, earlier) }
+
+    if lead_of(requests, id) is none { return false }
+  }
+
+  true
+}
