@@ -13,6 +13,10 @@ import ./state { State }
 // any customer could. Only this module can make one.
 pub check Viewer { id: Text, company_id: Text? }
 
+pub spec fn may_see_requests(db: State, user: User) -> Bool {
+  user.role >= Role.manager.rank() or db.placements.row(user.id) is not none
+}
+
 // Returns none for someone who is waiting to be placed.
 pub fn find_viewer(db: State, user: User) -> Viewer? {
   claim if result?.company_id is some(id) { db.placements.get(user.id) == id }

@@ -36,37 +36,140 @@ pub fn all(db: State) -> List<Case> {
     }
   }
 
+  claim every case in result { case.is_from(db) and case.request.joined_to() is none }
+
   leads = db.requests.all().to_list().filter(((_, request)) => request.joined_to() is none)
   leads.map(((id, request)) => Case { id, request, asks: asks_under(db, id) })
 }
 
 // Returns a request and its own duplicates, even if it has itself been joined to another.
 pub fn headed_by(db: State, id: Str) -> Case {
+  claim succeeds == (db.requests.row(id) is not none)
+  claim if succeeds { result.id == id and result.is_from(db) }
+
   request = db.requests.get(id) else fail no_such_request()
   Case { id, request, asks: asks_under(db, id) }
 }
 
 // Returns the whole case that a request is part of.
 pub fn containing(db: State, id: Str) -> Case {
+  claim if succeeds {
+    result.is_from(db)
+      and joins.leads_to(db.requests, id, result.id)
+      and result.request.joined_to() is none
+  }
+
   headed_by(db, joins.lead_of(db.requests, id) else panic("joins never form a circle"))
 }
 
 pub fn no_such_request() -> calls.CallError { calls.not_found("There's no such request.") }
 
-pub fn duplicates_of(db: State, id: Str) -> List<Text> {
-  db.requests.all_with_key(it => it.joined_to, id).keys()
-}
+fn asks_under(db: State, lead_id: Text) -> List<FiledAsk> {
+  claim terminates
+  claim are_asks_under(db, lead_id, result)
 
-fn asks_under(db: State, lead_id: Str) -> List<FiledAsk> {
-  var asks = List<FiledAsk>(), to_visit: List<Text> = [lead_id]
-  while to_visit.pop() is some(request_id) {
-    for row in db.asks.all().under(request_id) {
-      asks.push(FiledAsk { request_id, id: row.key().1, row: row.value() })
+  var asks = List<FiledAsk>()
+  family = joins.family_of(db.requests, lead_id)
+  for at, request_id in family {
+    invariant asks.all_distinct(ask => (ask.id, ask.request_id))
+    invariant every ask: FiledAsk {
+      asks.has(ask) == (is_saved(db, ask) and family[..at].has(ask.request_id))
     }
 
-    to_visit.append(duplicates_of(db, request_id))
+    asks.append(filed_at(db, request_id))
   }
 
   // Ids sort in the order that they were made.
-  asks.sorted_by(ask => ask.id)
+  asks.sort_with(is_older)
+  asks
+}
+
+fn filed_at(db: State, request_id: Text) -> List<FiledAsk> {
+  claim result.all_distinct(ask => ask.id)
+  claim every ask: FiledAsk {
+    result.has(ask) == (is_saved(db, ask) and ask.request_id == request_id)
+  }
+
+  db.asks.all()
+    .under(request_id)
+    .to_list()
+    .map(((key, row)) => FiledAsk { request_id, id: key.1, row })
+}
+
+pub fn is_older(a: FiledAsk, b: FiledAsk) -> Bool {
+  if a.id == b.id { a.request_id < b.request_id } else { a.id < b.id }
+}
+
+// ## What the claims mean
+
+pub spec fn is_saved(db: State, ask: FiledAsk) -> Bool {
+  db.asks.row((ask.request_id, ask.id)) == ask.row
+}
+
+// Whether these are all the asks for a request and for its duplicates, each once and oldest first.
+pub spec fn are_asks_under(db: State, lead_id: Text, asks: [FiledAsk]) -> Bool {
+  asks.strictly_sorted(is_older) and every ask: FiledAsk {
+    asks.has(ask) == (is_saved(db, ask) and joins.leads_to(db.requests, ask.request_id, lead_id))
+  }
+}
+
+pub spec fn Case.is_from(self, db: State) -> Bool {
+  db.requests.row(@id) == @request and are_asks_under(db, @id, @asks)
+}
+
+// Whether any of a company's people asked for a request, or for any of its duplicates.
+pub spec fn has_asked(db: State, company_id: Text, lead_id: Text) -> Bool {
+  any ask: FiledAsk {
+    is_saved(db, ask)
+      and ask.row.owner == company_id
+      and joins.leads_to(db.requests, ask.request_id, lead_id)
+  }
+}
+
+// Whether exactly `count` different companies have asked.
+pub spec fn is_company_count(db: State, lead_id: Text, count: Int) -> Bool {
+  any companies: List<Text> {
+    are_companies_of(db, lead_id, companies) and companies.size == count
+  }
+}
+
+spec fn are_companies_of(db: State, lead_id: Text, companies: List<Text>) -> Bool {
+  companies.all_distinct(id => id)
+    and every id: Text { companies.has(id) == has_asked(db, id, lead_id) }
+}
+
+// Whether this is where a request stands, going by its saved decisions and the true count.
+pub spec fn is_standing(db: State, id: Text, now: Moment, shown: Standing) -> Bool {
+  is_company_count(db, id, shown.company_count)
+    and db.requests.row(id) is some(request)
+    and shown == standing_of(request, time.date(now), shown.company_count)
+}
+
+// A company counts once, however many of its people ask and however many duplicates are joined.
+pub proof fn each_company_counts_once(db: State, case: Case) {
+  about case.is_from(db)
+  claim if case.is_from(db) and case.company_ids() returns ids {
+    is_company_count(db, case.id, ids.size)
+  }
+
+  prove if case.is_from(db) and case.company_ids() returns ids {
+    are_companies_of(db, case.id, ids)
+  }
+}
+
+pub proof fn only_one_count_is_right(db: State, lead_id: Text, count: Int, other_count: Int) {
+  about is_company_count(db, lead_id, count), is_company_count(db, lead_id, other_count)
+  claim if is_company_count(db, lead_id, count) and is_company_count(db, lead_id, other_count) {
+    count == other_count
+  }
+
+  prove every ids: List<Text> {
+    every others: List<Text> {
+      if are_companies_of(db, lead_id, ids) and are_companies_of(db, lead_id, others) {
+        ids.size <= others.size
+      }
+    }
+  } by {
+    pigeonhole(ids, id => id, others)
+  }
 }

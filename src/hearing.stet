@@ -5,6 +5,7 @@ import ./cases { Case }
 import ./desk { Entry, Ruling }
 import ./records { Ask }
 import ./state { State }
+import ./joins
 
 pub data HeardAsk {
   key id: Text,
@@ -39,7 +40,7 @@ export query open(manager: Staff, db: State, now: Now, id: Text) -> Hearing {
       decisions.size,
       position => desk.ruling_at(manager, db, case, position),
     ),
-    duplicates: entries_for(manager, db, cases.duplicates_of(db, id), now),
+    duplicates: entries_for(manager, db, joins.duplicates_of(db.requests, id), now),
     targets: entries_for(manager, db, target_ids, now),
   }
 }

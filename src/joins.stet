@@ -46,7 +46,7 @@ pub fn lead_of(requests: Requests, id: Text) -> Text? {
   var current = id, passed = Set<Text>()
   proof leads_to_itself(requests, id)
   while requests.get(current)?.joined_to() is some(target_id) {
-    decreases requests.entries().size - passed.size
+    decreases requests.entries().size + 1 - passed.size
     invariant leads_to(requests, id, current) and (current == id or passed.has(id))
     invariant every earlier in passed {
       target_of(requests, earlier) is some(next) and (passed.has(next) or next == current)
@@ -58,7 +58,7 @@ pub fn lead_of(requests: Requests, id: Text) -> Text? {
     }
 
     passed.add(current)
-    proof no_more_than_exist(requests, passed)
+    proof no_more_than_exist(requests, passed, id)
     proof leads_one_further(requests, id, current, target_id)
     current = target_id
   }
@@ -77,4 +77,40 @@ pub fn all_have_leads(requests: Requests) -> Bool {
   }
 
   true
+}
+
+pub fn duplicates_of(requests: Requests, id: Text) -> List<Text> {
+  claim every other: Text { result.has(other) == (target_of(requests, other) == id) }
+
+  requests.all_with_key(it => it.joined_to, id).keys()
+}
+
+// Returns a request, its duplicates, and theirs in turn.
+pub fn family_of(requests: Requests, lead_id: Text) -> List<Text> {
+  claim terminates
+  claim result.all_distinct(id => id)
+  claim every id: Text { result.has(id) == leads_to(requests, id, lead_id) }
+
+  var family = Set<Text>(), done = 0
+  family.add(lead_id)
+  proof leads_to_itself(requests, lead_id)
+  proof duplicates_lead_there_too(requests, lead_id)
+  while done < family.size {
+    decreases requests.entries().size + 1 - done
+    invariant 0 <= done <= family.size and family.has(lead_id)
+    invariant every id in family { leads_to(requests, id, lead_id) }
+    invariant every id in family { id == lead_id or requests.row(id) is not none }
+    invariant every at in 0..done {
+      every id: Text {
+        if target_of(requests, id) == family.key_at(at) { family.has(id) }
+      }
+    }
+
+    proof no_more_than_exist(requests, family, lead_id)
+    family.extend(duplicates_of(requests, family.key_at(done)))
+    done += 1
+  }
+
+  proof passes_down(requests, lead_id, id => family.has(id))
+  family.into_list()
 }

@@ -6,6 +6,7 @@ import ./cases { Case }
 import ./records { Outcome, Reason, Request }
 import ./standing { Standing }
 import ./state { State }
+import ./joins
 
 pub data Summary { key id: Text, title: Text, standing: Standing, is_ours: Bool }
 
@@ -35,6 +36,11 @@ pub data Details {
 
 // Lists what the user's company has asked for, newest first.
 export query ours(user: User, db: State, now: Now) -> List<Summary> {
+  claim succeeds == access.may_see_requests(db, user)
+  claim if succeeds {
+    every summary in result { cases.is_standing(db, summary.id, now, summary.standing) }
+  }
+
   viewer = access.viewer(db, user)
   visible = cases.all(db).filter_map(case => summarize(db, viewer, case, now))
   visible.filter(summary => summary.is_ours).reversed()
@@ -42,6 +48,11 @@ export query ours(user: User, db: State, now: Now) -> List<Summary> {
 
 // Lists what has been accepted or postponed, with the most widely wanted first.
 export query board(user: User, db: State, now: Now) -> List<Summary> {
+  claim succeeds == access.may_see_requests(db, user)
+  claim if succeeds {
+    every summary in result { cases.is_standing(db, summary.id, now, summary.standing) }
+  }
+
   viewer = access.viewer(db, user)
   published = cases.all(db).filter(case => case.request.public_title() is not none)
   published
@@ -51,6 +62,12 @@ export query board(user: User, db: State, now: Now) -> List<Summary> {
 
 // A request that has been joined to another is shown as that one.
 export query details(user: User, db: State, now: Now, id: Text) -> Details {
+  claim if succeeds {
+    access.may_see_requests(db, user)
+      and joins.leads_to(db.requests, id, result.summary.id)
+      and cases.is_standing(db, result.summary.id, now, result.summary.standing)
+  }
+
   (viewer, case) = (access.viewer(db, user), cases.containing(db, id))
   summary = summarize(db, viewer, case, now) else fail cases.no_such_request()
   Details {

@@ -95,11 +95,12 @@ proof fn circle_has_no_lead(requests: Requests, circle: Set<Text>, id: Text) {
   }
 }
 
-proof fn no_more_than_exist(requests: Requests, ids: Set<Text>) {
-  require every id in ids { requests.row(id) is not none }
-  claim ids.size <= requests.entries().size
+// A walk may start from an id that no request has.
+proof fn no_more_than_exist(requests: Requests, ids: Set<Text>, start: Text) {
+  require every id in ids { id == start or requests.row(id) is not none }
+  claim ids.size <= requests.entries().size + 1
 
-  pigeonhole(ids.keys(), id => id, requests.entries().map(entry => entry.0))
+  pigeonhole(ids.keys(), id => id, requests.entries().map(entry => entry.0) + [start])
 }
 
 proof fn short_chain_has_lead(requests: Requests, id: Text) {
