@@ -164,7 +164,8 @@ fn check_desk(model: Model, cast: Cast) {
     == model.leads().map(lead => (cast.ids[lead], model.progress(lead)))
 
   due = model.leads().filter(lead => model.progress(lead).status is :due)
-  expect cast.mia.send(Server.desk.queue()).due.map(it => (it.entry.id, it.last_ruling.reasoning))
+  expect cast.mia.send(Server.desk.queue()).due
+      .map(it => (it.entry.id, Text(it.last_ruling.reasoning)))
     == due.map(lead => (cast.ids[lead], model.reasonings[lead]))
 }
 

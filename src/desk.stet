@@ -1,9 +1,11 @@
 // Requests as managers see them.
+import time
 import server/backend { Now, Staff }
+import server/private_rows { Private }
 import ./access
 import ./cases { Case }
 import ./deciding { Revision, revision_of }
-import ./records { Outcome }
+import ./records { Outcome, Reason }
 import ./standing { Standing }
 import ./state { State }
 
@@ -24,7 +26,7 @@ pub data Ruling {
   manager: Text,
   decided_at: Moment,
   company_count: Int,
-  reasoning: Text,
+  reasoning: Reason,
 }
 
 pub data DueEntry { entry: Entry, last_ruling: Ruling }
@@ -38,16 +40,19 @@ pub data Queue {
 }
 
 export query queue(manager: Staff, db: State, now: Now) -> Queue {
-  // No case that has earned a hearing is left off, or shown with some other reasoning than its
-  // last.
-  claim if succeeds {
-    every case in cases.all(db) {
-      if case.standing(now).status is :due {
-        any due in result.due {
-          due.entry.id == case.id and due.last_ruling.position == case.request.decisions.size - 1
-        }
-      }
+  // Nothing that has earned a hearing is left off.
+  claim succeeds and every id: Text {
+    if has_earned_hearing(db, id, now) {
+      any due in result.due { due.entry.id == id }
     }
+  }
+
+  // Nothing else is listed as due, and each is beside its own last decision and reasoning.
+  claim succeeds and every due in result.due {
+    has_earned_hearing(db, due.entry.id, now)
+      and cases.is_standing(db, due.entry.id, now, due.entry.standing)
+      and db.requests.row(due.entry.id) is some(request)
+      and is_saved_ruling(db, due.entry.id, request.decisions.size - 1, due.last_ruling)
   }
 
   all_cases = cases.all(db)
@@ -65,6 +70,8 @@ export query queue(manager: Staff, db: State, now: Now) -> Queue {
 
 // Lists every request but the duplicates, oldest first.
 export query list(manager: Staff, db: State, now: Now) -> List<Entry> {
+  claim succeeds and every entry in result { cases.is_standing(db, entry.id, now, entry.standing) }
+
   cases.all(db).map(case => entry_for(manager, db, case, now))
 }
 
@@ -82,6 +89,10 @@ pub fn entry_for(manager: Staff, db: State, case: Case, now: Moment) -> Entry {
 }
 
 pub fn ruling_at(manager: Staff, db: State, case: Case, position: Int) -> Ruling {
+  claim if db.requests.row(case.id) == case.request {
+    is_saved_ruling(db, case.id, position, result)
+  }
+
   decision = case.request.decisions[position]
   reasoning = db.reasonings.get((case.id, position)) else panic("every decision has its reasoning")
   Ruling {
@@ -93,4 +104,24 @@ pub fn ruling_at(manager: Staff, db: State, case: Case, position: Int) -> Ruling
     company_count: decision.company_count,
     reasoning: access.open(manager, reasoning),
   }
+}
+
+// ## What the claims mean
+
+// These read the saved rows, and share none of the code that fills the desk.
+pub spec fn has_earned_hearing(db: State, id: Text, now: Moment) -> Bool {
+  db.requests.row(id)?.decisions.last()?.outcome is some(:postponed(condition))
+    and ((condition.date is some(date) and date <= time.date(now))
+      or (condition.companies is some(needed)
+        and any count: Int { cases.is_company_count(db, id, count) and count >= needed }))
+}
+
+spec fn is_saved_ruling(db: State, id: Text, position: Int, ruling: Ruling) -> Bool {
+  db.requests.row(id)?.decisions.get(position) is some(decision)
+    and ruling.position == position
+    and ruling.outcome == decision.outcome
+    and ruling.decided_at == decision.decided_at
+    and ruling.company_count == decision.company_count
+    and db.reasonings.row((id, position)) is some(stored)
+    and stored == Private(stored.owner, ruling.reasoning)
 }
