@@ -62,6 +62,12 @@ pub fn containing(db: State, id: Str) -> Case {
   headed_by(db, joins.lead_of(db.requests, id) else panic("joins never form a circle"))
 }
 
+pub fn company_count(db: State, id: Text) -> Int {
+  claim is_company_count(db, id, result)
+
+  different_companies(asks_under(db, id).map(ask => ask.row.owner)).size
+}
+
 pub fn no_such_request() -> calls.CallError { calls.not_found("There's no such request.") }
 
 fn asks_under(db: State, lead_id: Text) -> List<FiledAsk> {
@@ -171,5 +177,18 @@ pub proof fn only_one_count_is_right(db: State, lead_id: Text, count: Int, other
     }
   } by {
     pigeonhole(ids, id => id, others)
+  }
+}
+
+// Deciding a request doesn't change its own count, even if that joins or separates it.
+pub proof fn own_decision_keeps_count(before: State, after: State, id: Text, count: Int) {
+  require identical(after.asks, before.asks), after.requests.differs_only_at(before.requests, id)
+  require is_company_count(before, id, count)
+  claim is_company_count(after, id, count)
+
+  joins.family_stays(before.requests, after.requests, id)
+  joins.family_stays(after.requests, before.requests, id)
+  prove every company_id: Text {
+    has_asked(after, company_id, id) == has_asked(before, company_id, id)
   }
 }

@@ -111,15 +111,19 @@ fn record(
   notice: Notice?,
   reasoning: Reason,
 ) {
+  proved require case.is_from(db)
+
   var request = copy case.request
+  company_count = case.company_ids().size
   db.reasonings.insert((case.id, request.decisions.size), Private(state.managers, reasoning))
   request.decisions.push(Decision {
     outcome,
     notice,
     manager_id: tx.user_id,
     decided_at: tx.now,
-    company_count: case.company_ids().size,
+    company_count,
   })
 
   db.requests.put(case.id, request)
+  proof cases.own_decision_keeps_count(old db, db, case.id, company_count)
 }

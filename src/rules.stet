@@ -5,6 +5,7 @@ import server/saved_state { Tx }
 import ./records { Ask, Decision }
 import ./roles { Role }
 import ./state { State }
+import ./cases
 
 pub fn asks_stay_with_their_company(before: State, after: State, tx: Tx) -> Bool {
   after.asks.all_changes(before.asks, (key, old_ask, new_ask) => {
@@ -42,6 +43,14 @@ pub fn decisions_are_signed(before: State, after: State, tx: Tx) -> Bool {
   })
 }
 
+pub fn counts_are_true(before: State, after: State) -> Bool {
+  after.requests.all_changes(before.requests, (id, _, request) => {
+    decision = request?.decisions.last() else return true
+    decision.company_count == cases.company_count(after, id)
+  })
+}
+
+// The rules above hold a decision to the true date and count.
 pub fn conditions_start_unmet(before: State, after: State) -> Bool {
   all_new_decisions(before, after, decision => {
     :postponed(condition) = decision.outcome else return true

@@ -145,6 +145,12 @@ pub State is saved_state.Stored {
     )
     proved require kept_signed
 
+    kept_counts = tx.keeps_rule(
+      "a decision records how many companies have really asked",
+      rules.counts_are_true(before, after),
+    )
+    proved require kept_counts
+
     kept_unmet = tx.keeps_rule(
       "a condition isn't already met when it's set",
       rules.conditions_start_unmet(before, after),

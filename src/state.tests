@@ -5,7 +5,7 @@ import ../share/conditions { Condition }
 import ./records { Decision, Notice, Outcome }
 
 // Ann and Al work at Acme, and Bo at Birch. Ann has asked for "export", which is postponed, and
-// "csv" is joined to it. "fresh" has had no decision.
+// Bo's "csv" is joined to it. All three have asked for "fresh", which has had no decision.
 fn sample_state() -> State {
   var db = State {}
   for id in ["acme", "birch"] { put_company(edit db, id, id) }
@@ -13,6 +13,11 @@ fn sample_state() -> State {
   db.placements.put("bo", "birch")
   for id in ["export", "csv", "fresh"] { db.requests.put(id, Request {}) }
   put_ask(edit db, "1", "acme", ask_by("ann"))
+  db.asks.put(("csv", "bo"), Private("birch", ask_by("bo")))
+  for (id, company_id) in db.placements.all().to_list() {
+    db.asks.put(("fresh", id), Private(company_id, ask_by(id)))
+  }
+
   decide(edit db, "export", by_mia(until_companies(3)))
   decide(edit db, "csv", by_mia(:joined("export")))
   db
@@ -123,6 +128,17 @@ test "a condition isn't already met when it's set" {
   until_today = Outcome.postponed(Condition { date: time.date(Moment.epoch()) })
   expect not is_allowed("mia", db => decide(edit db, "fresh", by_mia(until_today)))
   expect not is_allowed("mia", db => decide(edit db, "fresh", by_mia(until_companies(2))))
+}
+
+test "a decision records how many companies have really asked" {
+  (id, company_count) = (each("export", "fresh"), each(1, 2, 3))
+  decision = Decision { ..by_mia(until_companies(9)), company_count }
+  expect is_allowed("mia", db => decide(edit db, id, decision)) == (company_count == 2)
+}
+
+test "a condition that's met can't be slipped through by recording too low a count" {
+  understated = Decision { ..by_mia(until_companies(2)), company_count: 1 }
+  expect not is_allowed("mia", db => decide(edit db, "export", understated))
 }
 
 test "a request is only joined to one that stands by itself" {

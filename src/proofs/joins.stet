@@ -139,3 +139,18 @@ pub proof fn only_changed_rows_can_close_a_circle(before: Requests, after: Reque
     passes_down(before, lead_id, other => has_lead(after, other))
   }
 }
+
+// A request keeps its duplicates as long as no other request's join is undone.
+pub proof fn family_stays(before: Requests, after: Requests, lead_id: Text) {
+  require every id: Text {
+    if id != lead_id and target_of(before, id) is some(next) { target_of(after, id) == next }
+  }
+
+  claim every id: Text {
+    if leads_to(before, id, lead_id) { leads_to(after, id, lead_id) }
+  }
+
+  leads_to_itself(after, lead_id)
+  duplicates_lead_there_too(after, lead_id)
+  passes_down(before, lead_id, id => leads_to(after, id, lead_id))
+}
