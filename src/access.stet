@@ -2,16 +2,16 @@
 import calls
 import server/backend { Staff, User }
 import server/private_rows { Private }
-import ./cases { Case }
-import ./records { Ask, Title }
+import ./cases { Case, FiledAsk }
+import ./records { Ask, Request, Title }
 import ./roles { Role }
-import ./state { State }
+import ./state { Requests, State }
 
 // ## Customers
 
 // Someone who may use the customers' screens. A manager has no company, and so sees there just what
 // any customer could. Only this module can make one.
-pub check Viewer { id: Text, company_id: Text? }
+pub check Viewer { id: Text, pub readonly company_id: Text? }
 
 pub spec fn may_see_requests(db: State, user: User) -> Bool {
   user.role >= Role.manager.rank() or db.placements.row(user.id) is not none
@@ -44,12 +44,37 @@ pub fn Viewer.company_name(self, db: State) -> Text? {
   @own(try db.companies.get(try @company_id))?.name
 }
 
+// A case with only one company's asks. All that's left of the others is the count.
+pub data CaseView { id: Text, request: Request, company_count: Int, our_asks: List<FiledAsk> }
+
+pub fn Viewer.view_of(self, case: Case) -> CaseView {
+  CaseView {
+    id: case.id,
+    request: case.request,
+    company_count: case.company_ids().size,
+    our_asks: case.asks.filter(ask => @company_id == ask.row.owner),
+  }
+}
+
+pub fn Viewer.all_cases(self, db: State) -> List<CaseView> {
+  claim every case in result {
+    db.requests.row(case.id) == case.request
+      and cases.is_company_count(db, case.id, case.company_count)
+  }
+
+  cases.all(db).map(case => @view_of(case))
+}
+
+pub fn Viewer.case_containing(self, db: State, id: Text) -> CaseView {
+  @view_of(cases.containing(db, id))
+}
+
 // Returns none if they may not see the case. A title that another company wrote might say who that
 // is, so they get the manager's, or else their own.
-pub fn Viewer.title_of(self, db: State, case: Case) -> Title? {
+pub fn Viewer.title_of(self, requests: Requests, case: CaseView) -> Title? {
   if case.request.public_title() is some(title) { return title }
-  first = try case.asks.first_where(ask => @own(ask.row) is not none)
-  db.requests.get(first.request_id)?.title_asked_by(try @own(first.row))
+  first = try case.our_asks.first()
+  requests.get(first.request_id)?.title_asked_by(try @own(first.row))
 }
 
 // Returns none unless they wrote it themselves, for the company that they're in now.
@@ -59,8 +84,8 @@ pub fn Viewer.written(self, stored: Private<Ask>) -> Ask? {
 }
 
 // A customer may add their voice to a case once.
-pub fn Viewer.may_second(self, case: Case) -> Bool {
-  @company_id is not none and case.asks.all(ask => @written(ask.row) is none)
+pub fn Viewer.may_second(self, case: CaseView) -> Bool {
+  @company_id is not none and case.our_asks.all(ask => @written(ask.row) is none)
 }
 
 // ## Managers

@@ -36,8 +36,8 @@ export mutation second(
 ) {
   viewer = access.viewer(db, user)
   company_id = viewer.company_to_ask_for()
-  case = cases.containing(db, seen.value.id)
-  title = viewer.title_of(db, case) else fail cases.no_such_request()
+  case = viewer.case_containing(db, seen.value.id)
+  title = viewer.title_of(db.requests, case) else fail cases.no_such_request()
   seen.check_unchanged(Subject { id: case.id, title })
   if not viewer.may_second(case) { fail calls.invalid("You've already asked for this.") }
   ask = Ask { author_id: tx.user_id, title, reason, asked_at: tx.now }

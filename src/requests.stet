@@ -1,11 +1,12 @@
 // Requests as customers see them. A Viewer opens only its own company's rows, so all that these
 // queries can say of the other companies is how many there are.
+import time
 import server/backend { Now, User }
-import ./access { Viewer }
-import ./cases { Case }
+import ./access { CaseView, Viewer }
+import ./cases { FiledAsk }
 import ./records { Outcome, Reason, Request }
-import ./standing { Standing }
-import ./state { State }
+import ./standing { Standing, standing_of }
+import ./state { Requests, State }
 import ./joins
 
 pub data Summary { key id: Text, title: Text, standing: Standing, is_ours: Bool }
@@ -42,7 +43,7 @@ export query ours(user: User, db: State, now: Now) -> List<Summary> {
   }
 
   viewer = access.viewer(db, user)
-  visible = cases.all(db).filter_map(case => summarize(db, viewer, case, now))
+  visible = viewer.all_cases(db).filter_map(case => summarize(db.requests, viewer, case, now))
   visible.filter(summary => summary.is_ours).reversed()
 }
 
@@ -54,9 +55,9 @@ export query board(user: User, db: State, now: Now) -> List<Summary> {
   }
 
   viewer = access.viewer(db, user)
-  published = cases.all(db).filter(case => case.request.public_title() is not none)
+  published = viewer.all_cases(db).filter(case => case.request.public_title() is not none)
   published
-    .filter_map(case => summarize(db, viewer, case, now))
+    .filter_map(case => summarize(db.requests, viewer, case, now))
     .sorted_by(it => -it.standing.company_count)
 }
 
@@ -68,45 +69,44 @@ export query details(user: User, db: State, now: Now, id: Text) -> Details {
       and cases.is_standing(db, result.summary.id, now, result.summary.standing)
   }
 
-  (viewer, case) = (access.viewer(db, user), cases.containing(db, id))
-  summary = summarize(db, viewer, case, now) else fail cases.no_such_request()
+  viewer = access.viewer(db, user)
+  case = viewer.case_containing(db, id)
+  summary = summarize(db.requests, viewer, case, now) else fail cases.no_such_request()
   Details {
     summary,
-    our_asks: our_asks(db, viewer, case),
+    our_asks: case.our_asks.map(filed => describe(db, viewer, filed)),
     decisions: public_record(case.request),
     may_second: viewer.may_second(case),
   }
 }
 
-fn summarize(db: State, viewer: Viewer, case: Case, now: Moment) -> Summary? {
+fn summarize(requests: Requests, viewer: Viewer, case: CaseView, now: Moment) -> Summary? {
   Summary {
     id: case.id,
-    title: try viewer.title_of(db, case),
-    standing: case.standing(now),
-    is_ours: case.asks.any(ask => viewer.own(ask.row) is not none),
+    title: try viewer.title_of(requests, case),
+    standing: standing_of(case.request, time.date(now), case.company_count),
+    is_ours: not case.our_asks.is_empty(),
   }
 }
 
-fn our_asks(db: State, viewer: Viewer, case: Case) -> List<OurAsk> {
-  case.asks.filter_map(filed => {
-    ask = try viewer.own(filed.row)
-    some(OurAsk {
-      id: filed.id,
-      request_id: filed.request_id,
-      author: db.name_of(ask.author_id),
-      title: try db.requests.get(filed.request_id)?.title_asked_by(ask),
-      reason: ask.reason,
-      asked_at: ask.asked_at,
-      joined_at: joined_at(db, filed.request_id),
-      is_edited: ask.is_edited,
-      may_reword: viewer.written(filed.row) is not none,
-    })
-  })
-}
-
-fn joined_at(db: State, request_id: Str) -> Moment? {
-  request = try db.requests.get(request_id)
-  if request.joined_to() is none { none } else { request.decisions.last()?.decided_at }
+pub fn describe(db: State, viewer: Viewer, filed: FiledAsk) -> OurAsk {
+  ask = viewer.own(filed.row) else panic("a view has only their company's asks")
+  request = db.requests.get(filed.request_id) else panic("a request is never removed")
+  OurAsk {
+    id: filed.id,
+    request_id: filed.request_id,
+    author: db.name_of(ask.author_id),
+    title: request.title_asked_by(ask),
+    reason: ask.reason,
+    asked_at: ask.asked_at,
+    joined_at: if request.joined_to() is none {
+      none
+    } else {
+      request.decisions.last()?.decided_at
+    },
+    is_edited: ask.is_edited,
+    may_reword: viewer.written(filed.row) is not none,
+  }
 }
 
 // Only the newest message is shown, so that a manager who has said too much can take it back.

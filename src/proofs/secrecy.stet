@@ -1,0 +1,69 @@
+// Lemmas that two states which look alike give a customer the same view of each case.
+part of secrecy
+
+proof fn views_agree(db: State, other: State, user: User, viewer: Viewer, case: Case, twin: Case) {
+  require look_alike(db, other, user), identical(access.find_viewer(db, user), some(viewer))
+  require case.is_from(db),
+    twin.is_from(other),
+    twin.id == case.id,
+    case.request.joined_to() is none
+  claim if viewer.view_of(case) returns view and viewer.view_of(twin) returns other_view {
+    identical(view, other_view)
+  }
+
+  same_members_sorted(
+    case.asks.filter(ask => viewer.company_id == ask.row.owner),
+    twin.asks.filter(ask => viewer.company_id == ask.row.owner),
+    cases.is_older,
+  )
+}
+
+proof fn all_views_agree(db: State, other: State, user: User) {
+  require look_alike(db, other, user)
+  claim if access.find_viewer(db, user) is some(viewer)
+      and viewer.all_cases(db) returns views
+      and viewer.all_cases(other) returns other_views {
+    identical(views, other_views)
+  }
+
+  if access.find_viewer(db, user) is some(viewer)
+      and cases.all(db) returns all
+      and cases.all(other) returns twins {
+    prove all.size == twins.size
+    prove every at in 0..all.size {
+      if viewer.view_of(all[at]) returns view and viewer.view_of(twins[at]) returns other_view {
+        identical(view, other_view)
+      }
+    } by {
+      views_agree(db, other, user, viewer, all[at], twins[at])
+    }
+  }
+}
+
+proof fn one_view_agrees(db: State, other: State, user: User, id: Text) {
+  require look_alike(db, other, user)
+  claim if access.find_viewer(db, user) is some(viewer)
+      and viewer.case_containing(db, id) returns view
+      and viewer.case_containing(other, id) returns other_view {
+    identical(view, other_view)
+  }
+
+  if access.find_viewer(db, user) is some(viewer)
+      and cases.containing(db, id) returns case
+      and cases.containing(other, id) returns twin {
+    views_agree(db, other, user, viewer, case, twin)
+  }
+}
+
+proof fn descriptions_agree(db: State, other: State, user: User, id: Text) {
+  require look_alike(db, other, user)
+  claim if access.find_viewer(db, user) is some(viewer)
+      and viewer.case_containing(db, id) returns view {
+    every filed in view.our_asks {
+      if requests.describe(db, viewer, filed) returns shown
+          and requests.describe(other, viewer, filed) returns other_shown {
+        identical(shown, other_shown)
+      }
+    }
+  }
+}
