@@ -139,7 +139,7 @@ pub spec fn is_company_count(db: State, lead_id: Text, count: Int) -> Bool {
   }
 }
 
-spec fn are_companies_of(db: State, lead_id: Text, companies: List<Text>) -> Bool {
+pub spec fn are_companies_of(db: State, lead_id: Text, companies: List<Text>) -> Bool {
   companies.all_distinct(id => id)
     and every id: Text { companies.has(id) == has_asked(db, id, lead_id) }
 }

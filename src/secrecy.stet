@@ -9,9 +9,9 @@ import server/private_rows { Private }
 import ./access { Viewer }
 import ./account
 import ./asking { Subject }
-import ./cases { Case }
+import ./cases { Case, FiledAsk }
 import ./joins
-import ./records { Company, Reason, Title }
+import ./records { Company, Reason, Title, UserName }
 import ./requests { Details, Summary }
 import ./state { State }
 
@@ -139,35 +139,10 @@ pub fn details_tells_nothing(db: State, other: State, user: User, now: Now, id: 
     == reply(() => requests.details(user, other, now, id))
 }
 
-pub fn second_tells_nothing(
-  edit db: State,
-  edit other: State,
-  edit tx: Tx,
-  user: User,
-  seen: Seen<Subject>,
-  reason: Reason,
-) -> Bool fails nothing {
-  proved require look_alike(db, other, user)
-  claim result
-
-  proof one_view_agrees(db, other, user, seen.value.id)
-  reply(() => asking.second(user, edit db, edit tx, seen, reason))
-    == reply(() => asking.second(user, edit other, edit tx, seen, reason))
-}
-
-pub fn reword_tells_nothing(
-  edit db: State,
-  edit other: State,
-  user: User,
-  request_id: Text,
-  id: Text,
-  change: Edit<Reason>,
-) -> Bool fails nothing {
-  proved require look_alike(db, other, user)
-  claim result
-
-  reply(() => asking.reword(user, edit db, request_id, id, change))
-    == reply(() => asking.reword(user, edit other, request_id, id, change))
+// A write could also copy a secret into the user's own ask, to be read later. So these compare what
+// it leaves there too.
+spec fn have_same_own_asks(db: State, other: State, user: User) -> Bool {
+  if db.placements.row(user.id) is some(company_id) { have_same_asks(db, other, company_id) }
 }
 
 pub fn submit_tells_nothing(
@@ -178,10 +153,92 @@ pub fn submit_tells_nothing(
   user: User,
   title: Title,
   reason: Reason,
-) -> Bool fails nothing {
+) -> ProofOnly<Bool> fails nothing {
   proved require look_alike(db, other, user) and identical(tx, same_tx)
   claim result
 
-  reply(() => asking.submit(user, edit db, edit tx, title, reason))
-    == reply(() => asking.submit(user, edit other, edit same_tx, title, reason))
+  answer = reply(() => asking.submit(user, edit db, edit tx, title, reason))
+  other_answer = reply(() => asking.submit(user, edit other, edit same_tx, title, reason))
+  proof_only(answer == other_answer and have_same_own_asks(db, other, user))
+}
+
+pub fn second_tells_nothing(
+  edit db: State,
+  edit other: State,
+  edit tx: Tx,
+  edit same_tx: Tx,
+  user: User,
+  seen: Seen<Subject>,
+  reason: Reason,
+) -> ProofOnly<Bool> fails nothing {
+  proved require look_alike(db, other, user) and identical(tx, same_tx)
+  claim result
+
+  proof one_view_agrees(db, other, user, seen.value.id)
+  answer = reply(() => asking.second(user, edit db, edit tx, seen, reason))
+  other_answer = reply(() => asking.second(user, edit other, edit same_tx, seen, reason))
+  proof_only(answer == other_answer and have_same_own_asks(db, other, user))
+}
+
+pub fn reword_tells_nothing(
+  edit db: State,
+  edit other: State,
+  user: User,
+  request_id: Text,
+  id: Text,
+  change: Edit<Reason>,
+) -> ProofOnly<Bool> fails nothing {
+  proved require look_alike(db, other, user)
+  claim result
+
+  answer = reply(() => asking.reword(user, edit db, request_id, id, change))
+  other_answer = reply(() => asking.reword(user, edit other, request_id, id, change))
+  proof_only(answer == other_answer and have_same_own_asks(db, other, user))
+}
+
+// ## Examples of states that look alike
+
+// If `look_alike` asked for too much, the proofs above would say little. So these show that it
+// doesn't. Here two other companies trade all their asks, and rewrite them in any way. They may be
+// the same company.
+pub proof fn other_asks_are_free(db: State, other: State, user: User, birch: Text, cove: Text) {
+  require identical(other, State { ..db, asks: other.asks })
+  require db.placements.row(user.id) != birch, db.placements.row(user.id) != cove
+  require every key: (Text, Text) {
+    if db.asks.row(key)?.owner is some(owner) and (owner == birch or owner == cove) {
+      other.asks.row(key)?.owner == traded(owner, birch, cove)
+    } else {
+      other.asks.row(key) == db.asks.row(key)
+    }
+  }
+
+  claim look_alike(db, other, user)
+
+  trading_keeps_counts(db, other, birch, cove)
+}
+
+spec fn traded(id: Text, one: Text, another: Text) -> Text {
+  if id == one { another } else if id == another { one } else { id }
+}
+
+// Anyone else may have any name and any company, unless they've asked for the user's.
+pub fn other_people_are_free(
+  edit db: State,
+  user: User,
+  id: Text,
+  name: UserName,
+  company_id: Text,
+) -> ProofOnly<Bool> {
+  proved require id != user.id
+  proved require every key: (Text, Text) {
+    if db.placements.row(user.id) is some(ours) and db.asks.row(key) is some(stored) {
+      stored.read(private_rows.read_as(ours))?.author_id != id
+    }
+  }
+
+  claim result
+
+  db.names.put(id, name)
+  db.placements.put(id, company_id)
+  proof_only(look_alike(old db, db, user))
 }

@@ -67,3 +67,42 @@ proof fn descriptions_agree(db: State, other: State, user: User, id: Text) {
     }
   }
 }
+
+proof fn trading_keeps_counts(db: State, other: State, one: Text, another: Text) {
+  require identical(other.requests, db.requests)
+  require every key: (Text, Text) {
+    if db.asks.row(key) is some(row) {
+      other.asks.row(key)?.owner == traded(row.owner, one, another)
+    } else {
+      other.asks.row(key) is none
+    }
+  }
+
+  claim have_same_counts(db, other)
+
+  prove every ask: FiledAsk {
+    if other.asks.row((ask.request_id, ask.id)) is some(row) {
+      cases.is_saved(other, FiledAsk { ..ask, row })
+    }
+  }
+
+  prove every ask: FiledAsk {
+    if db.asks.row((ask.request_id, ask.id)) is some(row) {
+      cases.is_saved(db, FiledAsk { ..ask, row })
+    }
+  }
+
+  prove every id: Text {
+    every company: Text {
+      cases.has_asked(other, company, id) == cases.has_asked(db, traded(company, one, another), id)
+    }
+  }
+
+  prove every id: Text {
+    every companies: List<Text> {
+      if cases.are_companies_of(db, id, companies) {
+        cases.are_companies_of(other, id, companies.map(company => traded(company, one, another)))
+      }
+    }
+  }
+}
