@@ -13,6 +13,10 @@ import ./state { Requests, State }
 // any customer could. Only this module can make one.
 pub check Viewer { id: Text, pub readonly company_id: Text? }
 
+pub spec fn is_placed_customer(db: State, user: User) -> Bool {
+  user.role < Role.manager.rank() and db.placements.row(user.id) is not none
+}
+
 pub spec fn may_see_requests(db: State, user: User) -> Bool {
   user.role >= Role.manager.rank() or db.placements.row(user.id) is not none
 }

@@ -15,6 +15,8 @@ export mutation submit(
   title: Title,
   reason: Reason,
 ) -> Text {
+  claim succeeds == access.is_placed_customer(old db, user)
+
   company_id = access.viewer(db, user).company_to_ask_for()
   id = tx.new_id()
   db.requests.insert(id, Request {})
@@ -34,6 +36,8 @@ export mutation second(
   seen: Seen<Subject>,
   reason: Reason,
 ) {
+  claim if succeeds { access.is_placed_customer(old db, user) }
+
   viewer = access.viewer(db, user)
   company_id = viewer.company_to_ask_for()
   case = viewer.case_containing(db, seen.value.id)

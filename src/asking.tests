@@ -39,6 +39,17 @@ test "only a customer who has been placed can ask" with scenarios {
   })
 }
 
+test "a customer who is made a manager can no longer ask for their company" with scenarios {
+  play(() => {
+    (mia, bo, id) =
+      (signed_in("admin"), customer("bo@birch"), ask_for(customer("ann@acme"), "Export"))
+    postpone_until(mia, id, Condition { companies: 2 })
+    mia.send(Server.people.set_role(person_named("bo@birch").id, :manager))
+    expect ask_for(bo, "CSV") fails e and e.message == "Only customers can ask."
+    expect bo.send(seconding(id)) fails e and e.message == "Only customers can ask."
+  })
+}
+
 test "a request is saved once, even if it's sent again after the server is killed" with scenarios {
   play(() => {
     ann = customer("ann@acme")

@@ -192,3 +192,42 @@ pub proof fn own_decision_keeps_count(before: State, after: State, id: Text, cou
     has_asked(after, company_id, id) == has_asked(before, company_id, id)
   }
 }
+
+pub spec fn have_same_decisions(before: State, after: State) -> Bool {
+  every id: Text {
+    after.requests.row(id)?.decisions.last() == before.requests.row(id)?.decisions.last()
+  }
+}
+
+pub spec fn loses_no_company(before: State, after: State) -> Bool {
+  every id: Text {
+    every company_id: Text {
+      if has_asked(before, company_id, id) { has_asked(after, company_id, id) }
+    }
+  }
+}
+
+pub proof fn only_a_decision_loses_a_company(before: State, after: State) {
+  spec keeps_asks = every key: (Text, Text) {
+    if before.asks.row(key) is some(row) { after.asks.row(key)?.owner == row.owner }
+  }
+
+  claim if have_same_decisions(before, after) and keeps_asks { loses_no_company(before, after) }
+
+  if not (have_same_decisions(before, after) and keeps_asks) { return }
+  prove every lead_id: Text {
+    every id: Text {
+      if joins.leads_to(before.requests, id, lead_id) {
+        joins.leads_to(after.requests, id, lead_id)
+      }
+    }
+  } by {
+    joins.family_stays(before.requests, after.requests, lead_id)
+  }
+
+  prove every ask: FiledAsk {
+    if after.asks.row((ask.request_id, ask.id)) is some(row) {
+      is_saved(after, FiledAsk { ..ask, row })
+    }
+  }
+}

@@ -16,6 +16,12 @@ pub fn asks_stay_with_their_company(before: State, after: State, tx: Tx) -> Bool
   })
 }
 
+pub fn requests_begin_with_an_ask(before: State, after: State) -> Bool {
+  after.requests.all_changes(before.requests, (id, old_request, _) => {
+    old_request is not none or after.asks.count_under(id) > 0
+  })
+}
+
 // Whether `user_id` may save this ask. They may only change the reason of one that they've made.
 pub fn is_own_wording(user_id: Str, old_ask: Ask?, ask: Ask) -> Bool {
   earlier = old_ask else return ask.author_id == user_id

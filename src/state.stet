@@ -9,6 +9,7 @@ import ./joins
 import ./records { Ask, Company, Reason, Request, UserName }
 import ./roles { Role }
 import ./rules
+import ./cases
 
 // A private row can only be opened through access.stet.
 pub type State {
@@ -115,6 +116,18 @@ pub State is saved_state.Stored {
 
     tx.guard_rule("people are placed by a manager, or by their email's domain", placed_properly)
 
+    // The desk shows each request's first ask and its companies' names, so one that was missing
+    // would keep every hearing from the managers.
+    companies_exist =
+      placements.all_new_values(before.placements, id => id, id => companies.has(id))
+    kept_places =
+      tx.keeps_rule("people are only placed in a company that's listed", companies_exist)
+    proved require kept_places
+
+    kept_firsts =
+      tx.keeps_rule("a request begins with an ask", rules.requests_begin_with_an_ask(before, after))
+    proved require kept_firsts
+
     kept_asks = tx.keeps_rule(
       "a customer asks for their own company, and the ask stays with it for good",
       rules.asks_stay_with_their_company(before, after, tx),
@@ -162,6 +175,14 @@ pub State is saved_state.Stored {
       rules.joins_lead_somewhere(before, after),
     )
     proved require kept_joins
+
+    // No count falls without a decision, so nothing else takes a request off the desk.
+    if not tx.skips_proof {
+      proof cases.only_a_decision_loses_a_company(before, after)
+      proved require if cases.have_same_decisions(before, after) {
+        cases.loses_no_company(before, after)
+      }
+    }
   }
 
   // These are true of all the rows, so a start also tests those that another release saved.

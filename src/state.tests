@@ -76,6 +76,18 @@ test "customers can't choose their own company, or anyone else's" {
   expect not is_allowed("newcomer", db => db.placements.put("newcomer", "birch"))
 }
 
+test "people are only placed in a company that's listed" {
+  expect not is_allowed("mia", db => db.placements.put("ann", "nowhere"))
+}
+
+test "a request begins with an ask" {
+  has_ask = each(true, false)
+  expect has_ask == is_allowed("bo", db => {
+    db.requests.put("new", Request {})
+    if has_ask { db.asks.put(("new", "1"), Private("birch", ask_by("bo"))) }
+  })
+}
+
 test "a customer asks in their own name, for their own company" {
   expect is_allowed("bo", db => put_ask(edit db, "2", "birch", ask_by("bo")))
   expect not is_allowed("bo", db => put_ask(edit db, "2", "acme", ask_by("bo")))
