@@ -70,9 +70,7 @@ pub fn all_have_leads(requests: Requests) -> Bool {
   claim result == form_no_circle(requests)
 
   ids = requests.all().keys()
-  for at, id in ids {
-    invariant every earlier in ids[..at] { has_lead(requests, earlier) }
-
+  for id in ids {
     if lead_of(requests, id) is none { return false }
   }
 

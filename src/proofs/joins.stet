@@ -1,11 +1,7 @@
 // Lemmas about chains of joins. Most are inductions on a chain's length.
 part of joins
 
-pub proof fn leads_to_itself(requests: Requests, id: Text) {
-  claim leads_to(requests, id, id)
-
-  found_chain(requests, id, id, Steps { count: 0 })
-}
+pub proof fn leads_to_itself(requests: Requests, id: Text) { claim leads_to(requests, id, id) }
 
 proof fn found_chain(requests: Requests, id: Text, lead_id: Text, steps: Steps) {
   require leads_within(requests, id, lead_id, steps.count)
@@ -75,7 +71,6 @@ proof fn leads_one_further(requests: Requests, id: Text, middle_id: Text, lead_i
   require leads_to(requests, id, middle_id), target_of(requests, middle_id) == lead_id
   claim leads_to(requests, id, lead_id)
 
-  leads_to_itself(requests, lead_id)
   duplicates_lead_there_too(requests, lead_id)
   passes_down(requests, middle_id, other => leads_to(requests, other, lead_id))
 }
@@ -107,7 +102,6 @@ proof fn short_chain_has_lead(requests: Requests, id: Text) {
   about has_lead(requests, id)
   claim if target_of(requests, target_of(requests, id) else id) is none { has_lead(requests, id) }
 
-  leads_to_itself(requests, target_of(requests, id) else id)
   duplicates_lead_there_too(requests, target_of(requests, id) else id)
 }
 
@@ -119,15 +113,6 @@ pub proof fn only_changed_rows_can_close_a_circle(before: Requests, after: Reque
   claim if form_no_circle(before) and changed_rows_have_leads { form_no_circle(after) }
 
   if not changed_rows_have_leads { return }
-  prove every lead_id: Text {
-    every id: Text {
-      if target_of(after, id) is some(next) and leads_to(after, next, lead_id) {
-        leads_to(after, id, lead_id)
-      }
-    }
-  } by {
-    duplicates_lead_there_too(after, lead_id)
-  }
 
   prove every lead_id: Text {
     if target_of(before, lead_id) is none {
@@ -150,7 +135,6 @@ pub proof fn family_stays(before: Requests, after: Requests, lead_id: Text) {
     if leads_to(before, id, lead_id) { leads_to(after, id, lead_id) }
   }
 
-  leads_to_itself(after, lead_id)
   duplicates_lead_there_too(after, lead_id)
   passes_down(before, lead_id, id => leads_to(after, id, lead_id))
 }
