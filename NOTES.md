@@ -7,6 +7,7 @@
 - **May customers see requests that their company didn't make?** Yes, once a manager has accepted or postponed one and so has written a public title for it. That lets them add their voice without making a duplicate.
 - **When does a date arrive?** At midnight UTC, so that everyone sees the same thing.
 - **Can a company take a request back?** Not today. It would take an earned hearing away from the others who asked.
+- **What if a public title names a company that only asks later?** Names are checked when the title is written, against the companies that have asked by then. A later voice, join or renaming isn't refused, and the title stays until a manager decides again. Checking against every customer would ban more ordinary words.
 
 ## Rules that always hold
 
@@ -23,14 +24,16 @@
 - Every postponed request has a condition, which wasn't already met when it was set.
 - A company counts once toward a condition, however many of its people ask and however many duplicates are joined.
 - A postponed request is on the desk whenever its condition is met, beside the private reasoning from last time. Only a decision takes it off.
+- Every request begins with an ask, from a company that's listed.
 - What a company has asked for is never removed, and never passes to another company.
 
 ### Decisions
 
 - Only a product manager decides, in their own name, and every decision has its private reasoning.
 - A condition can be replaced only by a new recorded decision. So can an acceptance or a join.
+- A decision records how many different companies had really asked.
 - A recorded decision and its reasoning are never changed or removed.
-- A request is never joined to itself, or to one that has itself been joined to another.
+- A request is never joined to itself, or to one that has itself been joined to another. So joins never form a circle.
 
 ### Secrets
 

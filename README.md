@@ -16,29 +16,37 @@ Admins give out roles under People, and can demote or disable each other. The se
 
 ## What's proved, and what's only tested
 
+The proofs are about the server. They cover calls that don't panic, and take the word of Stet's store for what its tables do.
+
 These are proved for every change that the server can make:
 - A condition can be replaced only by a new recorded decision. Earlier decisions and their reasoning are never changed or removed.
 - Only a manager decides, in their own name and with private reasoning. Only a manager adds or edits a company.
-- A condition isn't already met when it's set, going by the date and the count of companies that the decision records.
-- A request is only joined to another that exists and isn't itself joined.
+- A decision records how many different companies have really asked, and its condition isn't already met by that count or by the day's date.
+- A request is only joined to another that exists and isn't itself joined, and joins never form a circle. The server also refuses to start on saved rows that have one.
 - People ask in their own name and for the company that they're placed in, and reword only their own reason. What they asked is never removed, or passed to another company.
+- No company stops counting toward a request, except in a change that records a decision.
+- Every request begins with an ask, and people are only placed in a company that's listed.
 
-These are proved in part:
+These are proved of the queries and mutations that there are today:
 
 | Proved | Only tested |
 |-|-|
-| Each company counts exactly once among the asks that were found for a request | Finding those asks through its joined duplicates. Generated histories compare that with a plain model |
-| The desk's query lists every postponed request whose condition is met by that count or by the date, with its last decision | That the reasoning beside it is that decision's, and that nothing else is listed as due |
-| What a customer gets from their list, the board or a request's page doesn't depend on any private reasoning or on any company's name. A customer's `Viewer` opens only their own company's rows | That no route tells them in some other way which company asked |
+| A company counts exactly once if any of its people asked for a request or for a duplicate, through any chain of joins. The walks along those joins always end | That the page shows the count that it's sent |
+| The desk lists a request as due if and only if it's postponed and its condition is met. Beside it are its own last decision and the reasoning that was saved with that | That a decision saves the condition and the words that the manager sent. The desk's order, its titles and company names, and its other lists |
+| Each request on a customer's list, the board or a request's page has its true status, condition and count. Someone who is waiting to be placed is refused all three | Which requests those show, and in what order |
+| Only a customer who has been placed can ask or add their voice, and the app accepts any new request of theirs | That a valid voice, rewording or decision is accepted, and that a person asks only once |
+| Customers can't tell which other companies asked, who their people are, what they wrote, or what the private reasoning says, from any reply or refusal of `ours`, `board`, `details`, `me`, `submit`, `second` or `reword`. Nor do the last three copy any of that into the customer's own asks | That no other route tells them, that managers' routes refuse them, and that a manager's change copies no secret to where they can read it |
 
-That people are placed only by a manager or by their email's domain is checked on every change, and isn't proved. Everything else is only tested, including all that the page shows, stale screens, people acting at once, lost replies and crashes.
+That last proof, in src/secrecy.stet, compares any two states that have the same requests, decisions and counts, and the same rows of the customer's own. So it's only tested that customers don't see another company's undecided request, or a title or message that was taken back. Nothing checks what they might guess from when a count went up, or from how long a reply takes.
 
-A manager writes each public title and message. One that has an asking company's name is refused, but a nickname or a hint would get through. The app sends no mail about decisions, so customers have to look.
+These are checked on every change, and aren't proved: people are placed only by a manager or by their email's domain, only a manager sets someone else's name, and no two companies share a name or a domain. Everything else is only tested, including all that the page shows, stale screens, people acting at once, lost replies and crashes. Generated histories of decisions, voices, moves and passing days compare what the manager and each customer are sent with a plain model.
+
+A manager writes each public title and message. It's only tested that one with an asking company's name is refused, and a nickname, a hint or an ending that share/wording.stet doesn't list would get through. The app sends no mail about decisions, so customers have to look.
 
 ## Finding your way
 
 - src/records.stet has the saved rows, src/state.stet and src/rules.stet the rules about them, and src/access.stet who may read them.
-- share/conditions.stet, src/cases.stet and src/standing.stet work out where a request stands.
+- share/conditions.stet, src/joins.stet, src/cases.stet and src/standing.stet work out where a request stands. The lemmas are in src/proofs/, and proofs/found/ is written by `stet prove`.
 - Customers call src/asking.stet and src/requests.stet. Managers call desk, hearing, deciding, companies and people.
 - site/src/ has a file for each screen. It uses Stet's look, data table, dialog, tabs, menus, toasts and combobox. The desk and the board are lists of cards, since each entry is a block of text and progress bars.
 - package.stet limits what the server and the page can access.

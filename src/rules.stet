@@ -56,7 +56,7 @@ pub fn counts_are_true(before: State, after: State) -> Bool {
   })
 }
 
-// The rules above hold a decision to the true date and count.
+// The two rules above hold a decision to the true date and count.
 pub fn conditions_start_unmet(before: State, after: State) -> Bool {
   all_new_decisions(before, after, decision => {
     :postponed(condition) = decision.outcome else return true
