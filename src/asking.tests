@@ -115,6 +115,37 @@ test "a title that a manager took back doesn't live on in the voices added under
   })
 }
 
+test "undoing a mistaken join takes a colleague's voice back with the request that they saw"
+    with scenarios {
+  play(() => {
+    (mia, ann, al) = (signed_in("admin"), customer("ann@acme"), customer("al@acme"))
+    (id, themes) = (ask_for(ann, "Export"), ask_for(customer("bo@birch"), "Themes"))
+    join_to(mia, id, themes)
+    al.send(seconding(themes, "Export"))
+    accept_as(mia, id, "Export")
+
+    expect standing(mia, themes).company_count == 1
+    expect al.send(Server.requests.ours()).map(it => it.id) == [id]
+    expect al.send(Server.requests.details(id)).our_asks.map(it => it.author) == ["ann", "al"]
+  })
+}
+
+test "a title can be taken back from a voice that was added while its request was joined"
+    with scenarios {
+  play(() => {
+    (mia, bo, bea) = (signed_in("admin"), customer("bo@birch"), customer("bea@birch"))
+    (id, other) = (ask_for(customer("ann@acme"), "SSO"), ask_for(customer("cy@cove"), "SAML"))
+    accept_as(mia, id, "SSO for anvil makers")
+    bo.send(seconding(id, "SSO for anvil makers"))
+    join_to(mia, id, other)
+    bea.send(seconding(other, "SSO for anvil makers"))
+    accept_as(mia, id, "SSO")
+
+    expect bea.send(Server.requests.ours()).map(it => it.title) == ["SSO"]
+    expect bea.send(Server.requests.details(id)).our_asks.map(it => it.title) == ["SSO", "SSO"]
+  })
+}
+
 test "only its author rewords a reason, and not over a newer wording" with scenarios {
   play(() => {
     ann = customer("ann@acme")
