@@ -92,7 +92,7 @@ fn asks_under(db: State, lead_id: Text) -> List<FiledAsk> {
   asks
 }
 
-fn filed_at(db: State, request_id: Text) -> List<FiledAsk> {
+pub fn filed_at(db: State, request_id: Text) -> List<FiledAsk> {
   claim result.all_distinct(ask => ask.id)
   claim every ask: FiledAsk {
     result.has(ask) == (is_saved(db, ask) and ask.request_id == request_id)

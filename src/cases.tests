@@ -89,6 +89,11 @@ fn Model.may_see(self, person: Int, lead: Int) -> Bool {
   @is_published[lead] or not @own_voices(person, lead).is_empty()
 }
 
+// Until a request is published, a company only knows it as the one that it asked for.
+fn Model.request_seen_by(self, person: Int, lead: Int) -> Int {
+  if @is_published[lead] { lead } else { @own_voices(person, lead)[0].request }
+}
+
 fn Model.may_add_voice(self, person: Int, lead: Int) -> Bool {
   @may_see(person, lead) and @own_voices(person, lead).all(voice => voice.person != person)
 }
@@ -133,8 +138,14 @@ fn take_step(step: Step, edit model: Model, cast: Cast, words: Str) {
       lead = model.lead_of(request)
       is_allowed = model.may_add_voice(person, lead)
       expect is_allowed != (customers[person].send(seconding(ids[lead], reason: words)) fails _)
-      voice = Voice { request: lead, person, company: model.employers[person], reason: words }
-      if is_allowed { model.voices.push(voice) }
+      if not is_allowed { return }
+      seen = model.request_seen_by(person, lead)
+      model.voices.push(Voice {
+        request: seen,
+        person,
+        company: model.employers[person],
+        reason: words,
+      })
     }
     :move(person, company) => {
       model.employers[person] = company
@@ -243,4 +254,9 @@ test "a voice follows its request through joins, and stays with the company that
     :wait_for_days(2, 1),  // Birch leaves with its request, so the other is short again.
   ]
   play_history(steps[..each(5..=9)])
+}
+
+test "a voice that's added before any title is public leaves with its company's own request"
+    with scenarios {
+  play_history([:join(0, 2), :join(2, 4), :add_voice(1, 4), :accept(each(0, 2))])
 }

@@ -134,6 +134,12 @@ pub State is saved_state.Stored {
     )
     proved require kept_asks
 
+    kept_known = tx.keeps_rule(
+      "a voice only goes to a request that's public, or that its company has itself asked for",
+      rules.asks_are_for_known_requests(before, after),
+    )
+    proved require kept_known
+
     only_own_words = asks.all_changes(before.asks, (_, old_row, new_row) => {
       row = new_row else return true
       reader = private_rows.read_as(row.owner)

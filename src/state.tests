@@ -5,21 +5,25 @@ import ../share/conditions { Condition }
 import ./records { Decision, Notice, Outcome }
 
 // Ann and Al work at Acme, and Bo at Birch. Ann has asked for "export", which is postponed, and
-// Bo's "csv" is joined to it. All three have asked for "fresh", which has had no decision.
+// Bo's "csv" is joined to it. All three have asked for "fresh", which has had no decision. Nor has
+// Ann's "themes", to which Bo's "colors" is joined.
 fn sample_state() -> State {
   var db = State {}
   for id in ["acme", "birch"] { put_company(edit db, id, id) }
   for id in ["ann", "al"] { db.placements.put(id, "acme") }
   db.placements.put("bo", "birch")
-  for id in ["export", "csv", "fresh"] { db.requests.put(id, Request {}) }
+  for id in ["export", "csv", "fresh", "themes", "colors"] { db.requests.put(id, Request {}) }
   put_ask(edit db, "1", "acme", ask_by("ann"))
   db.asks.put(("csv", "bo"), Private("birch", ask_by("bo")))
+  db.asks.put(("themes", "ann"), Private("acme", ask_by("ann")))
+  db.asks.put(("colors", "bo"), Private("birch", ask_by("bo")))
   for (id, company_id) in db.placements.all().to_list() {
     db.asks.put(("fresh", id), Private(company_id, ask_by(id)))
   }
 
   decide(edit db, "export", by_mia(until_companies(3)))
   decide(edit db, "csv", by_mia(:joined("export")))
+  decide(edit db, "colors", by_mia(:joined("themes")))
   db
 }
 
@@ -94,6 +98,12 @@ test "a customer asks in their own name, for their own company" {
   expect not is_allowed("al", db => put_ask(edit db, "2", "acme", ask_by("ann")))
   expect not is_allowed("mia", db => put_ask(edit db, "2", "acme", ask_by("mia")))
   expect not is_allowed("bo", db => db.asks.put(("nothing", "2"), Private("birch", ask_by("bo"))))
+}
+
+test "a voice doesn't go to another company's undecided request, even through a duplicate" {
+  (user_id, company_id) = each(("al", "acme"), ("bo", "birch"))
+  voice = Private(company_id, ask_by(user_id))
+  expect is_allowed(user_id, db => db.asks.put(("themes", "2"), voice)) == (company_id == "acme")
 }
 
 test "an ask is never removed or moved, and only its author rewords it" {
