@@ -28,7 +28,8 @@ export mutation submit(
 // What a customer was looking at when they said that they need it too.
 pub data Subject { id: Text, title: Text }
 
-// Adds the user's voice to a request that someone else has made.
+// Adds the user's voice to a request that someone else has made. It's filed under the one whose
+// title they saw, so that it stays with that if a join is undone.
 export mutation second(
   user: User,
   edit db: State,
@@ -41,11 +42,11 @@ export mutation second(
   viewer = access.viewer(db, user)
   company_id = viewer.company_to_ask_for()
   case = viewer.case_containing(db, seen.value.id)
-  title = viewer.title_of(db.requests, case) else fail cases.no_such_request()
-  seen.check_unchanged(Subject { id: case.id, title })
+  heading = viewer.heading_of(db.requests, case) else fail cases.no_such_request()
+  seen.check_unchanged(Subject { id: case.id, title: heading.title })
   if not viewer.may_second(case) { fail calls.invalid("You've already asked for this.") }
-  ask = Ask { author_id: tx.user_id, title, reason, asked_at: tx.now }
-  db.asks.insert((case.id, tx.new_id()), Private(company_id, ask))
+  ask = Ask { author_id: tx.user_id, title: heading.title, reason, asked_at: tx.now }
+  db.asks.insert((heading.request_id, tx.new_id()), Private(company_id, ask))
 }
 
 export mutation reword(

@@ -83,7 +83,7 @@ export query details(user: User, db: State, now: Now, id: Text) -> Details {
 fn summarize(requests: Requests, viewer: Viewer, case: CaseView, now: Moment) -> Summary? {
   Summary {
     id: case.id,
-    title: try viewer.title_of(requests, case),
+    title: try viewer.heading_of(requests, case)?.title,
     standing: standing_of(case.request, time.date(now), case.company_count),
     is_ours: not case.our_asks.is_empty(),
   }
