@@ -1,5 +1,5 @@
 import tasks
-import server/scenarios { TestClient, anonymous, kill, start }
+import server/scenarios { TestClient, anonymous, kill, start, wait }
 import ../share/conditions { Condition }
 import ./account { joined, signed_in }
 import ./companies { add_company, customer }
@@ -169,5 +169,26 @@ test "what someone asked stays with the company that they've left" with scenario
       .send(Server.people.place(Seen.of(person_named("ann@acme")), add_company("Birch")))
     expect ann.send(Server.requests.details(id)) fails e and e.kind is :not_found
     expect al.send(Server.requests.ours()).size == 1
+  })
+}
+
+test "a company can ask 200 times in a day, and can't flood the desk" with scenarios {
+  set_time_limit(2m)
+  play(() => {
+    (mia, ann, al, bo) =
+      (signed_in("admin"), customer("ann@acme"), customer("al@acme"), customer("bo@birch"))
+    id = ask_for(bo, "Export")
+    accept_as(mia, id, "Export")
+    for _ in 0..199 { _ = ask_for(ann, "Themes") }
+    ann.send(seconding(id))
+
+    refusal = "Your company has asked 200 times today. Please send the rest tomorrow."
+    expect ask_for(ann, "Maps") fails e and e.message == refusal
+    kill()
+    start([])
+    expect al.send(seconding(id)) fails e and e.message == refusal
+    _ = ask_for(bo, "Maps")
+    wait(15h)
+    al.send(seconding(id))
   })
 }
