@@ -32,10 +32,21 @@ pub fn requests_begin_with_an_ask(before: State, after: State) -> Bool {
   })
 }
 
-// Whether `user_id` may save this ask. They may only change the reason of one that they've made.
-pub fn is_own_wording(user_id: Str, old_ask: Ask?, ask: Ask) -> Bool {
-  earlier = old_ask else return ask.author_id == user_id
-  earlier.author_id == user_id and ask == Ask { ..earlier, reason: ask.reason, is_edited: true }
+// No ask is ever removed, and each list reads them all. So without a limit, one customer could put
+// the desk out of use for good. It's for a company, since a person can make any number of accounts.
+pub const max_daily_asks = 200
+
+pub fn no_company_floods(before: State, after: State, tx: Tx) -> Bool {
+  after.asks.all_changes(before.asks, (_, old_ask, new_ask) => {
+    (none, some(ask)) = (old_ask, new_ask) else return true
+    after.asks_today(ask.owner, tx.now) <= max_daily_asks
+  })
+}
+
+// Whether the user may save this ask. They may only change the reason of one that they've made.
+pub fn is_own_wording(tx: Tx, old_ask: Ask?, ask: Ask) -> Bool {
+  earlier = old_ask else return ask.author_id == tx.user_id and ask.asked_at == tx.now
+  earlier.author_id == tx.user_id and ask == Ask { ..earlier, reason: ask.reason, is_edited: true }
 }
 
 pub fn record_only_grows(before: State, after: State) -> Bool {

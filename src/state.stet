@@ -1,5 +1,6 @@
 // What the server saves, and the rules that it follows. Rows are held in memory, and each change is
 // synced to a log on disk before the reply is sent.
+import time
 import unicode
 import server/members
 import server/private_rows { Private }
@@ -26,7 +27,7 @@ pub type State {
   pub requests: store.Table<Text, Request, store.InMemory, RequestIndexes> = store.Table(),
 
   // By the request's id and their own. Each is owned by the company that it was made for.
-  pub asks: store.Table<(Text, Text), Private<Ask>> = store.Table(),
+  pub asks: store.Table<(Text, Text), Private<Ask>, store.InMemory, AskIndexes> = store.Table(),
 
   // By the request's id and the decision's position. No company owns these.
   pub reasonings: store.Table<(Text, Int), Private<Reason>> = store.Table(),
@@ -55,6 +56,20 @@ pub RequestIndexes is store.Indexes<Text, Request> {
   fn add_keys(edit self, _id: Text, request: Request) {
     if request.joined_to() is some(target_id) { @joined_to.add(target_id) }
   }
+}
+
+pub data AskIndexes { company_and_day: store.Index<(Text, time.Date)> }
+
+pub AskIndexes is store.Indexes<(Text, Text), Private<Ask>> {
+  fn add_keys(edit self, _key: (Text, Text), stored: Private<Ask>) {
+    day = time.date(stored.read_for_index(@company_and_day).asked_at)
+    @company_and_day.add((stored.owner, day))
+  }
+}
+
+// Counts a company's new requests and voices together.
+pub fn State.asks_today(self, company_id: Text, now: Moment) -> Int {
+  @asks.count_by(it => it.company_and_day, (company_id, time.date(now)))
 }
 
 pub fn State.name_of(self, user_id: Str) -> Text { @names.get(user_id) else "" }
@@ -140,10 +155,16 @@ pub State is saved_state.Stored {
     )
     proved require kept_known
 
+    kept_pace = tx.keeps_rule(
+      "no company asks more than its share in a day",
+      rules.no_company_floods(before, after, tx),
+    )
+    proved require kept_pace
+
     only_own_words = asks.all_changes(before.asks, (_, old_row, new_row) => {
       row = new_row else return true
       reader = private_rows.read_as(row.owner)
-      row.read(reader) is some(ask) and rules.is_own_wording(tx.user_id, old_row?.read(reader), ask)
+      row.read(reader) is some(ask) and rules.is_own_wording(tx, old_row?.read(reader), ask)
     })
 
     kept_words = tx.keeps_rule(

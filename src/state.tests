@@ -106,6 +106,16 @@ test "a voice doesn't go to another company's undecided request, even through a 
   expect is_allowed(user_id, db => db.asks.put(("themes", "2"), voice)) == (company_id == "acme")
 }
 
+test "no company asks more than 200 times in a day, or gets round that by misdating an ask" {
+  total = each(200, 201)
+  expect (total == 200) == is_allowed("bo", db => {
+    for count in 3..total { put_ask(edit db, "more-{count}", "birch", ask_by("bo")) }  // It has 3.
+  })
+
+  misdated = Ask { ..ask_by("bo"), asked_at: Moment.epoch() + 24h }
+  expect not is_allowed("bo", db => put_ask(edit db, "2", "birch", misdated))
+}
+
 test "an ask is never removed or moved, and only its author rewords it" {
   reworded = Ask { ..ask_by("ann"), reason: "For tax", is_edited: true }
   expect is_allowed("ann", db => put_ask(edit db, "1", "acme", reworded))
