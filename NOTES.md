@@ -26,6 +26,7 @@
 - A postponed request is on the desk whenever its condition is met, beside the private reasoning from last time. Only a decision takes it off.
 - Every request begins with an ask, from a company that's listed.
 - A voice only goes to a request that's public, or that its company has itself asked for.
+- A company asks at most 200 times in a day (UTC), counting new requests and voices together.
 - What a company has asked for is never removed, and never passes to another company.
 
 ### Decisions

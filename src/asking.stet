@@ -5,6 +5,7 @@ import server/private_rows { Private }
 import ./access
 import ./cases
 import ./records { Ask, Reason, Request, Title }
+import ./rules { max_daily_asks }
 import ./state { State }
 
 // Returns the new request's id.
@@ -15,13 +16,15 @@ export mutation submit(
   title: Title,
   reason: Reason,
 ) -> Text {
-  claim succeeds == access.is_placed_customer(old db, user)
+  claim succeeds
+    == (access.is_placed_customer(old db, user)
+      and (old db).placements.row(user.id) is some(ours)
+      and (old db).asks_today(ours, tx.now) < max_daily_asks)
 
   company_id = access.viewer(db, user).company_to_ask_for()
   id = tx.new_id()
   db.requests.insert(id, Request {})
-  ask = Ask { author_id: tx.user_id, title, reason, asked_at: tx.now }
-  db.asks.insert((id, tx.new_id()), Private(company_id, ask))
+  file_ask(edit db, edit tx, id, company_id, title, reason)
   id
 }
 
@@ -38,6 +41,13 @@ export mutation second(
   reason: Reason,
 ) {
   claim if succeeds { access.is_placed_customer(old db, user) }
+  claim every key: (Text, Text) {
+    if db.asks.row(key) is some(stored) and (old db).asks.row(key) != stored {
+      (old db).asks.row(key) is none
+        and stored.read(private_rows.read_as(stored.owner)) is some(ask)
+        and (ask.author_id == tx.user_id and ask.asked_at == tx.now and ask.reason == reason)
+    }
+  }
 
   viewer = access.viewer(db, user)
   company_id = viewer.company_to_ask_for()
@@ -45,8 +55,25 @@ export mutation second(
   heading = viewer.heading_of(db.requests, case) else fail cases.no_such_request()
   seen.check_unchanged(Subject { id: case.id, title: heading.title })
   if not viewer.may_second(case) { fail calls.invalid("You've already asked for this.") }
-  ask = Ask { author_id: tx.user_id, title: heading.title, reason, asked_at: tx.now }
-  db.asks.insert((heading.request_id, tx.new_id()), Private(company_id, ask))
+  file_ask(edit db, edit tx, heading.request_id, company_id, heading.title, reason)
+}
+
+fn file_ask(
+  edit db: State,
+  edit tx: Tx,
+  request_id: Text,
+  company_id: Text,
+  title: Title,
+  reason: Reason,
+) {
+  if db.asks_today(company_id, tx.now) >= max_daily_asks {
+    fail calls.invalid(
+      "Your company has asked {max_daily_asks} times today. Please send the rest tomorrow."
+    )
+  }
+
+  ask = Ask { author_id: tx.user_id, title, reason, asked_at: tx.now }
+  db.asks.insert((request_id, tx.new_id()), Private(company_id, ask))
 }
 
 export mutation reword(

@@ -19,8 +19,8 @@ pub fn asks_stay_with_their_company(before: State, after: State, tx: Tx) -> Bool
 // A join can be undone, so it isn't enough that the company asked for one of its duplicates.
 pub fn asks_are_for_known_requests(before: State, after: State) -> Bool {
   after.asks.all_changes(before.asks, (key, old_ask, new_ask) => {
-    (none, some(ask), some(request)) = (old_ask, new_ask, before.requests.get(key.0))
-      else return true
+    (none, some(ask), some(request)) =
+      (old_ask, new_ask, before.requests.get(key.0)) else return true
     request.public_title() is not none
       or cases.filed_at(before, key.0).any(earlier => earlier.row.owner == ask.owner)
   })

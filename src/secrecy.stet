@@ -4,6 +4,7 @@ part proofs/secrecy
 
 import calls { CallError, Edit, Seen }
 import error
+import time
 import server/backend { Now, Tx, User }
 import server/private_rows { Private }
 import ./access { Viewer }
@@ -157,6 +158,7 @@ pub fn submit_tells_nothing(
   proved require look_alike(db, other, user) and identical(tx, same_tx)
   claim result
 
+  proof paces_agree(db, other, user, tx.now)
   answer = reply(() => asking.submit(user, edit db, edit tx, title, reason))
   other_answer = reply(() => asking.submit(user, edit other, edit same_tx, title, reason))
   proof_only(answer == other_answer and have_same_own_asks(db, other, user))
@@ -175,8 +177,10 @@ pub fn second_tells_nothing(
   claim result
 
   proof one_view_agrees(db, other, user, seen.value.id)
+  proof paces_agree(db, other, user, tx.now)
   answer = reply(() => asking.second(user, edit db, edit tx, seen, reason))
   other_answer = reply(() => asking.second(user, edit other, edit same_tx, seen, reason))
+  prove answer == other_answer
   proof_only(answer == other_answer and have_same_own_asks(db, other, user))
 }
 

@@ -68,6 +68,20 @@ proof fn descriptions_agree(db: State, other: State, user: User, id: Text) {
   }
 }
 
+proof fn paces_agree(db: State, other: State, user: User, now: Moment) {
+  require look_alike(db, other, user)
+  claim if db.placements.row(user.id) is some(id) {
+    other.asks_today(id, now) == db.asks_today(id, now)
+  }
+
+  if db.placements.row(user.id) is some(id) {
+    ours = db.asks.rows_with(it => it.company_and_day, (id, time.date(now)))
+    twins = other.asks.rows_with(it => it.company_and_day, (id, time.date(now)))
+    prove every key: (Text, Text) { twins.has(key) == ours.has(key) }
+    prove twins.size() == ours.size()
+  }
+}
+
 proof fn trading_keeps_counts(db: State, other: State, one: Text, another: Text) {
   require identical(other.requests, db.requests)
   require every key: (Text, Text) {
