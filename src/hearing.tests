@@ -7,6 +7,7 @@ import ./companies { customer }
 import ./deciding { accept_as, join_to, postpone_until, standing }
 import ./main { play }
 import ./people { invited }
+import ./requests
 
 test "a hearing groups the asks by company, and keeps every decision" with scenarios, test_tabs {
   play(() => {
@@ -72,6 +73,20 @@ test "a manager is told what's wrong with a condition, and then postpones once"
     expect tab.texts(css(".meter :is(strong, small)"))
       == ["1 of 4 companies", "3 more to go", "Mar 11, 2027", "10 days to go"]
     expect tab.value("Your reasoning") == "" and tab.value("Public title") == "Export"
+  })
+}
+
+test "a look at the Join tab doesn't publish the title that the manager had replaced"
+    with scenarios, test_tabs {
+  play(() => {
+    id = ask_for(customer("ann@acme"), "SSO for our anvil factory")
+    tab = signed_in("admin").open_tab("/desk/{id}")
+    tab.type("Public title", "SSO")
+    tab.type("Your reasoning", "Worth it")
+    tab.click("Join")
+    tab.click("Accept")
+    tab.click("Accept it")
+    expect customer("bo@birch").send(Server.requests.board()).map(it => it.title) == ["SSO"]
   })
 }
 
