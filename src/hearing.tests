@@ -4,7 +4,7 @@ import ../share/conditions { Condition }
 import ./account { signed_in }
 import ./asking { ask_for }
 import ./companies { customer }
-import ./deciding { accept_as, join_to, postpone_until, standing }
+import ./deciding { accept_as, join_to, march, postpone_until, standing }
 import ./main { play }
 import ./people { invited }
 import ./requests
@@ -87,6 +87,50 @@ test "a look at the Join tab doesn't publish the title that the manager had repl
     tab.click("Accept")
     tab.click("Accept it")
     expect customer("bo@birch").send(Server.requests.board()).map(it => it.title) == ["SSO"]
+  })
+}
+
+test "all that a manager typed is saved, whichever tabs they looked at" with scenarios, test_tabs {
+  play(() => {
+    (mia, id) = (signed_in("admin"), ask_for(customer("ann@acme"), "SSO for anvils"))
+    tab = mia.open_tab("/desk/{id}")
+    tab.type("Until this many companies ask", "4")
+    tab.type("Or until this date", "2027-03-11")
+    tab.type("Public title", "SSO")
+    tab.type("Message to customers", "Not yet")
+    tab.type("Your reasoning", "Too costly")
+    for _ in 0..2 { tab.click(each("Postpone", "Accept", "Join")) }
+    tab.click("Postpone")
+    tab.click("Postpone it")
+
+    heard = mia.send(Server.hearing.open(id))
+    expect heard.entry.title == "SSO"
+    expect heard.entry.standing.wait?.condition == Condition { date: march(11), companies: 4 }
+    expect heard.rulings.map(it => "{it.message}: {it.reasoning}") == ["Not yet: Too costly"]
+  })
+}
+
+test "what's left unfinished on another tab doesn't stop a decision" with scenarios, test_tabs {
+  play(() => {
+    (mia, ann) = (signed_in("admin"), customer("ann@acme"))
+    (id, _) = (ask_for(ann, "CSV"), ask_for(ann, "Export"))
+    tab = mia.open_tab("/desk/{id}")
+    tab.type("Until this many companies ask", "lots")
+    tab.type("Your reasoning", "Worth it")
+    if each(true, false) {
+      tab.click("Accept")
+      tab.click("Accept it")
+      expect standing(mia, id).status is :accepted
+    } else {
+      tab.type("Public title", "")
+      tab.click("Join")
+      tab.type("It's a duplicate of", "exp")
+      tab.press("enter")
+      tab.click("Join them")
+      expect standing(mia, id).status is :joined and not tab.is_visible("Public title")
+    }
+
+    expect not tab.is_visible("Or until this date")
   })
 }
 
