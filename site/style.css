@@ -62,7 +62,7 @@ h1, h2, h3 { font-family: var(--font-heading); overflow-wrap: anywhere }
 textarea { min-height: 5.5rem }
 .field { display: grid; gap: .3rem; align-content: start }
 .field input { width: 100% }
-.decision fieldset { padding: 0; border: 0 }
+fieldset.bare { padding: 0; border: 0 }
 .condition-fields { display: grid; gap: 1rem; grid-template-columns: repeat(auto-fit, minmax(13.5rem, 1fr)) }
 .short-form { max-width: 28rem }
 

@@ -96,6 +96,7 @@ test "a manager places a newcomer, moves them, and invites a colleague" with sce
     tab.type("Their name", "bo")
     tab.type("Their email", "bo@acme.example")
     tab.type("Their company", "Birch")
+    for role in ["manager", "customer"] { tab.type("Their role", role) }  // This keeps the company.
     tab.click("Invite")
     expect company_of("bo@acme") == "Birch"
   })

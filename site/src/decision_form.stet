@@ -7,7 +7,7 @@ import ../../src/deciding
 import ../../src/desk { Entry }
 import ../../src/standing { Status }
 import ./join_picker { JoinPicker }
-import ./layout { Field, TextArea }
+import ./layout { Field, KeptFields, TextArea }
 
 table Choice | label: Str | button: Str   | confirmation: Str {
   postpone   | "Postpone" | "Postpone it" | "Postponed. Customers can now see the condition."
@@ -60,12 +60,13 @@ pub view DecisionForm(entry: Entry, others: [Entry]) {
       view label(tab) { {tab.label} }
     </Tabs>
     <Panel id="choices" class="stack">
-      if @choice is :postpone {
+      <KeptFields is_shown={@choice is :postpone}>
         <ConditionFields company_count={entry.standing.company_count}/>
-      }
+      </KeptFields>
       if @choice is :join {
         <JoinPicker entry={entry} others={others} target={@target} on.pick={@target = value}/>
-      } else {
+      }
+      <KeptFields is_shown={@choice is not :join}>
         <Field
           label="Public title"
           hint="Every customer can read the title and the message, so leave out whatever says who asked."
@@ -74,7 +75,7 @@ pub view DecisionForm(entry: Entry, others: [Entry]) {
           required
         />
         <TextArea label="Message to customers" name="message" placeholder="Optional"/>
-      }
+      </KeptFields>
       <TextArea
         label="Your reasoning"
         hint="Only the product team sees this. It comes back with the request."
@@ -90,7 +91,7 @@ pub view DecisionForm(entry: Entry, others: [Entry]) {
 }
 
 view ConditionFields(company_count: Int) {
-  <fieldset name="condition" class="stack tight">
+  <fieldset name="condition" class="stack tight bare">
     <legend class="sr-only">"Condition"</legend>
     <div class="condition-fields">
       <Field

@@ -90,3 +90,8 @@ pub view TextArea(label: Str, hint: Str = "", ...textarea) {
     if not hint.is_empty() { <small class="muted">{hint}</small> }
   </div>
 }
+
+// Fields that only apply to some choices. An `if` would forget what was typed in them.
+pub view KeptFields(is_shown: Bool, children: view()) {
+  <fieldset class="stack bare" hidden={not is_shown} disabled={not is_shown}>children()</fieldset>
+}

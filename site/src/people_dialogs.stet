@@ -6,7 +6,7 @@ import widgets/dialog { Dialog }
 import ../../src/companies { ListedCompany }
 import ../../src/people { Person }
 import ../../src/roles { Role }
-import ./layout { Field }
+import ./layout { Field, KeptFields }
 
 pub view InviteDialog(choices: [ListedCompany], is_admin: Bool, on.close) {
   var role = Role.customer
@@ -30,8 +30,11 @@ pub view InviteDialog(choices: [ListedCompany], is_admin: Bool, on.close) {
           </select>
         </label>
       }
+      <KeptFields is_shown={@role is :customer}>
+        <CompanyField choices={choices} placeholder="Go by their email's domain"/>
+      </KeptFields>
       match @role {
-        :customer => <CompanyField choices={choices} placeholder="Go by their email's domain"/>
+        :customer => {}
         :manager => <p class="muted">
           "A manager sees every company's requests, and decides them."
         </p>
