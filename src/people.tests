@@ -6,6 +6,7 @@ import ./main { play }
 import ./people
 import ./reset
 import ./roles { Role }
+import ./requests
 
 // Returns someone whom the admin has invited, and their account's id.
 pub fn invited(name: Str, role: Role = :customer) -> (TestClient, Text) {
@@ -119,5 +120,14 @@ test "a screen that's out of date doesn't undo another manager's placing" with s
     seen = Seen.of(person_named("zoe"))
     admin.send(Server.people.place(seen, acme))
     expect admin.send(Server.people.place(seen, birch)) fails e and e.code == "changed_elsewhere"
+  })
+}
+
+test "inviting someone again undoes a mistaken choice of company" with scenarios {
+  play(() => {
+    (admin, birch) = (signed_in("admin"), add_company("Birch"))
+    admin.send(Server.people.invite(:customer, "zoe", email_of("zoe"), birch))
+    (zoe, _) = invited("zoe")
+    expect zoe.send(Server.requests.ours()) fails e and e.kind is :forbidden
   })
 }
