@@ -131,3 +131,24 @@ test "inviting someone again undoes a mistaken choice of company" with scenarios
     expect zoe.send(Server.requests.ours()) fails e and e.kind is :forbidden
   })
 }
+
+test "a second invitation leaves nothing of the first" with scenarios {
+  play(() => {
+    (admin, _, birch) =
+      (signed_in("admin"), add_company("Acme", "acme.example"), add_company("Birch"))
+    domain = each("acme", "elsewhere")
+    (twice, once) = ("twice@{domain}", "once@{domain}")
+    offers: List<(Role, Text?)> = [(:customer, birch), (:customer, none), (:manager, none)]
+    (first, last) = (offers[each(0..3)], offers[each(0..3)])
+    admin.send(Server.people.invite(first.0, "Zed", email_of(twice), first.1))
+    for name in [twice, once] {
+      admin.send(Server.people.invite(last.0, "Zoe", email_of(name), last.1))
+      expect person_named(name).role == last.0 and person_named(name).name == "Zoe"
+
+      // A manager's company would only show once they were made a customer.
+      admin.send(Server.people.set_role(person_named(name).id, :customer))
+    }
+
+    expect company_of(twice) == company_of(once)
+  })
+}
