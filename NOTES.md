@@ -54,3 +54,4 @@
 - When someone is moved to another company, what they asked for stays with the old one, and they can no longer see it.
 - No two companies have the same name or the same email domain, and a well-known public mail service can't be a company's domain.
 - A domain places people as they join or are invited. Setting one later doesn't move anyone.
+- Inviting someone again before they've accepted replaces their name, role and company.

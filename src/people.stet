@@ -117,7 +117,11 @@ Invitation is backend.Change {
       @company_id
     }
 
-    if @role is :customer and company is some(id) { put_in_company(edit db, member.id, id) }
+    if @role is :customer and company is some(id) {
+      put_in_company(edit db, member.id, id)
+    } else {
+      db.placements.remove(member.id)  // An earlier invitation may have placed them.
+    }
   }
 }
 
