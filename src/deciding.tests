@@ -115,6 +115,15 @@ test "a company's name is refused without its spelled-out ending too" with scena
   })
 }
 
+test "a company's name is refused beside a symbol, or without its space" with scenarios {
+  play(() => {
+    _ = add_company("Harbor Freight", "harbor.example")
+    (mia, id) = (signed_in("admin"), ask_for(joined("hal@harbor"), "SSO"))
+    title = each("Harbor Freight→SAP sync", "SSO for Harbor Freight™", "SSO for harborfreight.com")
+    expect accept_as(mia, id, title) fails e and e.message.starts_with("This names Harbor Freight")
+  })
+}
+
 // ## Between people
 
 const any_notice = Notice { title: "Export", message: "" }
