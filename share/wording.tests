@@ -1,3 +1,5 @@
+import unicode
+
 test "a company is recognized with or without its ending, however that's written" {
   ending = each(
     "Inc",
@@ -33,8 +35,37 @@ test "a company is recognized with or without its ending, however that's written
   expect not mentions("Freight labels for any {ending}", name)
 }
 
+test "a name is recognized beside any punctuation or symbol, in the text or as it's listed" {
+  for code in 0..0x20000 {
+    sign = Char.of(code) else continue
+    if not unicode.is_punctuation_or_symbol(sign) { continue }
+    expect mentions("Sync{sign}Acme{sign}SAP", "Acme")
+    expect mentions("SSO for Acme", "Acme{sign}")
+  }
+}
+
+test "a name is recognized however its parts are spaced, but not inside a longer word" {
+  gaps = ["", " ", "-", ".", "’", "\u{a0}", "\u{ad}", "\u{200b}", "\u{fe0f}", "\u{3000}"]
+  (listed, written) = (gaps[each(0..gaps.size)], gaps[each(0..gaps.size)])
+  name = "Harbor{listed}Freight Corp"
+  expect mentions("SSO for Harbor{written}Freight", name)
+  expect mentions("Harbor{written}Freight{written}Corp's SSO", name)
+  expect not mentions("A harbor{written}freighter", name)
+}
+
+test "a name is recognized in writing that has no spaces" {
+  name = each("Acme", "华为", "ソニー", "삼성", "ปตท")
+  (start, end) = each(("为", "添加导出"), ("", "向けのSSO"), ("", "의 로그인"), ("สำหรับ", "ด้วย"))
+  expect mentions("{start}{name}{end}", name)
+  expect not mentions("{start}{end}", name)
+}
+
 test mentions {
   "SSO for Acme", "The Acme Company"        => true
+  "For Salt and Pepper", "Salt & Pepper"    => true
+  "For Salt & Pepper", "Salt and Pepper"    => true
+  "SSO for IBM", "I.B.M."                   => true
+  "SSO for 🚀", "🚀"                        => true
   "Limited exports", "Dune Limited"         => false
   "SSO for Limited", "Limited Inc"          => true
   "Fix the export", "The Limited"           => false
