@@ -48,7 +48,7 @@
 - A joined request shares the fate of the one that it's joined to, whose condition stays as it was. Its own duplicates go with it.
 - Deciding a joined request again separates it, with the companies that asked for it. That may leave the other short of its condition again.
 - Until a request has a public title, each company sees it under the title that its own people asked by. A colleague who adds their voice then adds it to that request, and it goes with that if the two are separated.
-- A public title or message is refused if it has the name of a company that asked for that request, with or without a leading "The" or an ending such as "Inc", "Limited", "S.A." or "Group". That holds even if what's left is an ordinary word.
+- A public title or message is refused if it has the name of a company that asked for that request, with or without a leading "The" or an ending such as "Inc", "Limited", "S.A." or "Group", and however it's spaced or punctuated. That holds even if what's left is an ordinary word.
 - Customers see every acceptance and postponement of a request, but only the newest title and message. So a manager who has said too much can take it back with a new decision. A voice that was added under a request's earlier public title is shown under its newest.
 - A person asks for a request once. They can reword their reason later, and it's then marked as edited.
 - When someone is moved to another company, what they asked for stays with the old one, and they can no longer see it.

@@ -1,5 +1,6 @@
 // Comparing what people have written, word by word.
 import text_search
+import unicode
 
 // People usually leave these off when they mention a company. Each is written without its dots and
 // spaces, so "sa" also stands for "S.A.", and "andco" for "and Co".
@@ -18,18 +19,40 @@ const filler_words: List<Text> = [
   "our", "please", "that", "the", "this", "want", "when", "with",
 ]
 
-// Returns whether `text` has the company's name, as whole words and in any case.
+// Returns whether `text` has the company's name, as whole words, in any case and with any spacing.
 pub fn mentions(text: Str, company_name: Str) -> Bool {
-  name = short_name(company_name)
-  not name.is_empty() and " {words(text).join(" ")} ".contains(" {name.join(" ")} ")
+  if words(company_name).is_empty() { return text.contains(company_name) }
+  [" ", " and "].any(ampersand => {
+    written = words(text.replace("&", ampersand))
+    spellings(company_name.replace("&", ampersand)).any(name => spells(written, name))
+  })
 }
 
-// Returns a name's words, without its endings or a leading "The". It never drops the only one left.
-fn short_name(company_name: Str) -> List<Text> {
+// Returns a name's letters without a leading "The", and then again as each ending is dropped. It
+// never drops the only word left.
+fn spellings(company_name: Str) -> List<Text> {
   var name = words(company_name)
   if name.size > 1 and name[0] == "the" { name.remove(0) }
-  while start_of_ending(name) is some(start) { name.truncate(start) }
-  name
+  var found: List<Text> = [name.join("")]
+  while start_of_ending(name) is some(start) {
+    name.truncate(start)
+    found.push(name.join(""))
+  }
+
+  found
+}
+
+// Returns whether some run of these words has just those letters.
+fn spells(written: [Text], letters: Str) -> Bool {
+  for start in 0..written.size {
+    var rest = letters
+    for word in written[start..] {
+      rest = rest.strip_prefix(word) else break
+      if rest.is_empty() { return true }
+    }
+  }
+
+  false
 }
 
 // Finds the longest ending, which may be several words.
@@ -51,19 +74,25 @@ fn keywords(title: Str) -> Set<Text> {
   Set.of(telling.map(word => Text(word.strip_suffix("s") else word)))
 }
 
-// Returns the words in lower case, without accents or punctuation.
+// Returns the words in lower case, without accents, punctuation or symbols.
 fn words(text: Str) -> List<Text> {
   var spaced = ""
-  for char in text_search.fold(text).chars {
-    spaced.push_char(if is_separator(char) { ' ' } else { char })
+  for char in text.chars {
+    if not unicode.is_word_char(char) or unicode.is_default_ignorable(char) {
+      spaced.push(' ')
+    } else if may_be_a_whole_word(char) {
+      spaced.add(" {char} ")
+    } else {
+      spaced.push_char(char)
+    }
   }
 
-  spaced.words().list().map(word => Text(word))
+  text_search.fold(spaced).words().list().map(word => Text(word))
 }
 
-// These ranges are ASCII's punctuation, Latin-1's, and Unicode's spaces, dashes and quotes.
-fn is_separator(char: Char) -> Bool {
-  char is '!'..='/' | ':'..='@' | '['..='`' | '{'..='¿' | '\u{2000}'..='\u{206f}'
+// These scripts put no space after a name.
+fn may_be_a_whole_word(char: Char) -> Bool {
+  unicode.script(char) is :han | :hiragana | :katakana | :hangul | :thai | :lao | :khmer | :myanmar
 }
 
 expect mentions("For ACME’s warehouse", "Acme, Inc.")
