@@ -2,7 +2,7 @@ import tasks
 import server/scenarios { TestClient, wait }
 import ./account { joined, signed_in }
 import ./asking { ask_for }
-import ./companies { add_company, customer }
+import ./companies { add_company, customer, rename }
 import ./desk
 import ./hearing
 import ./main { play }
@@ -121,6 +121,19 @@ test "a company's name is refused beside a symbol, or without its space" with sc
     (mia, id) = (signed_in("admin"), ask_for(joined("hal@harbor"), "SSO"))
     title = each("Harbor Freight→SAP sync", "SSO for Harbor Freight™", "SSO for harborfreight.com")
     expect accept_as(mia, id, title) fails e and e.message.starts_with("This names Harbor Freight")
+  })
+}
+
+test "a request isn't joined to one whose message names its company" with scenarios {
+  play(() => {
+    (mia, id) = (signed_in("admin"), ask_for(customer("ann@acme"), "Export"))
+    duplicate = ask_for(customer("bo@birch"), "CSV")
+    accept_as(mia, id, "Export", "Birch wants this too")
+    expect join_to(mia, duplicate, id) fails e
+      and e.message
+        == "The public title or message of “Export” names birch. Decide it again in other words first."
+    accept_as(mia, id, "Export", "Others want this too")
+    join_to(mia, duplicate, id)
   })
 }
 
