@@ -137,6 +137,31 @@ test "a request isn't joined to one whose message names its company" with scenar
   })
 }
 
+type Slip = write_name | join_company | give_name
+
+test "whichever of a manager's changes would put an asker's name in public is refused"
+    with scenarios {
+  play(() => {
+    (mia, ann) = (signed_in("admin"), customer("ann@acme"))
+    (id, duplicate) = (ask_for(ann, "Export"), ask_for(ann, "Download"))
+    join_to(mia, ask_for(customer("bo@brich"), "CSV"), duplicate)
+    (title, message) = each(("Export for Birch", ""), ("Export", "As Birch asked"))
+
+    // Any two of these are harmless, so only the last may be refused.
+    var slips: List<Slip> = copy Slip.all
+    while not slips.is_empty() {
+      slip = slips.remove(each(0..slips.size))
+      is_refused = match slip {
+        :write_name => accept_as(mia, id, title, message) fails _
+        :join_company => join_to(mia, duplicate, id) fails _
+        :give_name => rename("brich", "Birch") fails _
+      }
+
+      expect is_refused == slips.is_empty()
+    }
+  })
+}
+
 // ## Between people
 
 const any_notice = Notice { title: "Export", message: "" }
