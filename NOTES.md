@@ -7,7 +7,7 @@
 - **May customers see requests that their company didn't make?** Yes, once a manager has accepted or postponed one and so has written a public title for it. That lets them add their voice without making a duplicate.
 - **When does a date arrive?** At midnight UTC, so that everyone sees the same thing.
 - **Can a company take a request back?** Not today. It would take an earned hearing away from the others who asked.
-- **What if a public title names a company that only asks later?** Names are checked when the title is written, against the companies that have asked by then. A later voice, join or renaming isn't refused, and the title stays until a manager decides again. Checking against every customer would ban more ordinary words.
+- **What if a company adds its voice to a request whose title or message already names it?** The voice counts, and the words stay until a manager decides again. Hiding them just then would tell everyone who had asked. The alternative is to refuse every customer's name in every title, which would ban "Slack integration" if Slack were a customer.
 
 ## Rules that always hold
 
@@ -48,7 +48,7 @@
 - A joined request shares the fate of the one that it's joined to, whose condition stays as it was. Its own duplicates go with it.
 - Deciding a joined request again separates it, with the companies that asked for it. That may leave the other short of its condition again.
 - Until a request has a public title, each company sees it under the title that its own people asked by. A colleague who adds their voice then adds it to that request, and it goes with that if the two are separated.
-- A public title or message is refused if it has the name of a company that asked for that request, with or without a leading "The" or an ending such as "Inc", "Limited", "S.A." or "Group", and however it's spaced or punctuated. That holds even if what's left is an ordinary word.
+- A public title or message is refused if it has the name of a company that asked for that request, with or without a leading "The" or an ending such as "Inc", "Limited", "S.A." or "Group", and however it's spaced or punctuated. That holds even if what's left is an ordinary word. A join or a company's new name is refused if it would have the same effect, until the request has been decided again in other words.
 - Customers see every acceptance and postponement of a request, but only the newest title and message. So a manager who has said too much can take it back with a new decision. A voice that was added under a request's earlier public title is shown under its newest.
 - A person asks for a request once. They can reword their reason later, and it's then marked as edited.
 - When someone is moved to another company, what they asked for stays with the old one, and they can no longer see it.

@@ -6,6 +6,7 @@ import unicode
 import server/backend { Staff, Tx }
 import server/private_rows { Private }
 import ./access
+import ./notices
 import ./records { Company, CompanyName }
 import ./state { State }
 
@@ -40,7 +41,9 @@ export mutation update(
   change: Edit<CompanyDetails>,
 ) -> CompanyDetails {
   stored = db.companies.get(id) else fail calls.not_found("There's no such company.")
-  company = checked_company(db, id, change.over(details_of(access.open(manager, stored))))
+  earlier = access.open(manager, stored)
+  company = checked_company(db, id, change.over(details_of(earlier)))
+  if company.name != earlier.name { notices.check_renaming(db, id, company.name) }
   db.companies.put(id, Private(id, company))
   details_of(company)
 }

@@ -4,9 +4,9 @@ import time
 import server/backend { Staff, Tx }
 import server/private_rows { Private }
 import ../share/conditions { Condition }
-import ../share/wording
 import ./access
 import ./cases { Case }
+import ./notices
 import ./records { Decision, Notice, Outcome, Reason }
 import ./state { State }
 
@@ -30,7 +30,7 @@ export mutation accept(
   reasoning: Reason,
 ) {
   case = unchanged_case(db, seen)
-  check_names_nobody(manager, db, case, notice)
+  notices.check_new(manager, db, case, notice)
   record(edit db, tx, case, :accepted, notice, reasoning)
 }
 
@@ -45,12 +45,12 @@ export mutation postpone(
 ) {
   case = unchanged_case(db, seen)
   check_not_met(condition, time.date(tx.now), case.company_ids().size)
-  check_names_nobody(manager, db, case, notice)
+  notices.check_new(manager, db, case, notice)
   record(edit db, tx, case, :postponed(condition), notice, reasoning)
 }
 
 export mutation join(
-  _: Staff,
+  manager: Staff,
   edit db: State,
   edit tx: Tx,
   seen: Seen<Revision>,
@@ -68,6 +68,7 @@ export mutation join(
     revision_of(target),
     "The other request has just changed. Choose it again, to see where it stands now.",
   )
+  notices.check_join(manager, db, case, target.request)
   record(edit db, tx, case, :joined(target.id), none, reasoning)
 }
 
@@ -90,16 +91,6 @@ fn check_not_met(condition: Condition, today: time.Date, company_count: Int) {
       "{company_count} companies have already asked. Choose a higher number.",
       field: "companies",
     )
-  }
-}
-
-// This catches a slip, such as leaving a customer's own title as it was. It can't catch a hint.
-fn check_names_nobody(manager: Staff, db: State, case: Case, notice: Notice) {
-  for id in case.company_ids() {
-    name = access.company_name(manager, db, id)
-    refusal = "This names {name}, and every customer would see it. Reword it."
-    if wording.mentions(notice.title, name) { fail calls.invalid(refusal, field: "title") }
-    if wording.mentions(notice.message, name) { fail calls.invalid(refusal, field: "message") }
   }
 }
 

@@ -56,10 +56,12 @@ pub fn Request.joined_to(self) -> Text? {
   @decisions.last()?.joined_to()
 }
 
-// Returns the title that a manager last gave it.
-pub fn Request.public_title(self) -> Title? {
-  @decisions.filter_map(decision => decision.notice).last()?.title
+pub fn Request.newest_notice(self) -> Notice? {
+  @decisions.filter_map(decision => decision.notice).last()
 }
+
+// Returns the title that a manager last gave it.
+pub fn Request.public_title(self) -> Title? { @newest_notice()?.title }
 
 // Returns the title that customers see on one of this request's asks. A voice that was added under
 // a public title follows the newest, so that a manager who has said too much can take it back.
