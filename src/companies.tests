@@ -53,6 +53,14 @@ test "a company can't be listed twice, or have a domain that isn't its own" with
   })
 }
 
+test "a company isn't listed again under its full name" with scenarios {
+  play(() => {
+    _ = add_company("Birch", "birch.example")
+    expect add_company("Birch, Inc.", "birch-labs.example") fails e
+      and e.message.starts_with("There's already a company called “Birch”")
+  })
+}
+
 test "a customer can't see or change the list of companies" with scenarios {
   play(() => {
     (id, ann) = (add_company("Acme"), joined("ann"))
