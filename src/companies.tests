@@ -61,6 +61,23 @@ test "a company isn't listed again under its full name" with scenarios {
   })
 }
 
+test "no two ways to write a name make two companies, by adding or by renaming" with scenarios {
+  play(() => {
+    ways = [
+      "Salt & Pepper", "Salt  & Pepper", "Salt\u{a0}& Pepper", "Salt & Pepper\u{200b}",
+      "Salt and Pepper", "The Salt & Pepper Company", "SALT&PEPPER Ltd.",
+    ]
+    (first, other) = (ways[each(0..ways.size)], "Salt & Pepper Berlin")
+    _ = (add_company(first), add_company(other))
+    for way in ways {
+      expect add_company(way) fails e and e.message.contains("already a company")
+      expect rename(other, way) fails e and e.message.contains("already a company")
+    }
+
+    rename(first, "Salt & Pepper, Inc.")
+  })
+}
+
 test "a customer can't see or change the list of companies" with scenarios {
   play(() => {
     (id, ann) = (add_company("Acme"), joined("ann"))
