@@ -52,6 +52,6 @@
 - Customers see every acceptance and postponement of a request, but only the newest title and message. So a manager who has said too much can take it back with a new decision. A voice that was added under a request's earlier public title is shown under its newest.
 - A person asks for a request once. They can reword their reason later, and it's then marked as edited.
 - When someone is moved to another company, what they asked for stays with the old one, and they can no longer see it.
-- No two companies have the same name or the same email domain, and a well-known public mail service can't be a company's domain.
+- No two companies have the same name or the same email domain, and a well-known public mail service can't be a company's domain. Two names are the same if they differ only in case, accents, spacing, punctuation, a leading "The" or an ending.
 - A domain places people as they join or are invited. Setting one later doesn't move anyone.
 - Inviting someone again before they've accepted replaces their name, role and company.

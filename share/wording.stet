@@ -14,6 +14,9 @@ const endings: List<Text> = [
   "spzoo", "srl", "sro", "ug",
 ]
 
+// "&" may be left out or spelled out.
+const ampersands: List<Text> = [" ", " and "]
+
 const filler_words: List<Text> = [
   "add", "all", "and", "any", "are", "can", "for", "from", "have", "into", "let", "need", "not",
   "our", "please", "that", "the", "this", "want", "when", "with",
@@ -22,9 +25,17 @@ const filler_words: List<Text> = [
 // Returns whether `text` has the company's name, as whole words, in any case and with any spacing.
 pub fn mentions(text: Str, company_name: Str) -> Bool {
   if words(company_name).is_empty() { return text.contains(company_name) }
-  [" ", " and "].any(ampersand => {
+  ampersands.any(ampersand => {
     written = words(text.replace("&", ampersand))
     spellings(company_name.replace("&", ampersand)).any(name => spells(written, name))
+  })
+}
+
+// Returns whether two names differ only in how they're written, or in an ending.
+pub fn is_same_company(name: Str, other_name: Str) -> Bool {
+  ampersands.any(ampersand => {
+    others = spellings(other_name.replace("&", ampersand))
+    spellings(name.replace("&", ampersand)).any(it => not it.is_empty() and others.has(it))
   })
 }
 

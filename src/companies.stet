@@ -5,6 +5,7 @@ import fields
 import unicode
 import server/backend { Staff, Tx }
 import server/private_rows { Private }
+import ../share/wording
 import ./access
 import ./notices
 import ./records { Company, CompanyName }
@@ -28,9 +29,11 @@ export query list(manager: Staff, db: State) -> List<ListedCompany> {
   })
 }
 
-export mutation add(_: Staff, edit db: State, edit tx: Tx, details: CompanyDetails) -> Text {
+export mutation add(manager: Staff, edit db: State, edit tx: Tx, details: CompanyDetails) -> Text {
   id = tx.new_id()
-  db.companies.insert(id, Private(id, checked_company(db, id, details)))
+  company = checked_company(db, id, details)
+  check_not_listed(manager, db, id, company.name)
+  db.companies.insert(id, Private(id, company))
   id
 }
 
@@ -43,7 +46,11 @@ export mutation update(
   stored = db.companies.get(id) else fail calls.not_found("There's no such company.")
   earlier = access.open(manager, stored)
   company = checked_company(db, id, change.over(details_of(earlier)))
-  if company.name != earlier.name { notices.check_renaming(db, id, company.name) }
+  if company.name != earlier.name {
+    check_not_listed(manager, db, id, company.name)
+    notices.check_renaming(db, id, company.name)
+  }
+
   db.companies.put(id, Private(id, company))
   details_of(company)
 }
@@ -53,6 +60,17 @@ fn details_of(company: Company) -> CompanyDetails {
 }
 
 // A company that was listed twice would count twice toward a condition.
+fn check_not_listed(manager: Staff, db: State, id: Str, name: Str) {
+  for other in list(manager, db) {
+    if other.id != id and wording.is_same_company(name, other.details.name) {
+      fail calls.invalid(
+        "There's already a company called “{other.details.name}”. If this is another, add a word that tells them apart.",
+        field: "name",
+      )
+    }
+  }
+}
+
 fn checked_company(db: State, id: Str, details: CompanyDetails) -> Company {
   name = CompanyName.of(unicode.trim(details.name))
     else fail calls.invalid("Enter a name.", field: "name")
