@@ -49,6 +49,7 @@ test "a company can't be listed twice, or have a domain that isn't its own" with
     expect add_company(" ÉMILE & co") fails e and e.message.contains("already a company")
     expect add_company("Other", "EMILE.example") fails e and e.message.contains("Another company")
     expect add_company("Other", "Gmail.com") fails e and e.message.contains("Anyone can get")
+    expect add_company("Other", "hotmail.co.uk") fails e and e.message.contains("Anyone can get")
     expect add_company("Other", "bo@other.example") fails e and e.message.contains("after the @")
   })
 }
