@@ -54,6 +54,21 @@ test "a company can't be listed twice, or have a domain that isn't its own" with
   })
 }
 
+test "a public mail service is refused in any country, and a name that's only like one isn't" {
+  service = each("aol", "gmx", "hotmail", "live", "outlook", "yahoo", "yandex")
+  for ending in ["com", "net", "de", "fr", "ru", "co.uk", "co.jp", "com.au", "com.br"] {
+    expect checked_domain("{service}.{ending}") fails e and e.message.contains("Anyone can get")
+    for own in ["{service}-labs.{ending}", "{service}.acme.{ending}", "{service}.hp.{ending}"] {
+      expect checked_domain(own) == own
+    }
+  }
+}
+
+test "so are the other large services" {
+  domain = each("163.com", "comcast.net", "mail.ru", "me.com", "msn.com", "qq.com", "web.de")
+  expect checked_domain(domain) fails e and e.message.contains("Anyone can get")
+}
+
 test "a company isn't listed again under its full name" with scenarios {
   play(() => {
     _ = add_company("Birch", "birch.example")
