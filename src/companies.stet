@@ -8,6 +8,7 @@ import server/private_rows { Private }
 import ../share/wording
 import ./access
 import ./notices
+import ./public_mail
 import ./records { Company, CompanyName }
 import ./state { State }
 
@@ -16,12 +17,6 @@ pub data ListedCompany { key id: Text, details: CompanyDetails }
 
 pub CompanyDetails is fields.Fields
 pub ListedCompany is fields.Fields
-
-// Anyone can get an address at one of these, and could then read the company's requests.
-const public_mail_domains: List<Text> = [
-  "aol.com", "gmail.com", "gmx.com", "googlemail.com", "hotmail.com", "icloud.com", "live.com",
-  "mail.com", "outlook.com", "proton.me", "protonmail.com", "yahoo.com",
-]
 
 export query list(manager: Staff, db: State) -> List<ListedCompany> {
   db.companies.all_by(it => it.name).map(row => {
@@ -94,7 +89,7 @@ fn checked_domain(typed: Str) -> Text? {
     fail calls.invalid("Enter just the part after the @, such as example.com.", field: "domain")
   }
 
-  if public_mail_domains.has(domain) {
+  if public_mail.is_at(domain) {
     fail calls.invalid(
       "Anyone can get an address there. Leave this blank, and place their people by hand.",
       field: "domain",
