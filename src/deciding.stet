@@ -29,6 +29,10 @@ export mutation accept(
   notice: Notice,
   reasoning: Reason,
 ) {
+  claim if succeeds {
+    is_last_decision(db, seen.value.id, :accepted, notice, reasoning)
+  }
+
   case = unchanged_case(db, seen)
   notices.check_new(manager, db, case, notice)
   record(edit db, tx, case, :accepted, notice, reasoning)
@@ -43,6 +47,10 @@ export mutation postpone(
   condition: Condition,
   reasoning: Reason,
 ) {
+  claim if succeeds {
+    is_last_decision(db, seen.value.id, :postponed(condition), notice, reasoning)
+  }
+
   case = unchanged_case(db, seen)
   check_not_met(condition, time.date(tx.now), case.company_ids().size)
   notices.check_new(manager, db, case, notice)
@@ -57,6 +65,10 @@ export mutation join(
   seen_target: Seen<Revision>,
   reasoning: Reason,
 ) {
+  claim if succeeds {
+    is_last_decision(db, seen.value.id, :joined(seen_target.value.id), none, reasoning)
+  }
+
   (case, target) = (unchanged_case(db, seen), cases.headed_by(db, seen_target.value.id))
   if target.id == case.id { fail calls.invalid("A request can't be joined to itself.") }
   if target.request.joined_to() is not none {
@@ -117,4 +129,18 @@ fn record(
 
   db.requests.put(case.id, request)
   proof cases.own_decision_keeps_count(old db, db, case.id, company_count)
+}
+
+spec fn is_last_decision(
+  db: State,
+  id: Text,
+  outcome: Outcome,
+  notice: Notice?,
+  reasoning: Reason,
+) -> Bool {
+  db.requests.row(id) is some(request)
+    and request.decisions.last() is some(last)
+    and last.outcome == outcome
+    and last.notice == notice
+    and db.reasonings.row((id, request.decisions.size - 1)) == Private(state.managers, reasoning)
 }
