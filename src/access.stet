@@ -3,6 +3,7 @@ import calls
 import server/backend { Staff, User }
 import server/private_rows { Private }
 import ./cases { Case, FiledAsk }
+import ./joins
 import ./records { Ask, Request, Title }
 import ./roles { Role }
 import ./state { Requests, State }
@@ -64,6 +65,24 @@ pub fn Viewer.all_cases(self, db: State) -> List<CaseView> {
   claim every case in result {
     db.requests.row(case.id) == case.request
       and cases.is_company_count(db, case.id, case.company_count)
+      and case.our_asks.is_empty() != (@company_id is some(id) and cases.has_asked(db, id, case.id))
+      and case.our_asks.all(
+        ask => @company_id == ask.row.owner and db.requests.row(ask.request_id) is not none
+      )
+  }
+
+  claim every id: Text {
+    if db.requests.row(id) is some(request) and request.joined_to() is none {
+      any case in result { case.id == id }
+    }
+  }
+
+  prove every id: Text {
+    every lead_id: Text {
+      if joins.leads_to(db.requests, id, lead_id) {
+        id == lead_id or db.requests.row(id) is not none
+      }
+    }
   }
 
   cases.all(db).map(case => @view_of(case))

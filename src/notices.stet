@@ -18,7 +18,9 @@ pub fn check_new(manager: Staff, db: State, case: Case, notice: Notice) {
 }
 
 pub fn check_join(manager: Staff, db: State, case: Case, target: Request) {
-  for id in case.company_ids() { check_published(target, access.company_name(manager, db, id)) }
+  for id in case.company_ids() {
+    check_published(target, access.company_name(manager, db, id))
+  }
 }
 
 pub fn check_renaming(db: State, company_id: Text, name: Str) {
@@ -31,7 +33,7 @@ fn check_published(request: Request, name: Str) {
   notice = request.newest_notice() else return
   if mentions(notice.title, name) or mentions(notice.message, name) {
     fail calls.invalid(
-      "The public title or message of “{notice.title}” names {name}. Decide it again in other words first.",
+      "The public title or message of “{notice.title}” names {name}. Decide it again in other words first."
     )
   }
 }

@@ -57,7 +57,14 @@ pub fn Request.joined_to(self) -> Text? {
 }
 
 pub fn Request.newest_notice(self) -> Notice? {
-  @decisions.filter_map(decision => decision.notice).last()
+  claim (result is none) == @decisions.all(it => it.notice is none)
+  claim every at in 0..@decisions.size {
+    if @decisions[at].notice is not none and @decisions[at + 1..].all(it => it.notice is none) {
+      result == @decisions[at].notice
+    }
+  }
+
+  @decisions.last_where(decision => decision.notice is not none)?.notice
 }
 
 // Returns the title that a manager last gave it.

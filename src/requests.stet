@@ -42,6 +42,18 @@ export query ours(user: User, db: State, now: Now) -> List<Summary> {
     every summary in result { cases.is_standing(db, summary.id, now, summary.standing) }
   }
 
+  claim if succeeds {
+    every summary in result {
+      has_asked_for(db, user, summary.id) and has_newest_title(db, summary)
+    }
+  }
+
+  claim if succeeds {
+    every id: Text {
+      if stands_alone(db, id) and has_asked_for(db, user, id) { result.any(it => it.id == id) }
+    }
+  }
+
   viewer = access.viewer(db, user)
   visible = viewer.all_cases(db).filter_map(case => summarize(db.requests, viewer, case, now))
   visible.filter(summary => summary.is_ours).reversed()
@@ -52,6 +64,18 @@ export query board(user: User, db: State, now: Now) -> List<Summary> {
   claim succeeds == access.may_see_requests(db, user)
   claim if succeeds {
     every summary in result { cases.is_standing(db, summary.id, now, summary.standing) }
+  }
+
+  claim if succeeds {
+    every summary in result {
+      is_published(db, summary.id) and has_newest_title(db, summary)
+    }
+  }
+
+  claim if succeeds {
+    every id: Text {
+      if stands_alone(db, id) and is_published(db, id) { result.any(it => it.id == id) }
+    }
   }
 
   viewer = access.viewer(db, user)
@@ -69,6 +93,13 @@ export query details(user: User, db: State, now: Now, id: Text) -> Details {
       and cases.is_standing(db, result.summary.id, now, result.summary.standing)
   }
 
+  claim if succeeds {
+    (is_published(db, result.summary.id) or has_asked_for(db, user, result.summary.id))
+      and has_newest_title(db, result.summary)
+      and db.requests.row(result.summary.id) is some(request)
+      and has_no_older_message(request, result.decisions)
+  }
+
   viewer = access.viewer(db, user)
   case = viewer.case_containing(db, id)
   summary = summarize(db.requests, viewer, case, now) else fail cases.no_such_request()
@@ -81,6 +112,12 @@ export query details(user: User, db: State, now: Now, id: Text) -> Details {
 }
 
 fn summarize(requests: Requests, viewer: Viewer, case: CaseView, now: Moment) -> Summary? {
+  claim if result is some(summary) {
+    summary.id == case.id
+      and summary.is_ours == not case.our_asks.is_empty()
+      and (if case.request.newest_notice() is some(notice) { summary.title == notice.title })
+  }
+
   Summary {
     id: case.id,
     title: try viewer.heading_of(requests, case)?.title,
@@ -111,8 +148,13 @@ pub fn describe(db: State, viewer: Viewer, filed: FiledAsk) -> OurAsk {
 
 // Only the newest message is shown, so that a manager who has said too much can take it back.
 fn public_record(request: Request) -> List<PublicDecision> {
+  claim has_no_older_message(request, result)
+
   var shown = List<PublicDecision>()
-  for decision in reverse request.decisions {
+  for at, decision in reverse request.decisions {
+    invariant has_no_older_message(request, shown)
+    invariant if shown.is_empty() { request.decisions[at..].all(it => it.notice is none) }
+
     notice = decision.notice else continue
     shown.push(PublicDecision {
       outcome: decision.outcome,
@@ -123,4 +165,31 @@ fn public_record(request: Request) -> List<PublicDecision> {
   }
 
   shown
+}
+
+// ## What the claims mean
+
+spec fn stands_alone(db: State, id: Text) -> Bool {
+  db.requests.row(id) is some(request) and request.joined_to() is none
+}
+
+spec fn is_published(db: State, id: Text) -> Bool {
+  db.requests.row(id) is some(request)
+    and request.decisions.any(it => it.outcome is :accepted | :postponed(_))
+}
+
+spec fn has_asked_for(db: State, user: User, id: Text) -> Bool {
+  access.is_placed_customer(db, user)
+    and db.placements.row(user.id) is some(company_id)
+    and cases.has_asked(db, company_id, id)
+}
+
+spec fn has_newest_title(db: State, summary: Summary) -> Bool {
+  if db.requests.row(summary.id)?.newest_notice() is some(notice) { summary.title == notice.title }
+}
+
+spec fn has_no_older_message(request: Request, shown: [PublicDecision]) -> Bool {
+  every it in shown {
+    it.message == "" or request.newest_notice()?.message == it.message
+  }
 }
