@@ -31,7 +31,7 @@
 
 ### Decisions
 
-- Only a product manager decides, in their own name, and every decision has its private reasoning.
+- Only a product manager decides, in their own name, and every decision has its private reasoning, which is saved with it and never before.
 - A condition can be replaced only by a new recorded decision. So can an acceptance or a join.
 - A decision records how many different companies had really asked.
 - A recorded decision and its reasoning are never changed or removed.

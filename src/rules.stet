@@ -70,6 +70,13 @@ pub fn decisions_are_signed(before: State, after: State, tx: Tx) -> Bool {
   })
 }
 
+// One that came early could never be replaced, so its request could never be decided again.
+pub fn reasonings_have_decisions(before: State, after: State) -> Bool {
+  after.reasonings.all_changes(before.reasonings, (key, _, _) => {
+    after.requests.get(key.0) is some(request) and key.1 == request.decisions.size - 1
+  })
+}
+
 pub fn counts_are_true(before: State, after: State) -> Bool {
   after.requests.all_changes(before.requests, (id, _, request) => {
     decision = request?.decisions.last() else return true

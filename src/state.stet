@@ -185,6 +185,12 @@ pub State is saved_state.Stored {
     )
     proved require kept_signed
 
+    kept_reasonings = tx.keeps_rule(
+      "no reasoning is saved ahead of its decision",
+      rules.reasonings_have_decisions(before, after),
+    )
+    proved require kept_reasonings
+
     kept_counts = tx.keeps_rule(
       "a decision records how many companies have really asked",
       rules.counts_are_true(before, after),

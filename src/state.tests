@@ -146,6 +146,14 @@ test "a decision and its reasoning are never changed or removed" {
   expect not is_allowed("mia", db => db.reasonings.put(("export", 0), Private(managers, "Other")))
 }
 
+test "no reasoning is saved ahead of its decision" {
+  key = each(("export", 1), ("fresh", 0), ("nothing", 0))
+  expect not is_allowed(
+    each("ann", "mia"),
+    db => db.reasonings.put(key, Private(managers, "Draft")),
+  )
+}
+
 test "only a manager decides, in their own name and with their reasoning" {
   accepted = by_mia(:accepted)
   by_ann = Decision { ..accepted, manager_id: "ann" }
