@@ -8,6 +8,12 @@
 - **When does a date arrive?** At midnight UTC, so that everyone sees the same thing.
 - **Can a company take a request back?** Not today. It would take an earned hearing away from the others who asked.
 - **What if a company adds its voice to a request whose title or message already names it?** The voice counts, and the words stay until a manager decides again. Hiding them just then would tell everyone who had asked. The alternative is to refuse every customer's name in every title, which would ban "Slack integration" if Slack were a customer.
+- **May one person count for two companies?** Today they can. If a manager places someone in the wrong company and they ask before that's corrected, the wrong company counts for good and can read their reason, and they can ask again for the right one. The alternative is to let a manager move an ask, by a recorded decision.
+- **May separating a duplicate take back an earned hearing?** Today it does, and the request that leaves the desk has nothing in its own record to say why. The alternative is to keep it due until it's heard.
+- **May a postponed or accepted request be joined to an undecided one?** Today it may. Its customers then see "Not yet heard", with no condition and none of its earlier decisions, and it leaves the board. The alternative is to have the manager join them the other way round.
+- **Is 200 asks a day right for one company?** The brief sets no limit. Every list reads every ask, and they all stop working at about 250 MB of reasons. A company that sent 200 of the longest each day would get there in about 80 days, unless a manager disabled its people and cleared its domain. The alternatives are a lower limit, or a way to remove junk.
+- **May customers see a count go up as it happens?** Today they do, so one who knows when another company meant to ask can guess that it did. The alternative is to show them progress once a day.
+- **Should customers get mail about a decision?** They don't today, so they have to look.
 
 ## Rules that always hold
 
@@ -49,7 +55,7 @@
 - Deciding a joined request again separates it, with the companies that asked for it. That may leave the other short of its condition again.
 - Until a request has a public title, each company sees it under the title that its own people asked by. A colleague who adds their voice then adds it to that request, and it goes with that if the two are separated.
 - A public title or message is refused if it has the name of a company that asked for that request, with or without a leading "The" or an ending such as "Inc", "Limited", "S.A." or "Group", and however it's spaced or punctuated. That holds even if what's left is an ordinary word. A join or a company's new name is refused if it would have the same effect, until the request has been decided again in other words.
-- Customers see every acceptance and postponement of a request, but only the newest title and message. So a manager who has said too much can take it back with a new decision. A voice that was added under a request's earlier public title is shown under its newest.
+- Customers see every acceptance and postponement of a request that isn't joined to another, but only the newest title and message. So a manager who has said too much can take it back with a new decision. A voice that was added under a request's earlier public title is shown under its newest.
 - A person asks for a request once. They can reword their reason later, and it's then marked as edited.
 - When someone is moved to another company, what they asked for stays with the old one, and they can no longer see it.
 - No two companies have the same name or the same email domain, and a well-known public mail service can't be a company's domain. Two names are the same if they differ only in case, accents, spacing, punctuation, a leading "The" or an ending.

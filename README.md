@@ -24,6 +24,7 @@ These are proved for every change that the server can make:
 - A decision records how many different companies have really asked, and its condition isn't already met by that count or by the day's date.
 - A request is only joined to another that exists and isn't itself joined, and joins never form a circle. The server also refuses to start on saved rows that have one.
 - People ask in their own name and for the company that they're placed in, and reword only their own reason. What they asked is never removed, or passed to another company.
+- A voice only goes to a request that's public, or that its company has itself asked for. No company asks more than 200 times in a day, going by an index whose keys are only tested.
 - No company stops counting toward a request, except in a change that records a decision.
 - Every request begins with an ask, and people are only placed in a company that's listed.
 
@@ -32,22 +33,25 @@ These are proved of the queries and mutations that there are today:
 | Proved | Only tested |
 |-|-|
 | A company counts exactly once if any of its people asked for a request or for a duplicate, through any chain of joins. The walks along those joins always end | That the page shows the count that it's sent |
-| The desk lists a request as due if and only if it's postponed and its condition is met. Beside it are its own last decision and the reasoning that was saved with that | That a decision saves the condition and the words that the manager sent. The desk's order, its titles and company names, and its other lists |
-| Each request on a customer's list, the board or a request's page has its true status, condition and count. Someone who is waiting to be placed is refused all three | Which requests those show, and in what order |
-| Only a customer who has been placed can ask or add their voice, and the app accepts any new request of theirs | That a valid voice, rewording or decision is accepted, and that a person asks only once |
-| Customers can't tell which other companies asked, who their people are, what they wrote, or what the private reasoning says, from any reply or refusal of `ours`, `board`, `details`, `me`, `submit`, `second` or `reword`. Nor do the last three copy any of that into the customer's own asks | That no other route tells them, that managers' routes refuse them, and that a manager's change copies no secret to where they can read it |
+| The desk lists a request as due if and only if it's postponed and its condition is met. Beside it are its own last decision and the reasoning that was saved with that | The desk's order, its titles and company names, and its other lists |
+| A decision saves just the outcome, condition, title, message and reasoning that the manager sent | That the form sends what they typed |
+| Each request on a customer's list, the board or a request's page has its true status, condition and count. Someone who is waiting to be placed is refused all three | Their order |
+| Apart from duplicates, a customer's list has exactly what their company asked for, and the board exactly what has ever been accepted or postponed. No other request's page opens for them | That each of those pages does open |
+| A published request is headed by its newest title, and its record has no message but the newest | That the newest message is there, and that a title that was taken back isn't shown on a voice, or over a case that has no public title |
+| Only a customer who has been placed can ask or add their voice, and the app accepts any new request of theirs that's within the day's limit | That a valid voice, rewording or decision is accepted, and that a person asks only once |
+| Customers can't tell which other companies asked, who their people are, what they wrote, or what the private reasoning says, from any reply or refusal of `ours`, `board`, `details`, `me`, `submit`, `second` or `reword`. Nor do the last three copy any of that into the customer's own asks | That no other route tells them, that managers' routes refuse them, and that a manager's other changes copy no secret to where they can read it |
 
-That last proof, in src/secrecy.stet, compares any two states that have the same requests, decisions and counts, and the same rows of the customer's own. So it's only tested that customers don't see another company's undecided request, or a title or message that was taken back. Nothing checks what they might guess from when a count went up, or from how long a reply takes.
+That last proof, in src/secrecy.stet, compares any two states that have the same requests, decisions and counts, and the same rows of the customer's own. So it doesn't cover what a manager writes in public. Nothing checks what they might guess from when a count went up, or from how long a reply takes.
 
-These are checked on every change, and aren't proved: people are placed only by a manager or by their email's domain, only a manager sets someone else's name, and no two companies share a name or a domain. Everything else is only tested, including all that the page shows, stale screens, people acting at once, lost replies and crashes. Generated histories of decisions, voices, moves and passing days compare what the manager and each customer are sent with a plain model.
+These are checked on every change, and aren't proved: people are placed only by a manager or by their email's domain, only a manager sets someone else's name, and no two companies share a name or a domain. The proofs take each listed company for a different one. Everything else is only tested, including that one isn't listed again under another spelling, all that the page shows, stale screens, people acting at once, lost replies and crashes. Generated histories of decisions, voices, moves and passing days compare what the manager and each customer are sent with a plain model.
 
-A manager writes each public title and message. It's only tested that one with an asking company's name is refused, and a nickname, a hint or an ending that share/wording.stet doesn't list would get through. The app sends no mail about decisions, so customers have to look.
+A manager writes each public title and message. It's only tested that one with an asking company's name is refused, as is a join or a renaming that would have that effect. A nickname, a hint, a person's name or an ending that share/wording.stet doesn't list would get through. So would a company's domain at a public mail service that src/public_mail.stet doesn't list.
 
 ## Finding your way
 
 - src/records.stet has the saved rows, src/state.stet and src/rules.stet the rules about them, and src/access.stet who may read them.
 - share/conditions.stet, src/joins.stet, src/cases.stet and src/standing.stet work out where a request stands. The lemmas are in src/proofs/, and proofs/found/ is written by `stet prove`.
-- Customers call src/asking.stet and src/requests.stet. Managers call desk, hearing, deciding, companies and people.
+- Customers call src/asking.stet and src/requests.stet. Managers call desk, hearing, deciding, companies and people. src/notices.stet keeps askers' names out of what they publish.
 - site/src/ has a file for each screen. It uses Stet's look, data table, dialog, tabs, menus, toasts and combobox. The desk and the board are lists of cards, since each entry is a block of text and progress bars.
 - package.stet limits what the server and the page can access.
 
