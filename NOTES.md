@@ -2,18 +2,9 @@
 
 ## Open questions
 
-- **Is a condition a date, a number of companies, or both?** The brief can be read either way, so the manager may set either or both. With both, whichever comes first earns the hearing.
-- **Who says which company someone is from?** If people chose, one person could pose as five companies, or read a rival's requests. So managers keep the list of companies. Someone is placed by the domain of their confirmed email address, or else by a manager.
-- **May customers see requests that their company didn't make?** Yes, once a manager has accepted or postponed one and so has written a public title for it. That lets them add their voice without making a duplicate.
-- **When does a date arrive?** At midnight UTC, so that everyone sees the same thing.
-- **Can a company take a request back?** Not today. It would take an earned hearing away from the others who asked.
-- **What if a company adds its voice to a request whose title or message already names it?** The voice counts, and the words stay until a manager decides again. Hiding them just then would tell everyone who had asked. The alternative is to refuse every customer's name in every title, which would ban "Slack integration" if Slack were a customer.
 - **May one person count for two companies?** Today they can. If a manager places someone in the wrong company and they ask before that's corrected, the wrong company counts for good and can read their reason, and they can ask again for the right one. The alternative is to let a manager move an ask, by a recorded decision.
 - **May separating a duplicate take back an earned hearing?** Today it does, and the request that leaves the desk has nothing in its own record to say why. The alternative is to keep it due until it's heard.
 - **May a postponed or accepted request be joined to an undecided one?** Today it may. Its customers then see "Not yet heard", with no condition and none of its earlier decisions, and it leaves the board. The alternative is to have the manager join them the other way round.
-- **Is 200 asks a day right for one company?** The brief sets no limit. Every list reads every ask, and they all stop working at about 250 MB of reasons. A company that sent 200 of the longest each day would get there in about 80 days, unless a manager disabled its people and cleared its domain. The alternatives are a lower limit, or a way to remove junk.
-- **May customers see a count go up as it happens?** Today they do, so one who knows when another company meant to ask can guess that it did. The alternative is to show them progress once a day.
-- **Should customers get mail about a decision?** They don't today, so they have to look.
 
 ## Rules that always hold
 
@@ -24,16 +15,18 @@
 - A **customer** asks in their own name, for their own company, and can reword only their own reason. They see what their colleagues wrote. Of every accepted or postponed request, they see the public title, the decisions, the condition and the progress toward it.
 - A **product manager** sees everything, decides, keeps the list of companies, and invites, places and disables customers. They can't ask on a company's behalf.
 - An **admin** is a product manager who also gives out roles.
+- Nobody chooses their own company. They're placed by the domain of their confirmed email address, or else by a manager.
 
 ### Conditions
 
 - Every postponed request has a condition, which wasn't already met when it was set.
+- A condition is a date, a number of companies, or both. With both, whichever comes first earns the hearing. A date arrives at midnight UTC.
 - A company counts once toward a condition, however many of its people ask and however many duplicates are joined.
 - A postponed request is on the desk whenever its condition is met, beside the private reasoning from last time. Only a decision takes it off.
 - Every request begins with an ask, from a company that's listed.
 - A voice only goes to a request that's public, or that its company has itself asked for.
 - A company asks at most 200 times in a day (UTC), counting new requests and voices together.
-- What a company has asked for is never removed, and never passes to another company.
+- A company can't take a request back. What it has asked for is never removed, and never passes to another company.
 
 ### Decisions
 
@@ -46,6 +39,7 @@
 ### Secrets
 
 - Customers never see which other companies asked, who their people are, or their reasons. They see only how many companies asked. Another company's title is seen only if a manager makes it the public one.
+- Customers only see a request that their company didn't make once a manager has accepted or postponed it, and so has given it a public title.
 - Customers never see the private reasoning.
 
 ## Other rules that a user would notice
@@ -55,6 +49,8 @@
 - Deciding a joined request again separates it, with the companies that asked for it. That may leave the other short of its condition again.
 - Until a request has a public title, each company sees it under the title that its own people asked by. A colleague who adds their voice then adds it to that request, and it goes with that if the two are separated.
 - A public title or message is refused if it has the name of a company that asked for that request, with or without a leading "The" or an ending such as "Inc", "Limited", "S.A." or "Group", and however it's spaced or punctuated. That holds even if what's left is an ordinary word. A join or a company's new name is refused if it would have the same effect, until the request has been decided again in other words.
+- A voice counts even if the public title or message already names its company. The words stay until a manager decides again.
+- Customers see a count rise as it happens. They get no mail about decisions.
 - Customers see every acceptance and postponement of a request that isn't joined to another, but only the newest title and message. So a manager who has said too much can take it back with a new decision. A voice that was added under a request's earlier public title is shown under its newest.
 - A person asks for a request once. They can reword their reason later, and it's then marked as edited.
 - When someone is moved to another company, what they asked for stays with the old one, and they can no longer see it.
