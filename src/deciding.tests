@@ -1,12 +1,13 @@
 import tasks
 import server/scenarios { TestClient, wait }
 import ./account { joined, signed_in }
-import ./asking { ask_for }
+import ./asking { ask_for, seconding }
 import ./companies { add_company, customer, rename }
 import ./desk
 import ./hearing
 import ./main { play }
 import ./people { invited }
+import ./requests
 import ./standing { Standing }
 
 // ## Helpers for every scene
@@ -159,6 +160,39 @@ test "whichever of a manager's changes would put an asker's name in public is re
 
       expect is_refused == slips.is_empty()
     }
+  })
+}
+
+// ## Joining what has been decided
+
+const wrong_way_round = "This request has been accepted or postponed, and the other never has. Join them the other way round, or decide the other first."
+
+test "a due request isn't joined to an undecided one, but that can be joined to it" with scenarios {
+  play(() => {
+    (mia, ann) = (signed_in("admin"), customer("ann@acme"))
+    (id, download) = (ask_for(ann, "Export"), ask_for(customer("cy@cove"), "Download"))
+    postpone_until(mia, id, Condition { companies: 2 })
+    customer("bo@birch").send(seconding(id))
+    (queue, page) = (mia.send(Server.desk.queue()), ann.send(Server.requests.details(id)))
+
+    expect join_to(mia, id, download) fails e and e.message == wrong_way_round
+    expect mia.send(Server.desk.queue()) == queue and ann.send(Server.requests.details(id)) == page
+    join_to(mia, download, id)
+    expect standing(mia, id) is Standing { status: :due, company_count: 3, .. }
+  })
+}
+
+test "a request that was once postponed isn't joined to an undecided one later" with scenarios {
+  play(() => {
+    (mia, ann) = (signed_in("admin"), customer("ann@acme"))
+    (id, reports) = (ask_for(ann, "Export"), ask_for(customer("bo@birch"), "Reports"))
+    download = ask_for(customer("cy@cove"), "Download")
+    postpone_until(mia, id, Condition { companies: 2 })
+    accept_as(mia, reports, "Reports")
+    join_to(mia, id, reports)
+
+    expect join_to(mia, id, download) fails e and e.message == wrong_way_round
+    join_to(mia, ask_for(ann, "CSV"), download)
   })
 }
 
