@@ -110,6 +110,7 @@ fn take_step(step: Step, edit model: Model, cast: Cast, words: Str) {
       is_allowed = request != target
         and model.lead_of(target) == target
         and model.fates[request] != :duplicate_of(target)
+        and (model.is_published[target] or not model.is_published[request])
       expect is_allowed != (join_to(mia, ids[request], ids[target]) fails _)
       if is_allowed { model.fates[request] = :duplicate_of(target) }
     }
@@ -246,6 +247,7 @@ test "a voice follows its request through joins, and stays with the company that
     :wait_for_companies(0, 2),
     :accept(2),
     :add_voice(0, 2),
+    :accept(1),
     :join(2, 1),
     :join(1, 0),
     :add_voice(2, 0),  // Bo has already asked, through a duplicate.
@@ -253,7 +255,7 @@ test "a voice follows its request through joins, and stays with the company that
     :add_voice(2, 0),      // He now speaks for Dune, which earns the hearing.
     :wait_for_days(2, 1),  // Birch leaves with its request, so the other is short again.
   ]
-  play_history(steps[..each(5..=9)])
+  play_history(steps[..each(6..=10)])
 }
 
 test "a voice that's added before any title is public leaves with its company's own request"

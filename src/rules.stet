@@ -2,7 +2,7 @@
 // rows that changed, where a row is none before it's added and after it's removed.
 import time
 import server/saved_state { Tx }
-import ./records { Ask, Decision }
+import ./records { Ask, Decision, Request }
 import ./roles { Role }
 import ./state { State }
 import ./cases
@@ -99,6 +99,20 @@ pub fn joins_lead_somewhere(before: State, after: State) -> Bool {
     :joined(target_id) = decision.outcome else return true
     after.requests.get(target_id) is some(target) and target.joined_to() is none
   })
+}
+
+// Customers are shown a duplicate as the request that it's joined to. If that had never been heard,
+// they'd lose the answer that they were given.
+pub fn joins_keep_answers(before: State, after: State) -> Bool {
+  after.requests.all_changes(before.requests, (_, _, new_request) => {
+    request = new_request else return true
+    target = after.requests.get(request.joined_to() else return true) else return true
+    has_been_answered(target) or not has_been_answered(request)
+  })
+}
+
+fn has_been_answered(request: Request) -> Bool {
+  request.decisions.any(it => it.outcome is :accepted | :postponed(_))
 }
 
 fn all_new_decisions(before: State, after: State, rule: fn(Decision) -> Bool) -> Bool {

@@ -209,6 +209,12 @@ pub State is saved_state.Stored {
     )
     proved require kept_joins
 
+    kept_answers = tx.keeps_rule(
+      "a request that's been accepted or postponed is never newly joined to one that hasn't",
+      rules.joins_keep_answers(before, after),
+    )
+    proved require kept_answers
+
     // No count falls without a decision, so nothing else takes a request off the desk.
     if not tx.skips_proof {
       proof cases.only_a_decision_loses_a_company(before, after)

@@ -182,9 +182,18 @@ test "a condition that's met can't be slipped through by recording too low a cou
 }
 
 test "a request is only joined to one that stands by itself" {
-  expect is_allowed("mia", db => decide(edit db, "export", by_mia(:joined("fresh"))))
-  target = each("export", "csv", "nothing")
-  expect not is_allowed("mia", db => decide(edit db, "export", by_mia(:joined(target))))
+  expect is_allowed("mia", db => decide(edit db, "fresh", by_mia(:joined("export"))))
+  target = each("fresh", "csv", "nothing")
+  expect not is_allowed("mia", db => decide(edit db, "fresh", by_mia(:joined(target))))
+}
+
+test "a request that's been accepted or postponed is never newly joined to one that hasn't" {
+  expect is_allowed("mia", db => decide(edit db, "fresh", by_mia(:joined("themes"))))
+  is_target_heard = each(true, false)
+  expect is_target_heard == is_allowed("mia", db => {
+    if is_target_heard { decide(edit db, "themes", by_mia(:accepted)) }
+    decide(edit db, "export", by_mia(:joined("themes")))
+  })
 }
 
 test "the test that a start makes finds a circle among the saved joins" {
