@@ -23,6 +23,7 @@ These are proved for every change that the server can make:
 - Only a manager decides, in their own name and with private reasoning. Only a manager adds or edits a company.
 - A decision records how many different companies have really asked, and its condition isn't already met by that count or by the day's date.
 - A request is only joined to another that exists and isn't itself joined, and joins never form a circle. The server also refuses to start on saved rows that have one.
+- A request that has ever been accepted or postponed is never newly joined to one that hasn't.
 - People ask in their own name and for the company that they're placed in, and reword only their own reason. What they asked is never removed, or passed to another company.
 - A voice only goes to a request that's public, or that its company has itself asked for. No company asks more than 200 times in a day, going by an index whose keys are only tested.
 - No company stops counting toward a request, except in a change that records a decision.

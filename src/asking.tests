@@ -1,4 +1,6 @@
 import tasks
+import server/backend { fake_user }
+import server/saved_state
 import server/scenarios { TestClient, anonymous, kill, start, wait }
 import ../share/conditions { Condition }
 import ./account { joined, signed_in }
@@ -6,7 +8,9 @@ import ./companies { add_company, customer }
 import ./deciding { accept_as, join_to, postpone_until, standing }
 import ./main { play }
 import ./people { person_named }
+import ./records { Decision, Notice }
 import ./requests
+import ./state { by_mia, decide }
 
 // Asks for something new, and returns the request's id.
 pub fn ask_for(asker: TestClient, title: Str, reason: Str = "It would save us time.") -> Text {
@@ -15,6 +19,28 @@ pub fn ask_for(asker: TestClient, title: Str, reason: Str = "It would save us ti
 
 pub fn seconding(id: Str, title: Str = "Export", reason: Str = "Us too.") -> calls.ExportCall<()> {
   Server.asking.second(Seen.of(Subject { id, title }), reason)
+}
+
+// These call the exports with no server, for rows that only an earlier release could have saved.
+const later = Moment.epoch() + 1h
+
+// An id is made from the time, so each ask comes a minute after the last.
+fn next_tx(user_id: Str, db: State) -> Tx {
+  saved_state.fake_tx(user_id, Moment.epoch() + 1m * db.asks.size())
+}
+
+fn submit_as(user_id: Str, edit db: State, title: Title) -> Text {
+  var tx = next_tx(user_id, db)
+  submit(fake_user(user_id), edit db, edit tx, title, "It would save us time.")
+}
+
+fn second_as(user_id: Str, edit db: State, id: Str, title: Str) {
+  var tx = next_tx(user_id, db)
+  second(fake_user(user_id), edit db, edit tx, Seen.of(Subject { id, title }), "Us too.")
+}
+
+fn accepted_as(title: Title) -> Decision {
+  Decision { ..by_mia(:accepted), notice: Notice { title, message: "" } }
 }
 
 test "an undecided request is seen by its own company, and by no other" with scenarios {
@@ -107,7 +133,6 @@ test "a title that a manager took back doesn't live on in the voices added under
     accept_as(mia, id, "SSO for anvil makers")
     bo.send(seconding(id, "SSO for anvil makers"))
     accept_as(mia, id, "SSO")
-    if each(false, true) { join_to(mia, id, ask_for(customer("cy@cove"), "SAML")) }
 
     shown = bo.send(Server.requests.details(id))
     expect shown.summary.title == "SSO" and shown.our_asks.map(it => it.title) == ["SSO"]
@@ -130,20 +155,27 @@ test "undoing a mistaken join takes a colleague's voice back with the request th
   })
 }
 
-test "a title can be taken back from a voice that was added while its request was joined"
-    with scenarios {
-  play(() => {
-    (mia, bo, bea) = (signed_in("admin"), customer("bo@birch"), customer("bea@birch"))
-    (id, other) = (ask_for(customer("ann@acme"), "SSO"), ask_for(customer("cy@cove"), "SAML"))
-    accept_as(mia, id, "SSO for anvil makers")
-    bo.send(seconding(id, "SSO for anvil makers"))
-    join_to(mia, id, other)
-    bea.send(seconding(other, "SSO for anvil makers"))
-    accept_as(mia, id, "SSO")
+// Such a join is refused now, but those that were already saved stay.
+test "a title can be taken back from voices whose request was joined to an undecided one" {
+  var db = State {}
+  for (user_id, company_id) in [
+    ("ann", "acme"), ("bo", "birch"), ("bea", "birch"), ("cy", "cove"),
+  ] {
+    db.placements.put(user_id, company_id)
+  }
 
-    expect bea.send(Server.requests.ours()).map(it => it.title) == ["SSO"]
-    expect bea.send(Server.requests.details(id)).our_asks.map(it => it.title) == ["SSO", "SSO"]
-  })
+  (id, other) = (submit_as("ann", edit db, "SSO for anvils"), submit_as("cy", edit db, "SAML"))
+  decide(edit db, id, accepted_as("SSO for anvil makers"))
+  second_as("bo", edit db, id, "SSO for anvil makers")
+  decide(edit db, id, by_mia(:joined(other)))
+  second_as("bea", edit db, other, "SSO for anvil makers")
+  decide(edit db, id, accepted_as("SSO"))
+  if each(false, true) { decide(edit db, id, by_mia(:joined(other))) }
+
+  (ann, bea) = (fake_user("ann"), fake_user("bea"))
+  expect requests.ours(bea, db, later).map(it => it.title) == ["SSO"]
+  expect requests.details(bea, db, later, id).our_asks.map(it => it.title) == ["SSO", "SSO"]
+  expect requests.details(ann, db, later, id).our_asks.map(it => it.title) == ["SSO for anvils"]
 }
 
 test "only its author rewords a reason, and not over a newer wording" with scenarios {

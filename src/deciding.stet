@@ -80,6 +80,12 @@ export mutation join(
     revision_of(target),
     "The other request has just changed. Choose it again, to see where it stands now.",
   )
+  if case.request.public_title() is not none and target.request.public_title() is none {
+    fail calls.invalid(
+      "This request has been accepted or postponed, and the other never has. Join them the other way round, or decide the other first."
+    )
+  }
+
   notices.check_join(manager, db, case, target.request)
   record(edit db, tx, case, :joined(target.id), none, reasoning)
 }

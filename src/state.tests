@@ -37,12 +37,12 @@ fn put_ask(edit db: State, id: Str, company_id: Str, ask: Ask) {
 
 fn until_companies(count: Int) -> Outcome { :postponed(Condition { companies: count }) }
 
-fn by_mia(outcome: Outcome) -> Decision {
+pub fn by_mia(outcome: Outcome) -> Decision {
   notice = if outcome is :joined(_) { none } else { some(Notice { title: "Export", message: "" }) }
   Decision { outcome, notice, manager_id: "mia", decided_at: Moment.epoch(), company_count: 2 }
 }
 
-fn decide(edit db: State, id: Str, decision: Decision) {
+pub fn decide(edit db: State, id: Str, decision: Decision) {
   var request = db.requests.get(id) else panic("it's in the sample")
   db.reasonings.put((id, request.decisions.size), Private(managers, "Too costly"))
   request.decisions.push(decision)
