@@ -1,9 +1,14 @@
 // Text that can't be seen is refused wherever blank text is.
+import calls { Edit }
 import test_tabs { css }
-import server/scenarios
+import server/scenarios { Call, anonymous }
 import ./account { signed_in }
-import ./companies { customer }
+import ./asking { ask_for, seconding }
+import ./companies { CompanyDetails, customer }
+import ./deciding { accept_as, as_seen }
 import ./main { play }
+import ./people
+import ./requests
 
 test "each form takes invisible text for blank, and allows marks among visible text"
     with scenarios, test_tabs {
@@ -29,5 +34,54 @@ test "each form takes invisible text for blank, and allows marks among visible t
     office.type("Company name", "\u{2060}\u{ad}")
     office.click("Save")
     expect office.is_visible("Enter a name of up to 80 characters.")
+  })
+}
+
+// Returns a call for each text that mustn't be blank, with HERE in its place.
+fn calls_with_required_text() -> List<Call> {
+  (mia, ann, bo) = (signed_in("admin"), customer("ann@acme"), customer("bo@birch"))
+  (id, other) = (ask_for(ann, "Export", "Audits"), ask_for(ann, "CSV"))
+  accept_as(mia, id, "Export")
+  (seen, ask_id) = (as_seen(mia, other), copy ann.send(Server.requests.details(id)).our_asks[0].id)
+  (notice, untitled) = (Notice { title: "CSV", message: "" }, Notice { title: "HERE", message: "" })
+  acme = copy mia.send(Server.companies.list())[0]
+  unnamed = CompanyDetails { name: "HERE", domain: none }
+  condition = Condition { companies: 2 }
+  [
+    anonymous().new_call(Server.account.join("HERE", "zoe@example.com", "a-password", none)),
+    ann.new_call(Server.asking.submit("HERE", "Audits")),
+    ann.new_call(Server.asking.submit("Export", "HERE")),
+    bo.new_call(seconding(id, reason: "HERE")),
+    ann.new_call(Server.asking.reword(id, ask_id, Edit.of("Audits", "HERE"))),
+    mia.new_call(Server.deciding.accept(seen, untitled, "Worth it")),
+    mia.new_call(Server.deciding.accept(seen, notice, "HERE")),
+    mia.new_call(Server.deciding.postpone(seen, untitled, condition, "Too costly")),
+    mia.new_call(Server.deciding.postpone(seen, notice, condition, "HERE")),
+    mia.new_call(Server.deciding.join(seen, as_seen(mia, id), "HERE")),
+    mia.new_call(Server.companies.add(unnamed)),
+    mia.new_call(Server.companies.update(acme.id, Edit.of(acme.details, unnamed))),
+    mia.new_call(Server.people.invite(:customer, "HERE", "zed@example.com")),
+  ]
+}
+
+fn answer_with(call: Call, text: Str) -> (Int, Text) {
+  reply = Call { ..call, body: call.body.replace("HERE", text) }.send()
+  (reply.status(), if reply.status() == 200 { "" } else { reply.text_at("message") })
+}
+
+test "every call refuses invisible text in the words that it refuses a space" with scenarios {
+  play(() => {
+    all = calls_with_required_text()
+    call = all[each(0..all.size)]
+    refusal = answer_with(call, " ")
+    expect refusal.0 == 400
+    for text in [
+      "\u{200e}", "\u{3164}", "\u{2060}\u{ad}", " \u{202e}\u{a0}\u{fe0f}", "\u{115f}\u{1160}",
+      "\u{34f}\u{3000}", "\u{e0041}",
+    ] {
+      expect answer_with(call, text) == refusal
+    }
+
+    expect answer_with(call, "\u{200e}Dune\u{ad}s\u{3164}").0 == 200
   })
 }
