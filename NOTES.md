@@ -52,6 +52,7 @@
 - A voice counts even if the public title or message already names its company. The words stay until a manager decides again.
 - Customers see a count rise as it happens. They get no mail about decisions.
 - Customers see every acceptance and postponement of a request that isn't joined to another, but only the newest title and message. So a manager who has said too much can take it back with a new decision. A voice that was added under a request's earlier public title is shown under its newest.
+- A name, title, reason or reasoning that has only spaces and characters that Unicode ignores by default is refused as a blank one is. Such marks among visible text are fine, and what was already saved still opens.
 - A person asks for a request once. They can reword their reason later, and it's then marked as edited.
 - When someone is moved to another company, what they asked for stays with the old one, and they can no longer see it.
 - No two companies have the same name or the same email domain, and a well-known public mail service can't be a company's domain. Two names are the same if they differ only in case, accents, spacing, punctuation, a leading "The" or an ending.

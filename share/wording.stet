@@ -22,6 +22,15 @@ const filler_words: List<Text> = [
   "our", "please", "that", "the", "this", "want", "when", "with",
 ]
 
+// Returns false for text that has only spaces, and characters that Unicode ignores by default.
+pub fn is_visible(text: Str) -> Bool {
+  for char in text.chars {
+    if not char.is_space() and not unicode.is_default_ignorable(char) { return true }
+  }
+
+  false
+}
+
 // Returns whether `text` has the company's name, as whole words, in any case and with any spacing.
 pub fn mentions(text: Str, company_name: Str) -> Bool {
   if words(company_name).is_empty() { return text.contains(company_name) }

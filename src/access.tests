@@ -6,11 +6,10 @@ import ../share/conditions { Condition }
 import ./account { email_of, joined, mailed_code, signed_in }
 import ./asking { ask_for, seconding }
 import ./companies { add_company, customer }
-import ./deciding { as_seen, join_to, postpone_until }
+import ./deciding { NewNotice, as_seen, join_to, postpone_until }
 import ./hearing
 import ./main { play }
 import ./people { invited, person_named }
-import ./records { Notice }
 import ./requests
 import ./desk
 import ./reset
@@ -105,7 +104,7 @@ test "a customer can't tell what the private reasoning says" with scenarios {
   two_worlds.run(play, worlds => {
     (mia, ann, bo) = (signed_in("admin"), customer("ann@acme"), customer("bo@birch"))
     seen = as_seen(mia, postponed_export(mia, ann))
-    (notice, condition) = (Notice { title: "Export", message: "" }, Condition { companies: 3 })
+    (notice, condition) = (NewNotice { title: "Export", message: "" }, Condition { companies: 3 })
     _ = worlds.secretly_either(
       owner: mia,
       outsiders: [copy bo, ann, waiting_customer(mia), anonymous()],

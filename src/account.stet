@@ -4,7 +4,7 @@ import server/backend { Password, Session, User }
 import ../share/joining { anyone_may_join }
 import ./access
 import ./account_mail
-import ./records { UserName }
+import ./records { NewUserName }
 import ./roles { Role }
 import ./state { database, State }
 
@@ -21,7 +21,7 @@ export query me(user: User, db: State) -> Me {
 // save rows.
 export mutation join(
   edit session: Session,
-  name: UserName,
+  name: NewUserName,
   email: Text,
   password: Password,
   code: Text?,

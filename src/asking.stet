@@ -4,7 +4,7 @@ import server/backend { Tx, User }
 import server/private_rows { Private }
 import ./access
 import ./cases
-import ./records { Ask, Reason, Request, Title }
+import ./records { Ask, NewReason, NewTitle, Reason, Request, Title }
 import ./rules { max_daily_asks }
 import ./state { State }
 
@@ -13,8 +13,8 @@ export mutation submit(
   user: User,
   edit db: State,
   edit tx: Tx,
-  title: Title,
-  reason: Reason,
+  title: NewTitle,
+  reason: NewReason,
 ) -> Text {
   claim succeeds
     == (access.is_placed_customer(old db, user)
@@ -38,7 +38,7 @@ export mutation second(
   edit db: State,
   edit tx: Tx,
   seen: Seen<Subject>,
-  reason: Reason,
+  reason: NewReason,
 ) {
   claim if succeeds { access.is_placed_customer(old db, user) }
   claim every key: (Text, Text) {
@@ -87,7 +87,8 @@ export mutation reword(
   not_theirs = calls.not_found("You can only reword what you've written yourself.")
   stored = db.asks.get((request_id, id)) else fail not_theirs
   ask = viewer.written(stored) else fail not_theirs
-  reason = change.over(ask.reason)
+  reason = NewReason.of(change.over(ask.reason))
+    else fail calls.invalid("Say why, in up to 4,000 characters.")
   if reason != ask.reason {
     db.asks.put((request_id, id), Private(stored.owner, Ask { ..ask, reason, is_edited: true }))
   }

@@ -29,7 +29,7 @@ fn next_tx(user_id: Str, db: State) -> Tx {
   saved_state.fake_tx(user_id, Moment.epoch() + 1m * db.asks.size())
 }
 
-fn submit_as(user_id: Str, edit db: State, title: Title) -> Text {
+fn submit_as(user_id: Str, edit db: State, title: NewTitle) -> Text {
   var tx = next_tx(user_id, db)
   submit(fake_user(user_id), edit db, edit tx, title, "It would save us time.")
 }
@@ -191,6 +191,19 @@ test "only its author rewords a reason, and not over a newer wording" with scena
     _ = ann.send(Server.asking.reword(id, ask_id, Edit.of("For audits", "For tax")))
     expect ann.send(rewording) fails e and e.code == "changed_elsewhere"
   })
+}
+
+test "a request that was saved with invisible text still opens, and can be seconded and reworded" {
+  var db = State {}
+  for user_id in ["ann", "al"] { db.placements.put(user_id, "acme") }
+  db.requests.put("old", Request {})
+  unseen = Ask { author_id: "ann", title: "\u{200e}", reason: "\u{3164}", asked_at: Moment.epoch() }
+  db.asks.put(("old", "0"), Private("acme", unseen))
+
+  second_as("al", edit db, "old", "\u{200e}")
+  _ = reword(fake_user("ann"), edit db, "old", "0", Edit.of("\u{3164}", "For audits"))
+  expect requests.details(fake_user("ann"), db, later, "old").our_asks.map(it => it.reason)
+    == ["For audits", "Us too."]
 }
 
 test "what someone asked stays with the company that they've left" with scenarios {

@@ -67,8 +67,9 @@ fn check_not_listed(manager: Staff, db: State, id: Str, name: Str) {
 }
 
 fn checked_company(db: State, id: Str, details: CompanyDetails) -> Company {
-  name = CompanyName.of(unicode.trim(details.name))
-    else fail calls.invalid("Enter a name.", field: "name")
+  unnamed = calls.invalid("Enter a name of up to 80 characters.", field: "name")
+  name = CompanyName.of(unicode.trim(details.name)) else fail unnamed
+  if not wording.is_visible(name) { fail unnamed }
   if db.companies.find(it => it.name, unicode.name_key(name)) is some((other, _)) and other != id {
     fail calls.invalid("There's already a company with that name.", field: "name")
   }

@@ -7,7 +7,7 @@ import ../share/conditions { Condition }
 import ./access
 import ./cases { Case }
 import ./notices
-import ./records { Decision, Notice, Outcome, Reason }
+import ./records { Decision, Message, NewReason, NewTitle, Notice, Outcome, Reason }
 import ./state { State }
 
 // What a decision rests on. If any of it has changed since the manager looked, they're asked again.
@@ -21,21 +21,29 @@ pub fn revision_of(case: Case) -> Revision {
   }
 }
 
+pub data NewNotice { title: NewTitle, message: Message }
+
+fn NewNotice.saved(self) -> Notice {
+  claim result.title == @title and result.message == @message
+
+  Notice { title: @title, message: @message }
+}
+
 export mutation accept(
   manager: Staff,
   edit db: State,
   edit tx: Tx,
   seen: Seen<Revision>,
-  notice: Notice,
-  reasoning: Reason,
+  notice: NewNotice,
+  reasoning: NewReason,
 ) {
   claim if succeeds {
-    is_last_decision(db, seen.value.id, :accepted, notice, reasoning)
+    is_last_decision(db, seen.value.id, :accepted, notice.saved(), reasoning)
   }
 
   case = unchanged_case(db, seen)
-  notices.check_new(manager, db, case, notice)
-  record(edit db, tx, case, :accepted, notice, reasoning)
+  notices.check_new(manager, db, case, notice.saved())
+  record(edit db, tx, case, :accepted, notice.saved(), reasoning)
 }
 
 export mutation postpone(
@@ -43,18 +51,18 @@ export mutation postpone(
   edit db: State,
   edit tx: Tx,
   seen: Seen<Revision>,
-  notice: Notice,
+  notice: NewNotice,
   condition: Condition,
-  reasoning: Reason,
+  reasoning: NewReason,
 ) {
   claim if succeeds {
-    is_last_decision(db, seen.value.id, :postponed(condition), notice, reasoning)
+    is_last_decision(db, seen.value.id, :postponed(condition), notice.saved(), reasoning)
   }
 
   case = unchanged_case(db, seen)
   check_not_met(condition, time.date(tx.now), case.company_ids().size)
-  notices.check_new(manager, db, case, notice)
-  record(edit db, tx, case, :postponed(condition), notice, reasoning)
+  notices.check_new(manager, db, case, notice.saved())
+  record(edit db, tx, case, :postponed(condition), notice.saved(), reasoning)
 }
 
 export mutation join(
@@ -63,7 +71,7 @@ export mutation join(
   edit tx: Tx,
   seen: Seen<Revision>,
   seen_target: Seen<Revision>,
-  reasoning: Reason,
+  reasoning: NewReason,
 ) {
   claim if succeeds {
     is_last_decision(db, seen.value.id, :joined(seen_target.value.id), none, reasoning)

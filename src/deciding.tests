@@ -30,12 +30,14 @@ pub fn postpone_until(
   title: Str = "Export",
   reasoning: Str = "Too costly",
 ) {
-  notice = Notice { title, message: "" }
+  notice = NewNotice { title, message: "" }
   manager.send(Server.deciding.postpone(as_seen(manager, id), notice, condition, reasoning))
 }
 
 pub fn accept_as(manager: TestClient, id: Str, title: Str, message: Str = "") {
-  manager.send(Server.deciding.accept(as_seen(manager, id), Notice { title, message }, "Worth it"))
+  manager.send(
+    Server.deciding.accept(as_seen(manager, id), NewNotice { title, message }, "Worth it")
+  )
 }
 
 pub fn join_to(manager: TestClient, id: Str, target_id: Str) {
@@ -198,7 +200,7 @@ test "a request that was once postponed isn't joined to an undecided one later" 
 
 // ## Between people
 
-const any_notice = Notice { title: "Export", message: "" }
+const any_notice = NewNotice { title: "Export", message: "" }
 
 test "a customer can't decide, even their own request" with scenarios {
   play(() => {

@@ -12,7 +12,7 @@ import server/members
 import server/password_reset
 import ./access
 import ./account_mail
-import ./records { UserName }
+import ./records { NewUserName }
 import ./roles { Role }
 import ./state { database, State }
 
@@ -95,7 +95,7 @@ fn put_in_company(edit db: State, user_id: Str, company_id: Str) {
 export mutation invite(
   _: Staff,
   role: Role,
-  name: UserName,
+  name: NewUserName,
   email: Text,
   company_id: Text? = none,
 ) -> After<Invitation, ()> {
@@ -103,7 +103,7 @@ export mutation invite(
   After(Invitation { name, email, role, company_id })
 }
 
-data Invitation { name: UserName, email: Text, role: Role, company_id: Text? }
+data Invitation { name: NewUserName, email: Text, role: Role, company_id: Text? }
 
 Invitation is backend.Change {
   fn save(self, staff: Staff, edit db: State, edit tx: Tx) {

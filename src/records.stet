@@ -1,5 +1,6 @@
 // The rows that the server saves. A form shows the message that follows each `where`.
 import ../share/conditions { Condition }
+import ../share/wording { is_visible }
 
 pub type UserName = Text
   where not it.is_blank() and it.char_count() <= 100, "Enter a name of up to 100 characters."
@@ -17,6 +18,12 @@ pub type Reason = Text
   where not it.is_blank() and it.char_count() <= 4_000, "Say why, in up to 4,000 characters."
 
 pub type Message = Text where it.char_count() <= 2_000, "Keep the message to 2,000 characters."
+
+// Saved text may be invisible, and still has to open. So an export takes these stricter types, or
+// tests the new half of an Edit itself.
+pub type NewUserName = UserName where is_visible(it), "Enter a name of up to 100 characters."
+pub type NewTitle = Title where is_visible(it), "Enter a title of up to 120 characters."
+pub type NewReason = Reason where is_visible(it), "Say why, in up to 4,000 characters."
 
 // One person's voice for a request. `title` is the one that they asked by.
 pub data Ask {

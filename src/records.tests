@@ -5,7 +5,7 @@ import server/scenarios { Call, anonymous }
 import ./account { signed_in }
 import ./asking { ask_for, seconding }
 import ./companies { CompanyDetails, customer }
-import ./deciding { accept_as, as_seen }
+import ./deciding { NewNotice, accept_as, as_seen }
 import ./main { play }
 import ./people
 import ./requests
@@ -43,7 +43,8 @@ fn calls_with_required_text() -> List<Call> {
   (id, other) = (ask_for(ann, "Export", "Audits"), ask_for(ann, "CSV"))
   accept_as(mia, id, "Export")
   (seen, ask_id) = (as_seen(mia, other), copy ann.send(Server.requests.details(id)).our_asks[0].id)
-  (notice, untitled) = (Notice { title: "CSV", message: "" }, Notice { title: "HERE", message: "" })
+  (notice, untitled) =
+    (NewNotice { title: "CSV", message: "" }, NewNotice { title: "HERE", message: "" })
   acme = copy mia.send(Server.companies.list())[0]
   unnamed = CompanyDetails { name: "HERE", domain: none }
   condition = Condition { companies: 2 }

@@ -12,7 +12,7 @@ import ./account
 import ./asking { Subject }
 import ./cases { Case, FiledAsk }
 import ./joins
-import ./records { Company, Reason, Title, UserName }
+import ./records { Company, NewReason, NewTitle, Reason, UserName }
 import ./requests { Details, Summary }
 import ./state { State }
 
@@ -152,8 +152,8 @@ pub fn submit_tells_nothing(
   edit tx: Tx,
   edit same_tx: Tx,
   user: User,
-  title: Title,
-  reason: Reason,
+  title: NewTitle,
+  reason: NewReason,
 ) -> ProofOnly<Bool> fails nothing {
   proved require look_alike(db, other, user) and identical(tx, same_tx)
   claim result
@@ -171,7 +171,7 @@ pub fn second_tells_nothing(
   edit same_tx: Tx,
   user: User,
   seen: Seen<Subject>,
-  reason: Reason,
+  reason: NewReason,
 ) -> ProofOnly<Bool> fails nothing {
   proved require look_alike(db, other, user) and identical(tx, same_tx)
   claim result
