@@ -47,6 +47,35 @@ test "a customer can't open the desk, or the hearing of their own request" with 
   })
 }
 
+test "a request's record says which duplicate left, and customers see only the count"
+    with scenarios, test_tabs {
+  play(() => {
+    (admin, mia, ann) = (signed_in("admin"), invited("mia", :manager).0, customer("ann@acme"))
+    (id, paint) = (ask_for(ann, "Print"), ask_for(customer("cy@cove"), "Paint"))
+    paper = ask_for(customer("bo@birch"), "Paper copy")
+    postpone_until(admin, id, Condition { companies: 3 }, "Print")
+    join_to(admin, paint, paper)
+    join_to(admin, paper, id)
+    expect standing(mia, id).status is :due
+    wait(24h)
+    postpone_until(mia, paint, Condition { companies: 2 }, "Paint")
+
+    tab = admin.open_tab("/desk/{id}")
+    expect tab.texts(css(".badge, .meter strong")) == ["Postponed", "2 of 3 companies"]
+    expect tab.texts(css(".record .byline > *")) == [
+      "A duplicate left",
+      "Mar 2, 2027, by mia",
+      "Postponed",
+      "Mar 1, 2027, by Admin, when 1 company had asked",
+    ]
+    expect tab.is_visible("Paint was separated, and stopped counting toward this.")
+
+    page = ann.open_tab("/requests/{id}")
+    expect page.texts(css(".record strong, .meter strong")) == ["2 of 3 companies", "Postponed"]
+    expect not ann.post_call(Server.requests.details(id)).contains("Paint")
+  })
+}
+
 // ## The form
 
 test "a manager is told what's wrong with a condition, and then postpones once"
