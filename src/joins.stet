@@ -66,6 +66,37 @@ pub fn lead_of(requests: Requests, id: Text) -> Text? {
   current
 }
 
+// Returns a request, and each one that it counts toward through its joins.
+pub fn chain_from(requests: Requests, id: Text) -> List<Text> {
+  claim terminates
+  claim result.all_distinct(other => other)
+  claim every other: Text { result.has(other) == leads_to(requests, id, other) }
+
+  var current = id, chain = Set<Text>()
+  proof leads_to_itself(requests, id)
+  while not chain.has(current) {
+    decreases requests.entries().size + 2 - chain.size
+    invariant leads_to(requests, id, current) and (current == id or chain.has(id))
+    invariant every earlier in chain {
+      leads_to(requests, id, earlier)
+        and target_of(requests, earlier) is some(next)
+        and (chain.has(next) or next == current)
+    }
+
+    proof no_more_than_exist(requests, chain, id)
+    chain.add(current)
+    target_id = requests.get(current)?.joined_to() else break
+    proof leads_one_further(requests, id, current, target_id)
+    current = target_id
+  }
+
+  prove every other: Text { chain.has(other) or not leads_to(requests, id, other) } by {
+    if not chain.has(other) { passes_down(requests, other, member => not chain.has(member)) }
+  }
+
+  chain.into_list()
+}
+
 pub fn all_have_leads(requests: Requests) -> Bool {
   claim result == form_no_circle(requests)
 

@@ -6,6 +6,7 @@ import ./records { Ask, Decision, Request }
 import ./roles { Role }
 import ./state { State }
 import ./cases
+import ./joins
 
 pub fn asks_stay_with_their_company(before: State, after: State, tx: Tx) -> Bool {
   after.asks.all_changes(before.asks, (key, old_ask, new_ask) => {
@@ -113,6 +114,18 @@ pub fn joins_keep_answers(before: State, after: State) -> Bool {
 
 fn has_been_answered(request: Request) -> Bool {
   request.decisions.any(it => it.outcome is :accepted | :postponed(_))
+}
+
+pub fn departures_are_recorded(before: State, after: State) -> Bool {
+  are_recorded = after.requests.all_changes(before.requests, (id, old_request, _) => {
+    position = (old_request else return true).decisions.size
+    still_counts_toward = joins.chain_from(after.requests, id)
+    joins.chain_from(before.requests, id).all(other => {
+      still_counts_toward.has(other) or after.departures.has((other, id, position))
+    })
+  })
+
+  are_recorded and after.departures.all_old_rows(before.departures, _ => false)
 }
 
 fn all_new_decisions(before: State, after: State, rule: fn(Decision) -> Bool) -> Bool {

@@ -31,6 +31,10 @@ pub type State {
 
   // By the request's id and the decision's position. No company owns these.
   pub reasonings: store.Table<(Text, Int), Private<Reason>> = store.Table(),
+
+  // The decisions that took a duplicate away from a request. The key has that request's id, the
+  // duplicate's, and the position of the duplicate's decision.
+  pub departures: store.Table<(Text, Text, Int), ()> = store.Table(),
 }
 
 pub State is store.Tables
@@ -106,7 +110,7 @@ pub State is saved_state.Stored {
   // This runs after every change, whichever mutation, job or sign-up made it. If a rule is broken,
   // nothing is saved. Each `proved require` has `stet prove` show that no change breaks its rule.
   fn rules(before: State, after: State, edit tx: saved_state.Tx) {
-    State { names, companies, placements, asks, requests: _, reasonings: _ } = after
+    State { names, companies, placements, asks, requests: _, reasonings: _, departures: _ } = after
     is_manager = tx.role >= Role.manager.rank()
 
     only_own_name = names.all_changes(before.names, (id, _, _) => is_manager or id == tx.user_id)
@@ -214,6 +218,12 @@ pub State is saved_state.Stored {
       rules.joins_keep_answers(before, after),
     )
     proved require kept_answers
+
+    kept_departures = tx.keeps_rule(
+      "a duplicate only stops counting toward a request if that one's record says so, for good",
+      rules.departures_are_recorded(before, after),
+    )
+    proved require kept_departures
 
     // No count falls without a decision, so nothing else takes a request off the desk.
     if not tx.skips_proof {

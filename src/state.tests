@@ -55,7 +55,11 @@ fn put_company(edit db: State, id: Str, name: Str) {
 
 // Returns whether the rules let someone make this edit to the sample. Mia is the only manager.
 fn is_allowed(user_id: Str, make_edit: fn(edit State)) -> Bool {
-  (before, role) = (sample_state(), if user_id == "mia" { Role.manager } else { Role.customer })
+  is_allowed_on(sample_state(), user_id, make_edit)
+}
+
+fn is_allowed_on(before: State, user_id: Str, make_edit: fn(edit State)) -> Bool {
+  role = if user_id == "mia" { Role.manager } else { Role.customer }
   var after = copy before, tx = saved_state.fake_tx(user_id, Moment.epoch(), role.rank())
   make_edit(edit after)
   saved_state.run_rules(before, after, edit tx)
@@ -194,6 +198,22 @@ test "a request that's been accepted or postponed is never newly joined to one t
     if is_target_heard { decide(edit db, "themes", by_mia(:accepted)) }
     decide(edit db, "export", by_mia(:joined("themes")))
   })
+}
+
+test "a duplicate only stops counting toward a request if that one's record says so, for good" {
+  var before = sample_state()
+  decide(edit before, "themes", by_mia(:joined("export")))
+  (is_rejoined, tells_themes, tells_export) =
+    (each(true, false), each(true, false), each(true, false))
+  outcome = if is_rejoined { Outcome.joined("export") } else { Outcome.accepted }
+  expect (tells_themes and (tells_export or is_rejoined)) == is_allowed_on(before, "mia", db => {
+    decide(edit db, "colors", Decision { ..by_mia(outcome), company_count: 1 })
+    if tells_themes { db.departures.put(("themes", "colors", 1), ()) }
+    if tells_export { db.departures.put(("export", "colors", 1), ()) }
+  })
+
+  before.departures.put(("fresh", "csv", 0), ())
+  expect not is_allowed_on(before, "mia", db => db.departures.remove(("fresh", "csv", 0)))
 }
 
 test "the test that a start makes finds a circle among the saved joins" {
