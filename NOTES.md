@@ -3,7 +3,6 @@
 ## Open questions
 
 - **May one person count for two companies?** Today they can. If a manager places someone in the wrong company and they ask before that's corrected, the wrong company counts for good and can read their reason, and they can ask again for the right one. The alternative is to let a manager move an ask, by a recorded decision.
-- **May separating a duplicate take back an earned hearing?** Today it does, and the request that leaves the desk has nothing in its own record to say why. The alternative is to keep it due until it's heard.
 
 ## Rules that always hold
 
@@ -35,6 +34,7 @@
 - A recorded decision and its reasoning are never changed or removed.
 - A request is never joined to itself, or to one that has itself been joined to another. So joins never form a circle.
 - A request that has ever been accepted or postponed is never newly joined to one that hasn't. Such joins that were already saved stay.
+- When a duplicate is separated or joined elsewhere, the managers' record of each request that it stops counting toward says for good which one left, when, and who decided it. Customers see only the new count.
 
 ### Secrets
 

@@ -27,6 +27,7 @@ These are proved for every change that the server can make:
 - People ask in their own name and for the company that they're placed in, and reword only their own reason. What they asked is never removed, or passed to another company.
 - A voice only goes to a request that's public, or that its company has itself asked for. No company asks more than 200 times in a day, going by an index whose keys are only tested.
 - No company stops counting toward a request, except in a change that records a decision.
+- When a decision takes a duplicate from a request, at any depth, a note of that is saved for the request, and never removed. That its page shows those notes, and no others, is only tested.
 - Every request begins with an ask, and people are only placed in a company that's listed.
 
 These are proved of the queries and mutations that there are today:

@@ -8,6 +8,7 @@ import ./asking { ask_for, seconding }
 import ./companies { add_company }
 import ./deciding { accept_as, join_to, march, postpone_until }
 import ./desk
+import ./hearing
 import ./main { play }
 import ./people { person_named }
 import ./requests
@@ -40,12 +41,15 @@ type Fate = undecided | accepted | duplicate_of(Int) | until_companies(Int) | un
 
 data Voice { request: Int, person: Int, company: Int, reason: Text }
 
+data Departure { from: Int, duplicate: Int }
+
 data Model {
   fates: List<Fate> = List.filled(5, Fate.undecided),
   is_published: List<Bool> = List.filled(5, false),
   reasonings: List<Text> = List.filled(5, ""),
   employers: List<Int> = first_employers,
   voices: List<Voice> = [],
+  departures: List<Departure> = [],
   day: Int = 1,
 }
 
@@ -53,6 +57,20 @@ data Progress { status: Status, company_count: Int, condition: Condition? }
 
 fn Model.lead_of(self, request: Int) -> Int {
   if @fates[request] is :duplicate_of(other) { @lead_of(other) } else { request }
+}
+
+fn Model.counts_toward(self, request: Int, other: Int) -> Bool {
+  request == other or (@fates[request] is :duplicate_of(next) and @counts_toward(next, other))
+}
+
+fn Model.decide(edit self, request: Int, fate: Fate) {
+  earlier = copy self
+  @fates[request] = fate
+  for from in 0..askers.size {
+    if earlier.counts_toward(request, from) and not @counts_toward(request, from) {
+      @departures.push(Departure { from, duplicate: request })
+    }
+  }
 }
 
 fn Model.leads(self) -> List<Int> {
@@ -112,15 +130,15 @@ fn take_step(step: Step, edit model: Model, cast: Cast, words: Str) {
         and model.fates[request] != :duplicate_of(target)
         and (model.is_published[target] or not model.is_published[request])
       expect is_allowed != (join_to(mia, ids[request], ids[target]) fails _)
-      if is_allowed { model.fates[request] = :duplicate_of(target) }
+      if is_allowed { model.decide(request, :duplicate_of(target)) }
     }
     :accept(request) => {
-      model.fates[request] = :accepted
+      model.decide(request, :accepted)
       model.is_published[request] = true
       accept_as(mia, ids[request], "Export")
     }
     :wait_for_companies(request, more) => {
-      model.fates[request] = :undecided
+      model.decide(request, :undecided)
       postpone(
         edit model,
         cast,
@@ -156,7 +174,7 @@ fn take_step(step: Step, edit model: Model, cast: Cast, words: Str) {
 }
 
 fn postpone(edit model: Model, cast: Cast, request: Int, until: Fate, reasoning: Str) {
-  model.fates[request] = until
+  model.decide(request, until)
   model.is_published[request] = true
   model.reasonings[request] = reasoning
   condition = model.progress(request).condition else panic("that fate has a condition")
@@ -179,6 +197,12 @@ fn check_desk(model: Model, cast: Cast) {
   expect cast.mia.send(Server.desk.queue()).due
       .map(it => (it.entry.id, Text(it.last_ruling.reasoning)))
     == due.map(lead => (cast.ids[lead], model.reasonings[lead]))
+}
+
+fn check_record(model: Model, cast: Cast, request: Int) {
+  heard = cast.mia.send(Server.hearing.open(cast.ids[request]))
+  expect heard.departures.map(it => it.request_id)
+    == model.departures.filter(it => it.from == request).map(it => cast.ids[it.duplicate])
 }
 
 fn check_lists(model: Model, cast: Cast, person: Int) {
@@ -228,6 +252,7 @@ fn play_history(steps: [Step]) {
       check_lists(model, cast, turn % names.size)
     }
 
+    for request in 0..askers.size { check_record(model, cast, request) }
     for person in 0..names.size {
       check_lists(model, cast, person)
       for request in 0..askers.size { check_page(model, cast, person, request) }
@@ -261,4 +286,10 @@ test "a voice follows its request through joins, and stays with the company that
 test "a voice that's added before any title is public leaves with its company's own request"
     with scenarios {
   play_history([:join(0, 2), :join(2, 4), :add_voice(1, 4), :accept(each(0, 2))])
+}
+
+test "a duplicate is recorded as leaving just the requests that it no longer counts toward"
+    with scenarios {
+  leaving: List<Step> = [:accept(2), :join(2, 0), :join(2, 3), :join(1, 3)]
+  play_history([:join(2, 1), :join(1, 0), leaving[each(0..leaving.size)], :accept(1)])
 }

@@ -6,6 +6,7 @@ import server/private_rows { Private }
 import ../share/conditions { Condition }
 import ./access
 import ./cases { Case }
+import ./joins
 import ./notices
 import ./records { Decision, Message, NewReason, NewTitle, Notice, Outcome, Reason }
 import ./state { State }
@@ -132,6 +133,7 @@ fn record(
 
   var request = copy case.request
   company_count = case.company_ids().size
+  note_departure(edit db, case, outcome)
   db.reasonings.insert((case.id, request.decisions.size), Private(state.managers, reasoning))
   request.decisions.push(Decision {
     outcome,
@@ -143,6 +145,16 @@ fn record(
 
   db.requests.put(case.id, request)
   proof cases.own_decision_keeps_count(old db, db, case.id, company_count)
+}
+
+// Deciding a duplicate takes it from every request that it counted toward, unless it's joined
+// straight to that one.
+fn note_departure(edit db: State, case: Case, outcome: Outcome) {
+  for id in joins.chain_from(db.requests, case.id) {
+    if id != case.id and outcome != :joined(id) {
+      db.departures.insert((id, case.id, case.request.decisions.size), ())
+    }
+  }
 }
 
 spec fn is_last_decision(

@@ -19,12 +19,22 @@ pub data HeardAsk {
 // A company that asked, with what each of its people said.
 pub data Voice { key company_id: Text, company: Text, asks: List<HeardAsk> }
 
-// `rulings` has the oldest first. `duplicates` are joined to this request, and `targets` are those
-// that it has ever been joined to.
+// A duplicate that stopped counting toward the request, and the decision that took it away.
+pub data Departure {
+  request_id: Text,
+  title: Text,
+  is_joined_elsewhere: Bool,
+  manager: Text,
+  left_at: Moment,
+}
+
+// `rulings` and `departures` have the oldest first. `duplicates` are joined to this request, and
+// `targets` are those that it has ever been joined to.
 pub data Hearing {
   entry: Entry,
   voices: List<Voice>,
   rulings: List<Ruling>,
+  departures: List<Departure>,
   duplicates: List<Entry>,
   targets: List<Entry>,
 }
@@ -40,6 +50,11 @@ export query open(manager: Staff, db: State, now: Now, id: Text) -> Hearing {
       decisions.size,
       position => desk.ruling_at(manager, db, case, position),
     ),
+    departures: db.departures.all()
+      .under(id)
+      .keys()
+      .map(((_, request_id, position)) => departure_of(manager, db, request_id, position))
+      .sorted_by(departure => departure.left_at),
     duplicates: entries_for(manager, db, joins.duplicates_of(db.requests, id), now),
     targets: entries_for(manager, db, target_ids, now),
   }
@@ -47,6 +62,19 @@ export query open(manager: Staff, db: State, now: Now, id: Text) -> Hearing {
 
 fn entries_for(manager: Staff, db: State, ids: [Text], now: Moment) -> List<Entry> {
   ids.map(id => desk.entry_for(manager, db, cases.headed_by(db, id), now))
+}
+
+// It goes by its own title, since the desk's may be that of an older duplicate.
+fn departure_of(manager: Staff, db: State, request_id: Text, position: Int) -> Departure {
+  request = db.requests.get(request_id) else panic("a request is never removed")
+  decision = request.decisions[position]
+  Departure {
+    request_id,
+    title: request.public_title() else access.first_ask(manager, db, request_id).title,
+    is_joined_elsewhere: decision.outcome is :joined(_),
+    manager: db.name_of(decision.manager_id),
+    left_at: decision.decided_at,
+  }
 }
 
 fn voice_of(manager: Staff, db: State, case: Case, company_id: Str) -> Voice {

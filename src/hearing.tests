@@ -1,5 +1,5 @@
 import test_tabs { css }
-import server/scenarios { becomes_true, wait }
+import server/scenarios { becomes_true, kill, start, wait }
 import ../share/conditions { Condition }
 import ./account { signed_in }
 import ./asking { ask_for }
@@ -73,6 +73,22 @@ test "a request's record says which duplicate left, and customers see only the c
     page = ann.open_tab("/requests/{id}")
     expect page.texts(css(".record strong, .meter strong")) == ["2 of 3 companies", "Postponed"]
     expect not ann.post_call(Server.requests.details(id)).contains("Paint")
+  })
+}
+
+test "an undecided request's record names the duplicate that was joined elsewhere"
+    with scenarios, test_tabs {
+  play(() => {
+    (mia, ann) = (signed_in("admin"), customer("ann@acme"))
+    [paint, paper, id, other] =
+      ["Paint", "Paper copy", "Print", "Fax"].map(title => ask_for(ann, title)) else panic("four")
+    join_to(mia, paint, paper)
+    join_to(mia, paper, id)
+    join_to(mia, paper, other)
+    kill()
+    start([])
+    expect mia.open_tab("/desk/{id}").texts(css(".record li > p:last-child"))
+      == ["Paper copy was joined elsewhere, and stopped counting toward this."]
   })
 }
 

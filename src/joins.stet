@@ -91,7 +91,9 @@ pub fn chain_from(requests: Requests, id: Text) -> List<Text> {
   }
 
   prove every other: Text { chain.has(other) or not leads_to(requests, id, other) } by {
-    if not chain.has(other) { passes_down(requests, other, member => not chain.has(member)) }
+    if not chain.has(other) {
+      passes_down(requests, other, member => not chain.has(member))
+    }
   }
 
   chain.into_list()

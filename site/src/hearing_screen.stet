@@ -1,18 +1,32 @@
 // One request, as a manager sees it: who asked and why, and what has been decided so far.
 import avatar { Avatar }
+import icons { Icon }
 import widgets/relative_time { RelativeTime }
 import ../../src/desk { Entry, Ruling }
-import ../../src/hearing { Voice }
+import ../../src/hearing { Departure, Hearing, Voice }
 import ./decision_form { DecisionForm }
 import ./layout { Shell }
 import ./manager_views { PrivateReasoning }
-import ./record_views { RecordItem }
+import ./record_views { RecordItem, RecordNote }
 import ./standing_views { ConditionPanel, StatusBadge, companies_text }
+
+type Event = ruled(Ruling) | left(Departure)
+
+table Event.at(self) -> Moment {
+  :ruled(ruling)   => ruling.decided_at
+  :left(departure) => departure.left_at
+}
+
+fn newest_first(heard: Hearing) -> List<Event> {
+  events = heard.rulings.map(it => Event.ruled(it)) + heard.departures.map(it => Event.left(it))
+  events.sorted_by(event => event.at()).reversed()
+}
 
 view HearingScreen(id: Text) at "/desk/{id}" in Shell {
   live heard = await Server.hearing.open(id)
   live entries = await Server.desk.list()
   live entry = @heard.entry
+  live events = newest_first(@heard)
   live ask_count = @heard.voices.sum(voice => voice.asks.size)
 
   <title>{@entry.title}</title>
@@ -28,12 +42,15 @@ view HearingScreen(id: Text) at "/desk/{id}" in Shell {
   <ConditionPanel standing={@entry.standing}/>
   <div class="two-columns">
     <div class="stack loose">
-      if not @heard.rulings.is_empty() {
+      if not @events.is_empty() {
         <section class="stack">
           <h2>"The record"</h2>
           <ol class="record">
-            for ruling in @heard.rulings.reversed() {
-              <RulingItem ruling={ruling} targets={@heard.targets}/>
+            for i, happened in @events key i {
+              match happened {
+                :ruled(ruling) => <RulingItem ruling={ruling} targets={@heard.targets}/>
+                :left(departure) => <DepartureItem departure={departure}/>
+              }
             }
           </ol>
         </section>
@@ -62,6 +79,18 @@ view RulingItem(ruling: Ruling, targets: [Entry]) {
     }
     <PrivateReasoning text={ruling.reasoning}/>
   </RecordItem>
+}
+
+view DepartureItem(departure: Departure) {
+  live how = if departure.is_joined_elsewhere { "joined elsewhere" } else { "separated" }
+
+  <RecordNote label="A duplicate left" at={departure.left_at} manager={departure.manager}>
+    view marker() { <Icon name={icons.split}/> }
+    <p>
+      <a href="/desk/{departure.request_id}">{departure.title}</a>
+      " was {@how}, and stopped counting toward this."
+    </p>
+  </RecordNote>
 }
 
 view VoiceItem(voice: Voice, title: Str) {

@@ -1,4 +1,4 @@
-// A decision in a request's record.
+// The entries in a request's record.
 import icons { Icon }
 import locale
 import ../../src/records { Outcome }
@@ -18,6 +18,14 @@ pub view RecordItem(outcome: Outcome, message: Str, at: Moment, note: Str, child
       :joined(_) => <Heading label="Joined" byline={@byline}><Icon name={icons.merge}/></Heading>
     }
     if not message.is_blank() { <p class="written">{message}</p> }
+    children()
+  </li>
+}
+
+// Draws something other than one of the request's own decisions.
+pub view RecordNote(label: Str, at: Moment, manager: Str, marker: view(), children: view()) {
+  <li>
+    <Heading label={label} byline="{locale.moment_date(at)}, by {manager}">marker()</Heading>
     children()
   </li>
 }
