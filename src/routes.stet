@@ -8,6 +8,7 @@ import ./companies
 import ./deciding
 import ./desk
 import ./hearing
+import ./moving
 import ./people
 import ./requests
 import ./reset
