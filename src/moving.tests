@@ -5,7 +5,7 @@ import ../share/conditions { Condition }
 import ./account { joined, signed_in }
 import ./asking { ask_for, seconding }
 import ./companies { customer }
-import ./deciding { postpone_until, standing }
+import ./deciding { join_to, postpone_until, standing }
 import ./hearing
 import ./main { play }
 import ./people { person_named }
@@ -57,5 +57,39 @@ test "a manager undoes a slip in placing someone" with scenarios, test_tabs {
     own.type("Your reason", "For tax")
     own.click("Save")
     expect reasons_seen_by(ann, id) == ["ann: For audits", "zoe: For tax"]
+  })
+}
+
+type Way = new_request | own_duplicate | public_voice | voice_beside_bo | voice_for_duplicate
+
+test "however someone asked, a move leaves the old company nothing of theirs, and brings nothing else"
+    with scenarios, test_tabs {
+  play(() => {
+    (mia, ann, bo, zoe) =
+      (signed_in("admin"), customer("ann@acme"), customer("bo@birch"), zoe_at("birch"))
+    way = Way.all[each(0..Way.all.size)]
+    is_bo_first = way is :voice_beside_bo | :voice_for_duplicate
+    first = if is_bo_first {
+      ask_for(bo, "Birch payroll feed", "For Birch's bank")
+    } else if way is :public_voice {
+      ask_for(customer("cy@cove"), "Export")
+    } else {
+      ask_for(zoe, "Export", "Us too.")
+    }
+
+    if is_bo_first { zoe.send(seconding(first, "Birch payroll feed")) }
+    is_joined = way is :own_duplicate | :voice_for_duplicate
+    id = if is_joined { ask_for(customer("cy@cove"), "Export") } else { first }
+    if is_joined { join_to(mia, first, id) }
+    postpone_until(mia, id, Condition { companies: 9 })
+    if way is :public_voice { zoe.send(seconding(id)) }
+    count = standing(mia, id).company_count
+
+    place("zoe", "acme")
+    move_by_form(mia, id)
+    expect standing(mia, id).company_count == (if is_bo_first { count + 1 } else { count })
+    expect reasons_seen_by(ann, id) == ["zoe: Us too."]
+    expect reasons_seen_by(bo, id) == (if is_bo_first { ["bo: For Birch's bank"] } else { [] })
+    expect not ann.post_call(Server.requests.details(id)).body.lower_ascii().contains("birch")
   })
 }
