@@ -2,7 +2,6 @@
 
 ## Open questions
 
-- **May one person count for two companies?** Today they can. If a manager places someone in the wrong company and they ask before that's corrected, the wrong company counts for good and can read their reason, and they can ask again for the right one. The alternative is to let a manager move an ask, by a recorded decision.
 
 ## Rules that always hold
 
@@ -20,11 +19,18 @@
 - Every postponed request has a condition, which wasn't already met when it was set.
 - A condition is a date, a number of companies, or both. With both, whichever comes first earns the hearing. A date arrives at midnight UTC.
 - A company counts once toward a condition, however many of its people ask and however many duplicates are joined.
-- A postponed request is on the desk whenever its condition is met, beside the private reasoning from last time. Only a decision takes it off.
+- A postponed request is on the desk whenever its condition is met, beside the private reasoning from last time. Only a decision, or a move that lowers its count, takes it off.
 - Every request begins with an ask, from a company that's listed.
 - A voice only goes to a request that's public, or that its company has itself asked for.
 - A company asks at most 200 times in a day (UTC), counting new requests and voices together.
-- A company can't take a request back. What it has asked for is never removed, and never passes to another company.
+- A company can't take a request back, and an ask is never removed.
+
+### Moves
+
+- An ask changes company only by a manager's recorded move, to the company that its author is now placed in. Placing someone moves no ask.
+- The managers' record of each request that the ask counted toward says for good who moved whose ask, when, between which companies, and why. Customers see none of that.
+- A move isn't a hearing. The condition and the reasoning from last time stay, and whether the request is due follows the new count.
+- The new company is never shown a title that someone else at the old one wrote. It's shown the public title in its place, and the move is refused while there's none.
 
 ### Decisions
 
@@ -40,6 +46,7 @@
 
 - Customers never see which other companies asked, who their people are, or their reasons. They see only how many companies asked. Another company's title is seen only if a manager makes it the public one.
 - Customers only see a request that their company didn't make once a manager has accepted or postponed it, and so has given it a public title.
+- No move or separation tells a customer which other companies asked, or what they wrote.
 - Customers never see the private reasoning.
 
 ## Other rules that a user would notice

@@ -126,8 +126,6 @@ pub fn company_name(manager: Staff, db: State, id: Str) -> Text {
   open(manager, db.companies.get(id) else panic("a company is never removed")).name
 }
 
-// Returns the ask that a request began with, which is the only one whose author wrote its title.
 pub fn first_ask(manager: Staff, db: State, request_id: Text) -> Ask {
-  oldest = db.asks.all().under(request_id).limit(1).values()
-  open(manager, oldest.first() else panic("a request begins with an ask"))
+  open(manager, cases.first_ask(db, request_id) else panic("a request begins with an ask"))
 }

@@ -104,6 +104,11 @@ pub fn filed_at(db: State, request_id: Text) -> List<FiledAsk> {
     .map(((key, row)) => FiledAsk { request_id, id: key.1, row })
 }
 
+// Returns the ask that a request began with, which is the only one whose author wrote its title.
+pub fn first_ask(db: State, request_id: Text) -> Private<Ask>? {
+  db.asks.all().under(request_id).limit(1).values().first()
+}
+
 pub fn is_older(a: FiledAsk, b: FiledAsk) -> Bool {
   if a.id == b.id { a.request_id < b.request_id } else { a.id < b.id }
 }
@@ -157,6 +162,10 @@ pub spec fn have_same_decisions(before: State, after: State) -> Bool {
   every id: Text {
     after.requests.row(id)?.decisions.last() == before.requests.row(id)?.decisions.last()
   }
+}
+
+pub spec fn have_same_moves(before: State, after: State) -> Bool {
+  every key: (Text, Text, Int) { after.moves.row(key) == before.moves.row(key) }
 }
 
 pub spec fn loses_no_company(before: State, after: State) -> Bool {

@@ -79,7 +79,7 @@ fn departure_of(manager: Staff, db: State, request_id: Text, position: Int) -> D
 
 fn voice_of(manager: Staff, db: State, case: Case, company_id: Str) -> Voice {
   asks = case.asks.filter(filed => filed.row.owner == company_id).map(filed => {
-    Ask { author_id, title, reason, asked_at, is_edited } = access.open(manager, filed.row)
+    Ask { author_id, title, reason, asked_at, is_edited, .. } = access.open(manager, filed.row)
     HeardAsk { id: filed.id, author: db.name_of(author_id), title, reason, asked_at, is_edited }
   })
 

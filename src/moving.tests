@@ -6,7 +6,6 @@ import ./account { joined, signed_in }
 import ./asking { ask_for, seconding }
 import ./companies { customer }
 import ./deciding { join_to, postpone_until, standing }
-import ./hearing
 import ./main { play }
 import ./people { person_named }
 import ./requests

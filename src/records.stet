@@ -32,6 +32,22 @@ pub data Ask {
   reason: Reason,
   asked_at: Moment,
   is_edited: Bool = false,
+
+  // The ids of the companies that a manager has moved it from, in order.
+  moved_from: List<Text> = [],
+
+  // The id of a request whose public title stands in for one that this company mustn't see.
+  titled_after: Text? = none,
+}
+
+// A manager's move of an ask between two companies, which are given by their ids.
+pub data Move {
+  author_id: Text,
+  from: Text,
+  to: Text,
+  manager_id: Text,
+  moved_at: Moment,
+  reasoning: Reason,
 }
 
 // What a manager tells the customers. Every one of them can read it.

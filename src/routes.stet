@@ -8,7 +8,6 @@ import ./companies
 import ./deciding
 import ./desk
 import ./hearing
-import ./moving
 import ./people
 import ./requests
 import ./reset

@@ -1,20 +1,82 @@
 // The rules about requests, which `State.rules` applies to every change. Each looks only at the
 // rows that changed, where a row is none before it's added and after it's removed.
 import time
+import server/private_rows { Private }
 import server/saved_state { Tx }
-import ./records { Ask, Decision, Request }
+import ./records { Ask, Decision, Move, Request }
 import ./roles { Role }
 import ./state { State }
 import ./cases
 import ./joins
 
-pub fn asks_stay_with_their_company(before: State, after: State, tx: Tx) -> Bool {
+pub fn asks_are_for_own_company(before: State, after: State, tx: Tx) -> Bool {
   after.asks.all_changes(before.asks, (key, old_ask, new_ask) => {
     ask = new_ask else return false
-    if old_ask is some(earlier) and earlier.owner != ask.owner { return false }
+    if is_move(old_ask, ask) { return true }
     before.placements.get(tx.user_id) == ask.owner
       and (old_ask is not none or after.requests.has(key.0))
   })
+}
+
+// The other rules about an ask's owner and its words leave a move to this one.
+pub fn moves_are_recorded(before: State, after: State, tx: Tx) -> Bool {
+  are_recorded = all_moves(before, after, (key, from, to) => {
+    (earlier, ask) = (opened(from), opened(to))
+    moved_from = earlier.moved_from + [from.owner]
+    tx.role >= Role.manager.rank()
+      and before.placements.get(ask.author_id) == to.owner
+      and ask == Ask { ..earlier, title: ask.title, titled_after: ask.titled_after, moved_from }
+      and joins.chain_from(before.requests, key.0).all(request_id => {
+        at = (request_id, key.1, earlier.moved_from.size)
+        stored = after.moves.get(at) else return false
+        not before.moves.has(at)
+          and stored == Private(state.managers, Move {
+            author_id: ask.author_id,
+            from: from.owner,
+            to: to.owner,
+            manager_id: tx.user_id,
+            moved_at: tx.now,
+            reasoning: opened(stored).reasoning,
+          })
+      })
+  })
+
+  are_recorded and after.moves.all_changes(before.moves, (_, old_move, _) => {
+    old_move is none and tx.role >= Role.manager.rank()
+  })
+}
+
+// Only a request's first ask has a title that its author wrote. A voice copies one.
+pub fn moves_bring_no_other_title(before: State, after: State) -> Bool {
+  all_moves(before, after, (key, _, to) => {
+    ask = opened(to)
+    if ask.titled_after is some(id) and after.requests.get(id)?.public_title() == ask.title {
+      return true
+    }
+
+    first = opened(cases.first_ask(before, key.0) else return false)
+    first.author_id == ask.author_id and first.title == ask.title
+  })
+}
+
+fn is_move(old_row: Private<Ask>?, row: Private<Ask>) -> Bool {
+  old_row is some(earlier) and earlier.owner != row.owner
+}
+
+fn all_moves(
+  before: State,
+  after: State,
+  rule: fn((Text, Text), Private<Ask>, Private<Ask>) -> Bool,
+) -> Bool {
+  after.asks.all_changes(before.asks, (key, old_row, new_row) => {
+    (some(from), some(to)) = (old_row, new_row) else return true
+    from.owner == to.owner or rule(key, from, to)
+  })
+}
+
+// main.stet's claim keeps anything but `State.rules` from reaching this.
+fn opened<T: Copy + Owned>(stored: Private<T>) -> T {
+  stored.read(private_rows.read_as(stored.owner)) else panic("that's the row's own reader")
 }
 
 // A join can be undone, so it isn't enough that the company asked for one of its duplicates.
@@ -44,9 +106,17 @@ pub fn no_company_floods(before: State, after: State, tx: Tx) -> Bool {
   })
 }
 
+pub fn words_are_their_own(before: State, after: State, tx: Tx) -> Bool {
+  after.asks.all_changes(before.asks, (_, old_row, new_row) => {
+    row = new_row else return true
+    is_move(old_row, row) or is_own_wording(tx, old_row.map(it => opened(it)), opened(row))
+  })
+}
+
 // Whether the user may save this ask. They may only change the reason of one that they've made.
-pub fn is_own_wording(tx: Tx, old_ask: Ask?, ask: Ask) -> Bool {
-  earlier = old_ask else return ask.author_id == tx.user_id and ask.asked_at == tx.now
+fn is_own_wording(tx: Tx, old_ask: Ask?, ask: Ask) -> Bool {
+  earlier = old_ask
+    else return ask.author_id == tx.user_id and ask.asked_at == tx.now and ask.moved_from.is_empty()
   earlier.author_id == tx.user_id and ask == Ask { ..earlier, reason: ask.reason, is_edited: true }
 }
 

@@ -7,7 +7,7 @@ import server/private_rows { Private }
 import server/saved_state
 import server/store
 import ./joins
-import ./records { Ask, Company, Reason, Request, UserName }
+import ./records { Ask, Company, Move, Reason, Request, UserName }
 import ./roles { Role }
 import ./rules
 import ./cases
@@ -26,7 +26,7 @@ pub type State {
   // By id. Nothing in these rows says who asked.
   pub requests: store.Table<Text, Request, store.InMemory, RequestIndexes> = store.Table(),
 
-  // By the request's id and their own. Each is owned by the company that it was made for.
+  // By the request's id and their own. Each is owned by the company that it counts for.
   pub asks: store.Table<(Text, Text), Private<Ask>, store.InMemory, AskIndexes> = store.Table(),
 
   // By the request's id and the decision's position. No company owns these.
@@ -35,6 +35,10 @@ pub type State {
   // The decisions that took a duplicate away from a request. The key has that request's id, the
   // duplicate's, and the position of the duplicate's decision.
   pub departures: store.Table<(Text, Text, Int), ()> = store.Table(),
+
+  // A move is saved for each request that its ask counted toward. The key has that request's id,
+  // the ask's, and how many moves of the ask came before. No company owns these.
+  pub moves: store.Table<(Text, Text, Int), Private<Move>> = store.Table(),
 }
 
 pub State is store.Tables
@@ -110,7 +114,17 @@ pub State is saved_state.Stored {
   // This runs after every change, whichever mutation, job or sign-up made it. If a rule is broken,
   // nothing is saved. Each `proved require` has `stet prove` show that no change breaks its rule.
   fn rules(before: State, after: State, edit tx: saved_state.Tx) {
-    State { names, companies, placements, asks, requests: _, reasonings: _, departures: _ } = after
+    State {
+      names,
+      companies,
+      placements,
+      asks: _,
+      requests: _,
+      reasonings: _,
+      departures: _,
+      moves: _,
+    } = after
+
     is_manager = tx.role >= Role.manager.rank()
 
     only_own_name = names.all_changes(before.names, (id, _, _) => is_manager or id == tx.user_id)
@@ -148,10 +162,22 @@ pub State is saved_state.Stored {
     proved require kept_firsts
 
     kept_asks = tx.keeps_rule(
-      "a customer asks for their own company, and the ask stays with it for good",
-      rules.asks_stay_with_their_company(before, after, tx),
+      "a customer asks for their own company, and an ask is never removed",
+      rules.asks_are_for_own_company(before, after, tx),
     )
     proved require kept_asks
+
+    kept_moves = tx.keeps_rule(
+      "an ask changes company only by a manager's recorded move to its author's own company",
+      rules.moves_are_recorded(before, after, tx),
+    )
+    proved require kept_moves
+
+    kept_titles = tx.keeps_rule(
+      "a moved ask has a title that its author wrote, or else a public one",
+      rules.moves_bring_no_other_title(before, after),
+    )
+    proved require kept_titles
 
     kept_known = tx.keeps_rule(
       "a voice only goes to a request that's public, or that its company has itself asked for",
@@ -165,15 +191,9 @@ pub State is saved_state.Stored {
     )
     proved require kept_pace
 
-    only_own_words = asks.all_changes(before.asks, (_, old_row, new_row) => {
-      row = new_row else return true
-      reader = private_rows.read_as(row.owner)
-      row.read(reader) is some(ask) and rules.is_own_wording(tx, old_row?.read(reader), ask)
-    })
-
     kept_words = tx.keeps_rule(
       "people ask in their own name, and reword only their own reason",
-      only_own_words,
+      rules.words_are_their_own(before, after, tx),
     )
     proved require kept_words
 
@@ -225,10 +245,11 @@ pub State is saved_state.Stored {
     )
     proved require kept_departures
 
-    // No count falls without a decision, so nothing else takes a request off the desk.
+    // No count falls without a decision or a move, so nothing else takes a request off the desk.
     if not tx.skips_proof {
       proof cases.only_a_decision_loses_a_company(before, after)
-      proved require if cases.have_same_decisions(before, after) {
+      proved require if cases.have_same_decisions(before, after)
+          and cases.have_same_moves(before, after) {
         cases.loses_no_company(before, after)
       }
     }

@@ -110,7 +110,7 @@ test "a voice doesn't go to another company's undecided request, even through a 
   expect is_allowed(user_id, db => db.asks.put(("themes", "2"), voice)) == (company_id == "acme")
 }
 
-test "no company asks more than 200 times in a day, or gets round that by misdating an ask" {
+test "no company asks more than 200 times in a day, or gets round that by mislabeling an ask" {
   total = each(200, 201)
   expect (total == 200) == is_allowed("bo", db => {
     for count in 3..total { put_ask(edit db, "more-{count}", "birch", ask_by("bo")) }  // It has 3.
@@ -118,9 +118,11 @@ test "no company asks more than 200 times in a day, or gets round that by misdat
 
   misdated = Ask { ..ask_by("bo"), asked_at: Moment.epoch() + 24h }
   expect not is_allowed("bo", db => put_ask(edit db, "2", "birch", misdated))
+  passed_off = Ask { ..ask_by("bo"), moved_from: ["acme"] }
+  expect not is_allowed("bo", db => put_ask(edit db, "2", "birch", passed_off))
 }
 
-test "an ask is never removed or moved, and only its author rewords it" {
+test "an ask is never removed, or moved by its author, and only its author rewords it" {
   reworded = Ask { ..ask_by("ann"), reason: "For tax", is_edited: true }
   expect is_allowed("ann", db => put_ask(edit db, "1", "acme", reworded))
   expect not is_allowed(each("al", "mia"), db => put_ask(edit db, "1", "acme", reworded))
@@ -131,6 +133,71 @@ test "an ask is never removed or moved, and only its author rewords it" {
   }))
 
   expect not is_allowed(each("ann", "mia"), db => db.asks.remove(("export", "1")))
+}
+
+// Bo is now placed in Acme, and this is what a move of his ask for "csv" saves.
+data Moving {
+  company_id: Text = "acme",
+  ask: Ask = Ask { ..ask_by("bo"), moved_from: ["birch"] },
+  noted_on: List<Text> = ["csv", "export"],
+  move: Move = Move {
+    author_id: "bo",
+    from: "birch",
+    to: "acme",
+    manager_id: "mia",
+    moved_at: Moment.epoch(),
+    reasoning: "A slip",
+  },
+}
+
+fn may_move(user_id: Str, moving: Moving, first: Ask = ask_by("bo")) -> Bool {
+  var before = sample_state()
+  before.placements.put("bo", "acme")
+  before.asks.put(("csv", "a"), Private("birch", first))
+  is_allowed_on(before, user_id, db => {
+    db.asks.put(("csv", "bo"), Private(moving.company_id, moving.ask))
+    for id in moving.noted_on { db.moves.put((id, "bo", 0), Private(managers, moving.move)) }
+  })
+}
+
+test "an ask changes company only by a manager's recorded move to its author's own company" {
+  right = Moving {}
+  Moving { ask, move, .. } = right
+  expect may_move("mia", right)
+  expect not may_move("bo", Moving { move: Move { ..move, manager_id: "bo" } })
+  for wrong in [
+    Moving { company_id: "cove", move: Move { ..move, to: "cove" } },
+    Moving { noted_on: ["csv"] },
+    Moving { noted_on: ["export"] },
+    Moving { ask: Ask { ..ask, reason: "Other" } },
+    Moving { ask: Ask { ..ask, moved_from: [] } },
+    Moving { move: Move { ..move, author_id: "ann" } },
+    Moving { move: Move { ..move, from: "cove" } },
+    Moving { move: Move { ..move, manager_id: "max" } },
+    Moving { move: Move { ..move, moved_at: Moment.epoch() + 1h } },
+  ] {
+    expect not may_move("mia", wrong)
+  }
+}
+
+test "only a manager records a move, and it's never changed or removed" {
+  var before = sample_state()
+  key: (Text, Text, Int) = ("csv", "bo", 0)
+  move = Moving {}.move
+  expect not is_allowed("bo", db => db.moves.put(key, Private(managers, move)))
+  before.moves.put(key, Private(managers, move))
+  reworded = Private(managers, Move { ..move, reasoning: "Other" })
+  expect not is_allowed_on(before, "mia", db => db.moves.put(key, reworded))
+  expect not is_allowed_on(before, "mia", db => db.moves.remove(key))
+}
+
+test "a moved ask has a title that its author wrote, or else a public one" {
+  (ask, by_bea) = (Moving {}.ask, ask_by("bea"))
+  expect not may_move("mia", Moving {}, by_bea)
+  expect not may_move("mia", Moving {}, Ask { ..ask_by("bo"), title: "Other" })
+  (title, source) = (each("Export", "Other"), each("export", "csv"))
+  retitled = Moving { ask: Ask { ..ask, title, titled_after: source } }
+  expect may_move("mia", retitled, by_bea) == (title == "Export" and source == "export")
 }
 
 test "a condition can be replaced only by a new recorded decision" {
