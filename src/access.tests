@@ -154,7 +154,7 @@ fn set_up_users(name: Str) -> Customer {
     staff: [copy admin, copy clerk],  // They may see every user's data.
     staff_only: [
       "/_calls/companies/*", "/_calls/deciding/*", "/_calls/desk/*", "/_calls/hearing/*",
-      "/_calls/people/*",
+      "/_calls/moving/*", "/_calls/people/*",
     ],
     refused: [(signed_out, "/_calls/account/me"), (clerk, only_for_admins)],
     leavers: [(leaver, admin.new_call(Server.people.set_disabled(leaver_id, true)))],

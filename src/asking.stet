@@ -2,9 +2,9 @@
 import calls { Edit, Seen }
 import server/backend { Tx, User }
 import server/private_rows { Private }
-import ./access
+import ./access { Heading }
 import ./cases
-import ./records { Ask, NewReason, NewTitle, Reason, Request, Title }
+import ./records { Ask, NewReason, NewTitle, Reason, Request }
 import ./rules { max_daily_asks }
 import ./state { State }
 
@@ -24,7 +24,7 @@ export mutation submit(
   company_id = access.viewer(db, user).company_to_ask_for()
   id = tx.new_id()
   db.requests.insert(id, Request {})
-  file_ask(edit db, edit tx, id, company_id, title, reason)
+  file_ask(edit db, edit tx, company_id, Heading { request_id: id, title }, reason)
   id
 }
 
@@ -55,24 +55,18 @@ export mutation second(
   heading = viewer.heading_of(db.requests, case) else fail cases.no_such_request()
   seen.check_unchanged(Subject { id: case.id, title: heading.title })
   if not viewer.may_second(case) { fail calls.invalid("You've already asked for this.") }
-  file_ask(edit db, edit tx, heading.request_id, company_id, heading.title, reason)
+  file_ask(edit db, edit tx, company_id, heading, reason)
 }
 
-fn file_ask(
-  edit db: State,
-  edit tx: Tx,
-  request_id: Text,
-  company_id: Text,
-  title: Title,
-  reason: Reason,
-) {
+fn file_ask(edit db: State, edit tx: Tx, company_id: Text, heading: Heading, reason: Reason) {
   if db.asks_today(company_id, tx.now) >= max_daily_asks {
     fail calls.invalid(
       "Your company has asked {max_daily_asks} times today. Please send the rest tomorrow."
     )
   }
 
-  ask = Ask { author_id: tx.user_id, title, reason, asked_at: tx.now }
+  Heading { request_id, title, titled_after } = heading
+  ask = Ask { author_id: tx.user_id, title, reason, asked_at: tx.now, titled_after }
   db.asks.insert((request_id, tx.new_id()), Private(company_id, ask))
 }
 

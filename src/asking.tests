@@ -8,7 +8,7 @@ import ./companies { add_company, customer }
 import ./deciding { accept_as, join_to, postpone_until, standing }
 import ./main { play }
 import ./people { person_named }
-import ./records { Decision, Notice }
+import ./records { Decision, Notice, Title }
 import ./requests
 import ./state { by_mia, decide }
 

@@ -7,9 +7,9 @@ import time
 import server/private_rows { Private }
 import ../share/conditions { different_companies }
 import ./joins
-import ./records { Ask, Request }
+import ./records { Ask, Request, Title }
 import ./standing { Standing, standing_of }
-import ./state { State }
+import ./state { Requests, State }
 
 pub data FiledAsk { request_id: Text, id: Text, row: Private<Ask> }
 
@@ -107,6 +107,15 @@ pub fn filed_at(db: State, request_id: Text) -> List<FiledAsk> {
 // Returns the ask that a request began with, which is the only one whose author wrote its title.
 pub fn first_ask(db: State, request_id: Text) -> Private<Ask>? {
   db.asks.all().under(request_id).limit(1).values().first()
+}
+
+// Returns the title that customers see on one of a request's asks. One that a move gave it follows
+// the newest public title too, which is the request's own as soon as that has one.
+pub fn title_shown(requests: Requests, request: Request, ask: Ask) -> Title {
+  id = ask.titled_after else return request.title_asked_by(ask)
+  request.public_title()
+    else requests.get(id)?.public_title()
+    else panic("a decision is never removed")
 }
 
 pub fn is_older(a: FiledAsk, b: FiledAsk) -> Bool {

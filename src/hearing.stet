@@ -3,10 +3,12 @@ import server/backend { Now, Staff }
 import ./access
 import ./cases { Case }
 import ./desk { Entry, Ruling }
+import ./moving { Whereabouts }
 import ./records { Ask }
 import ./state { State }
 import ./joins
 
+// `move_to` names the company that its author is now placed in, if that's another.
 pub data HeardAsk {
   key id: Text,
   author: Text,
@@ -14,6 +16,8 @@ pub data HeardAsk {
   reason: Text,
   asked_at: Moment,
   is_edited: Bool,
+  whereabouts: Whereabouts,
+  move_to: Text?,
 }
 
 // A company that asked, with what each of its people said.
@@ -80,7 +84,15 @@ fn departure_of(manager: Staff, db: State, request_id: Text, position: Int) -> D
 fn voice_of(manager: Staff, db: State, case: Case, company_id: Str) -> Voice {
   asks = case.asks.filter(filed => filed.row.owner == company_id).map(filed => {
     Ask { author_id, title, reason, asked_at, is_edited, .. } = access.open(manager, filed.row)
-    HeardAsk { id: filed.id, author: db.name_of(author_id), title, reason, asked_at, is_edited }
+    whereabouts = moving.whereabouts_of(db, filed, author_id)
+    move_to = if whereabouts.author_company_id is some(id) and id != company_id {
+      some(access.company_name(manager, db, id))
+    } else {
+      none
+    }
+
+    author = db.name_of(author_id)
+    HeardAsk { id: filed.id, author, title, reason, asked_at, is_edited, whereabouts, move_to }
   })
 
   Voice { company_id, company: access.company_name(manager, db, company_id), asks }

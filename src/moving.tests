@@ -1,11 +1,12 @@
-import calls { Seen }
 import test_tabs { css }
 import server/scenarios { TestClient }
 import ../share/conditions { Condition }
 import ./account { joined, signed_in }
 import ./asking { ask_for, seconding }
 import ./companies { customer }
-import ./deciding { join_to, postpone_until, standing }
+import ./deciding { accept_as, join_to, postpone_until, standing }
+import ./desk
+import ./hearing
 import ./main { play }
 import ./people { person_named }
 import ./requests
@@ -17,10 +18,17 @@ pub fn place(name: Str, company: Str) {
   admin.send(Server.people.place(Seen.of(person_named(name)), listed?.id else panic("not listed")))
 }
 
-fn zoe_at(company: Str) -> TestClient {
-  zoe = joined("zoe")
-  place("zoe", company)
+pub fn zoe_at_birch() -> TestClient {
+  (zoe, _) = (joined("zoe"), customer("bea@birch"))
+  place("zoe", "birch")
   zoe
+}
+
+// Returns the call that moves the oldest of someone's asks for a request.
+pub fn moving(id: Str, author: Str = "zoe") -> calls.ExportCall<()> {
+  asks = signed_in("admin").send(Server.hearing.open(id)).voices.flat_map(voice => voice.asks)
+  ask = asks.filter(it => it.author == author).min_by(it => it.asked_at) else panic("they asked")
+  Server.moving.move_ask(Seen.of(ask.whereabouts), "Placed by mistake")
 }
 
 fn move_by_form(manager: TestClient, id: Str) {
@@ -34,10 +42,18 @@ fn reasons_seen_by(client: TestClient, id: Str) -> List<Text> {
   client.send(Server.requests.details(id)).our_asks.map(it => "{it.author}: {it.reason}")
 }
 
+// Returns each different title on their list, and on a request's page.
+fn titles_sent_to(client: TestClient, id: Str) -> List<Text> {
+  page = client.send(Server.requests.details(id))
+  listed = client.send(Server.requests.ours()).filter(it => it.id == page.summary.id)
+  Set.of([page.summary.title] + page.our_asks.map(it => it.title) + listed.map(it => it.title))
+    .into_list()
+}
+
 test "a manager undoes a slip in placing someone" with scenarios, test_tabs {
   play(() => {
     (mia, ann, bo) = (signed_in("admin"), customer("ann@acme"), customer("bo@birch"))
-    (id, zoe) = (ask_for(ann, "Audit log", "For audits"), zoe_at("birch"))
+    (id, zoe) = (ask_for(ann, "Audit log", "For audits"), zoe_at_birch())
     postpone_until(mia, id, Condition { companies: 2 }, "Audit log")
     zoe.send(seconding(id, "Audit log"))
     expect standing(mia, id).status is :due
@@ -65,7 +81,7 @@ test "however someone asked, a move leaves the old company nothing of theirs, an
     with scenarios, test_tabs {
   play(() => {
     (mia, ann, bo, zoe) =
-      (signed_in("admin"), customer("ann@acme"), customer("bo@birch"), zoe_at("birch"))
+      (signed_in("admin"), customer("ann@acme"), customer("bo@birch"), zoe_at_birch())
     way = Way.all[each(0..Way.all.size)]
     is_bo_first = way is :voice_beside_bo | :voice_for_duplicate
     first = if is_bo_first {
@@ -90,5 +106,126 @@ test "however someone asked, a move leaves the old company nothing of theirs, an
     expect reasons_seen_by(ann, id) == ["zoe: Us too."]
     expect reasons_seen_by(bo, id) == (if is_bo_first { ["bo: For Birch's bank"] } else { [] })
     expect not ann.post_call(Server.requests.details(id)).body.lower_ascii().contains("birch")
+  })
+}
+
+test "both of an author's asks stay, the old company keeps its own, and nothing else is moved"
+    with scenarios {
+  play(() => {
+    (mia, ann, bo) = (signed_in("admin"), customer("ann@acme"), customer("bo@birch"))
+    (id, zoe) = (ask_for(ann, "Export", "For audits"), zoe_at_birch())
+    postpone_until(mia, id, Condition { companies: 2 })
+    for asker in [copy zoe, copy bo] { asker.send(seconding(id)) }
+    place("zoe", "acme")
+    zoe.send(seconding(id, reason: "Again"))
+    for other in [copy ann, copy bo, zoe] {
+      expect other.send(moving(id)) fails e and e.kind is :forbidden
+    }
+
+    mia.send(moving(id))
+    expect mia.send(Server.desk.queue()).due
+        .map(it => "{it.entry.standing.company_count}: {it.last_ruling.reasoning}")
+      == ["2: Too costly"]
+    expect reasons_seen_by(ann, id) == ["ann: For audits", "zoe: Us too.", "zoe: Again"]
+    expect reasons_seen_by(bo, id) == ["bo: Us too."]
+    for author in ["bo", "zoe"] {
+      expect mia.send(moving(id, author)) fails e
+        and e.message == "This already counts for its author's company."
+    }
+  })
+}
+
+test "a voice under a colleague's title can't be moved until there's a public one" with scenarios {
+  play(() => {
+    (mia, ann, zoe) = (signed_in("admin"), customer("ann@acme"), zoe_at_birch())
+    id = ask_for(customer("bo@birch"), "Birch payroll feed")
+    zoe.send(seconding(id, "Birch payroll feed"))
+    place("zoe", "acme")
+    expect mia.send(moving(id)) fails e and e.message.ends_with("Accept or postpone it first.")
+
+    postpone_until(mia, id, Condition { companies: 2 }, "Payroll export")
+    mia.send(moving(id))
+    expect standing(mia, id).status is :due
+    for client in [ann, zoe] { expect titles_sent_to(client, id) == ["Payroll export"] }
+  })
+}
+
+test "someone's own request is moved with its title, and leaves the old company" with scenarios {
+  play(() => {
+    (mia, ann, bo) = (signed_in("admin"), customer("ann@acme"), customer("bo@birch"))
+    id = ask_for(zoe_at_birch(), "Dark mode")
+    place("zoe", "acme")
+    mia.send(moving(id))
+    expect ann.send(Server.requests.ours()).map(it => "{it.title}: {it.standing.company_count}")
+      == ["Dark mode: 1"]
+    expect bo.send(Server.requests.details(id)) fails e and e.kind is :not_found
+  })
+}
+
+test "a title that a move borrowed can be taken back, and no separation brings back the old one"
+    with scenarios {
+  play(() => {
+    (mia, ann, cy, zoe) =
+      (signed_in("admin"), customer("ann@acme"), customer("cy@cove"), zoe_at_birch())
+    (id, lead) = (ask_for(customer("bo@birch"), "Birch payroll feed"), ask_for(cy, "Cove's pay"))
+    zoe.send(seconding(id, "Birch payroll feed"))
+    join_to(mia, id, lead)
+    accept_as(mia, lead, "Payroll for sawmills")
+    place("zoe", "acme")
+    mia.send(moving(id))
+
+    join_to(mia, id, ask_for(cy, "Cove's wages"))
+    seen = copy ann.send(Server.requests.ours())[0]
+    ann.send(seconding(seen.id, "Payroll for sawmills"))
+    accept_as(mia, lead, "Payroll")
+    expect titles_sent_to(ann, id) == ["Payroll"]
+
+    place("zoe", "cove")
+    mia.send(moving(id))
+    accept_as(mia, id, "Bank feed")
+    for client in [ann, cy] { expect titles_sent_to(client, id) == ["Bank feed"] }
+  })
+}
+
+test "a move isn't made to a company that the public words name, unless that has already asked"
+    with scenarios {
+  play(() => {
+    (mia, ann, zoe) = (signed_in("admin"), customer("ann@acme"), zoe_at_birch())
+    id = ask_for(zoe, "Export")
+    accept_as(mia, id, "Export", "Acme wants this too")
+    place("zoe", "acme")
+    expect mia.send(moving(id)) fails e and e.message.contains("names acme")
+    if each(true, false) { ann.send(seconding(id)) } else { accept_as(mia, id, "Export") }
+    mia.send(moving(id))
+  })
+}
+
+test "an ask isn't moved from a stale screen, or once its author is a manager" with scenarios {
+  play(() => {
+    (mia, _, _) = (signed_in("admin"), customer("ann@acme"), customer("cy@cove"))
+    id = ask_for(zoe_at_birch(), "Export")
+    place("zoe", "acme")
+    stale = moving(id)
+    place("zoe", "cove")
+    expect mia.send(stale) fails e and e.code == "changed_elsewhere"
+    mia.send(Server.people.set_role(person_named("zoe").id, :manager))
+    expect mia.send(moving(id)) fails e and e.message == "Its author is no longer a customer."
+  })
+}
+
+test "a move changes neither company's asks for the day, and isn't stopped by them" with scenarios {
+  set_time_limit(2m)
+  play(() => {
+    (mia, ann, bo, zoe) =
+      (signed_in("admin"), customer("ann@acme"), customer("bo@birch"), zoe_at_birch())
+    (first, second) = (ask_for(zoe, "Export"), ask_for(zoe, "Maps"))
+    for _ in 0..198 { _ = (ask_for(ann, "Themes"), ask_for(bo, "Themes")) }
+    place("zoe", "acme")
+    mia.send(moving(first))
+    _ = (ask_for(ann, "Themes"), ask_for(ann, "Themes"))
+    mia.send(moving(second))
+    for asker in [ann, bo] {
+      expect ask_for(asker, "Themes") fails e and e.message.contains("asked 200 times")
+    }
   })
 }

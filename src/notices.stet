@@ -23,6 +23,11 @@ pub fn check_join(manager: Staff, db: State, case: Case, target: Request) {
   }
 }
 
+pub fn check_move(manager: Staff, db: State, case: Case, company_id: Text) {
+  if case.company_ids().has(company_id) { return }
+  check_published(case.request, access.company_name(manager, db, company_id))
+}
+
 pub fn check_renaming(db: State, company_id: Text, name: Str) {
   for case in cases.all(db) {
     if case.company_ids().has(company_id) { check_published(case.request, name) }

@@ -66,7 +66,7 @@ fn describe(staff: Staff, db: State, member: members.Member) -> Person {
   }
 }
 
-// What they've already asked for stays with the company that they asked for.
+// What they've already asked for stays with the old company, since people do change jobs.
 export mutation place(
   staff: Staff,
   edit db: State,

@@ -133,7 +133,7 @@ pub fn describe(db: State, viewer: Viewer, filed: FiledAsk) -> OurAsk {
     id: filed.id,
     request_id: filed.request_id,
     author: db.name_of(ask.author_id),
-    title: request.title_asked_by(ask),
+    title: cases.title_shown(db.requests, request, ask),
     reason: ask.reason,
     asked_at: ask.asked_at,
     joined_at: if request.joined_to() is none {

@@ -8,6 +8,7 @@ import ./companies
 import ./deciding
 import ./desk
 import ./hearing
+import ./moving
 import ./people
 import ./requests
 import ./reset
@@ -28,6 +29,7 @@ pub fn add(edit router: backend.Router) {
   deciding.add_routes(edit router)
   desk.add_routes(edit router)
   hearing.add_routes(edit router)
+  moving.add_routes(edit router)
   people.add_routes(edit router)
   requests.add_routes(edit router)
   reset.add_routes(edit router)

@@ -70,12 +70,12 @@ pub data AskIndexes { company_and_day: store.Index<(Text, time.Date)> }
 
 pub AskIndexes is store.Indexes<(Text, Text), Private<Ask>> {
   fn add_keys(edit self, _key: (Text, Text), stored: Private<Ask>) {
-    day = time.date(stored.read_for_index(@company_and_day).asked_at)
-    @company_and_day.add((stored.owner, day))
+    ask = stored.read_for_index(@company_and_day)
+    @company_and_day.add((ask.moved_from.first() else stored.owner, time.date(ask.asked_at)))
   }
 }
 
-// Counts a company's new requests and voices together.
+// Counts a company's new requests and voices together, wherever they've since been moved.
 pub fn State.asks_today(self, company_id: Text, now: Moment) -> Int {
   @asks.count_by(it => it.company_and_day, (company_id, time.date(now)))
 }
