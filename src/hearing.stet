@@ -4,7 +4,7 @@ import ./access
 import ./cases { Case }
 import ./desk { Entry, Ruling }
 import ./moving { Whereabouts }
-import ./records { Ask }
+import ./records { Ask, Move }
 import ./state { State }
 import ./joins
 
@@ -32,13 +32,24 @@ pub data Departure {
   left_at: Moment,
 }
 
-// `rulings` and `departures` have the oldest first. `duplicates` are joined to this request, and
-// `targets` are those that it has ever been joined to.
+// A move of an ask, with its people and companies named.
+pub data HeardMove {
+  author: Text,
+  from: Text,
+  to: Text,
+  manager: Text,
+  moved_at: Moment,
+  reasoning: Text,
+}
+
+// `rulings`, `departures` and `moves` have the oldest first. `duplicates` are joined to this
+// request, and `targets` are those that it has ever been joined to.
 pub data Hearing {
   entry: Entry,
   voices: List<Voice>,
   rulings: List<Ruling>,
   departures: List<Departure>,
+  moves: List<HeardMove>,
   duplicates: List<Entry>,
   targets: List<Entry>,
 }
@@ -59,6 +70,11 @@ export query open(manager: Staff, db: State, now: Now, id: Text) -> Hearing {
       .keys()
       .map(((_, request_id, position)) => departure_of(manager, db, request_id, position))
       .sorted_by(departure => departure.left_at),
+    moves: db.moves.all()
+      .under(id)
+      .values()
+      .map(stored => heard_move(manager, db, access.open(manager, stored)))
+      .sorted_by(move => move.moved_at),
     duplicates: entries_for(manager, db, joins.duplicates_of(db.requests, id), now),
     targets: entries_for(manager, db, target_ids, now),
   }
@@ -78,6 +94,17 @@ fn departure_of(manager: Staff, db: State, request_id: Text, position: Int) -> D
     is_joined_elsewhere: decision.outcome is :joined(_),
     manager: db.name_of(decision.manager_id),
     left_at: decision.decided_at,
+  }
+}
+
+fn heard_move(manager: Staff, db: State, move: Move) -> HeardMove {
+  HeardMove {
+    author: db.name_of(move.author_id),
+    from: access.company_name(manager, db, move.from),
+    to: access.company_name(manager, db, move.to),
+    manager: db.name_of(move.manager_id),
+    moved_at: move.moved_at,
+    reasoning: move.reasoning,
   }
 }
 

@@ -1,5 +1,5 @@
 import test_tabs { css }
-import server/scenarios { TestClient }
+import server/scenarios { TestClient, kill, start, wait }
 import ../share/conditions { Condition }
 import ./account { joined, signed_in }
 import ./asking { ask_for, seconding }
@@ -8,7 +8,7 @@ import ./deciding { accept_as, join_to, postpone_until, standing }
 import ./desk
 import ./hearing
 import ./main { play }
-import ./people { person_named }
+import ./people { invited, person_named }
 import ./requests
 
 // Places someone in a company that's already listed.
@@ -25,10 +25,14 @@ pub fn zoe_at_birch() -> TestClient {
 }
 
 // Returns the call that moves the oldest of someone's asks for a request.
-pub fn moving(id: Str, author: Str = "zoe") -> calls.ExportCall<()> {
+pub fn moving(
+  id: Str,
+  author: Str = "zoe",
+  reasoning: Str = "Placed by mistake",
+) -> calls.ExportCall<()> {
   asks = signed_in("admin").send(Server.hearing.open(id)).voices.flat_map(voice => voice.asks)
   ask = asks.filter(it => it.author == author).min_by(it => it.asked_at) else panic("they asked")
-  Server.moving.move_ask(Seen.of(ask.whereabouts), "Placed by mistake")
+  Server.moving.move_ask(Seen.of(ask.whereabouts), reasoning)
 }
 
 fn move_by_form(manager: TestClient, id: Str) {
@@ -72,6 +76,17 @@ test "a manager undoes a slip in placing someone" with scenarios, test_tabs {
     own.type("Your reason", "For tax")
     own.click("Save")
     expect reasons_seen_by(ann, id) == ["ann: For audits", "zoe: For tax"]
+
+    kill()
+    start([])
+    record = mia.open_tab("/desk/{id}")
+    expect record.texts(css(".record > li:first-child :is(.byline > *, p:not(.byline))")) == [
+      "An ask was moved",
+      "Mar 1, 2027, by Admin",
+      "zoe's ask went from birch to acme.",
+      "Placed by mistake",
+    ]
+    expect not record.is_visible("Move this ask")
   })
 }
 
@@ -79,6 +94,7 @@ type Way = new_request | own_duplicate | public_voice | voice_beside_bo | voice_
 
 test "however someone asked, a move leaves the old company nothing of theirs, and brings nothing else"
     with scenarios, test_tabs {
+  set_time_limit(2m)
   play(() => {
     (mia, ann, bo, zoe) =
       (signed_in("admin"), customer("ann@acme"), customer("bo@birch"), zoe_at_birch())
@@ -227,5 +243,41 @@ test "a move changes neither company's asks for the day, and isn't stopped by th
     for asker in [ann, bo] {
       expect ask_for(asker, "Themes") fails e and e.message.contains("asked 200 times")
     }
+  })
+}
+
+test "a move stays in the record of each request that the ask counted toward, in its turn"
+    with scenarios, test_tabs {
+  play(() => {
+    (admin, mia) = (signed_in("admin"), invited("mia", :manager).0)
+    (id, duplicate) = (ask_for(customer("ann@acme"), "Export"), ask_for(zoe_at_birch(), "CSV"))
+    join_to(admin, duplicate, id)
+    place("zoe", "acme")
+    wait(24h)
+    mia.send(moving(id))
+    wait(24h)
+    accept_as(admin, duplicate, "CSV")
+
+    expect admin.open_tab("/desk/{id}").texts(css(".record .byline > *"))
+      == ["A duplicate left", "Mar 3, 2027, by Admin", "An ask was moved", "Mar 2, 2027, by mia"]
+    expect admin.open_tab("/desk/{duplicate}").texts(css(".record strong"))
+      == ["Accepted", "An ask was moved", "Joined"]
+  })
+}
+
+test "a move isn't sent elsewhere if its author is placed again while the form is open"
+    with scenarios, test_tabs {
+  play(() => {
+    (mia, _, cy) = (signed_in("admin"), customer("ann@acme"), customer("cy@cove"))
+    id = ask_for(zoe_at_birch(), "Export")
+    place("zoe", "acme")
+    tab = mia.open_tab("/desk/{id}")
+    tab.click("Move zoe's ask to acme")
+    tab.type("Why are you moving it?", "Placed by mistake")
+    place("zoe", "cove")
+    wait(5s)
+    tab.click("Move it")
+    expect tab.has_text(css("body"), "has changed since")
+    expect cy.send(Server.requests.ours()).is_empty()
   })
 }

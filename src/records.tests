@@ -7,6 +7,7 @@ import ./asking { ask_for, seconding }
 import ./companies { CompanyDetails, customer }
 import ./deciding { NewNotice, accept_as, as_seen }
 import ./main { play }
+import ./moving { moving, place, zoe_at_birch }
 import ./people
 import ./requests
 
@@ -48,8 +49,10 @@ fn calls_with_required_text() -> List<Call> {
   acme = copy mia.send(Server.companies.list())[0]
   unnamed = CompanyDetails { name: "HERE", domain: none }
   condition = Condition { companies: 2 }
+  misplaced = ask_for(zoe_at_birch(), "Maps")
+  place("zoe", "acme")
   [
-    anonymous().new_call(Server.account.join("HERE", "zoe@example.com", "a-password", none)),
+    anonymous().new_call(Server.account.join("HERE", "zia@example.com", "a-password", none)),
     ann.new_call(Server.asking.submit("HERE", "Audits")),
     ann.new_call(Server.asking.submit("Export", "HERE")),
     bo.new_call(seconding(id, reason: "HERE")),
@@ -59,6 +62,7 @@ fn calls_with_required_text() -> List<Call> {
     mia.new_call(Server.deciding.postpone(seen, untitled, condition, "Too costly")),
     mia.new_call(Server.deciding.postpone(seen, notice, condition, "HERE")),
     mia.new_call(Server.deciding.join(seen, as_seen(mia, id), "HERE")),
+    mia.new_call(moving(misplaced, reasoning: "HERE")),
     mia.new_call(Server.companies.add(unnamed)),
     mia.new_call(Server.companies.update(acme.id, Edit.of(acme.details, unnamed))),
     mia.new_call(Server.people.invite(:customer, "HERE", "zed@example.com")),

@@ -3,22 +3,26 @@ import avatar { Avatar }
 import icons { Icon }
 import widgets/relative_time { RelativeTime }
 import ../../src/desk { Entry, Ruling }
-import ../../src/hearing { Departure, Hearing, Voice }
+import ../../src/hearing { Departure, HeardAsk, HeardMove, Hearing, Voice }
 import ./decision_form { DecisionForm }
 import ./layout { Shell }
 import ./manager_views { PrivateReasoning }
+import ./move_dialog { MoveDialog }
 import ./record_views { RecordItem, RecordNote }
 import ./standing_views { ConditionPanel, StatusBadge, companies_text }
 
-type Event = ruled(Ruling) | left(Departure)
+type Event = ruled(Ruling) | left(Departure) | moved(HeardMove)
 
 table Event.at(self) -> Moment {
   :ruled(ruling)   => ruling.decided_at
   :left(departure) => departure.left_at
+  :moved(move)     => move.moved_at
 }
 
 fn newest_first(heard: Hearing) -> List<Event> {
-  events = heard.rulings.map(it => Event.ruled(it)) + heard.departures.map(it => Event.left(it))
+  events = heard.rulings.map(it => Event.ruled(it))
+    + heard.departures.map(it => Event.left(it))
+    + heard.moves.map(it => Event.moved(it))
   events.sorted_by(event => event.at()).reversed()
 }
 
@@ -50,6 +54,7 @@ view HearingScreen(id: Text) at "/desk/{id}" in Shell {
               match happened {
                 :ruled(ruling) => <RulingItem ruling={ruling} targets={@heard.targets}/>
                 :left(departure) => <DepartureItem departure={departure}/>
+                :moved(move) => <MoveItem move={move}/>
               }
             }
           </ol>
@@ -93,6 +98,14 @@ view DepartureItem(departure: Departure) {
   </RecordNote>
 }
 
+view MoveItem(move: HeardMove) {
+  <RecordNote label="An ask was moved" at={move.moved_at} manager={move.manager}>
+    view marker() { <Icon name={icons.arrow_right_left}/> }
+    <p>"{move.author}'s ask went from {move.from} to {move.to}."</p>
+    <PrivateReasoning text={move.reasoning}/>
+  </RecordNote>
+}
+
 view VoiceItem(voice: Voice, title: Str) {
   <li class="voice">
     <Avatar name={voice.company}/>
@@ -106,9 +119,24 @@ view VoiceItem(voice: Voice, title: Str) {
           if ask.title != title { <q>{ask.title}</q> }
         </p>
         <p class="written">{ask.reason}</p>
+        if ask.move_to is some(to) { <MoveOffer ask={ask} from={voice.company} to={to}/> }
       </div>
     }
   </li>
+}
+
+view MoveOffer(ask: HeardAsk, from: Str, to: Str) {
+  var is_moving = false
+
+  <p class="byline">
+    <span>"Now placed in {to}."</span>
+    <button class="link" aria-label="Move {ask.author}'s ask to {to}" on.click={@is_moving = true}>
+      "Move this ask"
+    </button>
+  </p>
+  if @is_moving {
+    <MoveDialog ask={ask} from={from} to={to} on.close={@is_moving = false}/>
+  }
 }
 
 view Duplicates(entries: [Entry]) {

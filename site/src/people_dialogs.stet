@@ -63,7 +63,9 @@ pub view PlaceDialog(person: Person, choices: [ListedCompany], on.close) {
       <h2>"Where does {person.name} work?"</h2>
       <p class="muted">
         "{person.email} will be able to read all that this company has asked."
-        if person.company is some(company) { " What they've asked so far stays with {company}." }
+        if person.company is some(company) {
+          " What they've asked so far stays with {company}, unless you move it on each request's page."
+        }
       </p>
       <CompanyField choices={choices} required/>
       <footer>
