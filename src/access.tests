@@ -1,4 +1,4 @@
-import calls { Edit }
+import calls { Edit, Seen }
 import server/access_test { Customer }
 import server/scenarios { TestClient, anonymous, checkpoint }
 import server/two_worlds
@@ -9,6 +9,7 @@ import ./companies { add_company, customer }
 import ./deciding { NewNotice, as_seen, join_to, postpone_until }
 import ./hearing
 import ./main { play }
+import ./moving { moving, place, zoe_at_birch }
 import ./people { invited, person_named }
 import ./requests
 import ./desk
@@ -116,6 +117,46 @@ test "a customer can't tell what the private reasoning says" with scenarios {
   })
 }
 
+test "a move doesn't tell the new company what someone at the old one wrote" with scenarios {
+  set_time_limit(5m)
+  two_worlds.run(play, worlds => {
+    (mia, ann, bo, zoe) =
+      (signed_in("admin"), customer("ann@acme"), customer("bo@birch"), zoe_at_birch())
+    _ = worlds.secretly_either(
+      owner: mia,
+      outsiders: [ann, waiting_customer(mia)],
+      () => bo.post_call(Server.asking.submit("Birch payroll feed", "Wages")),
+      () => bo.post_call(Server.asking.submit("Birch's bank export", "Loans")),
+    )
+
+    seen = copy zoe.send(Server.requests.ours())[0]
+    zoe.send(seconding(seen.id, seen.title))
+    join_to(mia, seen.id, postponed_export(mia, customer("cy@cove")))
+    place("zoe", "acme")
+    mia.send(moving(seen.id))
+    postpone_until(mia, seen.id, Condition { companies: 3 })
+  })
+}
+
+test "a move doesn't tell the new company which the old one was" with scenarios {
+  set_time_limit(5m)
+  two_worlds.run(play, worlds => {
+    (mia, ann, zoe) = (signed_in("admin"), customer("ann@acme"), joined("zoe"))
+    (birch, cove, seen) = (add_company("Birch"), add_company("Cove"), Seen.of(person_named("zoe")))
+    id = postponed_export(mia, ann)
+    _ = worlds.secretly_either(
+      owner: mia,
+      outsiders: [ann, waiting_customer(mia)],
+      () => mia.post_call(Server.people.place(seen, birch)),
+      () => mia.post_call(Server.people.place(seen, cove)),
+    )
+
+    zoe.send(seconding(id))
+    place("zoe", "acme")
+    mia.send(moving(id))
+  })
+}
+
 // The request has a duplicate, which also shows two_worlds how to call `join`.
 fn postponed_export(manager: TestClient, asker: TestClient) -> Text {
   id = ask_for(asker, "Export")
@@ -128,7 +169,7 @@ fn postponed_export(manager: TestClient, asker: TestClient) -> Text {
 fn waiting_customer(manager: TestClient) -> TestClient {
   manager.send(Server.people.invite(:customer, "Zed", email_of("zed")))
   manager.send(Server.people.withdraw(person_named("zed").id))
-  invited("zoe").0
+  invited("wyn").0
 }
 
 // List what a lower role may use after `except`, so that a route that's added later is refused too.

@@ -10,6 +10,7 @@ import ./deciding { accept_as, join_to, march, postpone_until }
 import ./desk
 import ./hearing
 import ./main { play }
+import ./moving
 import ./people { person_named }
 import ./requests
 import ./standing { Status }
@@ -26,6 +27,7 @@ const askers = [0, 1, 2, 2, 3]
 type Position = Int where 0 <= it < 5
 type Person = Int where 0 <= it < 4
 type Company = Int where 0 <= it < 4
+type Turn = Int where 0 <= it < 8
 type Few = Int where 1 <= it <= 2
 
 type Step =
@@ -35,11 +37,14 @@ type Step =
   | wait_for_days(Position, Few)
   | next_day
   | add_voice(Person, Position)
-  | move(Person, Company)
+  | place(Person, Company)
+  | place_and_move(Turn, Company)
 
 type Fate = undecided | accepted | duplicate_of(Int) | until_companies(Int) | until_day(Int)
 
-data Voice { request: Int, person: Int, company: Int, reason: Text }
+data Voice { request: Int, person: Int, company: Int, reason: Text, has_public_title: Bool = false }
+
+data Move { request: Int, summary: Text }
 
 data Departure { from: Int, duplicate: Int }
 
@@ -50,6 +55,7 @@ data Model {
   employers: List<Int> = first_employers,
   voices: List<Voice> = [],
   departures: List<Departure> = [],
+  moves: List<Move> = [],
   day: Int = 1,
 }
 
@@ -116,6 +122,25 @@ fn Model.may_add_voice(self, person: Int, lead: Int) -> Bool {
   @may_see(person, lead) and @own_voices(person, lead).all(voice => voice.person != person)
 }
 
+fn Model.may_move(self, voice: Voice) -> Bool {
+  has_public_title =
+    voice.has_public_title or @is_published[voice.request] or @is_published[@lead_of(voice.request)]
+  @employers[voice.person] != voice.company
+    and (askers[voice.request] == voice.person or has_public_title)
+}
+
+fn Model.move(edit self, at: Int, reasoning: Str) {
+  voice = copy @voices[at]
+  company = @employers[voice.person]
+  summary: Text = "{company_names[voice.company]} to {company_names[company]}: {reasoning}"
+  for request in 0..askers.size {
+    if @counts_toward(voice.request, request) { @moves.push(Move { request, summary }) }
+  }
+
+  @voices[at].company = company
+  if askers[voice.request] != voice.person { @voices[at].has_public_title = true }
+}
+
 // ## Playing a history
 
 data Cast { mia: TestClient, customers: List<TestClient>, company_ids: List<Text>, ids: List<Text> }
@@ -164,11 +189,24 @@ fn take_step(step: Step, edit model: Model, cast: Cast, words: Str) {
         person,
         company: model.employers[person],
         reason: words,
+        has_public_title: not model.is_published[lead]
+          and model.own_voices(person, lead)[0].has_public_title,
       })
     }
-    :move(person, company) => {
+    :place(person, company) => {
       model.employers[person] = company
       mia.send(Server.people.place(Seen.of(person_named(names[person])), company_ids[company]))
+    }
+    :place_and_move(turn, company) => {
+      at = model.voices.size - 1 - turn % model.voices.size
+      voice = copy model.voices[at]
+      take_step(:place(voice.person, company), edit model, cast, words)
+      heard = mia.send(Server.hearing.open(ids[voice.request])).voices.flat_map(it => it.asks)
+      ask = heard.first_where(it => it.reason == voice.reason) else panic("an ask is never removed")
+      is_allowed = model.may_move(voice)
+      expect is_allowed
+        != (mia.send(Server.moving.move_ask(Seen.of(ask.whereabouts), words)) fails _)
+      if is_allowed { model.move(at, words) }
     }
   }
 }
@@ -203,6 +241,8 @@ fn check_record(model: Model, cast: Cast, request: Int) {
   heard = cast.mia.send(Server.hearing.open(cast.ids[request]))
   expect heard.departures.map(it => it.request_id)
     == model.departures.filter(it => it.from == request).map(it => cast.ids[it.duplicate])
+  expect heard.moves.map(it => "{it.from} to {it.to}: {it.reasoning}")
+    == model.moves.filter(it => it.request == request).map(it => it.summary)
 }
 
 fn check_lists(model: Model, cast: Cast, person: Int) {
@@ -276,7 +316,7 @@ test "a voice follows its request through joins, and stays with the company that
     :join(2, 1),
     :join(1, 0),
     :add_voice(2, 0),  // Bo has already asked, through a duplicate.
-    :move(2, 3),
+    :place(2, 3),
     :add_voice(2, 0),      // He now speaks for Dune, which earns the hearing.
     :wait_for_days(2, 1),  // Birch leaves with its request, so the other is short again.
   ]
@@ -292,4 +332,18 @@ test "a duplicate is recorded as leaving just the requests that it no longer cou
     with scenarios {
   leaving: List<Step> = [:accept(2), :join(2, 0), :join(2, 3), :join(1, 3)]
   play_history([:join(2, 1), :join(1, 0), leaving[each(0..leaving.size)], :accept(1)])
+}
+
+test "an ask can be moved on, and moved back, through joins and separations" with scenarios {
+  steps: List<Step> = [
+    :add_voice(1, 0),
+    :place_and_move(0, 3),  // This is refused, since Ann wrote the title.
+    :wait_for_companies(2, 2),
+    :join(0, 2),
+    :place_and_move(0, 3),  // Dune now earns it a hearing.
+    :join(0, 4),
+    :place_and_move(0, 2),
+    :place_and_move(0, 0),
+  ]
+  play_history(steps[..each(2, 5, 7, 8)])
 }

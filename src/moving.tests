@@ -1,3 +1,4 @@
+import tasks
 import test_tabs { css }
 import server/scenarios { TestClient, kill, start, wait }
 import ../share/conditions { Condition }
@@ -279,5 +280,39 @@ test "a move isn't sent elsewhere if its author is placed again while the form i
     tab.click("Move it")
     expect tab.has_text(css("body"), "has changed since")
     expect cy.send(Server.requests.ours()).is_empty()
+  })
+}
+
+test "of two managers who move an ask as its author asks again, one succeeds" with scenarios {
+  play(() => {
+    (managers, ann) = (["mia", "max"].map(name => invited(name, :manager).0), customer("ann@acme"))
+    (id, zoe) = (ask_for(ann, "Export"), zoe_at_birch())
+    postpone_until(managers[0], id, Condition { companies: 2 })
+    zoe.send(seconding(id))
+    place("zoe", "acme")
+    call = moving(id)
+    replies = simulate(only: [], () => tasks.map_index(3, i => {
+      if i < 2 { managers[i].post_call(call) } else { zoe.post_call(seconding(id)) }
+    }))
+
+    expect replies[..2].count(reply => reply.status() == 200) == 1
+    expect replies[..2].count(reply => reply.contains("changed since you saw it")) == 1
+    has_asked_again = replies[2].status() == 200
+    expect has_asked_again or replies[2].contains("You've already asked for this.")
+    expect reasons_seen_by(ann, id).size == (if has_asked_again { 3 } else { 2 })
+    heard = managers[0].send(Server.hearing.open(id))
+    expect heard.moves.size == 1 and heard.entry.standing.company_count == 1
+  })
+}
+
+test "a move is made and recorded once, even if the server crashes or its disk fails"
+    with scenarios {
+  play(() => {
+    (mia, ann, id) = (signed_in("admin"), customer("ann@acme"), ask_for(zoe_at_birch(), "Export"))
+    place("zoe", "acme")
+    (same_call, call) = (mia.with_header("idempotency-key", "k1"), moving(id))
+    _ = simulate(() => same_call.post_call(call))
+    same_call.send(call)
+    expect mia.send(Server.hearing.open(id)).moves.size == 1 and reasons_seen_by(ann, id).size == 1
   })
 }
