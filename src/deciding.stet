@@ -144,15 +144,24 @@ fn record(
   })
 
   db.requests.put(case.id, request)
+  proof joins.leads_to_own_target(db.requests, case.id)
   proof cases.own_decision_keeps_count(old db, db, case.id, company_count)
 }
 
 // Deciding a duplicate takes it from every request that it counted toward, unless it's joined
 // straight to that one.
 fn note_departure(edit db: State, case: Case, outcome: Outcome) {
-  for id in joins.chain_from(db.requests, case.id) {
+  position = case.request.decisions.size
+  chain = joins.chain_from(db.requests, case.id)
+  for at, id in chain {
+    invariant every left in chain[..at] {
+      left == case.id
+        or outcome == :joined(left)
+        or db.departures.row((left, case.id, position)) is not none
+    }
+
     if id != case.id and outcome != :joined(id) {
-      db.departures.insert((id, case.id, case.request.decisions.size), ())
+      db.departures.insert((id, case.id, position), ())
     }
   }
 }

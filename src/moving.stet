@@ -30,6 +30,10 @@ export mutation move_ask(
   seen: Seen<Whereabouts>,
   reasoning: NewReason,
 ) {
+  // A move isn't a hearing, and touches no other ask.
+  claim identical(db, State { ..old db, asks: db.asks, moves: db.moves })
+  claim db.asks.differs_only_at((old db).asks, (seen.value.request_id, seen.value.id))
+
   (request_id, id) = (seen.value.request_id, seen.value.id)
   row = db.asks.get((request_id, id)) else fail calls.not_found("There's no such ask.")
   asked = access.open(manager, row)
@@ -52,14 +56,33 @@ export mutation move_ask(
     reasoning,
   }
 
-  for counted_id in joins.chain_from(db.requests, request_id) {
-    db.moves.insert((counted_id, id, ask.moved_from.size), Private(state.managers, move))
-  }
-
+  record(edit db, request_id, id, ask.moved_from.size, Private(state.managers, move))
   db.asks.put((request_id, id), Private(to, Ask {
     ..ask,
     moved_from: ask.moved_from + [row.owner],
   }))
+}
+
+// Saves a move for each request that the ask counts toward, so that it outlasts a separation.
+fn record(edit db: State, request_id: Text, id: Text, position: Int, move: Private<Move>) {
+  claim (old db).moves.row((request_id, id, position)) is none
+    and db.moves.row((request_id, id, position)) == move
+
+  chain = joins.chain_from(db.requests, request_id)
+  for at, counted_id in chain {
+    invariant every done in chain[..at] {
+      (old db).moves.row((done, id, position)) is none
+        and db.moves.row((done, id, position)) == move
+    }
+
+    invariant every key: (Text, Text, Int) {
+      if (old db).moves.row(key) is some(earlier) { db.moves.row(key) == earlier }
+    }
+
+    db.moves.insert((counted_id, id, position), move)
+  }
+
+  proof joins.leads_to_itself(db.requests, request_id)
 }
 
 // A manager has no company, even one who was once placed.
@@ -71,6 +94,15 @@ fn company_of(db: State, tx: Tx, user_id: Text) -> Text? {
 // A voice may have a colleague's title, which could say who the old company is. So unless its
 // author wrote the title, it takes a public one.
 fn fit_to_show(manager: Staff, db: State, request_id: Text, lead_id: Text, ask: Ask) -> Ask {
+  claim if succeeds {
+    result == Ask { ..ask, title: result.title, titled_after: result.titled_after }
+  }
+
+  claim if succeeds {
+    (result.titled_after is some(id) and db.requests.row(id)?.public_title() == result.title)
+      or (result == ask and wrote_its_title(db, request_id, ask))
+  }
+
   first = access.first_ask(manager, db, request_id)
   if first.author_id == ask.author_id and first.title == ask.title { return ask }
   for id in [request_id, lead_id, ask.titled_after else lead_id] {
@@ -81,4 +113,11 @@ fn fit_to_show(manager: Staff, db: State, request_id: Text, lead_id: Text, ask: 
   fail calls.invalid(
     "Someone else wrote this ask's title, and the request has no public one to show in its place. Accept or postpone it first."
   )
+}
+
+spec fn wrote_its_title(db: State, request_id: Text, ask: Ask) -> Bool {
+  cases.first_ask(db, request_id) is some(stored)
+    and stored.read(private_rows.read_as(stored.owner)) is some(first)
+    and first.author_id == ask.author_id
+    and first.title == ask.title
 }

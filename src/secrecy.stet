@@ -83,6 +83,7 @@ pub spec fn look_alike(db: State, other: State, user: User) -> Bool {
       identical(other.companies.row(id), db.companies.row(id))
         and have_same_asks(db, other, id)
         and have_same_authors(db, other, id)
+        and have_same_times(db, other, id)
     })
 }
 
@@ -111,6 +112,19 @@ spec fn have_same_authors(db: State, other: State, company_id: Text) -> Bool {
       other.names.row(ask.author_id) == db.names.row(ask.author_id)
     }
   }
+}
+
+// A company knows when its own people asked, even if an ask has since been moved away.
+spec fn have_same_times(db: State, other: State, company_id: Text) -> Bool {
+  every key: (Text, Text) {
+    time_asked(other, key, company_id) == time_asked(db, key, company_id)
+  }
+}
+
+spec fn time_asked(db: State, key: (Text, Text), company_id: Text) -> Moment? {
+  stored = try db.asks.row(key)
+  ask = try stored.read(private_rows.read_as(stored.owner))
+  if (ask.moved_from.first() else stored.owner) == company_id { ask.asked_at } else { none }
 }
 
 pub fn me_tells_nothing(db: State, other: State, user: User) -> Bool fails nothing {
@@ -204,7 +218,7 @@ pub fn reword_tells_nothing(
 
 // If `look_alike` asked for too much, the proofs above would say little. So these show that it
 // doesn't. Here two other companies trade all their asks, and rewrite them in any way. They may be
-// the same company.
+// the same company. An ask that was moved to them from the user's keeps its time.
 pub proof fn other_asks_are_free(db: State, other: State, user: User, birch: Text, cove: Text) {
   require identical(other, State { ..db, asks: other.asks })
   require db.placements.row(user.id) != birch, db.placements.row(user.id) != cove
@@ -215,6 +229,8 @@ pub proof fn other_asks_are_free(db: State, other: State, user: User, birch: Tex
       other.asks.row(key) == db.asks.row(key)
     }
   }
+
+  require if db.placements.row(user.id) is some(ours) { have_same_times(db, other, ours) }
 
   claim look_alike(db, other, user)
 

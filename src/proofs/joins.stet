@@ -75,6 +75,13 @@ proof fn leads_one_further(requests: Requests, id: Text, middle_id: Text, lead_i
   passes_down(requests, middle_id, other => leads_to(requests, other, lead_id))
 }
 
+pub proof fn leads_to_own_target(requests: Requests, id: Text) {
+  claim leads_to(requests, id, id)
+  claim if target_of(requests, id) is some(next) { leads_to(requests, id, next) }
+
+  if target_of(requests, id) is some(next) { leads_one_further(requests, id, id, next) }
+}
+
 proof fn circle_has_no_lead(requests: Requests, circle: Set<Text>, id: Text) {
   require circle.has(id)
   require every member in circle {

@@ -77,6 +77,14 @@ proof fn paces_agree(db: State, other: State, user: User, now: Moment) {
   if db.placements.row(user.id) is some(id) {
     ours = db.asks.rows_with(it => it.company_and_day, (id, time.date(now)))
     twins = other.asks.rows_with(it => it.company_and_day, (id, time.date(now)))
+    prove every key: (Text, Text) {
+      if ours.has(key) { time_asked(db, key, id) is not none }
+    }
+
+    prove every key: (Text, Text) {
+      if twins.has(key) { time_asked(other, key, id) is not none }
+    }
+
     prove every key: (Text, Text) { twins.has(key) == ours.has(key) }
     prove twins.size() == ours.size()
   }
