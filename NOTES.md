@@ -64,6 +64,7 @@
 - A name, title, reason or reasoning that has only spaces and characters that Unicode ignores by default is refused as a blank one is. Such marks among visible text are fine, and what was already saved still opens.
 - A person asks for a request once. They can reword their reason later, and it's then marked as edited.
 - When someone is placed in another company, they can no longer see what they asked for at the old one, unless a manager moves it. A moved ask stays beside any that they've made since. It can't be moved once its author is a manager.
+- A title that its author wrote goes with a moved ask, and stays on any voices that were added under it at the old company.
 - A moved ask that needs a public title takes its own request's, or else that of the one that it's joined to. It follows the newest, even after a separation.
 - No two companies have the same name or the same email domain, and a well-known public mail service can't be a company's domain. Two names are the same if they differ only in case, accents, spacing, punctuation, a leading "The" or an ending.
 - A domain places people as they join or are invited. Setting one later doesn't move anyone.

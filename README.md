@@ -1,6 +1,6 @@
 # Not Yet, Unless
 
-A suggestion desk for a small software company. Customers ask for improvements and say why. A product manager accepts each request, joins it to a duplicate, or postpones it until a date or until a number of different companies have asked. Customers watch that condition get closer, and once it's met the request returns to the manager's desk, beside the private reasoning from last time. NOTES.md has the rules, and the questions that the brief left open.
+A suggestion desk for a small software company. Customers ask for improvements and say why. A product manager accepts each request, joins it to a duplicate, or postpones it until a date or until a number of different companies have asked. Customers watch that condition get closer, and once it's met the request returns to the manager's desk, beside the private reasoning from last time. If someone was placed in the wrong company, a manager can move what they asked, from the request's page. NOTES.md has the rules, and the questions that are still open.
 
 ## Starting it
 
@@ -24,9 +24,11 @@ These are proved for every change that the server can make:
 - A decision records how many different companies have really asked, and its condition isn't already met by that count or by the day's date.
 - A request is only joined to another that exists and isn't itself joined, and joins never form a circle. The server also refuses to start on saved rows that have one.
 - A request that has ever been accepted or postponed is never newly joined to one that hasn't.
-- People ask in their own name and for the company that they're placed in, and reword only their own reason. What they asked is never removed, or passed to another company.
-- A voice only goes to a request that's public, or that its company has itself asked for. No company asks more than 200 times in a day, going by an index whose keys are only tested.
-- No company stops counting toward a request, except in a change that records a decision.
+- People ask in their own name and for the company that they're placed in, and reword only their own reason. What they asked is never removed.
+- An ask changes company only by a manager's move, to the company that its author is placed in. Who moved whose ask, when and between which companies is saved, with reasoning, for each request that it counts toward, and is never changed or removed. That the reasoning is what the manager typed, and that the page shows the move, are only tested.
+- A moved ask is saved with a public title, unless its author began the request under the title that it has. Finding that first ask is only tested.
+- A voice only goes to a request that's public, or that its company has itself asked for. No company asks more than 200 times in a day, going by an index whose keys are only tested. So is that a move leaves those totals alone.
+- No company stops counting toward a request, except in a change that records a decision or a move.
 - When a decision takes a duplicate from a request, at any depth, a note of that is saved for the request, and never removed. That its page shows those notes, and no others, is only tested.
 - Every request begins with an ask, and people are only placed in a company that's listed.
 
@@ -37,23 +39,28 @@ These are proved of the queries and mutations that there are today:
 | A company counts exactly once if any of its people asked for a request or for a duplicate, through any chain of joins. The walks along those joins always end | That the page shows the count that it's sent |
 | The desk lists a request as due if and only if it's postponed and its condition is met. Beside it are its own last decision and the reasoning that was saved with that | The desk's order, its titles and company names, and its other lists |
 | A decision saves just the outcome, condition, title, message and reasoning that the manager sent | That the form sends what they typed |
+| A move changes no decision, reasoning or other ask | That a valid move is accepted, and that one is refused from a stale screen, or once its author is a manager |
 | Each request on a customer's list, the board or a request's page has its true status, condition and count. Someone who is waiting to be placed is refused all three | Their order |
 | Apart from duplicates, a customer's list has exactly what their company asked for, and the board exactly what has ever been accepted or postponed. No other request's page opens for them | That each of those pages does open |
 | A published request is headed by its newest title, and its record has no message but the newest | That the newest message is there, and that a title that was taken back isn't shown on a voice, or over a case that has no public title |
 | Only a customer who has been placed can ask or add their voice, and the app accepts any new request of theirs that's within the day's limit | That a valid voice, rewording or decision is accepted, and that a person asks only once |
-| Customers can't tell which other companies asked, who their people are, what they wrote, or what the private reasoning says, from any reply or refusal of `ours`, `board`, `details`, `me`, `submit`, `second` or `reword`. Nor do the last three copy any of that into the customer's own asks | That no other route tells them, that managers' routes refuse them, and that a manager's other changes copy no secret to where they can read it |
+| Customers can't tell which other companies asked, who their people are, what they wrote, what the private reasoning says, or what the managers' notes of moves and separations say, from any reply or refusal of `ours`, `board`, `details`, `me`, `submit`, `second` or `reword`. Nor do the last three copy any of that into the customer's own asks | That no other route tells them, that managers' routes refuse them, and that a manager's other changes copy no secret to where they can read it |
 
-That last proof, in src/secrecy.stet, compares any two states that have the same requests, decisions and counts, and the same rows of the customer's own. So it doesn't cover what a manager writes in public. Nothing checks what they might guess from when a count went up, or from how long a reply takes.
+That last proof, in src/secrecy.stet, compares any two states that have the same requests, decisions and counts, the same rows of the customer's own, and the same times at which their company asked. So it doesn't cover what a manager writes in public. A moved ask holds the ids of the companies that it came from, and it's only tested that those are never sent. Nothing checks what they might guess from when a count went up, or from how long a reply takes.
 
-These are checked on every change, and aren't proved: people are placed only by a manager or by their email's domain, only a manager sets someone else's name, and no two companies share a name or a domain. The proofs take each listed company for a different one. Everything else is only tested, including that one isn't listed again under another spelling, all that the page shows, stale screens, people acting at once, lost replies and crashes. Generated histories of decisions, voices, moves and passing days compare what the manager and each customer are sent with a plain model.
+These are checked on every change, and aren't proved: people are placed only by a manager or by their email's domain, only a manager sets someone else's name, and no two companies share a name or a domain. The proofs take each listed company for a different one. Everything else is only tested, including that one isn't listed again under another spelling, that invisible text is refused, all that the page shows, stale screens, people acting at once, lost replies and crashes. Generated histories of decisions, voices, placings, moves and passing days compare what the manager and each customer are sent with a plain model.
 
-A manager writes each public title and message. It's only tested that one with an asking company's name is refused, as is a join or a renaming that would have that effect. A nickname, a hint, a person's name or an ending that share/wording.stet doesn't list would get through. So would a company's domain at a public mail service that src/public_mail.stet doesn't list.
+A manager writes each public title and message. It's only tested that one with an asking company's name is refused, as is a join, a move or a renaming that would have that effect. A nickname, a hint, a person's name or an ending that share/wording.stet doesn't list would get through. So would a company's domain at a public mail service that src/public_mail.stet doesn't list.
+
+## How much it holds
+
+Every list reads every ask, and no ask is ever removed. The desk, the board and the other lists stop working at about 250 MB of reasons, and answer 507 even after a restart. That's about 15,500 of the longest asks, at 16 KB each, and it comes a little sooner if one request has hundreds of them. A company that sent its 200 of those every day would get there in about 80 days, unless a manager disabled its people and cleared its domain.
 
 ## Finding your way
 
 - src/records.stet has the saved rows, src/state.stet and src/rules.stet the rules about them, and src/access.stet who may read them.
 - share/conditions.stet, src/joins.stet, src/cases.stet and src/standing.stet work out where a request stands. The lemmas are in src/proofs/, and proofs/found/ is written by `stet prove`.
-- Customers call src/asking.stet and src/requests.stet. Managers call desk, hearing, deciding, companies and people. src/notices.stet keeps askers' names out of what they publish.
+- Customers call src/asking.stet and src/requests.stet. Managers call desk, hearing, deciding, moving, companies and people. src/notices.stet keeps askers' names out of what they publish.
 - site/src/ has a file for each screen. It uses Stet's look, data table, dialog, tabs, menus, toasts and combobox. The desk and the board are lists of cards, since each entry is a block of text and progress bars.
 - package.stet limits what the server and the page can access.
 
