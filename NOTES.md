@@ -2,8 +2,7 @@
 
 ## Open questions
 
-- **May a move go to a company that the public title or message names?** Not unless that company has already asked. The manager is told to decide it again in other words, as for a join, since the board would otherwise name a company that asked. The alternative is to let it count, as a customer's own voice does.
-- **Should a move give the old company back one of its 200 for the day?** It doesn't, so that no company ever sends more than 200. The alternative is to charge a moved ask to nobody.
+- **Should the managers' mail leave out a public title that names a company?** It's to list public titles, and to have no company's name. A public title can name a company that hasn't asked, or that added its voice afterward. The mail gives it as it is, since every customer can already read it. The alternative is to give only the link, which would also hide any title with a word that happens to be a company's name.
 
 ## Rules that always hold
 
@@ -24,7 +23,7 @@
 - A postponed request is on the desk whenever its condition is met, beside the private reasoning from last time. Only a decision, or a move that lowers its count, takes it off.
 - Every request begins with an ask, from a company that's listed.
 - A voice only goes to a request that's public, or that its company has itself asked for.
-- A company asks at most 200 times in a day (UTC), counting new requests and voices together. A move changes neither company's total for the day, and isn't stopped by it.
+- A company asks at most 200 times in a day (UTC), counting new requests and voices together. A move changes neither company's total for the day, and isn't stopped by it. So the old company doesn't get one back.
 - A company can't take a request back, and an ask is never removed.
 
 ### Moves
@@ -32,6 +31,7 @@
 - An ask changes company only by a manager's recorded move, to the company that its author is now placed in. Placing someone moves no ask.
 - The managers' record of each request that the ask counted toward says for good who moved whose ask, when, between which companies, and why. Customers see none of that.
 - A move isn't a hearing. The condition and the reasoning from last time stay, and whether the request is due follows the new count.
+- A move never goes to a company that the public title or message names, unless that company has already asked. The manager is told to decide it again in other words.
 - The new company is never shown a title that someone else at the old one wrote. It's shown the public title in its place, and the move is refused while there's none.
 
 ### Decisions
@@ -51,15 +51,25 @@
 - No move or separation tells a customer which other companies asked, or what they wrote.
 - Customers never see the private reasoning.
 
+### Mail
+
+- Every decision, a join included, is news to the people who had then written an ask for that request or its duplicates, at any depth. Nothing else mails a customer, apart from codes to join, invitations and password resets.
+- A saved decision's news isn't lost in a crash, and a refused decision mails nobody. A decision is saved even if mail isn't set up or the relay is down.
+- A mail tells a customer nothing that their own pages wouldn't show them as it's sent.
+- A title or message that's replaced within 15 minutes is never mailed to a customer.
+- The managers' mail has no company's name, nothing that a customer wrote, and no private reasoning. Its only words from a person are public titles.
+- Only its owner turns a person's mail off or on. What was dropped while it was off is never sent.
+- A mail may arrive twice only if sending it was cut off.
+
 ## Other rules that a user would notice
 
 - There's no way to reject a request. The nearest thing to "no" is a condition.
 - A joined request shares the fate of the one that it's joined to, whose condition stays as it was. Its own duplicates go with it.
 - Deciding a joined request again separates it, with the companies that asked for it. That may leave the other short of its condition again.
 - Until a request has a public title, each company sees it under the title that its own people asked by. A colleague who adds their voice then adds it to that request, and it goes with that if the two are separated.
-- A public title or message is refused if it has the name of a company that asked for that request, with or without a leading "The" or an ending such as "Inc", "Limited", "S.A." or "Group", and however it's spaced or punctuated. That holds even if what's left is an ordinary word. A join, a move or a company's new name is refused if it would have the same effect, until the request has been decided again in other words.
+- A public title or message is refused if it has the name of a company that asked for that request, with or without a leading "The" or an ending such as "Inc", "Limited", "S.A." or "Group", and however it's spaced or punctuated. That holds even if what's left is an ordinary word. A join or a company's new name is refused if it would have the same effect, until the request has been decided again in other words.
 - A voice counts even if the public title or message already names its company. The words stay until a manager decides again.
-- Customers see a count rise as it happens. They get no mail about decisions.
+- Customers see a count rise as it happens.
 - Customers see every acceptance and postponement of a request that isn't joined to another, but only the newest title and message. So a manager who has said too much can take it back with a new decision. A voice that was added under a request's earlier public title is shown under its newest.
 - A name, title, reason or reasoning that has only spaces and characters that Unicode ignores by default is refused as a blank one is. Such marks among visible text are fine, and what was already saved still opens.
 - A person asks for a request once. They can reword their reason later, and it's then marked as edited.
@@ -69,3 +79,16 @@
 - No two companies have the same name or the same email domain, and a well-known public mail service can't be a company's domain. Two names are the same if they differ only in case, accents, spacing, punctuation, a leading "The" or an ending.
 - A domain places people as they join or are invited. Setting one later doesn't move anyone.
 - Inviting someone again before they've accepted replaces their name, role and company.
+
+### Mail
+
+- News is about the request that the ask counts toward when the mail is tried. If that has never been accepted or postponed, nothing goes.
+- All of a person's unsent news of one request makes one mail, 15 minutes after the latest. That includes mail that's waiting for a retry. The decision form tells managers of the 15 minutes.
+- What a mail says, and whether it goes, are settled at each try. A customer's is dropped unless they're then a customer who isn't disabled, with their mail on, and placed in the company that an ask with news counts for.
+- A customer's mail is plain text, to one person. Its subject is the status as the page words it and the public title, with spaces for line breaks and other control characters. Its body has the newest message, any condition and the progress toward it, and a link to the request.
+- At 08:00 UTC, every manager or admin who isn't disabled gets one mail, if a request is due that no earlier morning found due under the same postponement, or one made since the previous morning is still not yet heard. That includes a manager who has yet to accept their invitation. A server that was down at 08:00 makes up for it once as it starts.
+- That mail lists all that's due, in the desk's order, by public title and with links, and marks the newly due. It counts those not yet heard, as the desk does, so a request that's been joined to another isn't one.
+- The very first morning takes every request that's not yet heard as new. A morning's mail that's delayed shows the desk as it is by then, and is dropped if nothing new is left on it.
+- Everyone has a switch for these mails on their account page, on to begin with, and each mail links there. Codes to join, invitations and password resets go regardless.
+- Unsent mail survives a restart, and is retried for three days from when it was first due to be tried, even if the relay refuses the address or mail isn't set up. One bad address holds up nobody else, and a large mailing doesn't hold up codes or password resets.
+- Decisions from before there was mail about them mail no customer.
