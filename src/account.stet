@@ -1,6 +1,6 @@
 // Joining, signing in, and a user's own account.
 import calls
-import server/backend { Password, Session, User }
+import server/backend { Password, Session, Tx, User }
 import ../share/joining { anyone_may_join }
 import ./access
 import ./account_mail
@@ -51,4 +51,11 @@ export mutation change_password(
   new_password: Password,
 ) {
   backend.change_password(edit session, user, old_password, new_password, database, (_, _) => {})
+}
+
+// Whether they're mailed about requests. Codes, invitations and password resets go regardless.
+export query wants_mail(user: User, db: State) -> Bool { not db.muted.has(user.id) }
+
+export mutation set_wants_mail(_: User, edit db: State, edit tx: Tx, is_wanted: Bool) {
+  if is_wanted { db.muted.remove(tx.user_id) } else { db.muted.put(tx.user_id, ()) }
 }

@@ -1,7 +1,8 @@
 // Scenes get their users from `joined`, `signed_in` and `join_by_form`, and from people.tests.
 import test_tabs { BrowserTab, open_tab }
 import server/scenarios {
-  Checkpoint, Reply, TestClient, anonymous, as_user, becomes_true, checkpoint, last_as_reply,
+  Checkpoint, Reply, TestClient, anonymous, as_user, becomes_true, checkpoint, kill, last_as_reply,
+  start,
 }
 import ./main { play }
 import ./people { invited }
@@ -83,5 +84,22 @@ test "nobody joins without the code that was mailed to their address" with scena
     refusal = if anyone_may_join { "That code is wrong" } else { "You need an invitation" }
     expect post_join("bo", code).contains(refusal)
     expect anonymous().send(Server.account.sign_in("bo@example.com", "a-password")) fails _
+  })
+}
+
+test "everyone has their own switch for mail, which begins on and outlasts a restart"
+    with scenarios, test_tabs {
+  play(() => {
+    people = [joined("ann"), signed_in("admin")]
+    (at, switch) = (each(0, 1), "Mail me about requests")
+    tab = people[at].open_tab("/account")
+    expect tab.is_checked(switch)
+    tab.click(switch)
+    kill()
+    start([])
+    tab.reload()
+    expect not tab.is_checked(switch) and people[1 - at].send(Server.account.wants_mail())
+    tab.click(switch)
+    expect tab.is_checked(switch) and people[at].send(Server.account.wants_mail())
   })
 }

@@ -39,6 +39,9 @@ pub type State {
   // A move is saved for each request that its ask counted toward. The key has that request's id,
   // the ask's, and how many moves of the ask came before. No company owns these.
   pub moves: store.Table<(Text, Text, Int), Private<Move>> = store.Table(),
+
+  // The ids of the people who have turned off their mail about requests.
+  pub muted: store.Table<Text, ()> = store.Table(),
 }
 
 pub State is store.Tables
@@ -118,6 +121,7 @@ pub State is saved_state.Stored {
       names,
       companies,
       placements,
+      muted,
       asks: _,
       requests: _,
       reasonings: _,
@@ -129,6 +133,10 @@ pub State is saved_state.Stored {
 
     only_own_name = names.all_changes(before.names, (id, _, _) => is_manager or id == tx.user_id)
     tx.guard_rule("only a manager can set someone else's name", only_own_name)
+
+    only_own_switch = muted.all_changes(before.muted, (id, _, _) => id == tx.user_id)
+    kept_switches = tx.keeps_rule("people turn only their own mail off or on", only_own_switch)
+    proved require kept_switches
 
     companies_are_managed = companies.all_changes(
       before.companies,

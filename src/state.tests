@@ -71,6 +71,14 @@ test "only a manager can set someone else's name" {
   expect not is_allowed("bo", db => db.names.put("ann", "Ann"))
 }
 
+test "people turn only their own mail off or on" {
+  user_id = each("ann", "bo", "mia", "")
+  expect is_allowed(user_id, db => db.muted.put("ann", ())) == (user_id == "ann")
+  var before = sample_state()
+  before.muted.put("ann", ())
+  expect is_allowed_on(before, user_id, db => db.muted.remove("ann")) == (user_id == "ann")
+}
+
 test "only a manager can add or edit a company, and nobody can remove one" {
   id = each("acme", "new")
   expect is_allowed("mia", db => put_company(edit db, id, "Renamed"))
