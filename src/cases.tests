@@ -3,6 +3,7 @@
 import calls { Seen }
 import server/scenarios { TestClient, wait }
 import ../share/conditions { Condition }
+import ../share/status { Status }
 import ./account { joined, signed_in }
 import ./asking { ask_for, seconding }
 import ./companies { add_company }
@@ -13,7 +14,6 @@ import ./main { play }
 import ./moving
 import ./people { person_named }
 import ./requests
-import ./standing { Status }
 
 // ## The model
 

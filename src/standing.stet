@@ -2,10 +2,8 @@
 // for a request to return to the desk.
 import time { Date }
 import ../share/conditions { Condition }
+import ../share/status { Status }
 import ./records { Request }
-
-// A request is `due` if it was postponed and has earned another hearing.
-pub type Status = due | undecided | postponed | accepted | joined
 
 // The condition that a request was last postponed with.
 pub data Wait { condition: Condition, since: Date, today: Date }

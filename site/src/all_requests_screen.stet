@@ -3,10 +3,10 @@ import fields
 import locale
 import time
 import extra/data_table { DataTable }
+import ../../share/status { Status, status_label }
 import ../../src/desk { Entry }
-import ../../src/standing { Status }
 import ./layout { Shell }
-import ./standing_views { StatusBadge, status_label }
+import ./standing_views { StatusBadge }
 
 data Row {
   id: Text,

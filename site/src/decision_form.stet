@@ -3,9 +3,9 @@
 import calls { Seen }
 import widgets/tabs { Panel, Tabs }
 import widgets/toasts
+import ../../share/status { Status }
 import ../../src/deciding
 import ../../src/desk { Entry }
-import ../../src/standing { Status }
 import ./join_picker { JoinPicker }
 import ./layout { Field, KeptFields, TextArea }
 

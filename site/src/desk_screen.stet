@@ -2,10 +2,11 @@
 import icons { Icon }
 import locale
 import widgets/relative_time { RelativeTime }
+import ../../share/status { condition_text }
 import ../../src/desk { DueEntry, Entry }
 import ./layout { Shell }
 import ./manager_views { CompanyNames, PrivateReasoning }
-import ./standing_views { ConditionPanel, companies_text, condition_text }
+import ./standing_views { ConditionPanel, companies_text }
 import ../../src/people
 import ../../src/companies
 

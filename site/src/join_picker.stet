@@ -2,9 +2,10 @@
 import text_search
 import widgets/combobox { Combobox }
 import ../../share/conditions { different_companies }
+import ../../share/status { condition_text }
 import ../../share/wording
 import ../../src/desk { Entry }
-import ./standing_views { StatusBadge, companies_text, condition_text }
+import ./standing_views { StatusBadge, companies_text }
 
 const max_options = 50
 

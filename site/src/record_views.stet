@@ -1,8 +1,8 @@
 // The entries in a request's record.
 import icons { Icon }
 import locale
+import ../../share/status { condition_text }
 import ../../src/records { Outcome }
-import ./standing_views { condition_text }
 
 // Draws what everyone may see of a decision, and then its children.
 pub view RecordItem(outcome: Outcome, message: Str, at: Moment, note: Str, children: view()) {

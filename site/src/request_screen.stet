@@ -1,9 +1,9 @@
 // One request, as a customer sees it.
 import calls
+import ../../share/status { Status }
 import ../../src/account
 import ../../src/asking { Subject }
 import ../../src/requests { OurAsk, Summary }
-import ../../src/standing { Status }
 import ./layout { Shell, TextArea }
 import ./our_ask { OurAskItem }
 import ./record_views { RecordItem }

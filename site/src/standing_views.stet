@@ -2,16 +2,8 @@
 import icons { Icon }
 import locale
 import time { Date }
-import ../../share/conditions { Condition }
-import ../../src/standing { Standing, Status, Wait }
-
-pub table status_label(status: Status) -> Str {
-  :due       => "Earned a hearing"
-  :undecided => "Not yet heard"
-  :postponed => "Postponed"
-  :accepted  => "Accepted"
-  :joined    => "Joined"
-}
+import ../../share/status { Status, condition_text, days_text, status_label }
+import ../../src/standing { Standing, Wait }
 
 table status_tone(status: Status) -> Literal {
   :due                  => "warning"
@@ -25,16 +17,6 @@ pub view StatusBadge(status: Status) {
 }
 
 pub fn companies_text(count: Int) -> Text { count.with_noun("company", "companies") }
-
-pub fn condition_text(condition: Condition) -> Text {
-  match (condition.date, condition.companies) {
-    (some(date), some(count)) =>
-      "Another hearing on {locale.date(date)}, or sooner if {count} different companies ask"
-    (some(date), none) => "Another hearing on {locale.date(date)}"
-    (none, some(count)) => "Another hearing once {count} different companies have asked"
-    (none, none) => never
-  }
-}
 
 // Draws nothing unless the request is postponed.
 pub view ConditionPanel(standing: Standing) {
@@ -74,12 +56,6 @@ view DateMeter(wait: Wait, date: Date) {
   >
     <Icon name={icons.calendar}/>
   </Meter>
-}
-
-fn days_text(days_left: Int) -> Text {
-  if days_left == 0 { return "Reached today" }
-  days = days_left.abs().with_noun("day", "days")
-  if days_left > 0 { "{days} to go" } else { "Reached {days} ago" }
 }
 
 view Meter(label: Str, note: Str, done: Int, total: Int, children: view()) {
