@@ -72,7 +72,7 @@ pub fn company_count(db: State, id: Text) -> Int {
 
 pub fn no_such_request() -> calls.CallError { calls.not_found("There's no such request.") }
 
-fn asks_under(db: State, lead_id: Text) -> List<FiledAsk> {
+pub fn asks_under(db: State, lead_id: Text) -> List<FiledAsk> {
   claim terminates
   claim are_asks_under(db, lead_id, result)
 

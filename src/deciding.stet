@@ -8,7 +8,7 @@ import ./access
 import ./cases { Case }
 import ./joins
 import ./notices
-import ./records { Decision, Message, NewReason, NewTitle, Notice, Outcome, Reason }
+import ./records { Decision, Message, NewReason, NewTitle, News, Notice, Outcome, Reason }
 import ./state { State }
 
 // What a decision rests on. If any of it has changed since the manager looked, they're asked again.
@@ -44,7 +44,7 @@ export mutation accept(
 
   case = unchanged_case(db, seen)
   notices.check_new(manager, db, case, notice.saved())
-  record(edit db, tx, case, :accepted, notice.saved(), reasoning)
+  record(manager, edit db, tx, case, :accepted, notice.saved(), reasoning)
 }
 
 export mutation postpone(
@@ -63,7 +63,7 @@ export mutation postpone(
   case = unchanged_case(db, seen)
   check_not_met(condition, time.date(tx.now), case.company_ids().size)
   notices.check_new(manager, db, case, notice.saved())
-  record(edit db, tx, case, :postponed(condition), notice.saved(), reasoning)
+  record(manager, edit db, tx, case, :postponed(condition), notice.saved(), reasoning)
 }
 
 export mutation join(
@@ -96,7 +96,7 @@ export mutation join(
   }
 
   notices.check_join(manager, db, case, target.request)
-  record(edit db, tx, case, :joined(target.id), none, reasoning)
+  record(manager, edit db, tx, case, :joined(target.id), none, reasoning)
 }
 
 fn unchanged_case(db: State, seen: Seen<Revision>) -> Case {
@@ -122,6 +122,7 @@ fn check_not_met(condition: Condition, today: time.Date, company_count: Int) {
 }
 
 fn record(
+  manager: Staff,
   edit db: State,
   tx: Tx,
   case: Case,
@@ -134,6 +135,7 @@ fn record(
   var request = copy case.request
   company_count = case.company_ids().size
   note_departure(edit db, case, outcome)
+  note_news(manager, edit db, case, tx.now)
   db.reasonings.insert((case.id, request.decisions.size), Private(state.managers, reasoning))
   request.decisions.push(Decision {
     outcome,
@@ -163,6 +165,14 @@ fn note_departure(edit db: State, case: Case, outcome: Outcome) {
     if id != case.id and outcome != :joined(id) {
       db.departures.insert((id, case.id, position), ())
     }
+  }
+}
+
+// This replaces any news of the same ask that hasn't been mailed yet.
+fn note_news(manager: Staff, edit db: State, case: Case, decided_at: Moment) {
+  for filed in case.asks {
+    author_id = access.open(manager, filed.row).author_id
+    db.news.put((author_id, filed.request_id, filed.id), News { decided_at })
   }
 }
 

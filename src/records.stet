@@ -99,3 +99,10 @@ pub fn Request.title_asked_by(self, ask: Ask) -> Title {
   was_public = @decisions.any(it => it.notice?.title == ask.title and it.decided_at <= ask.asked_at)
   if was_public and @public_title() is some(newest) { newest } else { ask.title }
 }
+
+// The latest decision that an ask's author has yet to be mailed about. It's queued once it has
+// waited long enough. It has no words, since those are settled at each try.
+pub data News { decided_at: Moment, is_queued: Bool = false }
+
+// The ids of an ask's author, its request and the ask itself.
+pub type NewsKey = (Text, Text, Text)

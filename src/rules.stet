@@ -3,7 +3,7 @@
 import time
 import server/private_rows { Private }
 import server/saved_state { Tx }
-import ./records { Ask, Decision, Move, Request }
+import ./records { Ask, Decision, Move, News, Request }
 import ./roles { Role }
 import ./state { State }
 import ./cases
@@ -196,6 +196,28 @@ pub fn departures_are_recorded(before: State, after: State) -> Bool {
   })
 
   are_recorded and after.departures.all_old_rows(before.departures, _ => false)
+}
+
+pub fn decisions_are_news(before: State, after: State, tx: Tx) -> Bool {
+  after.requests.all_changes(before.requests, (id, old_request, request) => {
+    old_request is none or request is none or cases.asks_under(before, id).all(filed => {
+      key = (opened(filed.row).author_id, filed.request_id, filed.id)
+      after.news.get(key) == News { decided_at: tx.now }
+    })
+  })
+}
+
+pub fn news_is_of_decisions(before: State, after: State, tx: Tx) -> Bool {
+  after.news.all_changes(before.news, (key, old_news, new_news) => {
+    news = new_news else return old_news?.is_queued != false
+    if news.is_queued { return old_news?.decided_at == news.decided_at }
+    (author_id, request_id, id) = key
+    stored = before.asks.get((request_id, id)) else return false
+    news.decided_at == tx.now
+      and opened(stored).author_id == author_id
+      and joins.chain_from(before.requests, request_id)
+        .any(it => after.requests.get(it) != before.requests.get(it))
+  })
 }
 
 fn all_new_decisions(before: State, after: State, rule: fn(Decision) -> Bool) -> Bool {

@@ -7,7 +7,7 @@ import server/private_rows { Private }
 import server/saved_state
 import server/store
 import ./joins
-import ./records { Ask, Company, Move, Reason, Request, UserName }
+import ./records { Ask, Company, Move, News, NewsKey, Reason, Request, UserName }
 import ./roles { Role }
 import ./rules
 import ./cases
@@ -39,6 +39,8 @@ pub type State {
   // A move is saved for each request that its ask counted toward. The key has that request's id,
   // the ask's, and how many moves of the ask came before. No company owns these.
   pub moves: store.Table<(Text, Text, Int), Private<Move>> = store.Table(),
+
+  pub news: store.Table<NewsKey, News> = store.Table(),
 
   // The ids of the people who have turned off their mail about requests.
   pub muted: store.Table<Text, ()> = store.Table(),
@@ -127,6 +129,7 @@ pub State is saved_state.Stored {
       reasonings: _,
       departures: _,
       moves: _,
+      news: _,
     } = after
 
     is_manager = tx.role >= Role.manager.rank()
@@ -252,6 +255,18 @@ pub State is saved_state.Stored {
       rules.departures_are_recorded(before, after),
     )
     proved require kept_departures
+
+    kept_told = tx.keeps_rule(
+      "a decision is saved with news for everyone who has asked for its request or a duplicate",
+      rules.decisions_are_news(before, after, tx),
+    )
+    proved require kept_told
+
+    kept_news = tx.keeps_rule(
+      "only a decision makes news, and none is removed before it's been queued to be mailed",
+      rules.news_is_of_decisions(before, after, tx),
+    )
+    proved require kept_news
 
     // No count falls without a decision or a move, so nothing else takes a request off the desk.
     if not tx.skips_proof {

@@ -24,6 +24,7 @@ fn sample_state() -> State {
   decide(edit db, "export", by_mia(until_companies(3)))
   decide(edit db, "csv", by_mia(:joined("export")))
   decide(edit db, "colors", by_mia(:joined("themes")))
+  db.news = store.Table()
   db
 }
 
@@ -46,7 +47,16 @@ pub fn decide(edit db: State, id: Str, decision: Decision) {
   var request = db.requests.get(id) else panic("it's in the sample")
   db.reasonings.put((id, request.decisions.size), Private(managers, "Too costly"))
   request.decisions.push(decision)
+  put_request(edit db, id, request)
+}
+
+// This saves the news too, so that a test breaks only the rule that it's about.
+fn put_request(edit db: State, id: Str, request: Request) {
   db.requests.put(id, request)
+  for filed in cases.asks_under(db, id) {
+    ask = filed.row.read(private_rows.read_as(filed.row.owner)) else panic("it's their row")
+    db.news.put((ask.author_id, filed.request_id, filed.id), News { decided_at: Moment.epoch() })
+  }
 }
 
 fn put_company(edit db: State, id: Str, name: Str) {
@@ -211,15 +221,18 @@ test "a moved ask has a title that its author wrote, or else a public one" {
 test "a condition can be replaced only by a new recorded decision" {
   harder = by_mia(until_companies(9))
   expect is_allowed("mia", db => decide(edit db, "export", harder))
-  expect not is_allowed("mia", db => db.requests.put("export", Request { decisions: [harder] }))
+  expect not is_allowed("mia", db => put_request(edit db, "export", Request {
+    decisions: [harder],
+  }))
+
   expect not is_allowed("mia", db => {
-    db.requests.put("export", Request { decisions: [harder] })
+    put_request(edit db, "export", Request { decisions: [harder] })
     decide(edit db, "export", harder)
   })
 }
 
 test "a decision and its reasoning are never changed or removed" {
-  expect not is_allowed("mia", db => db.requests.put("export", Request {}))
+  expect not is_allowed("mia", db => put_request(edit db, "export", Request {}))
   expect not is_allowed("mia", db => db.requests.remove("export"))
   expect not is_allowed("mia", db => db.reasonings.remove(("export", 0)))
   expect not is_allowed("mia", db => db.reasonings.put(("export", 0), Private(managers, "Other")))
@@ -240,7 +253,9 @@ test "only a manager decides, in their own name and with their reasoning" {
   expect is_allowed("mia", db => decide(edit db, "fresh", accepted))
   expect not is_allowed(each("ann", "mia"), db => decide(edit db, "fresh", by_ann))
   expect not is_allowed("mia", db => decide(edit db, "fresh", misdated))
-  expect not is_allowed("mia", db => db.requests.put("fresh", Request { decisions: [accepted] }))
+  expect not is_allowed("mia", db => put_request(edit db, "fresh", Request {
+    decisions: [accepted],
+  }))
 }
 
 test "a condition isn't already met when it's set" {
@@ -289,6 +304,44 @@ test "a duplicate only stops counting toward a request if that one's record says
 
   before.departures.put(("fresh", "csv", 0), ())
   expect not is_allowed_on(before, "mia", db => db.departures.remove(("fresh", "csv", 0)))
+}
+
+const anns_news: NewsKey = ("ann", "export", "1")
+const bos_news: NewsKey = ("bo", "csv", "bo")
+
+test "a decision is saved with news for everyone who has asked for its request or a duplicate" {
+  key = each(anns_news, bos_news)
+  expect not is_allowed("mia", db => {
+    decide(edit db, "export", by_mia(:accepted))
+    db.news.remove(key)
+  })
+}
+
+test "only a decision makes news, and only for those who asked" {
+  news = News { decided_at: Moment.epoch(), is_queued: each(false, true) }
+  expect not is_allowed(each("ann", "mia", ""), db => db.news.put(anns_news, news))
+  bystanders: List<NewsKey> = [("al", "export", "1"), ("al", "export", "2"), ("al", "fresh", "al")]
+  for key in bystanders {
+    expect not is_allowed("mia", db => {
+      decide(edit db, "export", by_mia(:accepted))
+      db.news.put(key, news)
+    })
+  }
+}
+
+test "news keeps its time, and isn't removed before it's been queued" {
+  var before = sample_state()
+  (decided_at, is_queued) = (Moment.epoch() - 15m, each(false, true))
+  before.news.put(anns_news, News { decided_at, is_queued })
+  expect is_allowed_on(before, "", db => db.news.remove(anns_news)) == is_queued
+  expect is_allowed_on(before, "", db => db.news.put(anns_news, News {
+    decided_at,
+    is_queued: true,
+  }))
+
+  expect not is_allowed_on(before, "", db => {
+    db.news.put(anns_news, News { decided_at: decided_at - 1m, is_queued })
+  })
 }
 
 test "the test that a start makes finds a circle among the saved joins" {
