@@ -9,6 +9,7 @@ import ./deciding
 import ./desk
 import ./hearing
 import ./moving
+import ./news
 import ./people
 import ./requests
 import ./reset
@@ -36,6 +37,8 @@ pub fn add(edit router: backend.Router) {
   backend.add_sign_out(edit router, database)
   router.background(() => account_mail.send_codes(database))
   router.background(() => account_mail.send_links(database))
+  router.background(() => news.queue_when_due())
+  router.background(() => news.send_queued())
 }
 
 // Says who sent each request.

@@ -6,6 +6,7 @@ import server/members
 import server/private_rows { Private }
 import server/saved_state
 import server/store
+import ../share/news_delay { news_delay }
 import ./joins
 import ./records { Ask, Company, Move, News, NewsKey, Reason, Request, UserName }
 import ./roles { Role }
@@ -40,7 +41,7 @@ pub type State {
   // the ask's, and how many moves of the ask came before. No company owns these.
   pub moves: store.Table<(Text, Text, Int), Private<Move>> = store.Table(),
 
-  pub news: store.Table<NewsKey, News> = store.Table(),
+  pub news: store.Table<NewsKey, News, store.InMemory, NewsIndexes> = store.Table(),
 
   // The ids of the people who have turned off their mail about requests.
   pub muted: store.Table<Text, ()> = store.Table(),
@@ -77,6 +78,14 @@ pub AskIndexes is store.Indexes<(Text, Text), Private<Ask>> {
   fn add_keys(edit self, _key: (Text, Text), stored: Private<Ask>) {
     ask = stored.read_for_index(@company_and_day)
     @company_and_day.add((ask.moved_from.first() else stored.owner, time.date(ask.asked_at)))
+  }
+}
+
+pub data NewsIndexes { due: store.Due }
+
+pub NewsIndexes is store.Indexes<NewsKey, News> {
+  fn add_keys(edit self, _key: NewsKey, news: News) {
+    if not news.is_queued { @due.add(news.decided_at + news_delay) }
   }
 }
 

@@ -3,6 +3,7 @@
 import calls { Seen }
 import widgets/tabs { Panel, Tabs }
 import widgets/toasts
+import ../../share/news_delay { news_delay }
 import ../../share/status { Status }
 import ../../src/deciding
 import ../../src/desk { Entry }
@@ -83,6 +84,11 @@ pub view DecisionForm(entry: Entry, others: [Entry]) {
         required
       />
     </Panel>
+    <p class="muted">
+      <small>
+        "Those who asked are mailed {news_delay.ms() / 60_000} minutes later. Until then, you can take back a slip by deciding again."
+      </small>
+    </p>
     <footer>
       <a class="button ghost" href="/desk">"Back to the desk"</a>
       <button class="primary">{@choice.button}</button>
