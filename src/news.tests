@@ -1,15 +1,20 @@
+import tasks
 import test_tabs
-import server/scenarios { TestClient, anonymous, checkpoint, kill, start }
+import server/scenarios {
+  Behavior, TestClient, anonymous, checkpoint, kill, mail_relay_address, set_peer,
+  set_peer_behavior, start, wait,
+}
 import ../share/conditions { Condition }
 import ./account { email_of, mailed_code, signed_in }
 import ./asking { ask_for, seconding }
 import ./companies { customer }
 import ./deciding { NewNotice, accept_as, as_seen, join_to, postpone_until }
-import ./mailing { customer_mail, only_mail_to, wait_until }
+import ./mailing { customer_mail, only_mail_to, time_of, wait_until }
 import ./main { play }
 import ./moving { moving, place }
 import ./people { person_named }
 import ./reset
+import ./hearing
 
 // Returns Mia the manager, Ann, Bo and Cy.
 fn cast() -> (TestClient, TestClient, TestClient, TestClient) {
@@ -187,5 +192,232 @@ test "the decision form says when the mail goes, whichever decision it is"
       tab.click(choice)
       expect tab.screen().contains("Those who asked are mailed 15 minutes later.")
     }
+  })
+}
+
+// ## Failures
+
+test "mail outlasts an outage and a crash, and later news joins what's waiting for a retry"
+    with scenarios {
+  play(() => {
+    (mia, ann, bo, _) = cast()
+    (id, print, since) = (ask_for(ann, "Export"), ask_for(bo, "Print"), checkpoint())
+    wait_until(9, 55)
+    set_peer("smtp", :down)
+    wait_until(10, 0)
+    postpone_until(mia, id, Condition { companies: 2 })
+    accept_as(mia, print, "Print")
+    wait_until(10, 5)
+    kill()
+    start([])
+    wait_until(11, 55)
+    accept_as(mia, id, "Export")
+    wait_until(12, 0)
+    set_peer("smtp", :ok)
+    wait_until(14, 0)
+
+    to_bo = time_of(only_mail_to("bo@birch", since))
+    expect "12:00" <= to_bo and to_bo <= "12:10"
+    expect customer_mail(since)
+      == ["{to_bo} bo Accepted: Print", "12:10 ann Accepted: Export"].sorted()
+  })
+}
+
+test "a retry waits for later news of a duplicate, and they make one mail" with scenarios {
+  play(() => {
+    (mia, ann) = (signed_in("admin"), customer("ann@acme"))
+    (id, download, since) = (ask_for(ann, "Export"), ask_for(ann, "Download"), checkpoint())
+    set_peer("smtp", :down)
+    accept_as(mia, id, "Export")
+    wait_until(11, 0)
+    join_to(mia, download, id)
+    set_peer("smtp", :ok)
+    wait_until(14, 0)
+    expect customer_mail(since) == ["11:15 ann Accepted: Export"]
+  })
+}
+
+test "news that waited for a duplicate's goes once that's separated again" with scenarios {
+  play(() => {
+    (mia, ann) = (signed_in("admin"), customer("ann@acme"))
+    (id, download, since) = (ask_for(ann, "Export"), ask_for(ann, "Download"), checkpoint())
+    wait_until(10, 0)
+    accept_as(mia, id, "Export")
+    wait_until(10, 10)
+    join_to(mia, download, id)
+    wait_until(10, 20)
+    accept_as(mia, download, "Download")
+    wait_until(11, 0)
+    expect customer_mail(since) == ["10:20 ann Accepted: Export", "10:35 ann Accepted: Download"]
+  })
+}
+
+test "mail is retried for three days, whatever stops it" with scenarios {
+  play(() => {
+    (mia, id) = (signed_in("admin"), ask_for(customer("ann@acme"), "Export"))
+    fault = each<scenarios.PeerResponse?>(:down, :status(451), :status(550), none)
+    if fault is some(response) { set_peer("smtp", response) } else { start(["SMTP="]) }
+    wait_until(10, 0)
+    accept_as(mia, id, "Export")
+    is_in_time = each(true, false)
+    wait_until(if is_in_time { 10 } else { 11 }, 0, day: 4)
+    since = checkpoint()
+    set_peer("smtp", :ok, optional: true)
+    if fault is none { start(["SMTP={mail_relay_address("smtp")}"]) }
+    wait(1h)
+    expect customer_mail(since).size == (if is_in_time { 1 } else { 0 })
+    expect scenarios.stored_rows("news").is_empty()
+  })
+}
+
+test "an address that's refused holds up nobody else, however much mail it has" with scenarios {
+  play(() => {
+    (mia, ann, bo, _) = cast()
+    (theirs, print) = (List.filled_by(10, _ => ask_for(ann, "Export")), ask_for(bo, "Print"))
+    set_peer_behavior("smtp", Behavior {
+      response: :status(each(451, 550)),
+      path: email_of("ann@acme"),
+    })
+
+    wait_until(10, 0)
+    for id in theirs { accept_as(mia, id, "Export") }
+    (since, minute) = (checkpoint(), each(1, 5, 30))
+    wait_until(10, minute)
+    accept_as(mia, print, "Print")
+    wait(16m)
+    expect time_of(only_mail_to("bo@birch", since)) == "10:{minute + 15}"
+  })
+}
+
+test "whatever fails, a decision is mailed if and only if it was saved" with scenarios {
+  set_time_limit(5m)
+  play(() => {
+    (mia, id) = (signed_in("admin"), ask_for(customer("ann@acme"), "Export"))
+    notice = NewNotice { title: "Export", message: "" }
+    (call, since) = (Server.deciding.accept(as_seen(mia, id), notice, "Worth it"), checkpoint())
+    _ = simulate(() => mia.post_call(call))
+    wait(2h)
+    expect customer_mail(since).size == mia.send(Server.hearing.open(id)).rulings.size
+  })
+}
+
+test "whatever fails as a mail goes, it arrives" with scenarios {
+  set_time_limit(5m)
+  play(() => {
+    (mia, id) = (signed_in("admin"), ask_for(customer("ann@acme"), "Export"))
+    accept_as(mia, id, "Export")
+    since = checkpoint()
+    wait(14m + 59s)
+    simulate(() => wait(2s))
+    wait(2h)
+    expect not customer_mail(since).is_empty()
+    expect scenarios.stored_rows("news").is_empty()
+  })
+}
+
+test "several asks whose news is due together make one mail, in any order of tasks" with scenarios {
+  set_time_limit(5m)
+  play(() => {
+    (mia, ann) = (signed_in("admin"), customer("ann@acme"))
+    id = ask_for(ann, "Export")
+    for title in ["CSV", "Download"] { join_to(mia, ask_for(ann, title), id) }
+    accept_as(mia, id, "Export")
+    since = checkpoint()
+    wait(14m + 59s)
+    simulate(only: [], () => wait(5s))
+    wait(1h)
+    expect only_mail_to("ann@acme", since).header("subject") == "Accepted: Export"
+  })
+}
+
+test "a relay that's slow to confirm gets one copy, and news that comes meanwhile isn't lost"
+    with scenarios {
+  play(() => {
+    (mia, id) = (signed_in("admin"), ask_for(customer("ann@acme"), "Export"))
+    set_peer("smtp", :slow(3m))
+    wait_until(10, 0)
+    since = checkpoint()
+    accept_as(mia, id, "Export")
+    wait_until(10, 17)
+    accept_as(mia, id, "CSV")
+    wait(1h)
+    expect customer_mail(since) == ["10:15 ann Accepted: Export", "10:32 ann Accepted: CSV"]
+  })
+}
+
+// These scenes play the relay by hand. This takes its next connection as far as the recipient.
+fn recipient_on(connection: Str) -> Text {
+  scenarios.listen_at(connection, 2525)
+  _ = scenarios.write(connection, "220 relay\r\n", 3m)
+  _ = say(connection, "250 relay")
+  say(connection, "250 ok")
+}
+
+fn say(connection: Str, line: Str) -> Text {
+  scenarios.write(connection, "{line}\r\n", 1s).map(reply => reply.body).join("")
+}
+
+// Returns whether the server goes on to complete its mail.
+fn completes_mail(connection: Str) -> Bool {
+  expect say(connection, "250 ok").starts_with("DATA")
+  say(connection, "354 go on").ends_with("\r\n.\r\n")
+}
+
+test "a mail isn't completed if it has become wrong while the relay was slow to take it"
+    with scenarios {
+  play(() => {
+    (mia, ann) = (signed_in("admin"), customer("ann@acme"))
+    id = ask_for(ann, "Export")
+    accept_as(mia, id, "Export")
+    start(["SMTP=127.0.0.1:2525"])
+    wait(14m)
+    expect recipient_on("relay").contains("ann@acme")
+    change = each("none", "decided", "disabled", "muted")
+    if change == "decided" { accept_as(mia, id, "CSV") }
+    if change == "disabled" {
+      mia.send(Server.people.set_disabled(person_named("ann@acme").id, true))
+    }
+
+    if change == "muted" { ann.send(Server.account.set_wants_mail(false)) }
+    expect completes_mail("relay") == (change == "none")
+  })
+}
+
+test "an address that the relay hangs on holds up nobody else" with scenarios {
+  play(() => {
+    (mia, ann, bo, _) = cast()
+    (theirs, print) = (List.filled_by(10, _ => ask_for(ann, "Export")), ask_for(bo, "Print"))
+    start(["SMTP=127.0.0.1:2525"])
+    wait_until(10, 0)
+    for id in theirs { accept_as(mia, id, "Export") }
+    wait(6m + 10s)
+    accept_as(mia, print, "Print")
+    since = checkpoint()
+    wait_until(10, 14)
+    var count = 0
+    while recipient_on("relay-{count}").contains("ann@acme") {
+      count += 1
+      expect count < 50
+    }
+
+    expect count > 0 and completes_mail("relay-{count}")
+    expect Duration.from_ms(checkpoint().at - since.at) < 15m + 5s
+  })
+}
+
+test "a large mailing doesn't hold up a password reset" with scenarios {
+  set_time_limit(2m)
+  play(() => {
+    id = ask_for(customer("ann@acme"), "Export")
+    for count in 0..24 { customer("user{count}@acme").send(seconding(id)) }
+    accept_as(signed_in("admin"), id, "Export")
+    set_peer("smtp", :slow(40s))
+    since = checkpoint()
+    wait(15m + 1s)
+    anonymous().send(Server.reset.send_link(email_of("admin")))
+    _ = mailed_code("admin", since)
+    expect customer_mail(since).size < 25
+    wait(5m)
+    expect customer_mail(since).size == 25
   })
 }
