@@ -2,7 +2,7 @@
 import locale
 import messages
 import ../share/status { condition_text, days_text, status_label }
-import ./records { Notice }
+import ./records { Notice, Title }
 import ./standing { Standing, Wait }
 
 pub data Letter { subject: Text, text: Text }
@@ -37,6 +37,25 @@ fn progress_text(wait: Wait, company_count: Int) -> Text {
   }
 
   lines.join("\n")
+}
+
+// All that a manager is told in the morning. `title` is the public one.
+pub data Report { due: List<DueItem>, unheard_count: Int }
+pub data DueItem { id: Text, title: Title, is_new: Bool }
+
+pub fn to_manager(report: Report, site_url: Href) -> Letter {
+  subject: Text = "On the desk: {report.due.size} due, {report.unheard_count} not yet heard"
+  var paragraphs: List<Text> = [copy subject]
+  if not report.due.is_empty() { paragraphs.push("{status_label(:due)}:") }
+  for item in report.due {
+    link: Href = "{site_url}/desk/{item.id}"
+    mark = if item.is_new { " (newly due)" } else { "" }
+    paragraphs.push("- {on_one_line(item.title)}{mark}\n  {link}")
+  }
+
+  desk_link: Href = "{site_url}/desk"
+  paragraphs.push("Open the desk: {desk_link}")
+  Letter { subject, text: signed(paragraphs, site_url) }
 }
 
 fn signed(paragraphs: [Text], site_url: Href) -> Text {

@@ -8,6 +8,7 @@ import ./companies
 import ./deciding
 import ./desk
 import ./hearing
+import ./mornings
 import ./moving
 import ./news
 import ./people
@@ -39,6 +40,8 @@ pub fn add(edit router: backend.Router) {
   router.background(() => account_mail.send_links(database))
   router.background(() => news.queue_when_due())
   router.background(() => news.send_queued())
+  router.background(() => mornings.queue_daily())
+  router.background(() => mornings.send_queued())
 }
 
 // Says who sent each request.

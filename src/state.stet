@@ -43,6 +43,12 @@ pub type State {
 
   pub news: store.Table<NewsKey, News, store.InMemory, NewsIndexes> = store.Table(),
 
+  // When a morning first found each postponement due, by its request's id and its position.
+  pub found_due: store.Table<(Text, Int), Moment> = store.Table(),
+
+  // The id of the newest request as of the last morning.
+  pub newest_request_seen: Text = "",
+
   // The ids of the people who have turned off their mail about requests.
   pub muted: store.Table<Text, ()> = store.Table(),
 }
@@ -139,6 +145,8 @@ pub State is saved_state.Stored {
       departures: _,
       moves: _,
       news: _,
+      found_due: _,
+      newest_request_seen: _,
     } = after
 
     is_manager = tx.role >= Role.manager.rank()

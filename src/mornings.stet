@@ -1,0 +1,108 @@
+// Mailing managers each morning, if there's something new on the desk. Mail gets forwarded, so
+// nothing here opens a private row.
+import json { Json }
+import time
+import zone { Zone }
+import server/jobs
+import server/members { Member }
+import server/saved_state { Tx }
+import ./account_mail
+import ./cases
+import ./letters { DueItem, Report }
+import ./mail_settings { Mailer }
+import ./mailing
+import ./records { Request }
+import ./roles { Role }
+import ./standing { standing_of }
+import ./state { database, State }
+
+// ## What a morning finds
+
+// `earlier_id` is that of the newest request as of the previous morning.
+pub data Morning { at: Moment, earlier_id: Text }
+
+Morning is Json { is_saved = true }
+
+// Returns what has earned another hearing, in the desk's order.
+fn due_requests(db: State, now: Moment) -> List<(Text, Request)> {
+  db.requests.all().to_list().filter(((id, request)) => {
+    request.decisions.last()?.outcome is some(:postponed(_))
+      and standing_of(request, time.date(now), cases.company_count(db, id)).status is :due
+  })
+}
+
+// Describes the desk as it is now. Returns none if nothing on it was new that morning.
+pub fn report_on(db: State, morning: Morning, now: Moment) -> Report? {
+  due = due_requests(db, now).map(((id, request)) => DueItem {
+    id,
+    title: request.public_title() else panic("a postponement has a public title"),
+    is_new: db.found_due.get((id, request.decisions.size - 1)) == morning.at,
+  })
+
+  unheard = db.requests.all().to_list().filter(((_, request)) => request.decisions.is_empty())
+
+  // Ids sort in the order that they were made.
+  has_news = due.any(it => it.is_new) or unheard.any(((id, _)) => id > morning.earlier_id)
+  if has_news { Report { due, unheard_count: unheard.size } } else { none }
+}
+
+fn gets_reports(db: State, member: Member) -> Bool {
+  member.role >= Role.manager.rank() and mailing.may_be_mailed(db, member)
+}
+
+// ## The queue
+
+data QueuedReport { manager_id: Text, morning: Morning }
+
+QueuedReport is Json { is_saved = true }
+
+data MorningMails {}
+
+MorningMails is jobs.Queue {
+  name = "mornings"
+  Value = QueuedReport
+}
+
+// Looks at the desk at 08:00 UTC each day, until the server stops.
+pub fn queue_daily() {
+  jobs.daily(database, "morning", Zone.new_utc(), queue, hour: 8)
+}
+
+fn queue(edit db: State, edit tx: Tx) {
+  morning = Morning { at: tx.now, earlier_id: copy db.newest_request_seen }
+  db.newest_request_seen = db.requests.all().reversed().limit(1).keys().first() else ""
+  for (id, request) in due_requests(db, tx.now) {
+    key = (id, request.decisions.size - 1)
+    if not db.found_due.has(key) { db.found_due.insert(key, tx.now) }
+  }
+
+  if report_on(db, morning, tx.now) is none { return }
+  for member in tx.members.list().items.filter(member => gets_reports(db, member)) {
+    MorningMails {}.add(edit tx, member.id, QueuedReport { manager_id: member.id, morning })
+  }
+}
+
+// Sends what's queued until the server stops. `account_mail` logs what's wrong with the settings.
+pub fn send_queued() {
+  (mailer, site_url) = account_mail.read_settings() catch _ { return }
+  MorningMails {}.run_calls(
+    database,
+    :one_peer,
+    job => try_to_send(mailer, site_url, job),
+    options: mailing.queue_options,
+  )
+}
+
+fn try_to_send(mailer: Mailer, site_url: Href, job: jobs.Job<QueuedReport>) {
+  if mailing.has_expired(job) { return }
+  (to, report) = settle(job.value) else return
+  letter = letters.to_manager(report, site_url)
+  mailing.send(mailer, to, letter, () => settle(job.value) == (to, report))
+}
+
+// Returns the address and the report, or none if the mail is to be dropped.
+fn settle(queued: QueuedReport) -> (Text, Report)? {
+  (db, member) = (database.state(), try database.members().get(queued.manager_id))
+  if not gets_reports(db, member) { return none }
+  (member.name, try report_on(db, queued.morning, Clock.now()))
+}
