@@ -1,15 +1,16 @@
 // Plays generated histories against the real server, and compares what the manager and each
 // customer then see with a plain model.
 import calls { Seen }
-import server/scenarios { TestClient, wait }
+import server/scenarios { TestClient, checkpoint, wait }
 import ../share/conditions { Condition }
 import ../share/status { Status }
-import ./account { joined, signed_in }
+import ./account { email_of, joined, signed_in }
 import ./asking { ask_for, seconding }
 import ./companies { add_company }
 import ./deciding { accept_as, join_to, march, postpone_until }
 import ./desk
 import ./hearing
+import ./mailing { wait_until }
 import ./main { play }
 import ./moving
 import ./people { person_named }
@@ -42,7 +43,15 @@ type Step =
 
 type Fate = undecided | accepted | duplicate_of(Int) | until_companies(Int) | until_day(Int)
 
-data Voice { request: Int, person: Int, company: Int, reason: Text, has_public_title: Bool = false }
+// `news_at` is the minute of the latest decision that its author hasn't been mailed about.
+data Voice {
+  request: Int,
+  person: Int,
+  company: Int,
+  reason: Text,
+  has_public_title: Bool = false,
+  news_at: Int? = none,
+}
 
 data Move { request: Int, summary: Text }
 
@@ -57,6 +66,9 @@ data Model {
   departures: List<Departure> = [],
   moves: List<Move> = [],
   day: Int = 1,
+  minute: Int = 0,
+  is_muted: List<Bool> = List.filled(4, false),
+  was_found_due: List<Bool> = List.filled(5, false),
 }
 
 data Progress { status: Status, company_count: Int, condition: Condition? }
@@ -72,6 +84,11 @@ fn Model.counts_toward(self, request: Int, other: Int) -> Bool {
 fn Model.decide(edit self, request: Int, fate: Fate) {
   earlier = copy self
   @fates[request] = fate
+  @was_found_due[request] = false
+  for edit voice in @voices {
+    if earlier.counts_toward(voice.request, request) { voice.news_at = @minute }
+  }
+
   for from in 0..askers.size {
     if earlier.counts_toward(request, from) and not @counts_toward(request, from) {
       @departures.push(Departure { from, duplicate: request })
@@ -139,6 +156,31 @@ fn Model.move(edit self, at: Int, reasoning: Str) {
 
   @voices[at].company = company
   if askers[voice.request] != voice.person { @voices[at].has_public_title = true }
+}
+
+// Lets time pass, and returns the person and the request of each mail that goes meanwhile.
+fn Model.pass(edit self, minutes: Int) -> List<(Int, Int)> {
+  @minute += minutes
+  var mailed = List<(Int, Int)>()
+  earlier = copy self
+  for person in 0..names.size {
+    for lead in earlier.leads() {
+      news = earlier.voices_for(lead).filter(it => it.person == person and it.news_at is not none)
+      if news.any(it => it.news_at is some(at) and at + 15 > @minute) { continue }
+      still_counts = news.any(it => it.company == @employers[person])
+      if still_counts and @is_published[lead] and not @is_muted[person] {
+        mailed.push((person, lead))
+      }
+
+      for edit voice in @voices {
+        if voice.person == person and earlier.lead_of(voice.request) == lead {
+          voice.news_at = none
+        }
+      }
+    }
+  }
+
+  mailed
 }
 
 // ## Playing a history
@@ -273,19 +315,24 @@ fn check_page(model: Model, cast: Cast, person: Int, request: Int) {
   expect page.may_second == model.may_add_voice(person, lead)
 }
 
+fn set_the_scene(edit model: Model) -> Cast {
+  company_ids = company_names.map(name => add_company(name, "{name}.example"))
+  customers = names.map(name => joined(name))
+  var ids = List<Text>()
+  for request, person in askers {
+    reason: Text = "Request {request}"
+    ids.push(ask_for(customers[person], "Export", reason))
+    model.voices.push(Voice { request, person, company: first_employers[person], reason })
+  }
+
+  Cast { mia: signed_in("admin"), customers, company_ids, ids }
+}
+
 // The customers take turns to look after a step, and at the end each of them opens everything.
 fn play_history(steps: [Step]) {
   play(() => {
-    company_ids = company_names.map(name => add_company(name, "{name}.example"))
-    customers = names.map(name => joined(name))
-    var model = Model {}, ids = List<Text>()
-    for request, person in askers {
-      reason: Text = "Request {request}"
-      ids.push(ask_for(customers[person], "Export", reason))
-      model.voices.push(Voice { request, person, company: first_employers[person], reason })
-    }
-
-    cast = Cast { mia: signed_in("admin"), customers, company_ids, ids }
+    var model = Model {}
+    cast = set_the_scene(edit model)
     for turn, step in steps {
       take_step(step, edit model, cast, "Step {turn}")
       check_desk(model, cast)
@@ -346,4 +393,79 @@ test "an ask can be moved on, and moved back, through joins and separations" wit
     :place_and_move(0, 0),
   ]
   play_history(steps[..each(2, 5, 7, 8)])
+}
+
+// ## Mail
+
+// Someone may flip their switch after the step.
+data Event { step: Step, flipped_by: Turn }
+
+fn check_customer_mail(edit model: Model, cast: Cast, minutes: Int) {
+  since = checkpoint()
+  wait(1m * minutes)
+  expected = model.pass(minutes)
+  expect since.outgoing_calls("MAIL").size == expected.size
+  for (person, lead) in expected {
+    calls = since.outgoing_calls("MAIL {email_of(names[person])}")
+    mail = calls.first_where(it => it.body.contains("/requests/{cast.ids[lead]}\n"))
+      else panic("{names[person]} wasn't mailed about request {lead}")
+    Progress { status, company_count, condition } = model.progress(lead)
+    word = match status {
+      :accepted => "Accepted"
+      :due => "Earned a hearing"
+      else => "Postponed"
+    }
+
+    expect mail.header("subject") == "{word}: Export"
+    if condition?.companies is some(target) {
+      expect mail.body.contains("\n{company_count} of {target} companies\n")
+    }
+  }
+}
+
+fn check_morning_mail(edit model: Model, cast: Cast) {
+  since = checkpoint()
+  model.day += 1
+  wait_until(9, 0, day: model.day)
+  due = model.leads().filter(lead => model.progress(lead).status is :due)
+  unheard = model.fates.count(fate => fate is :undecided)
+  has_news = due.any(lead => not model.was_found_due[lead]) or (model.day == 2 and unheard > 0)
+  calls = since.outgoing_calls("MAIL")
+  expect calls.size == (if has_news { 1 } else { 0 })
+  if calls.first() is some(mail) {
+    listed = due.map(lead => {
+      mark = if model.was_found_due[lead] { "" } else { " (newly due)" }
+      "- Export{mark}\n  https://app.example/desk/{cast.ids[lead]}\n\n"
+    })
+
+    expect mail.header("subject") == "On the desk: {due.size} due, {unheard} not yet heard"
+    expect mail.body.contains("{listed.join("")}Open the desk")
+  }
+
+  for lead in due { model.was_found_due[lead] = true }
+}
+
+// Steps are four minutes apart, so the news of one is still waiting during the next three.
+test "everyone's mail agrees with a plain model" (events: [Event; 20]) with scenarios {
+  set_time_limit(5m)
+  play(() => {
+    var model = Model {}
+    cast = set_the_scene(edit model)
+    for turn, event in events[..] + [Event { step: :next_day, flipped_by: 7 }] {
+      if event.step is :next_day {
+        check_customer_mail(edit model, cast, 16)
+        check_morning_mail(edit model, cast)
+        continue
+      }
+
+      take_step(event.step, edit model, cast, "Step {turn}")
+      if event.flipped_by is 1..=3 {
+        person = event.flipped_by - 1
+        cast.customers[person].send(Server.account.set_wants_mail(model.is_muted[person]))
+        model.is_muted[person] = not model.is_muted[person]
+      }
+
+      check_customer_mail(edit model, cast, 4)
+    }
+  })
 }
