@@ -64,10 +64,37 @@ pub fn containing(db: State, id: Str) -> Case {
   headed_by(db, joins.lead_of(db.requests, id) else panic("joins never form a circle"))
 }
 
+// This runs for each mail of a mailing, so it doesn't copy what people wrote.
 pub fn company_count(db: State, id: Text) -> Int {
   claim is_company_count(db, id, result)
 
-  different_companies(asks_under(db, id).map(ask => ask.row.owner)).size
+  owners = joins.family_of(db.requests, id).flat_map(request_id => owners_at(db, request_id))
+  companies = different_companies(owners)
+  prove every key: (Text, Text) {
+    if db.asks.row(key) is some(row) { is_saved(db, FiledAsk { request_id: key.0, id: key.1, row }) }
+  }
+
+  prove are_companies_of(db, id, companies)
+  companies.size
+}
+
+fn owners_at(db: State, request_id: Text) -> List<Text> {
+  claim every owner in result { any id: Text { db.asks.row((request_id, id))?.owner == owner } }
+  claim every id: Text { if db.asks.row((request_id, id)) is some(row) { result.has(row.owner) } }
+
+  var owners = List<Text>()
+  for row in db.asks.all().under(request_id) {
+    invariant every owner in owners { any id: Text { db.asks.row((request_id, id))?.owner == owner } }
+    invariant every id: Text {
+      if db.asks.row((request_id, id)) is some(stored) {
+        owners.has(stored.owner) or _rest.rows_left().get((request_id, id)) is not none
+      }
+    }
+
+    owners.push(row.read(stored => copy stored.owner))
+  }
+
+  owners
 }
 
 pub fn no_such_request() -> calls.CallError { calls.not_found("There's no such request.") }
