@@ -71,7 +71,9 @@ pub fn company_count(db: State, id: Text) -> Int {
   owners = joins.family_of(db.requests, id).flat_map(request_id => owners_at(db, request_id))
   companies = different_companies(owners)
   prove every key: (Text, Text) {
-    if db.asks.row(key) is some(row) { is_saved(db, FiledAsk { request_id: key.0, id: key.1, row }) }
+    if db.asks.row(key) is some(row) {
+      is_saved(db, FiledAsk { request_id: key.0, id: key.1, row })
+    }
   }
 
   prove are_companies_of(db, id, companies)
@@ -79,12 +81,20 @@ pub fn company_count(db: State, id: Text) -> Int {
 }
 
 fn owners_at(db: State, request_id: Text) -> List<Text> {
-  claim every owner in result { any id: Text { db.asks.row((request_id, id))?.owner == owner } }
-  claim every id: Text { if db.asks.row((request_id, id)) is some(row) { result.has(row.owner) } }
+  claim every owner in result {
+    any id: Text { db.asks.row((request_id, id))?.owner == owner }
+  }
+
+  claim every id: Text {
+    if db.asks.row((request_id, id)) is some(row) { result.has(row.owner) }
+  }
 
   var owners = List<Text>()
   for row in db.asks.all().under(request_id) {
-    invariant every owner in owners { any id: Text { db.asks.row((request_id, id))?.owner == owner } }
+    invariant every owner in owners {
+      any id: Text { db.asks.row((request_id, id))?.owner == owner }
+    }
+
     invariant every id: Text {
       if db.asks.row((request_id, id)) is some(stored) {
         owners.has(stored.owner) or _rest.rows_left().get((request_id, id)) is not none

@@ -5,10 +5,10 @@ import server/backend { Staff, Tx }
 import server/private_rows { Private }
 import ../share/conditions { Condition }
 import ./access
-import ./cases { Case }
+import ./cases { Case, FiledAsk }
 import ./joins
 import ./notices
-import ./records { Decision, Message, NewReason, NewTitle, News, Notice, Outcome, Reason }
+import ./records { Decision, Message, NewReason, NewTitle, News, NewsKey, Notice, Outcome, Reason }
 import ./state { State }
 
 // What a decision rests on. If any of it has changed since the manager looked, they're asked again.
@@ -136,6 +136,14 @@ fn record(
   company_count = case.company_ids().size
   note_departure(edit db, case, outcome)
   note_news(manager, edit db, case, tx.now)
+  prove every key: NewsKey {
+    db.news.row(key) == (old db).news.row(key)
+      or (db.news.row(key) == News { decided_at: tx.now }
+        and joins.leads_to(db.requests, key.1, case.id)
+        and db.asks.row((key.1, key.2)) is some(stored)
+        and stored.read(private_rows.read_as(stored.owner))?.author_id == key.0)
+  }
+
   db.reasonings.insert((case.id, request.decisions.size), Private(state.managers, reasoning))
   request.decisions.push(Decision {
     outcome,
@@ -170,10 +178,24 @@ fn note_departure(edit db: State, case: Case, outcome: Outcome) {
 
 // This replaces any news of the same ask that hasn't been mailed yet.
 fn note_news(manager: Staff, edit db: State, case: Case, decided_at: Moment) {
-  for filed in case.asks {
+  for at, filed in case.asks {
+    invariant every done in case.asks[..at] {
+      db.news.row((author_of(done), done.request_id, done.id)) == News { decided_at }
+    }
+
+    invariant every key: NewsKey {
+      db.news.row(key) == (old db).news.row(key)
+        or (db.news.row(key) == News { decided_at }
+          and any done in case.asks { key == (author_of(done), done.request_id, done.id) })
+    }
+
     author_id = access.open(manager, filed.row).author_id
     db.news.put((author_id, filed.request_id, filed.id), News { decided_at })
   }
+}
+
+spec fn author_of(filed: FiledAsk) -> Text {
+  filed.row.read(private_rows.read_as(filed.row.owner))?.author_id else ""
 }
 
 spec fn is_last_decision(

@@ -8,6 +8,7 @@ import server/members { Member }
 import server/saved_state { Tx }
 import ./account_mail
 import ./cases
+import ./desk
 import ./letters { DueItem, Report }
 import ./mail_settings { Mailer }
 import ./mailing
@@ -25,6 +26,16 @@ Morning is Json { is_saved = true }
 
 // Returns what has earned another hearing, in the desk's order.
 fn due_requests(db: State, now: Moment) -> List<(Text, Request)> {
+  claim every (id, request) in result {
+    db.requests.row(id) == request and desk.has_earned_hearing(db, id, now)
+  }
+
+  claim every id: Text {
+    if desk.has_earned_hearing(db, id, now) {
+      any due in result { due.0 == id }
+    }
+  }
+
   db.requests.all().to_list().filter(((id, request)) => {
     request.decisions.last()?.outcome is some(:postponed(_))
       and standing_of(request, time.date(now), cases.company_count(db, id)).status is :due
@@ -33,6 +44,22 @@ fn due_requests(db: State, now: Moment) -> List<(Text, Request)> {
 
 // Describes the desk as it is now. Returns none if nothing on it was new that morning.
 pub fn report_on(db: State, morning: Morning, now: Moment) -> Report? {
+  // It lists just what has earned a hearing, and its only words are public titles.
+  claim if result is some(report) {
+    every item in report.due {
+      desk.has_earned_hearing(db, item.id, now)
+        and db.requests.row(item.id)?.public_title() == item.title
+    }
+  }
+
+  claim if result is some(report) {
+    every id: Text {
+      if desk.has_earned_hearing(db, id, now) {
+        any item in report.due { item.id == id }
+      }
+    }
+  }
+
   due = due_requests(db, now).map(((id, request)) => DueItem {
     id,
     title: request.public_title() else panic("a postponement has a public title"),

@@ -24,12 +24,37 @@ pub type Plan = wait | drop | send(to: Text, update: Update)
 
 // Returns all of someone's unsent news that now counts toward a request.
 fn unsent(db: State, author_id: Text, lead_id: Text) -> List<(NewsKey, News)> {
+  claim every key: NewsKey {
+    every news: News {
+      result.has((key, news))
+        == (db.news.row(key) == news and is_about(db, key, author_id, lead_id))
+    }
+  }
+
   theirs = db.news.all().under(author_id).to_list()
   theirs.filter(((key, _)) => joins.lead_of(db.requests, key.1) == lead_id)
 }
 
 // Settles what becomes of someone's unsent news of a request.
 pub fn plan_for(db: State, member: Member, lead_id: Text, now: Moment) -> Plan {
+  // It only goes to a customer who may have it, once all their news of the request has waited.
+  claim if result is :send(to, _) {
+    to == member.name and is_owed(db, member, lead_id) and every key: NewsKey {
+      if is_about(db, key, member.id, lead_id) { db.news.row(key)?.is_queued != false }
+    }
+  }
+
+  // It has the true standing, and words that have stood for 15 minutes without being replaced.
+  claim if result is :send(_, update) {
+    update.id == lead_id
+      and cases.is_standing(db, lead_id, now, update.standing)
+      and db.requests.row(lead_id)?.decisions.last() is some(last)
+      and last.notice == update.notice
+      and last.decided_at + 15m <= now
+  }
+
+  claim if result is :drop { not is_owed(db, member, lead_id) }
+
   pending = unsent(db, member.id, lead_id)
   if pending.any(((_, news)) => not news.is_queued) { return :wait }
   if member.role >= Role.manager.rank() or not mailing.may_be_mailed(db, member) { return :drop }
@@ -43,6 +68,27 @@ pub fn plan_for(db: State, member: Member, lead_id: Text, now: Moment) -> Plan {
   if now < last.decided_at + news_delay { return :wait }
   standing = standing_of(request, time.date(now), cases.company_count(db, lead_id))
   :send(member.name, Update { id: lead_id, notice, standing })
+}
+
+// ## What the claims mean
+
+spec fn is_about(db: State, key: NewsKey, author_id: Text, lead_id: Text) -> Bool {
+  key.0 == author_id
+    and joins.leads_to(db.requests, key.1, lead_id)
+    and joins.target_of(db.requests, lead_id) is none
+}
+
+spec fn is_owed(db: State, member: Member, lead_id: Text) -> Bool {
+  member.role < Role.manager.rank()
+    and not member.disabled
+    and db.muted.row(member.id) is none
+    and db.requests.row(lead_id)?.decisions.last()?.outcome is some(:accepted | :postponed(_))
+    and db.placements.row(member.id) is some(company_id)
+    and any key: NewsKey {
+      db.news.row(key) is not none
+        and is_about(db, key, member.id, lead_id)
+        and db.asks.row((key.1, key.2))?.owner == company_id
+    }
 }
 
 // ## The queue
@@ -113,6 +159,11 @@ fn settle(queued: QueuedNews) -> (Plan, List<(NewsKey, News)>) {
 // News that came while the mail was on its way stays.
 fn forget(edit db: State, edit _tx: Tx, _queued: QueuedNews, covered: List<(NewsKey, News)>) {
   for (key, news) in covered {
+    invariant every other: NewsKey {
+      (db.news.row(other) is none and (old db).news.row(other)?.is_queued == true)
+        or db.news.row(other) == (old db).news.row(other)
+    }
+
     if news.is_queued and db.news.get(key) == news { db.news.remove(key) }
   }
 }

@@ -149,11 +149,13 @@ pub fn describe(db: State, viewer: Viewer, filed: FiledAsk) -> OurAsk {
 // Only the newest message is shown, so that a manager who has said too much can take it back.
 fn public_record(request: Request) -> List<PublicDecision> {
   claim has_no_older_message(request, result)
+  claim result.first()?.message == request.newest_notice()?.message
 
   var shown = List<PublicDecision>()
   for at, decision in reverse request.decisions {
     invariant has_no_older_message(request, shown)
     invariant if shown.is_empty() { request.decisions[at..].all(it => it.notice is none) }
+    invariant if shown.first() is some(first) { request.newest_notice()?.message == first.message }
 
     notice = decision.notice else continue
     shown.push(PublicDecision {

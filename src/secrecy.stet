@@ -6,12 +6,14 @@ import calls { CallError, Edit, Seen }
 import error
 import time
 import server/backend { Now, Tx, User }
+import server/members { Member }
 import server/private_rows { Private }
 import ./access { Viewer }
 import ./account
 import ./asking { Subject }
 import ./cases { Case, FiledAsk }
 import ./joins
+import ./news
 import ./records { Company, NewReason, NewTitle, Reason, UserName }
 import ./requests { Details, Summary }
 import ./state { State }
@@ -212,6 +214,41 @@ pub fn reword_tells_nothing(
   answer = reply(() => asking.reword(user, edit db, request_id, id, change))
   other_answer = reply(() => asking.reword(user, edit other, request_id, id, change))
   proof_only(answer == other_answer and have_same_own_asks(db, other, user))
+}
+
+// ## Mail
+
+// A customer's mail is worded from an Update alone. The request's page opens for them at that
+// moment, and has all of it.
+pub fn mail_tells_nothing_more(db: State, member: Member, user: User, now: Now, id: Text) -> Bool
+    fails nothing {
+  proved require user.id == member.id and user.role == member.role
+  claim result
+
+  :send(_, update) = news.plan_for(db, member, id, now) else return true
+  :answered(page) = reply(() => requests.details(user, db, now, update.id)) else return false
+  page.summary.id == update.id
+    and page.summary.title == update.notice.title
+    and page.summary.standing == update.standing
+    and page.decisions.first()?.message == update.notice.message
+}
+
+// Reading their switch and turning it depend on nothing else that's saved.
+pub fn switch_tells_nothing(
+  edit db: State,
+  edit other: State,
+  edit tx: Tx,
+  edit same_tx: Tx,
+  user: User,
+  is_wanted: Bool,
+) -> Bool fails nothing {
+  proved require other.muted.row(user.id) == db.muted.row(user.id) and identical(tx, same_tx)
+  claim result
+
+  agreed = reply(() => account.wants_mail(user, db)) == reply(() => account.wants_mail(user, other))
+  answer = reply(() => account.set_wants_mail(user, edit db, edit tx, is_wanted))
+  other_answer = reply(() => account.set_wants_mail(user, edit other, edit same_tx, is_wanted))
+  agreed and answer == other_answer and db.muted.has(user.id) == other.muted.has(user.id)
 }
 
 // ## Examples of states that look alike

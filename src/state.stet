@@ -301,7 +301,8 @@ pub State is saved_state.Stored {
     joins_end = before.requests.size() > 0 or joins.all_have_leads(after.requests)
     checks.guard_rule("joins never go round in a circle", joins_end)
 
-    // `stet prove` calls this step empty, but the proof about a start fails without it.
+    // `stet prove` calls these steps empty, but the proof about a start fails without them.
+    prove if checks.have_passed() { joins_end }
     prove if before.requests.size() == 0 and checks.have_passed() { after.is_valid() }
     proof joins.only_changed_rows_can_close_a_circle(before.requests, after.requests)
     proved require if before.is_valid() and checks.have_passed() { after.is_valid() }
