@@ -57,7 +57,23 @@ pub fn Viewer.view_of(self, case: Case) -> CaseView {
     id: case.id,
     request: case.request,
     company_count: case.company_ids().size,
-    our_asks: case.asks.filter(ask => @company_id == ask.row.owner),
+    our_asks: case.asks
+      .filter(ask => @company_id == ask.row.owner)
+      .map(ask => @without_origin(ask)),
+  }
+}
+
+// Leaves out which companies one of their asks was moved from.
+pub fn Viewer.without_origin(self, filed: FiledAsk) -> FiledAsk {
+  claim result.request_id == filed.request_id
+    and result.id == filed.id
+    and result.row.owner == filed.row.owner
+
+  ask = @own(filed.row) else return filed
+  FiledAsk {
+    request_id: filed.request_id,
+    id: filed.id,
+    row: Private(filed.row.owner, Ask { ..ask, moved_from: [] }),
   }
 }
 
@@ -89,6 +105,15 @@ pub fn Viewer.all_cases(self, db: State) -> List<CaseView> {
 }
 
 pub fn Viewer.case_containing(self, db: State, id: Text) -> CaseView {
+  claim if succeeds {
+    every ours in result.our_asks {
+      db.asks.row((ours.request_id, ours.id)) is some(row)
+        and @company_id == row.owner
+        and cases.is_saved(db, FiledAsk { ..ours, row })
+        and ours == @without_origin(FiledAsk { ..ours, row })
+    }
+  }
+
   @view_of(cases.containing(db, id))
 }
 

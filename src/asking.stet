@@ -46,6 +46,7 @@ export mutation second(
       (old db).asks.row(key) is none
         and stored.read(private_rows.read_as(stored.owner)) is some(ask)
         and (ask.author_id == tx.user_id and ask.asked_at == tx.now and ask.reason == reason)
+        and ask.moved_from.is_empty()
     }
   }
 

@@ -14,7 +14,7 @@ import ./asking { Subject }
 import ./cases { Case, FiledAsk }
 import ./joins
 import ./news
-import ./records { Company, NewReason, NewTitle, Reason, UserName }
+import ./records { Ask, Company, NewReason, NewTitle, Reason, UserName }
 import ./requests { Details, Summary }
 import ./state { State }
 
@@ -74,7 +74,8 @@ fn reply<T>(ask: fn() -> T fails CallError | error.Error) -> Reply<T> {
 // ## Who else asked
 
 // Whether two states agree on all that the user may know. They may differ in anything else: which
-// other companies asked, how often, who for them and in what words, and those people's names.
+// other companies asked, how often, who for them and in what words, those people's names, and which
+// of them an ask of the user's own company was moved from.
 pub spec fn look_alike(db: State, other: State, user: User) -> Bool {
   company_id = db.placements.row(user.id)
   identical(other.requests, db.requests)
@@ -101,10 +102,14 @@ spec fn have_same_counts(db: State, other: State) -> Bool {
 
 spec fn have_same_asks(db: State, other: State, company_id: Text) -> Bool {
   every key: (Text, Text) {
-    if db.asks.row(key)?.owner == company_id or other.asks.row(key)?.owner == company_id {
-      other.asks.row(key) == db.asks.row(key)
-    }
+    own_ask(other, key, company_id) == own_ask(db, key, company_id)
   }
+}
+
+// A company knows all of its own asks, apart from which companies they were moved from.
+spec fn own_ask(db: State, key: (Text, Text), company_id: Text) -> Ask? {
+  stored = try db.asks.row(key)
+  Ask { ..try stored.read(private_rows.read_as(company_id)), moved_from: [] }
 }
 
 spec fn have_same_authors(db: State, other: State, company_id: Text) -> Bool {
@@ -276,6 +281,24 @@ pub proof fn other_asks_are_free(db: State, other: State, user: User, birch: Tex
 
 spec fn traded(id: Text, one: Text, another: Text) -> Text {
   if id == one { another } else if id == another { one } else { id }
+}
+
+// An ask that was moved to the user's company may have come from any other, by way of any more.
+pub fn origins_are_free(
+  edit db: State,
+  user: User,
+  key: (Text, Text),
+  ours: Text,
+  ask: Ask,
+  moved_from: List<Text>,
+) -> ProofOnly<Bool> {
+  proved require db.placements.row(user.id) == ours and db.asks.row(key) == Private(ours, ask)
+  proved require (ask.moved_from.first() else ours) != ours, (moved_from.first() else ours) != ours
+  claim result
+
+  db.asks.put(key, Private(ours, Ask { ..ask, moved_from }))
+  proof trading_keeps_counts(old db, db, ours, ours)
+  proof_only(look_alike(old db, db, user))
 }
 
 // Anyone else may have any name and any company, unless they've asked for the user's.

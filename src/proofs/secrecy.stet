@@ -11,11 +11,33 @@ proof fn views_agree(db: State, other: State, user: User, viewer: Viewer, case: 
     identical(view, other_view)
   }
 
-  same_members_sorted(
-    case.asks.filter(ask => viewer.company_id == ask.row.owner),
-    twin.asks.filter(ask => viewer.company_id == ask.row.owner),
-    cases.is_older,
-  )
+  sees_no_more(db, other, viewer, case, twin)
+  sees_no_more(other, db, viewer, twin, case)
+  same_members_sorted(asks_seen(viewer, case), asks_seen(viewer, twin), cases.is_older)
+}
+
+spec fn asks_seen(viewer: Viewer, case: Case) -> [FiledAsk] {
+  case.asks.filter(ask => viewer.company_id == ask.row.owner).map(ask => viewer.without_origin(ask))
+}
+
+proof fn sees_no_more(db: State, other: State, viewer: Viewer, case: Case, twin: Case) {
+  require case.is_from(db),
+    twin.is_from(other),
+    twin.id == case.id,
+    identical(db.requests, other.requests)
+  require if viewer.company_id is some(ours) { have_same_asks(db, other, ours) }
+  claim asks_seen(viewer, case).strictly_sorted(cases.is_older)
+  claim every seen in asks_seen(viewer, case) { asks_seen(viewer, twin).has(seen) }
+
+  prove every filed in case.asks {
+    if viewer.company_id is some(ours) and filed.row.owner == ours {
+      own_ask(other, (filed.request_id, filed.id), ours) is not none
+        and other.asks.row((filed.request_id, filed.id)) is some(row)
+        and row.owner == ours
+        and twin.asks.has(FiledAsk { ..filed, row })
+        and viewer.without_origin(FiledAsk { ..filed, row }) == viewer.without_origin(filed)
+    }
+  }
 }
 
 proof fn all_views_agree(db: State, other: State, user: User) {
