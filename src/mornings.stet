@@ -122,14 +122,14 @@ pub fn send_queued() {
 
 fn try_to_send(mailer: Mailer, site_url: Href, job: jobs.Job<QueuedReport>) {
   if mailing.has_expired(job) { return }
-  (to, report) = settle(job.value) else return
+  to = address_of(job.value.manager_id) else return
+  report = report_on(database.state(), job.value.morning, Clock.now()) else return
   letter = letters.to_manager(report, site_url)
-  mailing.send(mailer, to, letter, () => settle(job.value) == (to, report))
+  mailing.send(mailer, to, letter, () => address_of(job.value.manager_id) == to)
 }
 
-// Returns the address and the report, or none if the mail is to be dropped.
-fn settle(queued: QueuedReport) -> (Text, Report)? {
-  (db, member) = (database.state(), try database.members().get(queued.manager_id))
-  if not gets_reports(db, member) { return none }
-  (member.name, try report_on(db, queued.morning, Clock.now()))
+// Returns none if they no longer get these mails.
+fn address_of(manager_id: Str) -> Text? {
+  member = try database.members().get(manager_id)
+  if gets_reports(database.state(), member) { member.name } else { none }
 }

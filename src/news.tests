@@ -421,3 +421,24 @@ test "a large mailing doesn't hold up a password reset" with scenarios {
     expect customer_mail(since).size == 25
   })
 }
+
+test "news is dropped on time while mail is off, even in a large mailing during an outage"
+    with scenarios {
+  set_time_limit(2m)
+  play(() => {
+    id = ask_for(customer("ann@acme"), "Export")
+    people = List.filled_by(30, count => customer("user{count}@acme"))
+    for person in people { person.send(seconding(id)) }
+    set_peer("smtp", :down)
+    wait_until(10, 0)
+    accept_as(signed_in("admin"), id, "Export")
+    for person in people[20..] { person.send(Server.account.set_wants_mail(false)) }
+    wait_until(10, 16)
+    for person in people[20..] { person.send(Server.account.set_wants_mail(true)) }
+    wait_until(11, 0)
+    since = checkpoint()
+    set_peer("smtp", :ok)
+    wait_until(12, 0)
+    expect customer_mail(since).size == 21
+  })
+}
