@@ -31,8 +31,8 @@ fn unsent(db: State, author_id: Text, lead_id: Text) -> List<(NewsKey, News)> {
     }
   }
 
-  theirs = db.news.all().under(author_id).to_list()
-  theirs.filter(((key, _)) => joins.lead_of(db.requests, key.1) == lead_id)
+  family = Set.of(joins.family_of(db.requests, lead_id))
+  db.news.all().under(author_id).to_list().filter(((key, _)) => family.has(key.1))
 }
 
 // Settles what becomes of someone's unsent news of a request.
@@ -64,7 +64,8 @@ pub fn plan_for(db: State, member: Member, lead_id: Text, now: Moment) -> Plan {
   }
 
   request = db.requests.get(lead_id) else panic("a request is never removed")
-  (some(last), some(notice)) = (request.decisions.last(), request.newest_notice()) else return :drop
+  last = request.decisions.last() else return :drop
+  notice = last.notice else return :drop
   if now < last.decided_at + news_delay { return :wait }
   standing = standing_of(request, time.date(now), cases.company_count(db, lead_id))
   :send(member.name, Update { id: lead_id, notice, standing })
@@ -73,9 +74,7 @@ pub fn plan_for(db: State, member: Member, lead_id: Text, now: Moment) -> Plan {
 // ## What the claims mean
 
 spec fn is_about(db: State, key: NewsKey, author_id: Text, lead_id: Text) -> Bool {
-  key.0 == author_id
-    and joins.leads_to(db.requests, key.1, lead_id)
-    and joins.target_of(db.requests, lead_id) is none
+  key.0 == author_id and joins.leads_to(db.requests, key.1, lead_id)
 }
 
 spec fn is_owed(db: State, member: Member, lead_id: Text) -> Bool {

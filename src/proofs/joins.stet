@@ -82,35 +82,6 @@ pub proof fn leads_to_own_target(requests: Requests, id: Text) {
   if target_of(requests, id) is some(next) { leads_one_further(requests, id, id, next) }
 }
 
-pub proof fn only_one_lead(requests: Requests, id: Text, lead_id: Text, other: Text) {
-  about leads_to(requests, id, lead_id), leads_to(requests, id, other)
-  claim if leads_to(requests, id, lead_id) and leads_to(requests, id, other) {
-    lead_id == other
-      or target_of(requests, lead_id) is not none
-      or target_of(requests, other) is not none
-  }
-
-  if lead_id != other
-      and target_of(requests, lead_id) is none
-      and target_of(requests, other) is none {
-    prove every member: Text {
-      every steps: Steps {
-        if target_of(requests, member) is some(next)
-            and leads_within(requests, member, other, steps.count) {
-          leads_to(requests, next, other)
-        }
-      }
-    } by {
-      if target_of(requests, member) is some(next)
-          and leads_within(requests, member, other, steps.count) {
-        found_chain(requests, next, other, Steps { count: steps.count - 1 })
-      }
-    }
-
-    passes_down(requests, lead_id, member => not leads_to(requests, member, other))
-  }
-}
-
 proof fn circle_has_no_lead(requests: Requests, circle: Set<Text>, id: Text) {
   require circle.has(id)
   require every member in circle {
