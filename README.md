@@ -1,6 +1,6 @@
 # Not Yet, Unless
 
-A suggestion desk for a small software company. Customers ask for improvements and say why. A product manager accepts each request, joins it to a duplicate, or postpones it until a date or until a number of different companies have asked. Customers watch that condition get closer, and once it's met the request returns to the manager's desk, beside the private reasoning from last time. If someone was placed in the wrong company, a manager can move what they asked, from the request's page. NOTES.md has the rules, and the questions that are still open.
+A suggestion desk for a small software company. Customers ask for improvements and say why. A product manager accepts each request, joins it to a duplicate, or postpones it until a date or until a number of different companies have asked. Customers watch that condition get closer, and once it's met the request returns to the manager's desk, beside the private reasoning from last time. Those who asked are mailed 15 minutes after a decision, and managers at 08:00 UTC if there's something new on the desk. If someone was placed in the wrong company, a manager can move what they asked, from the request's page. NOTES.md has the rules, and the questions that are still open.
 
 ## Starting it
 
@@ -30,9 +30,11 @@ These are proved for every change that the server can make:
 - A voice only goes to a request that's public, or that its company has itself asked for. No company asks more than 200 times in a day, going by an index whose keys are only tested. So is that a move leaves those totals alone.
 - No company stops counting toward a request, except in a change that records a decision or a move.
 - When a decision takes a duplicate from a request, at any depth, a note of that is saved for the request, and never removed. That its page shows those notes, and no others, is only tested.
+- A decision is saved together with news for everyone who has asked for its request or a duplicate, at any depth. Nothing else makes news, and none is removed before it's been queued to be mailed. That the queue then sends it is only tested.
+- People turn only their own mail off or on.
 - Every request begins with an ask, and people are only placed in a company that's listed.
 
-These are proved of the queries and mutations that there are today:
+These are proved of the queries, mutations and mail that there are today:
 
 | Proved | Only tested |
 |-|-|
@@ -42,13 +44,16 @@ These are proved of the queries and mutations that there are today:
 | A move changes no decision, reasoning or other ask | That a valid move is accepted, and that one is refused from a stale screen, or once its author is a manager |
 | Each request on a customer's list, the board or a request's page has its true status, condition and count. Someone who is waiting to be placed is refused all three | Their order |
 | Apart from duplicates, a customer's list has exactly what their company asked for, and the board exactly what has ever been accepted or postponed. No other request's page opens for them | That each of those pages does open |
-| A published request is headed by its newest title, and its record has no message but the newest | That the newest message is there, and that a title that was taken back isn't shown on a voice, or over a case that has no public title |
+| A published request is headed by its newest title, and its record has no message but the newest | That the page shows that message, and that a title that was taken back isn't shown on a voice, or over a case that has no public title |
 | Only a customer who has been placed can ask or add their voice, and the app accepts any new request of theirs that's within the day's limit | That a valid voice, rewording or decision is accepted, and that a person asks only once |
-| Customers can't tell which other companies asked, who their people are, what they wrote, what the private reasoning says, or what the managers' notes of moves and separations say, from any reply or refusal of `ours`, `board`, `details`, `me`, `submit`, `second` or `reword`. Nor do the last three copy any of that into the customer's own asks | That no other route tells them, that managers' routes refuse them, and that a manager's other changes copy no secret to where they can read it |
+| A try only chooses to mail news to a customer who's enabled, has their mail on and is placed where an ask with news counts. It doesn't choose to drop such a person's news of an accepted or postponed request | That the choice is carried out, once and on time, and is made again just before the relay gets the end of the mail. Retries, and giving up after three days |
+| The title, message, status, condition and count that are chosen for a customer's mail are those that the request's page has for them at that moment. The title and message have stood unreplaced for 15 minutes | How they're worded, and the links |
+| What's chosen for a managers' mail lists exactly the requests that are due, by their public titles. The code that mails has no way to open an ask, a company or the reasoning | Who gets it and on which mornings, its order, its marks and its count |
+| Customers can't tell which other companies asked, which of them an ask was moved from, who their people are, what they wrote, what the private reasoning says, or what the managers' notes of moves and separations say, from any reply or refusal of `ours`, `board`, `details`, `me`, their switch for mail, `submit`, `second` or `reword`. Nor do the last three copy any of that into the customer's own asks | That no other route tells them, that managers' routes refuse them, and that a manager's other changes copy no secret to where they can read it |
 
-That last proof, in src/secrecy.stet, compares any two states that have the same requests, decisions and counts, the same rows of the customer's own, and the same times at which their company asked. So it doesn't cover what a manager writes in public. A moved ask holds the ids of the companies that it came from, and it's only tested that those are never sent. Nothing checks what they might guess from when a count went up, or from how long a reply takes.
+That last proof, in src/secrecy.stet, compares any two states that have the same requests, decisions and counts, the same rows of the customer's own apart from where an ask was moved from, and the same times at which their company asked. So it doesn't cover what a manager writes in public. Nothing checks what they might guess from when a count went up, or from how long a reply takes.
 
-These are checked on every change, and aren't proved: people are placed only by a manager or by their email's domain, only a manager sets someone else's name, and no two companies share a name or a domain. The proofs take each listed company for a different one. Everything else is only tested, including that one isn't listed again under another spelling, that invisible text is refused, all that the page shows, stale screens, people acting at once, lost replies and crashes. Generated histories of decisions, voices, placings, moves and passing days compare what the manager and each customer are sent with a plain model.
+These are checked on every change, and aren't proved: people are placed only by a manager or by their email's domain, only a manager sets someone else's name, and no two companies share a name or a domain. The proofs take each listed company for a different one. Everything else is only tested, including that one isn't listed again under another spelling, that invisible text is refused, all that the page shows, stale screens, people acting at once, lost replies and crashes. Generated histories of decisions, voices, placings, moves and passing days compare what the manager and each customer are shown and mailed with a plain model.
 
 A manager writes each public title and message. It's only tested that one with an asking company's name is refused, as is a join, a move or a renaming that would have that effect. A nickname, a hint, a person's name or an ending that share/wording.stet doesn't list would get through. So would a company's domain at a public mail service that src/public_mail.stet doesn't list.
 
@@ -56,11 +61,14 @@ A manager writes each public title and message. It's only tested that one with a
 
 Every list reads every ask, and no ask is ever removed. The desk, the board and the other lists stop working at about 250 MB of reasons, and answer 507 even after a restart. That's about 15,500 of the longest asks, at 16 KB each, and it comes a little sooner if one request has hundreds of them. A company that sent its 200 of those every day would get there in about 80 days, unless a manager disabled its people and cleared its domain.
 
+Each mail of a mailing counts the request's companies afresh, so the work grows with the square of the people who asked. Mailing 3,000 of them takes a few seconds with a fast relay. The managers' mail lists all that's due, at up to 1.6 KB each, so with thousands due a relay may refuse it as too large.
+
 ## Finding your way
 
 - src/records.stet has the saved rows, src/state.stet and src/rules.stet the rules about them, and src/access.stet who may read them.
 - share/conditions.stet, src/joins.stet, src/cases.stet and src/standing.stet work out where a request stands. The lemmas are in src/proofs/, and proofs/found/ is written by `stet prove`.
 - Customers call src/asking.stet and src/requests.stet. Managers call desk, hearing, deciding, moving, companies and people. src/notices.stet keeps askers' names out of what they publish.
+- src/news.stet mails customers and src/mornings.stet managers, in the words of src/letters.stet and through src/mailing.stet.
 - site/src/ has a file for each screen. It uses Stet's look, data table, dialog, tabs, menus, toasts and combobox. The desk and the board are lists of cards, since each entry is a block of text and progress bars.
 - package.stet limits what the server and the page can access.
 
@@ -72,4 +80,4 @@ For a hosting service, run `stet release --verify --target x86_64-linux-gnu` and
 - STET_BEHIND_PROXY=https says that a proxy in front of it handles TLS. With no proxy, as on a local network, set it to `none`. Passwords and cookies then travel unencrypted.
 - DATA is the folder that it saves in, which has to be on a disk that lasts. After the first start, set DATA_THERE=1, so that it won't start empty if that disk is missing. Back it up with `out/backup --from FOLDER --to NEW_FOLDER`, and never with cp.
 - ADMIN_EMAIL and ADMIN_PASSWORD add an admin. Use an address that's yours, since its mail can reset the password. If no admin can sign in, a new address adds another.
-- SMTP is the mail relay's HOST:PORT, and SMTP_LOGIN is user:password@HOST if it needs a login. MAIL_FROM is the sender's address, and SITE_URL is where a mail's links lead.
+- SMTP is the mail relay's HOST:PORT, and SMTP_LOGIN is user:password@HOST if it needs a login. MAIL_FROM is the sender's address, and SITE_URL is where a mail's links lead. Without them, decisions are still saved, and their mail goes if they're set within three days.
