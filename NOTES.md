@@ -2,7 +2,7 @@
 
 ## Open questions
 
-- **Should the managers' mail leave out a public title that names a company?** It's to list public titles, and to have no company's name. A public title can name a company that hasn't asked, or that added its voice afterward. The mail gives it as it is, since every customer can already read it. The alternative is to give only the link, which would also hide any title with a word that happens to be a company's name.
+- **Should a customer find a request by a title that another company wrote?** Search is to cover every title that a request was asked under, but customers never see another company's title. A match gives that title away, a letter at a time, and "Birch payroll feed" says who asked. So a customer's search and suggestions use the public title and their own company's titles, and only managers' searches use everyone's. The cost is that someone may send a duplicate in the words that another company used. A manager can put those words in the public title.
 
 ## Rules that always hold
 
@@ -50,6 +50,12 @@
 - Customers only see a request that their company didn't make once a manager has accepted or postponed it, and so has given it a public title.
 - No move or separation tells a customer which other companies asked, or what they wrote.
 - Customers never see the private reasoning.
+- What a customer's search or suggestions find never depends on what another company wrote.
+
+### Searching
+
+- A request is listed once, however many of its titles match, and a duplicate is never listed in its own right.
+- Whatever a search finds by the title that it shows, or by another of its columns, it still finds however many other requests match by a title that they were asked under. Only the Ask form's three suggestions can be displaced.
 
 ### Mail
 
@@ -57,7 +63,7 @@
 - A saved decision's news isn't lost in a crash, and a refused decision mails nobody. A decision is saved even if mail isn't set up or the relay is down.
 - A mail tells a customer nothing that their own pages wouldn't show them as it's sent.
 - A title or message that's replaced within 15 minutes is never mailed to a customer.
-- The managers' mail has no company's name, nothing that a customer wrote, and no private reasoning. Its only words from a person are public titles.
+- The managers' mail gives each public title as it is, even one that names a company. Apart from those it has no company's name, nothing that a customer wrote, and no private reasoning.
 - Only its owner turns a person's mail off or on. What was dropped while it was off is never sent.
 - A mail may arrive twice only if sending it was cut off.
 
@@ -79,6 +85,16 @@
 - No two companies have the same name or the same email domain, and a well-known public mail service can't be a company's domain. Two names are the same if they differ only in case, accents, spacing, punctuation, a leading "The" or an ending.
 - A domain places people as they join or are invited. Setting one later doesn't move anyone.
 - Inviting someone again before they've accepted replaces their name, role and company.
+
+### Searching
+
+- The board's search, the Ask form's suggestions, the managers' list of all requests and the search for a request to join to also go by the titles that a request and its duplicates, at any depth, were asked under. Reasons aren't searched. A request is still listed under its usual title.
+- On the board and the Ask form, those are the titles of the asks that count for the customer's own company. A manager who opens those screens has no company, and searches only public titles there.
+- A voice that was added under a public title counts under the newest public title alone. That's the newest of the request that it was added to, even once that's a duplicate. A moved ask counts under the title that its new company is shown.
+- When a duplicate is separated or joined elsewhere, its titles go with it.
+- The board and the search for a join look for all that's typed within one title. The list of all requests looks for each word anywhere in a row, so two words may be in different titles.
+- The Ask form ranks a request by whichever one of its titles shares the most words with what's typed, and offers the best three. Ties are in the board's order.
+- The search for a join offers at most 50 requests, likeliest first by the titles that it shows. If more match, those that match by the title shown get the places first.
 
 ### Mail
 
