@@ -106,6 +106,17 @@ test "a request is newly due once for each postponement, and the list is in the 
   })
 }
 
+test "a public title is mailed as it is, even if it names a company" with scenarios {
+  play(() => {
+    (id, bo) = (ask_for(customer("ann@acme"), "Export"), customer("bo@birch"))
+    postpone_until(signed_in("admin"), id, Condition { date: march(2) }, "Export to Birch")
+    if each(false, true) { bo.send(seconding(id, "Export to Birch")) }
+    since = checkpoint()
+    pass_morning(2)
+    expect reports(since) == ["08:00 Export to Birch (newly due)"]
+  })
+}
+
 test "a new request that's been decided or joined by the morning mails no manager" with scenarios {
   play(() => {
     (mia, ann) = (signed_in("admin"), customer("ann@acme"))
