@@ -100,6 +100,26 @@ test "a join doesn't tell a customer whose request theirs was joined to" with sc
   })
 }
 
+test "the titles that a customer searches don't tell them what another company wrote"
+    with scenarios {
+  set_time_limit(5m)
+  two_worlds.run(play, worlds => {
+    (mia, ann, bo, di) =
+      (signed_in("admin"), customer("ann@acme"), customer("bo@birch"), customer("di@dune"))
+    _ = worlds.secretly_either(
+      owner: mia,
+      outsiders: [copy ann, copy di, waiting_customer(mia)],
+      () => bo.post_call(Server.asking.submit("Birch payroll feed", "Wages")),
+      () => bo.post_call(Server.asking.submit("Birch's bank export", "Loans")),
+    )
+
+    theirs = copy mia.send(Server.desk.list())[0].id
+    id = postponed_export(mia, ann)
+    join_to(mia, theirs, id)
+    di.send(seconding(id))
+  })
+}
+
 test "a customer can't tell what the private reasoning says" with scenarios {
   set_time_limit(5m)
   two_worlds.run(play, worlds => {

@@ -155,6 +155,13 @@ pub fn title_shown(requests: Requests, request: Request, ask: Ask) -> Title {
     else panic("a decision is never removed")
 }
 
+// Returns the title that an ask finds its request by. It's the one that its own company is shown,
+// so a title that was taken back finds nothing.
+pub fn title_to_search(requests: Requests, request_id: Text, ask: Ask) -> Text {
+  requests.read(request_id, request => Text(title_shown(requests, request, ask)))
+    else panic("a request is never removed")
+}
+
 pub fn is_older(a: FiledAsk, b: FiledAsk) -> Bool {
   if a.id == b.id { a.request_id < b.request_id } else { a.id < b.id }
 }

@@ -9,7 +9,15 @@ import ./standing { Standing, standing_of }
 import ./state { Requests, State }
 import ./joins
 
-pub data Summary { key id: Text, title: Text, standing: Standing, is_ours: Bool }
+// `asked_titles` are those that the viewer's own company asked under, to search by. Another
+// company's would tell them what it wrote.
+pub data Summary {
+  key id: Text,
+  title: Text,
+  asked_titles: List<Text>,
+  standing: Standing,
+  is_ours: Bool,
+}
 
 // What the viewer or one of their colleagues wrote. If they asked for a duplicate, `joined_at` is
 // when that was joined.
@@ -121,9 +129,19 @@ fn summarize(requests: Requests, viewer: Viewer, case: CaseView, now: Moment) ->
   Summary {
     id: case.id,
     title: try viewer.heading_of(requests, case)?.title,
+    asked_titles: asked_titles(requests, viewer, case),
     standing: standing_of(case.request, time.date(now), case.company_count),
     is_ours: not case.our_asks.is_empty(),
   }
+}
+
+fn asked_titles(requests: Requests, viewer: Viewer, case: CaseView) -> List<Text> {
+  titles = case.our_asks.map(filed => {
+    ask = viewer.own(filed.row) else panic("a view has only their company's asks")
+    cases.title_to_search(requests, filed.request_id, ask)
+  })
+
+  Set.of(titles).into_list()
 }
 
 pub fn describe(db: State, viewer: Viewer, filed: FiledAsk) -> OurAsk {

@@ -61,8 +61,15 @@ view AskScreen() at "/ask" in Shell {
 }
 
 fn most_like(title: Str, published: [Summary]) -> List<Summary> {
-  var similar = published.filter(request => wording.likeness(title, request.title) > 0)
-  similar.sort_by(request => -wording.likeness(title, request.title))
+  var similar = published.filter(request => likeness(title, request) > 0)
+  similar.sort_by(request => -likeness(title, request))
   similar.truncate(max_suggestions)
   similar
+}
+
+// A request goes by whichever one of its titles is most like what's typed.
+fn likeness(title: Str, request: Summary) -> Int {
+  var best = wording.likeness(title, request.title)
+  for asked in request.asked_titles { best = max(best, wording.likeness(title, asked)) }
+  best
 }

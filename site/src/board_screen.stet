@@ -14,9 +14,14 @@ fn shelf_of(request: Summary) -> Shelf {
   if request.standing.status is :accepted { :accepted } else { :not_yet }
 }
 
+fn matches(request: Summary, search: Str) -> Bool {
+  text_search.contains(request.title, search)
+    or request.asked_titles.any(title => text_search.contains(title, search))
+}
+
 view BoardScreen(edit shelf: Shelf = :not_yet, edit search: Text = "") at "/board" in Shell {
   live published = await Server.requests.board()
-  live found = @published.filter(request => text_search.contains(request.title, @search.trim()))
+  live found = @published.filter(request => matches(request, @search.trim()))
   live shown = @found.filter(request => shelf_of(request) == @shelf)
 
   <title>"The board"</title>

@@ -1,0 +1,175 @@
+// Finding a request by the words that it was asked in.
+import test_tabs { css }
+import server/scenarios { TestClient }
+import ../share/conditions { Condition }
+import ./account { signed_in }
+import ./asking { ask_for, seconding }
+import ./companies { customer }
+import ./deciding { accept_as, join_to, postpone_until }
+import ./main { play }
+import ./moving { moving, place, zoe_at_birch }
+
+data Scene {
+  mia: TestClient,
+  ann: TestClient,
+  al: TestClient,
+  bo: TestClient,
+  cy: TestClient,
+  wage_file: Text,
+  payslips: Text,
+  salary_report: Text,
+}
+
+// Cy's request is joined to Bo's, and Bo's to Ann's, which is postponed as "Payroll export".
+fn payroll_scene() -> Scene {
+  (mia, ann, al) = (signed_in("admin"), customer("ann@acme"), customer("al@acme"))
+  (bo, cy) = (customer("bo@birch"), customer("cy@cove"))
+  wage_file = ask_for(ann, "Wage file", "For the auditors")
+  (payslips, salary_report) = (ask_for(bo, "Payslips"), ask_for(cy, "Salary report"))
+  join_to(mia, salary_report, payslips)
+  join_to(mia, payslips, wage_file)
+  postpone_as(mia, wage_file, "Payroll export")
+  Scene { mia, ann, al, bo, cy, wage_file, payslips, salary_report }
+}
+
+fn postpone_as(manager: TestClient, id: Str, title: Str) {
+  postpone_until(manager, id, Condition { companies: 5 }, title)
+}
+
+// Returns what's found on either shelf, after checking that each tab counts what it lists.
+fn on_board(client: TestClient, search: Str) -> List<Text> {
+  tab = client.open_tab("/board")
+  tab.type("Search the board", search)
+  not_yet = tab.texts(css(".request-card h3"))
+  tab.click(css("[role=tab]:last-child"))
+  accepted = tab.texts(css(".request-card h3"))
+  expect tab.texts(css("[role=tab]")) == ["Not yet ({not_yet.size})", "Accepted ({accepted.size})"]
+  tab.close()
+  not_yet + accepted.map(title => "{title} (accepted)")
+}
+
+fn suggested(client: TestClient, typed: Str) -> List<Text> {
+  tab = client.open_tab("/ask")
+  tab.type("What would you like?", typed)
+  titles = tab.texts(css(".request-card h3"))
+  tab.close()
+  titles
+}
+
+// ## Customers
+
+test "the board finds a request once by a colleague's title, and never by a reason"
+    with scenarios, test_tabs {
+  play(() => {
+    al = payroll_scene().al
+    for search in ["WAGE", "payroll", "e", " wäge fi "] {
+      expect on_board(al, search) == ["Payroll export"]
+    }
+
+    for search in ["auditors", "holiday", "file wage", "export wage", "file payroll"] {
+      expect on_board(al, search).is_empty()
+    }
+  })
+}
+
+test "the Ask form suggests a request by the title of a duplicate's duplicate"
+    with scenarios, test_tabs {
+  play(() => {
+    tab = payroll_scene().cy.open_tab("/ask")
+    tab.type("What would you like?", "Monthly salary")
+    expect tab.texts(css(".request-card :is(h3, .meter strong)"))
+      == ["Payroll export", "3 of 5 companies"]
+  })
+}
+
+test "the Ask form ranks a request by its one best title, and offers three"
+    with scenarios, test_tabs {
+  play(() => {
+    Scene { mia, ann, al, .. } = payroll_scene()
+    postpone_as(mia, ask_for(ann, "Wage chart"), "Cost graphs")
+    expect suggested(al, "wage") == ["Payroll export", "Cost graphs"]
+    expect suggested(al, "payroll wage chart") == ["Cost graphs", "Payroll export"]
+
+    postpone_as(mia, ask_for(ann, "Wage bands"), "Grades")
+    postpone_as(mia, ask_for(ann, "Wage slips"), "Printing")
+    expect suggested(al, "wage") == ["Payroll export", "Cost graphs", "Grades"]
+    expect suggested(al, "wage slip") == ["Printing", "Payroll export", "Cost graphs"]
+  })
+}
+
+test "a customer finds nothing by another company's title, or that has never been decided"
+    with scenarios, test_tabs {
+  play(() => {
+    Scene { mia, ann, al, bo, cy, .. } = payroll_scene()
+    _ = ask_for(ann, "Holiday planner")
+    for (client, search) in [
+      (copy al, "payslips"), (copy al, "salary"), (al, "holiday"), (copy bo, "wage"),
+      (cy, "payslips"), (customer("di@dune"), "wage"), (mia, "wage"),
+    ] {
+      expect on_board(client, search).is_empty() and suggested(client, search).is_empty()
+    }
+
+    expect on_board(bo, "payslips") == ["Payroll export"]
+  })
+}
+
+test "a duplicate takes its titles along, when it's separated or joined elsewhere"
+    with scenarios, test_tabs {
+  play(() => {
+    Scene { mia, ann, bo, cy, payslips, salary_report, .. } = payroll_scene()
+    if each(true, false) {
+      accept_as(mia, salary_report, "Earnings summary")
+      expect on_board(cy, "salary") == ["Earnings summary (accepted)"]
+      expect on_board(bo, "payslips") == ["Payroll export"]
+    } else {
+      other = ask_for(ann, "Printing")
+      postpone_as(mia, other, "Printing")
+      join_to(mia, payslips, other)
+      expect on_board(cy, "salary") == ["Printing"] and on_board(bo, "payslips") == ["Printing"]
+    }
+
+    expect on_board(ann, "wage") == ["Payroll export"]
+  })
+}
+
+test "a voice under a public title counts under the newest alone" with scenarios, test_tabs {
+  play(() => {
+    Scene { mia, al, wage_file, .. } = payroll_scene()
+    al.send(seconding(wage_file, "Payroll export"))
+    accept_as(mia, wage_file, "Pay data feed")
+    expect on_board(al, "payroll").is_empty() and suggested(al, "payroll").is_empty()
+    expect on_board(al, "wage") == ["Pay data feed (accepted)"]
+  })
+}
+
+test "a voice for a duplicate counts under that duplicate's newest public title"
+    with scenarios, test_tabs {
+  play(() => {
+    Scene { mia, al, bo, wage_file, payslips, .. } = payroll_scene()
+    postpone_as(mia, payslips, "Sawmill stubs")
+    al.send(seconding(payslips, "Sawmill stubs"))
+    postpone_as(mia, payslips, "Pay advice")
+    join_to(mia, payslips, wage_file)
+    expect on_board(al, "sawmill").is_empty() and on_board(al, "advice") == ["Payroll export"]
+    expect on_board(bo, "advice").is_empty()
+  })
+}
+
+test "a move brings the title that its author wrote, and no title of a colleague's"
+    with scenarios, test_tabs {
+  play(() => {
+    Scene { mia, al, bo, wage_file, .. } = payroll_scene()
+    zoe = zoe_at_birch()
+    (own, theirs) = (ask_for(zoe, "Bonus sheet"), ask_for(bo, "Birch bank feed"))
+    zoe.send(seconding(theirs, "Birch bank feed"))
+    for id in [own, theirs] { join_to(mia, id, wage_file) }
+    place("zoe", "acme")
+    expect on_board(zoe, "bonus").is_empty() and on_board(bo, "bonus") == ["Payroll export"]
+
+    for id in [own, theirs] { mia.send(moving(id)) }
+    expect on_board(al, "bonus") == ["Payroll export"] and on_board(bo, "bonus").is_empty()
+    expect on_board(al, "birch").is_empty() and on_board(bo, "birch") == ["Payroll export"]
+    postpone_as(mia, wage_file, "Pay data feed")
+    expect on_board(al, "payroll").is_empty()
+  })
+}
