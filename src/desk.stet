@@ -9,9 +9,11 @@ import ./records { Outcome, Reason }
 import ./standing { Standing }
 import ./state { State }
 
+// `asked_titles` are those that it and its duplicates were asked under, to search by.
 pub data Entry {
   key id: Text,
   title: Text,
+  asked_titles: List<Text>,
   standing: Standing,
   companies: List<Text>,
   first_asked_at: Moment,
@@ -81,11 +83,20 @@ pub fn entry_for(manager: Staff, db: State, case: Case, now: Moment) -> Entry {
   Entry {
     id: case.id,
     title: case.request.public_title() else first_ask.title,
+    asked_titles: asked_titles(manager, db, case),
     standing: case.standing(now),
     companies: case.company_ids().map(id => access.company_name(manager, db, id)),
     first_asked_at: first_ask.asked_at,
     revision: revision_of(case),
   }
+}
+
+fn asked_titles(manager: Staff, db: State, case: Case) -> List<Text> {
+  titles = case.asks.map(filed => {
+    cases.title_to_search(db.requests, filed.request_id, access.open(manager, filed.row))
+  })
+
+  Set.of(titles).into_list()
 }
 
 pub fn ruling_at(manager: Staff, db: State, case: Case, position: Int) -> Ruling {

@@ -1,6 +1,6 @@
 // Finding a request by the words that it was asked in.
 import test_tabs { css }
-import server/scenarios { TestClient }
+import server/scenarios { TestClient, wait }
 import ../share/conditions { Condition }
 import ./account { signed_in }
 import ./asking { ask_for, seconding }
@@ -52,6 +52,24 @@ fn suggested(client: TestClient, typed: Str) -> List<Text> {
   tab = client.open_tab("/ask")
   tab.type("What would you like?", typed)
   titles = tab.texts(css(".request-card h3"))
+  tab.close()
+  titles
+}
+
+fn in_all_requests(manager: TestClient, search: Str) -> List<Text> {
+  tab = manager.open_tab("/all-requests")
+  tab.type(css("input[type=search]"), search)
+  wait(2s)
+  titles = tab.texts(css("td a"))
+  tab.close()
+  titles
+}
+
+fn offered_to_join(manager: TestClient, id: Str, typed: Str) -> List<Text> {
+  tab = manager.open_tab("/desk/{id}")
+  tab.click("Join")
+  tab.type("It's a duplicate of", typed)
+  titles = tab.texts(css("[role=option] > span:first-child"))
   tab.close()
   titles
 }
@@ -171,5 +189,96 @@ test "a move brings the title that its author wrote, and no title of a colleague
     expect on_board(al, "birch").is_empty() and on_board(bo, "birch") == ["Payroll export"]
     postpone_as(mia, wage_file, "Pay data feed")
     expect on_board(al, "payroll").is_empty()
+  })
+}
+
+// ## Managers
+
+test "the list of all requests finds one once by any company's title, at any depth"
+    with scenarios, test_tabs {
+  play(() => {
+    mia = payroll_scene().mia
+    for search in ["payslips", "salary", "cove", "WÄGE", "e", "report salary", "salary acme wage"] {
+      expect in_all_requests(mia, search) == ["Payroll export"]
+    }
+
+    for search in ["auditors", "filepay", "salary dune"] {
+      expect in_all_requests(mia, search).is_empty()
+    }
+  })
+}
+
+test "the search for a join offers a request once by any company's title, at any depth"
+    with scenarios, test_tabs {
+  play(() => {
+    Scene { mia, bo, .. } = payroll_scene()
+    stubs = ask_for(bo, "Pay stubs")
+    for typed in ["salary", "SALARY REP", "pay"] {
+      expect offered_to_join(mia, stubs, typed) == ["Payroll export"]
+    }
+
+    for typed in ["stubs", "auditors", "cove", "report salary", "file payslips"] {
+      expect offered_to_join(mia, stubs, typed).is_empty()
+    }
+  })
+}
+
+test "a manager finds an undecided request by its duplicate's title" with scenarios, test_tabs {
+  play(() => {
+    (mia, ann, bo) = (signed_in("admin"), customer("ann@acme"), customer("bo@birch"))
+    id = ask_for(ann, "Dark mode")
+    join_to(mia, ask_for(bo, "Night theme"), id)
+    expect in_all_requests(mia, "night") == ["Dark mode"]
+    expect offered_to_join(mia, ask_for(bo, "Colors"), "night") == ["Dark mode"]
+  })
+}
+
+test "a manager finds a duplicate's titles only where it has gone" with scenarios, test_tabs {
+  play(() => {
+    Scene { mia, ann, payslips, salary_report, .. } = payroll_scene()
+    (printing, stubs) = (ask_for(ann, "Printing"), ask_for(ann, "Pay stubs"))
+    found = if each(true, false) {
+      accept_as(mia, salary_report, "Earnings summary")
+      [("salary", "Earnings summary"), ("payslips", "Payroll export"), ("wage", "Payroll export")]
+    } else {
+      postpone_as(mia, printing, "Printing")
+      join_to(mia, payslips, printing)
+      [("salary", "Printing"), ("payslips", "Printing"), ("wage", "Payroll export")]
+    }
+
+    for (search, title) in found {
+      expect in_all_requests(mia, search) == [title]
+      expect offered_to_join(mia, stubs, search) == [title]
+    }
+  })
+}
+
+test "a manager finds nothing by a public title that was taken back" with scenarios, test_tabs {
+  play(() => {
+    Scene { mia, al, bo, wage_file, .. } = payroll_scene()
+    al.send(seconding(wage_file, "Payroll export"))
+    accept_as(mia, wage_file, "Pay data feed")
+    expect in_all_requests(mia, "payroll").is_empty()
+    expect in_all_requests(mia, "wage") == ["Pay data feed"]
+    expect offered_to_join(mia, ask_for(bo, "Pay stubs"), "payroll").is_empty()
+  })
+}
+
+test "the search for a join keeps its order and its limit, and all that it found by a shown title"
+    with scenarios, test_tabs {
+  set_time_limit(2m)
+  play(() => {
+    Scene { mia, ann, bo, .. } = payroll_scene()
+    postpone_as(mia, ask_for(ann, "Wage chart"), "Cost graphs")
+    count = each(1, 48, 49, 50, 51)
+    titles = List.filled_by(count, at => Text("Wage {at}"))
+    for title in titles { _ = ask_for(ann, title) }
+
+    // "Cost graphs" is the likeliest, and the rest are oldest first.
+    expect offered_to_join(mia, ask_for(bo, "Pie graph"), "wage") == match count {
+      1 | 48 => ["Cost graphs", "Payroll export"] + titles
+      49 => ["Cost graphs"] + titles
+      else => titles[..50]
+    }
   })
 }

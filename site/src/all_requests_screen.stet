@@ -11,6 +11,7 @@ import ./standing_views { StatusBadge }
 data Row {
   id: Text,
   title: Text,
+  asked_titles: Text,
   askers: Text,
   status: Status,
   company_count: Int,
@@ -24,6 +25,7 @@ fn row_for(entry: Entry) -> Row {
   Row {
     id: entry.id,
     title: entry.title,
+    asked_titles: entry.asked_titles.join(" "),
     askers: entry.companies.join(", "),
     status: entry.standing.status,
     company_count: entry.standing.company_count,
@@ -38,7 +40,7 @@ view AllRequestsScreen() at "/all-requests" in Shell {
     .filter(status => status is not :joined)
     .map(status => data_table.FilterOption { value: status.name, label: status_label(status) })
   live columns = [
-    data_table.column("title", "Request", cell_class: "wrap", also_shows: ["askers"]),
+    data_table.column("title", "Request", cell_class: "wrap", also_shows: ["asked_titles", "askers"]),
     data_table.column("status", "Status", options: @statuses),
     data_table.column("company_count", "Companies"),
     data_table.column("target", "Needed"),
@@ -51,7 +53,7 @@ view AllRequestsScreen() at "/all-requests" in Shell {
   <hgroup>
     <h1>"All requests"</h1>
     <p>
-      "Search by title or by company. A duplicate is counted with the request that it's joined to."
+      "Search by title, by a title that it was asked under, or by company. A duplicate is counted with the request that it's joined to."
     </p>
   </hgroup>
   <DataTable table={@table} label="Requests" empty="No customer has asked for anything yet.">

@@ -13,7 +13,7 @@ const max_options = 50
 pub view JoinPicker(entry: Entry, others: [Entry], target: Entry?, on.pick: Entry?) {
   var typed = ""
   live likeliest_first = others.sorted_by(other => -wording.likeness(entry.title, other.title))
-  live matches = @likeliest_first.filter(other => text_search.contains(other.title, @typed))
+  live options = options_for(@typed, @likeliest_first)
 
   <div class="field">
     <label for="join-target">"It's a duplicate of"</label>
@@ -21,7 +21,7 @@ pub view JoinPicker(entry: Entry, others: [Entry], target: Entry?, on.pick: Entr
       id="join-target"
       placeholder="Search, or pick from the likeliest"
       text={target?.title else @typed}
-      options={@matches[..min(@matches.size, max_options)]}
+      options={@options}
       mode={:auto_highlight}
       on.input={
         @typed = value
@@ -39,6 +39,24 @@ pub view JoinPicker(entry: Entry, others: [Entry], target: Entry?, on.pick: Entr
     </Combobox>
   </div>
   if target is some(other) { <p class="alert" role="status">{preview(entry, other)}</p> }
+}
+
+// A request that matches only by a title that it was asked under takes a spare place, so that it
+// never pushes out one that matches by the title that's shown.
+fn options_for(typed: Str, others: [Entry]) -> List<Entry> {
+  var spare = max_options - others.count(other => text_search.contains(other.title, typed))
+  var options = List<Entry>()
+  for other in others {
+    if options.size == max_options { break }
+    if text_search.contains(other.title, typed) {
+      options.push(other)
+    } else if spare > 0 and other.asked_titles.any(title => text_search.contains(title, typed)) {
+      options.push(other)
+      spare -= 1
+    }
+  }
+
+  options
 }
 
 // No two companies have the same name, so their names can be counted.
