@@ -43,13 +43,14 @@ type Step =
 
 type Fate = undecided | accepted | duplicate_of(Int) | until_companies(Int) | until_day(Int)
 
+// `titled_after` is the request whose public title it was added under, or was given by a move.
 // `news_at` is the minute of the latest decision that its author hasn't been mailed about.
 data Voice {
   request: Int,
   person: Int,
   company: Int,
   reason: Text,
-  has_public_title: Bool = false,
+  titled_after: Int? = none,
   news_at: Int? = none,
 }
 
@@ -60,6 +61,7 @@ data Departure { from: Int, duplicate: Int }
 data Model {
   fates: List<Fate> = List.filled(5, Fate.undecided),
   is_published: List<Bool> = List.filled(5, false),
+  public_titles: List<Text> = List.filled(5, ""),
   reasonings: List<Text> = List.filled(5, ""),
   employers: List<Int> = first_employers,
   voices: List<Voice> = [],
@@ -94,6 +96,22 @@ fn Model.decide(edit self, request: Int, fate: Fate) {
       @departures.push(Departure { from, duplicate: request })
     }
   }
+}
+
+fn Model.publish(edit self, request: Int, title: Str) {
+  @is_published[request] = true
+  @public_titles[request] = title
+}
+
+fn first_title(request: Int) -> Text { "Wish {request}" }
+
+fn Model.title_of(self, voice: Voice) -> Text {
+  lender = voice.titled_after else return first_title(voice.request)
+  @public_titles[if @is_published[voice.request] { voice.request } else { lender }]
+}
+
+fn Model.titles_of(self, voices: [Voice]) -> List<Text> {
+  Set.of(voices.map(voice => @title_of(voice))).into_list()
 }
 
 fn Model.leads(self) -> List<Int> {
@@ -135,15 +153,24 @@ fn Model.request_seen_by(self, person: Int, lead: Int) -> Int {
   if @is_published[lead] { lead } else { @own_voices(person, lead)[0].request }
 }
 
+fn Model.title_seen_by(self, person: Int, lead: Int) -> Text {
+  if @is_published[lead] { return @public_titles[lead] }
+  @own_voices(person, lead).first().map(voice => @title_of(voice)) else first_title(lead)
+}
+
 fn Model.may_add_voice(self, person: Int, lead: Int) -> Bool {
   @may_see(person, lead) and @own_voices(person, lead).all(voice => voice.person != person)
 }
 
+// Returns the request whose public title a voice would take if it were moved.
+fn Model.lender_for(self, voice: Voice) -> Int? {
+  if @is_published[voice.request] { return voice.request }
+  if @is_published[@lead_of(voice.request)] { @lead_of(voice.request) } else { voice.titled_after }
+}
+
 fn Model.may_move(self, voice: Voice) -> Bool {
-  has_public_title =
-    voice.has_public_title or @is_published[voice.request] or @is_published[@lead_of(voice.request)]
   @employers[voice.person] != voice.company
-    and (askers[voice.request] == voice.person or has_public_title)
+    and (askers[voice.request] == voice.person or @lender_for(voice) is not none)
 }
 
 fn Model.move(edit self, at: Int, reasoning: Str) {
@@ -155,7 +182,8 @@ fn Model.move(edit self, at: Int, reasoning: Str) {
   }
 
   @voices[at].company = company
-  if askers[voice.request] != voice.person { @voices[at].has_public_title = true }
+  wrote_its_title = askers[voice.request] == voice.person and voice.titled_after is none
+  if not wrote_its_title { @voices[at].titled_after = @lender_for(voice) }
 }
 
 // Lets time pass, and returns the person and the request of each mail that goes meanwhile.
@@ -187,7 +215,7 @@ fn Model.pass(edit self, minutes: Int) -> List<(Int, Int)> {
 
 data Cast { mia: TestClient, customers: List<TestClient>, company_ids: List<Text>, ids: List<Text> }
 
-// `words` differs at each step, so that one step's reason can't pass for another's.
+// `words` differs at each step, so that one step's reason or title can't pass for another's.
 fn take_step(step: Step, edit model: Model, cast: Cast, words: Str) {
   Cast { mia, customers, company_ids, ids } = cast
   match step {
@@ -201,8 +229,8 @@ fn take_step(step: Step, edit model: Model, cast: Cast, words: Str) {
     }
     :accept(request) => {
       model.decide(request, :accepted)
-      model.is_published[request] = true
-      accept_as(mia, ids[request], "Export")
+      model.publish(request, words)
+      accept_as(mia, ids[request], words)
     }
     :wait_for_companies(request, more) => {
       model.decide(request, :undecided)
@@ -223,7 +251,8 @@ fn take_step(step: Step, edit model: Model, cast: Cast, words: Str) {
     :add_voice(person, request) => {
       lead = model.lead_of(request)
       is_allowed = model.may_add_voice(person, lead)
-      expect is_allowed != (customers[person].send(seconding(ids[lead], reason: words)) fails _)
+      call = seconding(ids[lead], model.title_seen_by(person, lead), words)
+      expect is_allowed != (customers[person].send(call) fails _)
       if not is_allowed { return }
       seen = model.request_seen_by(person, lead)
       model.voices.push(Voice {
@@ -231,8 +260,11 @@ fn take_step(step: Step, edit model: Model, cast: Cast, words: Str) {
         person,
         company: model.employers[person],
         reason: words,
-        has_public_title: not model.is_published[lead]
-          and model.own_voices(person, lead)[0].has_public_title,
+        titled_after: if model.is_published[lead] {
+          some(lead)
+        } else {
+          model.own_voices(person, lead)[0].titled_after
+        },
       })
     }
     :place(person, company) => {
@@ -253,12 +285,12 @@ fn take_step(step: Step, edit model: Model, cast: Cast, words: Str) {
   }
 }
 
-fn postpone(edit model: Model, cast: Cast, request: Int, until: Fate, reasoning: Str) {
+fn postpone(edit model: Model, cast: Cast, request: Int, until: Fate, words: Str) {
   model.decide(request, until)
-  model.is_published[request] = true
-  model.reasonings[request] = reasoning
+  model.publish(request, words)
+  model.reasonings[request] = words
   condition = model.progress(request).condition else panic("that fate has a condition")
-  postpone_until(cast.mia, cast.ids[request], condition, reasoning: reasoning)
+  postpone_until(cast.mia, cast.ids[request], condition, title: words, reasoning: words)
 }
 
 fn progress_in(shown: Standing) -> Progress {
@@ -270,8 +302,11 @@ fn progress_in(shown: Standing) -> Progress {
 }
 
 fn check_desk(model: Model, cast: Cast) {
-  expect cast.mia.send(Server.desk.list()).map(entry => (entry.id, progress_in(entry.standing)))
+  listed = cast.mia.send(Server.desk.list())
+  expect listed.map(entry => (entry.id, progress_in(entry.standing)))
     == model.leads().map(lead => (cast.ids[lead], model.progress(lead)))
+  expect listed.map(entry => entry.asked_titles)
+    == model.leads().map(lead => model.titles_of(model.voices_for(lead)))
 
   due = model.leads().filter(lead => model.progress(lead).status is :due)
   expect cast.mia.send(Server.desk.queue()).due
@@ -295,9 +330,12 @@ fn check_lists(model: Model, cast: Cast, person: Int) {
 
   published = model.leads().filter(lead => model.is_published[lead])
   board = published.sorted_by(lead => -model.company_count(lead))
-  expect client.send(Server.requests.board())
-      .map(it => (it.id, progress_in(it.standing), it.is_ours))
+  listed = client.send(Server.requests.board())
+  expect listed.map(it => (it.id, progress_in(it.standing), it.is_ours))
     == board.map(lead => (cast.ids[lead], model.progress(lead), ours.has(lead)))
+  expect listed.map(it => (it.title, it.asked_titles)) == board.map(
+    lead => (model.public_titles[lead], model.titles_of(model.own_voices(person, lead)))
+  )
 }
 
 fn check_page(model: Model, cast: Cast, person: Int, request: Int) {
@@ -321,7 +359,7 @@ fn set_the_scene(edit model: Model) -> Cast {
   var ids = List<Text>()
   for request, person in askers {
     reason: Text = "Request {request}"
-    ids.push(ask_for(customers[person], "Export", reason))
+    ids.push(ask_for(customers[person], first_title(request), reason))
     model.voices.push(Voice { request, person, company: first_employers[person], reason })
   }
 
@@ -416,7 +454,7 @@ fn check_customer_mail(edit model: Model, cast: Cast, minutes: Int) {
       else => "Postponed"
     }
 
-    expect mail.header("subject") == "{word}: Export"
+    expect mail.header("subject") == "{word}: {model.public_titles[lead]}"
     if condition?.companies is some(target) {
       expect mail.body.contains("\n{company_count} of {target} companies\n")
     }
@@ -435,7 +473,7 @@ fn check_morning_mail(edit model: Model, cast: Cast) {
   if calls.first() is some(mail) {
     listed = due.map(lead => {
       mark = if model.was_found_due[lead] { "" } else { " (newly due)" }
-      "- Export{mark}\n  https://app.example/desk/{cast.ids[lead]}\n\n"
+      "- {model.public_titles[lead]}{mark}\n  https://app.example/desk/{cast.ids[lead]}\n\n"
     })
 
     expect mail.header("subject") == "On the desk: {due.size} due, {unheard} not yet heard"

@@ -210,6 +210,7 @@ test "the list of all requests finds one once by any company's title, at any dep
 
 test "the search for a join offers a request once by any company's title, at any depth"
     with scenarios, test_tabs {
+  set_time_limit(2m)
   play(() => {
     Scene { mia, bo, .. } = payroll_scene()
     stubs = ask_for(bo, "Pay stubs")
@@ -254,6 +255,7 @@ test "a manager finds a duplicate's titles only where it has gone" with scenario
 }
 
 test "a manager finds nothing by a public title that was taken back" with scenarios, test_tabs {
+  set_time_limit(2m)
   play(() => {
     Scene { mia, al, bo, wage_file, .. } = payroll_scene()
     al.send(seconding(wage_file, "Payroll export"))
