@@ -9,15 +9,15 @@ import ./records { Outcome, Reason }
 import ./standing { Standing }
 import ./state { State }
 
-// `asked_titles` are those that it and its duplicates were asked under, to search by.
+// Only the list of every request is searched, so only that has `asked_titles`.
 pub data Entry {
   key id: Text,
   title: Text,
-  asked_titles: List<Text>,
   standing: Standing,
   companies: List<Text>,
   first_asked_at: Moment,
   revision: Revision,
+  asked_titles: List<Text> = [],
 }
 
 // A decision, with the parts that customers never see.
@@ -74,7 +74,10 @@ export query queue(manager: Staff, db: State, now: Now) -> Queue {
 export query list(manager: Staff, db: State, now: Now) -> List<Entry> {
   claim succeeds and every entry in result { cases.is_standing(db, entry.id, now, entry.standing) }
 
-  cases.all(db).map(case => entry_for(manager, db, case, now))
+  cases.all(db).map(case => Entry {
+    ..entry_for(manager, db, case, now),
+    asked_titles: asked_titles(manager, db, case),
+  })
 }
 
 pub fn entry_for(manager: Staff, db: State, case: Case, now: Moment) -> Entry {
@@ -83,7 +86,6 @@ pub fn entry_for(manager: Staff, db: State, case: Case, now: Moment) -> Entry {
   Entry {
     id: case.id,
     title: case.request.public_title() else first_ask.title,
-    asked_titles: asked_titles(manager, db, case),
     standing: case.standing(now),
     companies: case.company_ids().map(id => access.company_name(manager, db, id)),
     first_asked_at: first_ask.asked_at,

@@ -47,10 +47,11 @@ fn reasons_seen_by(client: TestClient, id: Str) -> List<Text> {
   client.send(Server.requests.details(id)).our_asks.map(it => "{it.author}: {it.reason}")
 }
 
-// Returns each different title that they can read or search, on their list and on a request's page.
+// Returns each different title that they can read or search, on their lists and a request's page.
 fn titles_sent_to(client: TestClient, id: Str) -> List<Text> {
   page = client.send(Server.requests.details(id))
-  listed = client.send(Server.requests.ours()).filter(it => it.id == page.summary.id)
+  lists = client.send(Server.requests.ours()) + client.send(Server.requests.board())
+  listed = lists.filter(it => it.id == page.summary.id)
   summarized = ([page.summary] + listed).flat_map(it => [it.title] + it.asked_titles)
   Set.of(summarized + page.our_asks.map(it => it.title)).into_list()
 }

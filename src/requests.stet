@@ -9,14 +9,13 @@ import ./standing { Standing, standing_of }
 import ./state { Requests, State }
 import ./joins
 
-// `asked_titles` are those that the viewer's own company asked under, to search by. Another
-// company's would tell them what it wrote.
+// Only the board is searched, so only that has `asked_titles`.
 pub data Summary {
   key id: Text,
   title: Text,
-  asked_titles: List<Text>,
   standing: Standing,
   is_ours: Bool,
+  asked_titles: List<Text> = [],
 }
 
 // What the viewer or one of their colleagues wrote. If they asked for a duplicate, `joined_at` is
@@ -89,7 +88,10 @@ export query board(user: User, db: State, now: Now) -> List<Summary> {
   viewer = access.viewer(db, user)
   published = viewer.all_cases(db).filter(case => case.request.public_title() is not none)
   published
-    .filter_map(case => summarize(db.requests, viewer, case, now))
+    .filter_map(case => Summary {
+      ..try summarize(db.requests, viewer, case, now),
+      asked_titles: asked_titles(db.requests, viewer, case),
+    })
     .sorted_by(it => -it.standing.company_count)
 }
 
@@ -129,12 +131,12 @@ fn summarize(requests: Requests, viewer: Viewer, case: CaseView, now: Moment) ->
   Summary {
     id: case.id,
     title: try viewer.heading_of(requests, case)?.title,
-    asked_titles: asked_titles(requests, viewer, case),
     standing: standing_of(case.request, time.date(now), case.company_count),
     is_ours: not case.our_asks.is_empty(),
   }
 }
 
+// These are only their own company's. A search of another's would spell out what it wrote.
 fn asked_titles(requests: Requests, viewer: Viewer, case: CaseView) -> List<Text> {
   titles = case.our_asks.map(filed => {
     ask = viewer.own(filed.row) else panic("a view has only their company's asks")

@@ -67,9 +67,6 @@ fn most_like(title: Str, published: [Summary]) -> List<Summary> {
   similar
 }
 
-// A request goes by whichever one of its titles is most like what's typed.
 fn likeness(title: Str, request: Summary) -> Int {
-  var best = wording.likeness(title, request.title)
-  for asked in request.asked_titles { best = max(best, wording.likeness(title, asked)) }
-  best
+  wording.best_likeness(title, [request.title] + request.asked_titles)
 }
