@@ -53,14 +53,23 @@ pub fn Viewer.company_name(self, db: State) -> Text? {
 pub data CaseView { id: Text, request: Request, company_count: Int, our_asks: List<FiledAsk> }
 
 pub fn Viewer.view_of(self, case: Case) -> CaseView {
-  CaseView {
-    id: case.id,
-    request: case.request,
-    company_count: case.company_ids().size,
-    our_asks: case.asks
-      .filter(ask => @company_id == ask.row.owner)
-      .map(ask => @without_origin(ask)),
+  claim every db: State {
+    if case.is_from(db) { @has_own_titles(db, result) }
   }
+
+  ours = case.asks.filter(ask => @company_id == ask.row.owner)
+  our_asks = ours.map(ask => @without_origin(ask))
+  prove every filed in case.asks {
+    if @company_id == filed.row.owner { ours.has(filed) }
+  }
+
+  prove every requests: Requests {
+    every title: Text {
+      cases.has_title(requests, our_asks, title) == cases.has_title(requests, ours, title)
+    }
+  }
+
+  CaseView { id: case.id, request: case.request, company_count: case.company_ids().size, our_asks }
 }
 
 // Leaves out which companies one of their asks was moved from.
@@ -68,6 +77,11 @@ pub fn Viewer.without_origin(self, filed: FiledAsk) -> FiledAsk {
   claim result.request_id == filed.request_id
     and result.id == filed.id
     and result.row.owner == filed.row.owner
+  claim every requests: Requests {
+    every title: Text {
+      cases.is_filed_under(requests, result, title) == cases.is_filed_under(requests, filed, title)
+    }
+  }
 
   ask = @own(filed.row) else return filed
   FiledAsk {
@@ -93,6 +107,11 @@ pub fn Viewer.all_cases(self, db: State) -> List<CaseView> {
     }
   }
 
+  claim result.all_distinct(case => case.id)
+  claim every case in result {
+    case.request.joined_to() is none and @has_own_titles(db, case)
+  }
+
   prove every id: Text {
     every lead_id: Text {
       if joins.leads_to(db.requests, id, lead_id) {
@@ -102,6 +121,14 @@ pub fn Viewer.all_cases(self, db: State) -> List<CaseView> {
   }
 
   cases.all(db).map(case => @view_of(case))
+}
+
+// Whether a view's asks have just the titles that their company asked under.
+pub spec fn Viewer.has_own_titles(self, db: State, case: CaseView) -> Bool {
+  every title: Text {
+    (@company_id is some(id) and cases.has_asked_under(db, id, case.id, title))
+      == cases.has_title(db.requests, case.our_asks, title)
+  }
 }
 
 pub fn Viewer.case_containing(self, db: State, id: Text) -> CaseView {

@@ -39,6 +39,7 @@ pub fn all(db: State) -> List<Case> {
   }
 
   claim every case in result { case.is_from(db) and case.request.joined_to() is none }
+  claim result.all_distinct(case => case.id)
 
   leads = db.requests.all().to_list().filter(((_, request)) => request.joined_to() is none)
   leads.map(((id, request)) => Case { id, request, asks: asks_under(db, id) })
@@ -158,6 +159,8 @@ pub fn title_shown(requests: Requests, request: Request, ask: Ask) -> Title {
 // Returns the title that an ask finds its request by. It's the one that its own company is shown,
 // so a title that was taken back finds nothing.
 pub fn title_to_search(requests: Requests, request_id: Text, ask: Ask) -> Text {
+  claim counts_under(requests, request_id, ask, result)
+
   requests.read(request_id, request => Text(title_shown(requests, request, ask)))
     else panic("a request is never removed")
 }
@@ -189,6 +192,38 @@ pub spec fn has_asked(db: State, company_id: Text, lead_id: Text) -> Bool {
     is_saved(db, ask)
       and ask.row.owner == company_id
       and joins.leads_to(db.requests, ask.request_id, lead_id)
+  }
+}
+
+// Whether an ask counts under this title. That's the one that it was asked under, unless that was a
+// public one or a move replaced it. Then it's only the newest.
+pub spec fn counts_under(requests: Requests, request_id: Text, ask: Ask, title: Text) -> Bool {
+  request = requests.row(request_id) else return false
+  if ask.titled_after is some(id) {
+    return (request.newest_notice() else requests.row(id)?.newest_notice())?.title == title
+  }
+
+  was_public =
+    request.decisions.any(it => it.decided_at <= ask.asked_at and it.notice?.title == ask.title)
+  if was_public { request.newest_notice()?.title == title } else { ask.title == title }
+}
+
+pub spec fn is_filed_under(requests: Requests, filed: FiledAsk, title: Text) -> Bool {
+  filed.row.read(private_rows.read_as(filed.row.owner)) is some(ask)
+    and counts_under(requests, filed.request_id, ask, title)
+}
+
+pub spec fn has_title(requests: Requests, asks: [FiledAsk], title: Text) -> Bool {
+  any filed in asks { is_filed_under(requests, filed, title) }
+}
+
+// Whether any of a company's asks for a request, or for a duplicate, counts under this title.
+pub spec fn has_asked_under(db: State, company_id: Text, lead_id: Text, title: Text) -> Bool {
+  any filed: FiledAsk {
+    is_saved(db, filed)
+      and joins.leads_to(db.requests, filed.request_id, lead_id)
+      and filed.row.owner == company_id
+      and is_filed_under(db.requests, filed, title)
   }
 }
 

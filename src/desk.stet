@@ -73,6 +73,14 @@ export query queue(manager: Staff, db: State, now: Now) -> Queue {
 // Lists every request but the duplicates, oldest first.
 export query list(manager: Staff, db: State, now: Now) -> List<Entry> {
   claim succeeds and every entry in result { cases.is_standing(db, entry.id, now, entry.standing) }
+  claim succeeds and every entry in result { are_asked_titles(db, entry.id, entry.asked_titles) }
+
+  // Each request is listed once, and no duplicate is.
+  claim succeeds and result.all_distinct(entry => entry.id)
+  claim succeeds and every id: Text {
+    result.any(entry => entry.id == id)
+      == (db.requests.row(id) is some(request) and request.joined_to() is none)
+  }
 
   cases.all(db).map(case => Entry {
     ..entry_for(manager, db, case, now),
@@ -94,6 +102,16 @@ pub fn entry_for(manager: Staff, db: State, case: Case, now: Moment) -> Entry {
 }
 
 fn asked_titles(manager: Staff, db: State, case: Case) -> List<Text> {
+  claim if case.is_from(db) { are_asked_titles(db, case.id, result) }
+
+  prove every filed in case.asks {
+    every title: Text {
+      if case.is_from(db) and cases.is_filed_under(db.requests, filed, title) {
+        cases.has_asked_under(db, filed.row.owner, case.id, title)
+      }
+    }
+  }
+
   titles = case.asks.map(filed => {
     cases.title_to_search(db.requests, filed.request_id, access.open(manager, filed.row))
   })
@@ -127,6 +145,12 @@ pub spec fn has_earned_hearing(db: State, id: Text, now: Moment) -> Bool {
     and ((condition.date is some(date) and date <= time.date(now))
       or (condition.companies is some(needed)
         and any count: Int { cases.is_company_count(db, id, count) and count >= needed }))
+}
+
+spec fn are_asked_titles(db: State, id: Text, titles: [Text]) -> Bool {
+  every title: Text {
+    titles.has(title) == any company_id: Text { cases.has_asked_under(db, company_id, id, title) }
+  }
 }
 
 spec fn is_saved_ruling(db: State, id: Text, position: Int, ruling: Ruling) -> Bool {

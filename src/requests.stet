@@ -85,11 +85,24 @@ export query board(user: User, db: State, now: Now) -> List<Summary> {
     }
   }
 
+  claim if succeeds {
+    every summary in result {
+      every title: Text {
+        summary.asked_titles.has(title) == has_asked_under(db, user, summary.id, title)
+      }
+    }
+  }
+
+  // Each request is listed once, and no duplicate is.
+  claim if succeeds {
+    result.all_distinct(it => it.id) and every summary in result { stands_alone(db, summary.id) }
+  }
+
   viewer = access.viewer(db, user)
   published = viewer.all_cases(db).filter(case => case.request.public_title() is not none)
   published
-    .filter_map(case => Summary {
-      ..try summarize(db.requests, viewer, case, now),
+    .map(case => Summary {
+      ..summarize(db.requests, viewer, case, now) else panic("it has a public title"),
       asked_titles: asked_titles(db.requests, viewer, case),
     })
     .sorted_by(it => -it.standing.company_count)
@@ -138,6 +151,10 @@ fn summarize(requests: Requests, viewer: Viewer, case: CaseView, now: Moment) ->
 
 // These are only their own company's. A search of another's would spell out what it wrote.
 fn asked_titles(requests: Requests, viewer: Viewer, case: CaseView) -> List<Text> {
+  claim every title: Text {
+    result.has(title) == cases.has_title(requests, case.our_asks, title)
+  }
+
   titles = case.our_asks.map(filed => {
     ask = viewer.own(filed.row) else panic("a view has only their company's asks")
     cases.title_to_search(requests, filed.request_id, ask)
@@ -204,6 +221,12 @@ spec fn has_asked_for(db: State, user: User, id: Text) -> Bool {
   access.is_placed_customer(db, user)
     and db.placements.row(user.id) is some(company_id)
     and cases.has_asked(db, company_id, id)
+}
+
+spec fn has_asked_under(db: State, user: User, id: Text, title: Text) -> Bool {
+  access.is_placed_customer(db, user)
+    and db.placements.row(user.id) is some(company_id)
+    and cases.has_asked_under(db, company_id, id, title)
 }
 
 spec fn has_newest_title(db: State, summary: Summary) -> Bool {

@@ -40,7 +40,9 @@ view AllRequestsScreen() at "/all-requests" in Shell {
     .filter(status => status is not :joined)
     .map(status => data_table.FilterOption { value: status.name, label: status_label(status) })
   live columns = [
-    data_table.column("title", "Request", cell_class: "wrap", also_shows: ["asked_titles", "askers"]),
+    data_table.column("title", "Request", cell_class: "wrap", also_shows: [
+      "asked_titles", "askers",
+    ]),
     data_table.column("status", "Status", options: @statuses),
     data_table.column("company_count", "Companies"),
     data_table.column("target", "Needed"),
