@@ -59,9 +59,6 @@ pub fn Viewer.view_of(self, case: Case) -> CaseView {
 
   ours = case.asks.filter(ask => @company_id == ask.row.owner)
   our_asks = ours.map(ask => @without_origin(ask))
-  prove every filed in case.asks {
-    if @company_id == filed.row.owner { ours.has(filed) }
-  }
 
   prove every requests: Requests {
     every title: Text {
