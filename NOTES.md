@@ -55,7 +55,7 @@
 ### Searching
 
 - A request is listed once, however many of its titles match, and a duplicate is never listed in its own right.
-- Whatever a search finds by the title that it shows, or by another of its columns, it still finds however many other requests match by a title that they were asked under. Only the Ask form's three suggestions can be displaced.
+- The titles that requests were asked under only add to what the three searches find. Only the Ask form's three suggestions can be pushed out by them.
 
 ### Mail
 

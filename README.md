@@ -1,6 +1,6 @@
 # Not Yet, Unless
 
-A suggestion desk for a small software company. Customers ask for improvements and say why. A product manager accepts each request, joins it to a duplicate, or postpones it until a date or until a number of different companies have asked. Customers watch that condition get closer, and once it's met the request returns to the manager's desk, beside the private reasoning from last time. Those who asked are mailed 15 minutes after a decision, and managers at 08:00 UTC if there's something new on the desk. If someone was placed in the wrong company, a manager can move what they asked, from the request's page. NOTES.md has the rules, and the questions that are still open.
+A suggestion desk for a small software company. Customers ask for improvements and say why. A product manager accepts each request, joins it to a duplicate, or postpones it until a date or until a number of different companies have asked. Customers watch that condition get closer, and once it's met the request returns to the manager's desk, beside the private reasoning from last time. Those who asked are mailed 15 minutes after a decision, and managers at 08:00 UTC if there's something new on the desk. If someone was placed in the wrong company, a manager can move what they asked, from the request's page. Searches also find a request by the titles that it and its duplicates were asked under: any company's for a manager, and their own company's for a customer. NOTES.md has the rules, and the questions that are still open.
 
 ## Starting it
 
@@ -45,6 +45,7 @@ These are proved of the queries, mutations and mail that there are today:
 | Each request on a customer's list, the board or a request's page has its true status, condition and count. Someone who is waiting to be placed is refused all three | Their order |
 | Apart from duplicates, a customer's list has exactly what their company asked for, and the board exactly what has ever been accepted or postponed. No other request's page opens for them | That each of those pages does open |
 | A published request is headed by its newest title, and its record has no message but the newest | That the page shows that message, and that a title that was taken back isn't shown on a voice, or over a case that has no public title |
+| The board and the managers' list are sent each request once, and no duplicate. With it come exactly the titles that it and its duplicates were asked under, at any depth: every company's for that list, and only the customer's own company's for the board. An ask that was saved under one of its request's public titles, or given one by a move, counts under the newest alone | That a voice is saved under the title that its author saw. All the matching, ranking and limits, which the page does, and so that a search still finds all that it finds by a shown title |
 | Only a customer who has been placed can ask or add their voice, and the app accepts any new request of theirs that's within the day's limit | That a valid voice, rewording or decision is accepted, and that a person asks only once |
 | A try only chooses to mail news to a customer who's enabled, has their mail on and is placed where an ask with news counts. It doesn't choose to drop such a person's news of an accepted or postponed request | That the choice is carried out, once and on time, and is made again just before the relay gets the end of the mail. Retries, and giving up after three days |
 | The title, message, status, condition and count that are chosen for a customer's mail are those that the request's page has for them at that moment. The title and message have stood unreplaced for 15 minutes | How they're worded, and the links |
@@ -53,13 +54,15 @@ These are proved of the queries, mutations and mail that there are today:
 
 That last proof, in src/secrecy.stet, compares any two states that have the same requests, decisions and counts, the same rows of the customer's own apart from where an ask was moved from, and the same times at which their company asked. So it doesn't cover what a manager writes in public. Nothing checks what they might guess from when a count went up, or from how long a reply takes.
 
-These are checked on every change, and aren't proved: people are placed only by a manager or by their email's domain, only a manager sets someone else's name, and no two companies share a name or a domain. The proofs take each listed company for a different one. Everything else is only tested, including that one isn't listed again under another spelling, that invisible text is refused, all that the page shows, stale screens, people acting at once, lost replies and crashes. Generated histories of decisions, voices, placings, moves and passing days compare what the manager and each customer are shown and mailed with a plain model.
+These are checked on every change, and aren't proved: people are placed only by a manager or by their email's domain, only a manager sets someone else's name, and no two companies share a name or a domain. The proofs take each listed company for a different one. Everything else is only tested, including that one isn't listed again under another spelling, that invisible text is refused, all that the page shows, stale screens, people acting at once, lost replies and crashes. Generated histories of decisions, voices, placings, moves and passing days compare what the manager and each customer are shown, can search by and are mailed with a plain model.
 
 A manager writes each public title and message. It's only tested that one with an asking company's name is refused, as is a join, a move or a renaming that would have that effect. A nickname, a hint, a person's name or an ending that share/wording.stet doesn't list would get through. So would a company's domain at a public mail service that src/public_mail.stet doesn't list.
 
 ## How much it holds
 
-Every list reads every ask, and no ask is ever removed. The desk, the board and the other lists stop working at about 250 MB of reasons, and answer 507 even after a restart. That's about 15,500 of the longest asks, at 16 KB each, and it comes a little sooner if one request has hundreds of them. A company that sent its 200 of those every day would get there in about 80 days, unless a manager disabled its people and cleared its domain.
+Every list reads every ask, and no ask is ever removed. The desk, the board and the other lists stop working at about 250 MB of reasons, and answer 507 even after a restart. That's about 15,500 of the longest asks, at 16 KB each, and it comes a little sooner if one request has hundreds of them. A company that sent its 200 of those every day would get there in about 80 days, unless a manager disabled its people and cleared its domain. A customer's own company's reasons count twice, so that company's board and list would stop in about half the time.
+
+The page does the searching, so it's sent every title that it may search. With 20,000 different titles of 120 letters, that's under 3 MB before compression, and a keystroke in a search takes under 0.1 s. On the Ask form it takes about 0.5 s, if they're all from the customer's own company.
 
 Each mail of a mailing counts the request's companies afresh, so the work grows with the square of the people who asked. Mailing 3,000 of them takes a few seconds with a fast relay. The managers' mail lists all that's due, at up to 1.6 KB each, so with thousands due a relay may refuse it as too large.
 
