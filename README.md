@@ -24,39 +24,46 @@ These are proved for every change that the server can make:
 - A decision records how many different companies have really asked, and its condition isn't already met by that count or by the day's date.
 - A request is only joined to another that exists and isn't itself joined, and joins never form a circle. The server also refuses to start on saved rows that have one.
 - A request that has ever been accepted or postponed is never newly joined to one that hasn't.
-- People ask in their own name and for the company that they're placed in, and reword only their own reason. What they asked is never removed.
-- An ask changes company only by a manager's move, to the company that its author is placed in. Who moved whose ask, when and between which companies is saved, with reasoning, for each request that it counts toward, and is never changed or removed. That the reasoning is what the manager typed, and that the page shows the move, are only tested.
-- A moved ask is saved with a public title, unless its author began the request under the title that it has. Finding that first ask is only tested.
-- A voice only goes to a request that's public, or that its company has itself asked for. No company asks more than 200 times in a day, going by an index whose keys are only tested. So is that a move leaves those totals alone.
+- Every request begins with an ask, which is one person's title and reason. People who add their voice make further asks. An ask is never removed.
+- People ask in their own name and for the company that they're placed in, and reword only their own reason. They're only placed in a company that's listed.
+- A voice only goes to a request that's public, or that its company has itself asked for.
+- No company asks more than 200 times in a day. Which company and day an ask is charged to, before or after a move, is only tested.
+- An ask changes company only by a manager's move, to the company that its author is placed in. Each request that it counts toward keeps for good who moved whose ask, when, between which companies, and some reasoning. That the reasoning is what the manager typed is only tested.
+- A moved ask is saved with a public title, unless it has the one that its author began the request with. Finding who began the request is only tested.
 - No company stops counting toward a request, except in a change that records a decision or a move.
-- When a decision takes a duplicate from a request, at any depth, a note of that is saved for the request, and never removed. That its page shows those notes, and no others, is only tested.
-- A decision is saved together with news for everyone who has asked for its request or a duplicate, at any depth. Nothing else makes news, and none is removed before it's been queued to be mailed. That the queue then sends it is only tested.
+- When a decision takes a duplicate from a request, at any depth, that request keeps a note of it for good. That no other request gets one is only tested.
+- A decision is saved together with news, to be mailed, for everyone who has asked for its request or a duplicate, at any depth. Nothing else makes news. That the news then reaches the mail queue is only tested.
 - People turn only their own mail off or on.
-- Every request begins with an ask, and people are only placed in a company that's listed.
 
-These are proved of the queries, mutations and mail that there are today:
+These are proved of the calls and the mail that there are today:
 
 | Proved | Only tested |
 |-|-|
-| A company counts exactly once if any of its people asked for a request or for a duplicate, through any chain of joins. The walks along those joins always end | That the page shows the count that it's sent |
+| A company counts exactly once if any of its people asked for a request or for a duplicate, through any chain of joins. Following those joins always ends | That a manager's page for one request uses that count |
 | The desk lists a request as due if and only if it's postponed and its condition is met. Beside it are its own last decision and the reasoning that was saved with that | The desk's order, its titles and company names, and its other lists |
-| A decision saves just the outcome, condition, title, message and reasoning that the manager sent | That the form sends what they typed |
+| A decision saves just the outcome, condition, title, message and reasoning that the manager sent | That a valid decision is accepted |
 | A move changes no decision, reasoning or other ask | That a valid move is accepted, and that one is refused from a stale screen, or once its author is a manager |
-| Each request on a customer's list, the board or a request's page has its true status, condition and count. Someone who is waiting to be placed is refused all three | Their order |
-| Apart from duplicates, a customer's list has exactly what their company asked for, and the board exactly what has ever been accepted or postponed. No other request's page opens for them | That each of those pages does open |
-| A published request is headed by its newest title, and its record has no message but the newest | That the page shows that message, and that a title that was taken back isn't shown on a voice, or over a case that has no public title |
-| The board and the managers' list are sent each request once, and no duplicate. With it come exactly the titles that it and its duplicates were asked under, at any depth: every company's for that list, and only the customer's own company's for the board. An ask that was saved under one of its request's public titles, or given one by a move, counts under the newest alone | That a voice is saved under the title that its author saw. All the matching, ranking and limits, which the page does, and so that a search still finds all that it finds by a shown title |
-| Only a customer who has been placed can ask or add their voice, and the app accepts any new request of theirs that's within the day's limit | That a valid voice, rewording or decision is accepted, and that a person asks only once |
-| A try only chooses to mail news to a customer who's enabled, has their mail on and is placed where an ask with news counts. It doesn't choose to drop such a person's news of an accepted or postponed request | That the choice is carried out, once and on time, and is made again just before the relay gets the end of the mail. Retries, and giving up after three days |
+| On a customer's list, the board and a request's page, each request has its true count and condition, and says truly whether it's not yet heard, postponed or due. Someone who is waiting to be placed is refused all three | That an accepted request is marked "Accepted". The days left until a date, here and in mail. The order of the lists |
+| Apart from duplicates, a customer's list has exactly what their company asked for, and the board exactly what has ever been accepted or postponed. No other request's page opens for them | That each of those pages does open, and that a duplicate's opens as the request that it's joined to |
+| A published request is headed by its newest title, and its record has no message but the newest | That a title that was taken back isn't shown anywhere else, such as on a voice |
+| The board and the managers' list have no request twice, and no duplicate. The managers' list has every other request | |
+| With each request come exactly the titles to search it by: those that it and its duplicates were asked under, at any depth. The managers' list gets every company's, and the board only the customer's own company's. An ask that was made under a public title, or given one by a move, counts under the newest alone | That a voice is saved under the title that its author saw. All the matching, ranking and limits |
+| Only a customer who has been placed can ask or add their voice, and no new request of theirs is refused within the day's limit | That a request, voice or rewording is saved as it was written. That a valid voice or rewording is accepted, and that a person asks only once |
+| The server only chooses to mail news to a customer who's enabled, has their mail on, and is placed in the company that their ask counts for. It never chooses to drop such a person's news of an accepted or postponed request | That the mail does go, once and on time, and that the choice is made again just before it does. Retries, and giving up after three days |
 | The title, message, status, condition and count that are chosen for a customer's mail are those that the request's page has for them at that moment. The title and message have stood unreplaced for 15 minutes | How they're worded, and the links |
-| What's chosen for a managers' mail lists exactly the requests that are due, by their public titles. The code that mails has no way to open an ask, a company or the reasoning | Who gets it and on which mornings, its order, its marks and its count |
-| Customers can't tell which other companies asked, which of them an ask was moved from, who their people are, what they wrote, what the private reasoning says, or what the managers' notes of moves and separations say, from any reply or refusal of `ours`, `board`, `details`, `me`, their switch for mail, `submit`, `second` or `reword`. Nor do the last three copy any of that into the customer's own asks | That no other route tells them, that managers' routes refuse them, and that a manager's other changes copy no secret to where they can read it |
+| The list that's chosen for a managers' mail has exactly the requests that are due, by their public titles. The code that mails can't read an ask's title or reason, or the private reasoning | That it adds no company's name. Who gets it and on which mornings, its order, its marks and its count |
+| Customers can't tell which other companies asked, who their people are, what they wrote, or which of them an ask was moved from. Nor can they tell what the private reasoning says, or the managers' notes of moves and separations | That managers' calls refuse them, that no other call tells them, and that a manager's changes copy no secret to where they can read it |
 
-That last proof, in src/secrecy.stet, compares any two states that have the same requests, decisions and counts, the same rows of the customer's own apart from where an ask was moved from, and the same times at which their company asked. So it doesn't cover what a manager writes in public. Nothing checks what they might guess from when a count went up, or from how long a reply takes.
+That last proof, in src/secrecy.stet, covers every reply and refusal from a customer's list, the board, a request's page, their own name and company, their switch for mail, asking, adding a voice and rewording. It also shows that the last three copy no secret into their own asks. It takes the requests, decisions and counts as known to everyone, so it doesn't cover what a manager writes in public. Nothing checks what a customer might guess from when a count went up, or from how long a reply takes.
 
-These are checked on every change, and aren't proved: people are placed only by a manager or by their email's domain, only a manager sets someone else's name, and no two companies share a name or a domain. The proofs take each listed company for a different one. Everything else is only tested, including that one isn't listed again under another spelling, that invisible text is refused, all that the page shows, stale screens, people acting at once, lost replies and crashes. Generated histories of decisions, voices, placings, moves and passing days compare what the manager and each customer are shown, can search by and are mailed with a plain model.
+These are checked on every change, and aren't proved: people are placed only by a manager or by their email's domain, only a manager sets someone else's name, and no two companies share a name or a domain.
 
-A manager writes each public title and message. It's only tested that one with an asking company's name is refused, as is a join, a move or a renaming that would have that effect. A nickname, a hint, a person's name or an ending that share/wording.stet doesn't list would get through. So would a company's domain at a public mail service that src/public_mail.stet doesn't list.
+Everything else is only tested. That includes all that the page shows and sends, who may give out roles, invisible text, stale screens, people acting at once, lost replies and crashes. Generated histories of decisions, voices, placings, moves and passing days compare what the manager and each customer are shown, can search by and are mailed with a plain model.
+
+Three checks catch a manager's slips. They're only tested, and each misses some:
+- **A public title or message that names a company that asked is refused,** as is a join, a move or a renaming that would have that effect. A nickname, a hint, a person's name or an ending that share/wording.stet doesn't list gets through. So does a name that's run together with its "The" or an ending, such as "TheBodyShop" or "BirchInc", which is a bug in REVIEWS.md.
+- **A company can't be listed again under another spelling.** This has the same bug. The proofs take each listed company for a different one, so one that's listed twice can count twice.
+- **A public mail service can't be a company's domain.** One that src/public_mail.stet doesn't list gets through, and anyone with an address there can then read that company's asks.
 
 ## How much it holds
 
