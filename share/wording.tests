@@ -60,6 +60,57 @@ test "a name is recognized in writing that has no spaces" {
   expect not mentions("{start}{end}", name)
 }
 
+const capitals = "ABCDEFGHIJKLMNOPQRSTUVWXYZ"
+
+test "initials are one word, whichever letters they have" {
+  first = each("T", "É", "E\u{301}")
+  for second in capitals.chars {
+    for third in capitals.chars {
+      initials = "{first}.{second}.{third}."
+      for name in [initials, "{first}.{second}.{third}", "The {initials} Inc", "{initials} S.A."] {
+        expect mentions("For {initials}", name) and mentions("{first}{second}{third} feed", name)
+        expect not mentions("Plan {first}", name) and not mentions("{first}{second} feed", name)
+        expect is_same_company(name, "{first}.S.A.") == ("{second}{third}" == "SA")
+      }
+
+      for letter in [first, "{second}", "{third}"] {
+        expect not mentions("For {initials}", "{letter} Group")
+      }
+    }
+  }
+}
+
+test "the end of a contraction names nobody, but the same letters do as a word" {
+  apostrophe = each("'", "’", "‘", "´", "`")
+  (start, end) = each(
+    ("can", "t"),
+    ("CAN", "T"),
+    ("it", "s"),
+    ("the U.N.", "s"),
+    ("R&D", "s"),
+    ("I", "d"),
+    ("I", "m"),
+    ("we", "ll"),
+    ("we", "re"),
+    ("we", "ve"),
+  )
+  for name in [end, "{end} Group", "{end}on"] {
+    expect not mentions("So {start}{apostrophe}{end} on", name)
+    for before in ["", "{start} ", "{start}-", "{start} {apostrophe}", "Flux d{apostrophe}"] {
+      expect mentions("{before}{end.upper_ascii()} on", name)
+    }
+  }
+
+  expect mentions("Flusso dell{apostrophe}S.A.S.", "S.A.S.")
+  expect mentions("Haven{apostrophe}s feed", "Haven")
+  expect not mentions("We haven{apostrophe}t", "Haven")
+
+  for name in ["Mac{apostrophe}{end}", "Mac{end}"] {
+    expect mentions("For Mac{apostrophe}{end}", name) and mentions("For Mac{end}", name)
+    expect not mentions("For Mac", "{name} A")
+  }
+}
+
 test mentions {
   "SSO for Acme", "The Acme Company"        => true
   "For Salt and Pepper", "Salt & Pepper"    => true
