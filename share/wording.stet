@@ -17,6 +17,10 @@ const endings: List<Text> = [
 // "&" may be left out or spelled out.
 const ampersands: List<Text> = [" ", " and "]
 
+// What follows the apostrophe in "can't", "it's" and their like, and the marks typed for one.
+const contractions: List<Text> = ["d", "ll", "m", "re", "s", "t", "ve"]
+const apostrophes: List<Text> = ["'", "’", "‘", "´", "`"]
+
 const filler_words: List<Text> = [
   "add", "all", "and", "any", "are", "can", "for", "from", "have", "into", "let", "need", "not",
   "our", "please", "that", "the", "this", "want", "when", "with",
@@ -35,8 +39,8 @@ pub fn is_visible(text: Str) -> Bool {
 pub fn mentions(text: Str, company_name: Str) -> Bool {
   if words(company_name).is_empty() { return text.contains(company_name) }
   ampersands.any(ampersand => {
-    written = words(text.replace("&", ampersand))
-    spellings(company_name.replace("&", ampersand)).any(name => spells(written, name))
+    written = Lettering.of(parts(text.replace("&", ampersand)))
+    spellings(company_name.replace("&", ampersand)).any(name => written.spells(name))
   })
 }
 
@@ -51,8 +55,9 @@ pub fn is_same_company(name: Str, other_name: Str) -> Bool {
 // Returns a name's letters without a leading "The", and then again as each ending is dropped. It
 // never drops the only word left.
 fn spellings(company_name: Str) -> List<Text> {
-  var name = words(company_name)
-  if name.size > 1 and name[0] == "the" { name.remove(0) }
+  written = parts(company_name)
+  var name = whole_words(written)
+  if name.size > 1 and written[0].letters == "the" { name.remove(0) }
   var found: List<Text> = [name.join("")]
   while start_of_ending(name) is some(start) {
     name.truncate(start)
@@ -62,19 +67,6 @@ fn spellings(company_name: Str) -> List<Text> {
   found
 }
 
-// Returns whether some run of these words has just those letters.
-fn spells(written: [Text], letters: Str) -> Bool {
-  for start in 0..written.size {
-    var rest = letters
-    for word in written[start..] {
-      rest = rest.strip_prefix(word) else break
-      if rest.is_empty() { return true }
-    }
-  }
-
-  false
-}
-
 // Finds the longest ending, which may be several words.
 fn start_of_ending(name: [Text]) -> Int? {
   for start in 1..name.size {
@@ -82,6 +74,88 @@ fn start_of_ending(name: [Text]) -> Int? {
   }
 
   none
+}
+
+// A text's letters and digits, with the places in them where a name may start and stop.
+data Lettering { letters: Text, starts: Set<Int>, stops: Set<Int> }
+
+fn Lettering.of(written: [Part]) -> Lettering {
+  var letters = "", starts = Set<Int>(), stops = Set<Int>()
+  for part in written {
+    if part.link is :new_word { starts.add(letters.size) }
+
+    // "Haven's" names Haven, but "haven't" doesn't.
+    if part.link is :new_word or (part.link is :contraction and part.letters != "t") {
+      stops.add(letters.size)
+    }
+
+    letters.add(part.letters)
+  }
+
+  stops.add(letters.size)
+  Lettering { letters, starts, stops }
+}
+
+fn Lettering.spells(self, name: Str) -> Bool {
+  @starts.any(start => @letters[start..].starts_with(name) and @stops.has(start + name.size))
+}
+
+// "T.S.A." and "can't" are each one word, of several parts.
+type Link = new_word | initial | contraction
+
+// A run of letters and digits, in lower case and without accents. `gap` is what comes before it.
+data Part { gap: Text, letters: Text, has_capital: Bool, link: Link = :new_word }
+
+fn whole_words(written: [Part]) -> List<Text> {
+  var found = List<Text>()
+  for part in written {
+    if part.link is :new_word { found.push("") }
+    found[found.size - 1].add(part.letters)
+  }
+
+  found
+}
+
+fn parts(text: Str) -> List<Part> {
+  var found = List<Part>(), rest = text
+  while not rest.is_empty() {
+    (gap, after_gap) = unicode.split_prefix_where(rest, char => not is_in_word(char))
+    (run, after_run) = unicode.split_prefix_where(after_gap, is_in_word)
+    has_capital = run != unicode.lower(run)
+    for at, letters in words(run) {
+      found.push(Part { gap: if at == 0 { gap } else { "" }, letters, has_capital })
+    }
+
+    rest = after_run
+  }
+
+  for at in 1..found.size {
+    if are_initials(found[at - 1], found[at]) {
+      found[at].link = :initial
+    } else if are_contracted(found[at - 1], found[at]) {
+      // In "dell'S.A.S.", the S begins a word.
+      begins_initials = found.get(at + 1) is some(next) and are_initials(found[at], next)
+      if not begins_initials { found[at].link = :contraction }
+    }
+  }
+
+  found
+}
+
+fn are_initials(part: Part, next: Part) -> Bool {
+  next.gap == "." and is_one_letter(part.letters) and is_one_letter(next.letters)
+}
+
+// Only a script that has capitals has initials.
+fn is_one_letter(letters: Str) -> Bool {
+  letters.char_count() == 1 and unicode.upper(letters) != letters
+}
+
+// In "d'S Group", it's the first part that's been shortened.
+fn are_contracted(part: Part, next: Part) -> Bool {
+  apostrophes.has(next.gap.strip_prefix(".") else next.gap)
+    and contractions.has(next.letters)
+    and not (part.letters is "d" | "l" and next.has_capital)
 }
 
 // Counts the telling words that two titles share, to suggest which may be duplicates.
@@ -104,7 +178,7 @@ fn keywords(title: Str) -> Set<Text> {
 fn words(text: Str) -> List<Text> {
   var spaced = ""
   for char in text.chars {
-    if not unicode.is_word_char(char) or unicode.is_default_ignorable(char) {
+    if not is_in_word(char) {
       spaced.push(' ')
     } else if may_be_a_whole_word(char) {
       spaced.add(" {char} ")
@@ -114,6 +188,10 @@ fn words(text: Str) -> List<Text> {
   }
 
   text_search.fold(spaced).words().list().map(word => Text(word))
+}
+
+fn is_in_word(char: Char) -> Bool {
+  unicode.is_word_char(char) and not unicode.is_default_ignorable(char)
 }
 
 // These scripts put no space after a name.

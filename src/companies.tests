@@ -97,7 +97,7 @@ test "no two ways to write a name make two companies, by adding or by renaming" 
 test "companies with different initials are all listed" with scenarios {
   play(() => {
     names: List<Text> = ["N.A.S.A.", "N.S.A.", "I.A.G.", "I.S.A.", "S Group", "S.A.S."]
-    for name in each(copy names, names.reversed()) { _ = add_company(name) }
+    for name in each(copy names, names.reversed()) { expect add_company(name) succeeds }
   })
 }
 
