@@ -22,10 +22,28 @@ fn expect_verdict(company: Str, words: Str, is_refused: Bool = true) {
         expect accept_as(mia, id, title, message) fails e
           and e.message.starts_with("This names {company},")
       } else {
-        accept_as(mia, id, title, message)
+        expect accept_as(mia, id, title, message) succeeds
       }
     }
   })
+}
+
+test "a name is refused when it's run together with its The or an ending" with scenarios {
+  (company, words) = each(
+    ("The Body Shop", "Order feed for thebodyshop.com"),
+    ("The Body Shop", "TheBodyShop SSO"),
+    ("Dune Corporation", "DuneCorp SSO"),
+    ("Dune Corporation", "Feed for dunecorp.com"),
+    ("Birch", "SSO for BirchInc"),
+    ("Tex", "Texas sales tax"),
+  )
+  expect_verdict(company, words)
+}
+
+test "a longer word isn't a name, and nor is a part of one" with scenarios {
+  (company, words) =
+    each(("Dune Corporation", "Dunes of data"), ("Birch", "Birchwood theme"), ("Visa", "Vi keys"))
+  expect_verdict(company, words, is_refused: false)
 }
 
 test "everyday words aren't taken for a company's initials" with scenarios {
