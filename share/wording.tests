@@ -1,38 +1,83 @@
 import unicode
 
+const written_endings: List<Text> = [
+  "Inc",
+  "Incorporated",
+  "Corp.",
+  "Corporation",
+  "Ltd",
+  "Limited",
+  "LIMITED",
+  "Company",
+  "& Co.",
+  "and Company",
+  "Co., Ltd.",
+  "L.L.C.",
+  "Limited Liability Company",
+  "Public Limited Company",
+  "LLP",
+  "Pty Ltd",
+  "Private Limited",
+  "S.A.",
+  "Société Anonyme",
+  "S.à r.l.",
+  "A/S",
+  "B.V.",
+  "GmbH & Co. KG",
+  "Holdings, Inc.",
+  "Group plc",
+]
+
 test "a company is recognized with or without its ending, however that's written" {
-  ending = each(
-    "Inc",
-    "Incorporated",
-    "Corp.",
-    "Corporation",
-    "Ltd",
-    "Limited",
-    "LIMITED",
-    "Company",
-    "& Co.",
-    "and Company",
-    "Co., Ltd.",
-    "L.L.C.",
-    "Limited Liability Company",
-    "Public Limited Company",
-    "LLP",
-    "Pty Ltd",
-    "Private Limited",
-    "S.A.",
-    "Société Anonyme",
-    "S.à r.l.",
-    "A/S",
-    "B.V.",
-    "GmbH & Co. KG",
-    "Holdings, Inc.",
-    "Group plc",
-  )
+  ending = written_endings[each(0..written_endings.size)]
   name = "Harbor Freight {ending}"
   expect mentions("SSO for Harbor Freight", name)
   expect mentions("SSO for {name}", name)
   expect mentions("SSO for Harbor Freight AG", name)
   expect not mentions("Freight labels for any {ending}", name)
+}
+
+// Each has a name as it's listed, and as people say it.
+const known_as: List<(Text, Text)> = [
+  ("Birch", "Birch"), ("The Body Shop", "Body Shop"), ("Dune Corporation", "Dune"),
+  ("Nestlé S.A.", "Nestle"), ("B.M.W. AG", "BMW"), ("T.S.A.", "T.S.A."), ("X Corp", "X"),
+  ("Salt & Pepper", "Salt and Pepper"), ("Macy's", "Macy’s"), ("Theta", "Theta"), ("Visa", "Visa"),
+  ("ソニー", "ソニー"),
+]
+
+// Returns each way to put "The" before a name and an ending after it, with or without a space.
+fn dressed_up(name: Str) -> List<Text> {
+  tails = (endings + written_endings).flat_map(ending => [ending, " {ending}", "Group{ending}"])
+  ["", "The", "The "].flat_map(head => (tails + [""]).map(tail => Text("{head}{name}{tail}")))
+}
+
+test "a name is recognized with The or any ending, run together or not, in any case" {
+  (listed, spoken) = known_as[each(0..known_as.size)]
+  for written in dressed_up(spoken) + dressed_up(listed) {
+    for text in [written, "www.{unicode.lower(written)}.com", "{unicode.upper(written)}'S FEED"] {
+      expect mentions(text, listed)
+    }
+  }
+}
+
+test "other letters make another word of a name, and no letters are cut off one" {
+  for ending in endings {
+    for word in ["Birch{ending}q", "Birchq{ending}", "Theqbirch", "Bathebirch", "{ending}birch"] {
+      expect not mentions("{word} feed", "Birch")
+    }
+
+    expect not mentions("Elm feed", "Elm{ending}") and not mentions("Elm feed", "TheElm {ending}")
+  }
+
+  // These don't end in "S.A." or "S.A.S."
+  for text in ["Dunes a mile high", "Dunes as data", "Dunes-as-a-service", "Dunea's feed"] {
+    expect not mentions(text, "Dune")
+  }
+}
+
+test "a long word that splits into endings in many ways is still read at once" {
+  expect mentions("Birch{"as".repeat(990)}", "Birch")
+  expect not mentions("Birch{"as".repeat(990)}q", "Birch")
 }
 
 test "a name is recognized beside any punctuation or symbol, in the text or as it's listed" {
