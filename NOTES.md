@@ -74,7 +74,9 @@
 - Deciding a joined request again separates it, with the companies that asked for it. That may leave the other short of its condition again.
 - Until a request has a public title, each company sees it under the title that its own people asked by. A colleague who adds their voice then adds it to that request, and it goes with that if the two are separated.
 - A public title or message is refused if it has the name of a company that asked for that request, with or without a leading "The" or an ending such as "Inc", "Limited", "S.A." or "Group", and however it's spaced or punctuated. That holds even if what's left is an ordinary word. A join or a company's new name is refused if it would have the same effect, until the request has been decided again in other words.
-- Initials that are written together with dots, as in "T.S.A.", are one word, and no ending is cut from it. What follows the apostrophe in "can't", "it's", "I'm" or "we're" isn't a word. "Haven's" names Haven, and "haven't" doesn't.
+- A name also counts when "The" or any endings are run together with it, in any case, even endings that the listed name lacks. Letters are never cut off a word of the listed name.
+- Initials that are written together with dots, as in "T.S.A.", are one word, and no ending is cut from it, so it doesn't name T Corp. The exception is a whole listed name followed by an ending, so "B.M.W.A.G." names B.M.W.
+- What follows the apostrophe in "can't", "it's", "I'm" or "we're" isn't a word. "Haven's" names Haven, and "haven't" doesn't.
 - A voice counts even if the public title or message already names its company. The words stay until a manager decides again.
 - Customers see a count rise as it happens.
 - Customers see every acceptance and postponement of a request that isn't joined to another, but only the newest title and message. So a manager who has said too much can take it back with a new decision. A voice that was added under a request's earlier public title is shown under its newest.

@@ -36,11 +36,12 @@ pub fn is_visible(text: Str) -> Bool {
 }
 
 // Returns whether `text` has the company's name, as whole words, in any case and with any spacing.
+// "The" and any endings may be run together with it.
 pub fn mentions(text: Str, company_name: Str) -> Bool {
   if words(company_name).is_empty() { return text.contains(company_name) }
   ampersands.any(ampersand => {
     written = Lettering.of(parts(text.replace("&", ampersand)))
-    spellings(company_name.replace("&", ampersand)).any(name => written.spells(name))
+    written.has_name(spellings(company_name.replace("&", ampersand)))
   })
 }
 
@@ -76,28 +77,73 @@ fn start_of_ending(name: [Text]) -> Int? {
   none
 }
 
-// A text's letters and digits, with the places in them where a name may start and stop.
-data Lettering { letters: Text, starts: Set<Int>, stops: Set<Int> }
-
-fn Lettering.of(written: [Part]) -> Lettering {
-  var letters = "", starts = Set<Int>(), stops = Set<Int>()
-  for part in written {
-    if part.link is :new_word { starts.add(letters.size) }
-
-    // "Haven's" names Haven, but "haven't" doesn't.
-    if part.link is :new_word or (part.link is :contraction and part.letters != "t") {
-      stops.add(letters.size)
-    }
-
-    letters.add(part.letters)
-  }
-
-  stops.add(letters.size)
-  Lettering { letters, starts, stops }
+// A text's letters and digits, and some places in them.
+data Lettering {
+  letters: Text = "",
+  starts: List<Int> = [],          // where a word starts
+  stops: Set<Int> = Set(),         // where a word stops
+  mid_initials: Set<Int> = Set(),  // between two initials
+  breaks: Set<Int> = Set(),        // at any gap but those in "S.A." and "A/S"
 }
 
-fn Lettering.spells(self, name: Str) -> Bool {
-  @starts.any(start => @letters[start..].starts_with(name) and @stops.has(start + name.size))
+fn Lettering.of(written: [Part]) -> Lettering {
+  var found = Lettering {}
+  for part in written {
+    at = found.letters.size
+    match part.link {
+      :new_word => {
+        found.starts.push(at)
+        found.stops.add(at)
+      }
+      :initial => found.mid_initials.add(at)
+
+      // "Haven's" names Haven, but "haven't" doesn't.
+      :contraction => if part.letters != "t" { found.stops.add(at) }
+    }
+
+    if part.gap is not ("." | "/") { found.breaks.add(at) }
+    found.letters.add(part.letters)
+  }
+
+  found.stops.add(found.letters.size)
+  found
+}
+
+// Initials only have an ending in them if a whole name comes before it. So "B.M.W.A.G." names
+// B.M.W., but "T.S.A." doesn't name T Corp.
+fn Lettering.has_name(self, spelled: [Text]) -> Bool {
+  for start in @starts {
+    var rest = @letters[start..]
+    loop {
+      for dropped, name in spelled {
+        stop = @letters.size - (rest.strip_prefix(name) else continue).size
+        if (dropped == 0 or not @mid_initials.has(stop)) and @has_only_endings(stop) { return true }
+      }
+
+      rest = rest.strip_prefix("the") else break
+    }
+  }
+
+  false
+}
+
+// Returns whether nothing but endings is left of a word. The same letters can be split into endings
+// in very many ways, so each place is tried once.
+fn Lettering.has_only_endings(self, from: Int) -> Bool {
+  var reached = Set.of([from]), done = 0
+  while done < reached.size {
+    at = copy reached.key_at(done)
+    done += 1
+    if @stops.has(at) { return true }
+
+    // The s of "Dunes as" doesn't begin "S.A.S."
+    if @breaks.has(at + 1) { continue }
+    for ending in endings {
+      if @letters[at..].starts_with(ending) { reached.add(at + ending.size) }
+    }
+  }
+
+  false
 }
 
 // "T.S.A." and "can't" are each one word, of several parts.
