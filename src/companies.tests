@@ -94,6 +94,21 @@ test "no two ways to write a name make two companies, by adding or by renaming" 
   })
 }
 
+test "a company isn't listed again with its The or an ending run together" with scenarios {
+  play(() => {
+    for name in ["The Body Shop", "Birch", "Dune Corporation", "Visa", "TheGap", "ElmLtd", "Cove"] {
+      _ = add_company(name)
+    }
+
+    for name in ["TheBodyShop", "BirchInc", "DuneCorp", "Gap", "Elm"] {
+      expect add_company(name) fails e and e.message.contains("already a company")
+      expect rename("Cove", name) fails e and e.message.contains("already a company")
+    }
+
+    for name in ["Birchwood", "Vise"] { expect add_company(name) succeeds }
+  })
+}
+
 test "companies with different initials are all listed" with scenarios {
   play(() => {
     names: List<Text> = ["N.A.S.A.", "N.S.A.", "I.A.G.", "I.S.A.", "S Group", "S.A.S."]
