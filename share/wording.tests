@@ -80,6 +80,42 @@ test "a long word that splits into endings in many ways is still read at once" {
   expect not mentions("Birch{"as".repeat(990)}q", "Birch")
 }
 
+fn expect_one_company(name: Str) {
+  for other in dressed_up(name) {
+    expect other == name or (is_same_company(name, other) and is_same_company(other, name))
+  }
+}
+
+test "adding The or an ending to any name never makes another company" (pieces: [Piece; 3]) {
+  name = pieces.map(piece => name_pieces[piece]).join("")
+  if is_visible(name) { expect_one_company(name) }
+}
+
+const name_pieces: List<Text> = [
+  "", " ", "The", "The ", "Elm", "Co", " Inc", "X", "X.", "S.A.", "'s", "&", "-", "7", "é", "华",
+  "🚀",
+]
+
+type Piece = Int where 0 <= it < 17
+
+test "nor does it for a real name, an odd one, or one that's listed with another ending" {
+  for name in ["The", "The Limited", "X.", "Plan B.", "🚀", "&"] { expect_one_company(name) }
+  for (listed, spoken) in known_as {
+    expect_one_company(listed)
+    for other in dressed_up(spoken) { expect is_same_company(listed, other) }
+  }
+}
+
+test "names that only share a start, or have other letters, are different companies" {
+  for ending in endings {
+    for other in ["Elm{ending}q", "Elmq{ending}", "{ending}Elm", "Elm {ending} Oak", "Oak Elm"] {
+      expect not is_same_company("Elm", other) and not is_same_company(other, "Elm")
+    }
+  }
+
+  expect not is_same_company("Visa", "Vise") and not is_same_company("🚀", "🚀🚀")
+}
+
 test "a name is recognized beside any punctuation or symbol, in the text or as it's listed" {
   for code in 0..0x20000 {
     sign = Char.of(code) else continue
