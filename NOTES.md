@@ -20,6 +20,7 @@
 - Every postponed request has a condition, which wasn't already met when it was set.
 - A condition is a date, a number of companies, or both. With both, whichever comes first earns the hearing. A date arrives at midnight UTC.
 - A company counts once toward a condition, however many of its people ask and however many duplicates are joined.
+- Adding "The" or an ending to a listed name, run together or not, never makes another company. Companies that were already listed stay.
 - A postponed request is on the desk whenever its condition is met, beside the private reasoning from last time. Only a decision, or a move that lowers its count, takes it off.
 - Every request begins with an ask, from a company that's listed.
 - A voice only goes to a request that's public, or that its company has itself asked for.
@@ -85,7 +86,7 @@
 - When someone is placed in another company, they can no longer see what they asked for at the old one, unless a manager moves it. A moved ask stays beside any that they've made since. It can't be moved once its author is a manager.
 - A title that its author wrote goes with a moved ask, and stays on any voices that were added under it at the old company.
 - A moved ask that needs a public title takes its own request's, or else that of the one that it's joined to. It follows the newest, even after a separation.
-- No two companies have the same name or the same email domain, and a well-known public mail service can't be a company's domain. Two names are the same if they differ only in case, accents, spacing, punctuation, a leading "The" or an ending.
+- No two companies have the same name or the same email domain, and a well-known public mail service can't be a company's domain. Two names are the same if they differ only in case, accents, spacing, punctuation, a leading "The" or an ending, or if all of either would count as naming the other in a title. So "Elm" is refused beside "ElmLtd", and "Vi" beside "Visa", but "Vise" isn't.
 - A domain places people as they join or are invited. Setting one later doesn't move anyone.
 - Inviting someone again before they've accepted replaces their name, role and company.
 

@@ -62,7 +62,7 @@ Everything else is only tested. That includes all that the page shows and sends,
 
 Three checks catch a manager's slips. They're only tested, and each misses some:
 - **A public title or message that names a company that asked is refused,** as is a join, a move or a renaming that would have that effect. A nickname, a hint, a person's name or an ending that share/wording.stet doesn't list gets through. A name counts when "The" or an ending is run together with it, and that has two limits. Letters are never cut off a word of the listed name, so "Vi" doesn't name Visa, and nor does "Elm" name a company that's listed as "ElmLtd". And a word that only looks like a name with "The" or an ending is refused, so "Texas" names Tex.
-- **A company can't be listed again under another spelling.** One that's run together with "The" or an ending gets through. The proofs take each listed company for a different one, so one that's listed twice can count twice.
+- **A company can't be listed again under another spelling.** The same two limits apply, whichever name came first. So "ElmInc" gets in beside "ElmLtd", and "Texas" is refused beside "Tex". The proofs take each listed company for a different one, so one that's listed twice can count twice.
 - **A public mail service can't be a company's domain.** One that src/public_mail.stet doesn't list gets through, and anyone with an address there can then read that company's asks.
 
 ## How much it holds

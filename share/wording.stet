@@ -45,11 +45,19 @@ pub fn mentions(text: Str, company_name: Str) -> Bool {
   })
 }
 
-// Returns whether two names differ only in how they're written, or in an ending.
+// Returns whether two names differ only in how they're written, or in "The" or an ending.
 pub fn is_same_company(name: Str, other_name: Str) -> Bool {
+  is_way_to_write(name, other_name) or is_way_to_write(other_name, name)
+}
+
+// Returns whether the whole of `text` names the company.
+fn is_way_to_write(text: Str, company_name: Str) -> Bool {
+  // A name that has no letters, such as "🚀", is only known by its symbols.
+  if words(company_name).is_empty() and not text.contains(company_name) { return false }
   ampersands.any(ampersand => {
-    others = spellings(other_name.replace("&", ampersand))
-    spellings(name.replace("&", ampersand)).any(it => not it.is_empty() and others.has(it))
+    written = Lettering.of(parts(text.replace("&", ampersand))).as_one_word()
+    not written.letters.is_empty()
+      and written.has_name(spellings(company_name.replace("&", ampersand)))
   })
 }
 
@@ -107,6 +115,10 @@ fn Lettering.of(written: [Part]) -> Lettering {
 
   found.stops.add(found.letters.size)
   found
+}
+
+fn Lettering.as_one_word(take self) -> Lettering {
+  Lettering { ..self, starts: [0], stops: Set.of([@letters.size]), breaks: Set() }
 }
 
 // Initials only have an ending in them if a whole name comes before it. So "B.M.W.A.G." names
