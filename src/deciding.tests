@@ -1,10 +1,11 @@
 import tasks
-import server/scenarios { TestClient, wait }
+import server/scenarios { TestClient, checkpoint, wait }
 import ./account { joined, signed_in }
 import ./asking { ask_for, seconding }
 import ./companies { add_company, customer, rename }
 import ./desk
 import ./hearing
+import ./mailing { customer_mail, only_mail_to, wait_until }
 import ./main { play }
 import ./people { invited }
 import ./requests
@@ -195,6 +196,46 @@ test "a request that was once postponed isn't joined to an undecided one later" 
 
     expect join_to(mia, id, download) fails e and e.message == wrong_way_round
     join_to(mia, ask_for(ann, "CSV"), download)
+  })
+}
+
+const would_lose_answer = "This request counts toward one that has been accepted or postponed, and the other never has been. To join them, decide the other first."
+
+test "a duplicate of a postponed request isn't joined to an undecided one" with scenarios {
+  play(() => {
+    (mia, ann, bo) = (signed_in("admin"), customer("ann@acme"), customer("bo@birch"))
+    (id, dump) = (ask_for(ann, "Export"), ask_for(bo, "Dump"))
+    backup = ask_for(customer("cy@cove"), "Backup")
+    nearest = if each(false, true) { ask_for(ann, "Download") } else { id }
+    join_to(mia, dump, nearest)
+    if nearest != id { join_to(mia, nearest, id) }
+    postpone_until(mia, id, Condition { companies: 3 })
+    wait_until(10, 0)
+
+    since = checkpoint()
+    expect join_to(mia, dump, backup) fails e and e.message == would_lose_answer
+    expect progress_listed_for(bo) == ["Export: 2 of 3"]
+    wait_until(11, 0)
+    postpone_until(mia, backup, Condition { companies: 5 }, "Backup")
+    join_to(mia, dump, backup)
+    expect progress_listed_for(bo) == ["Backup: 2 of 5"]
+    wait_until(12, 0)
+    expect customer_mail(since) == ["11:15 bo Postponed: Backup", "11:15 cy Postponed: Backup"]
+    expect only_mail_to("bo@birch", since).body.contains("\n2 of 5 companies\n")
+  })
+}
+
+fn progress_listed_for(client: TestClient) -> List<Text> {
+  client.send(Server.requests.ours()).map(it => {
+    "{it.title}: {it.standing.company_count} of {it.standing.wait?.condition.companies else 0}"
+  })
+}
+
+test "a duplicate of an undecided request can be joined to another" with scenarios {
+  play(() => {
+    (mia, dump) = (signed_in("admin"), ask_for(customer("bo@birch"), "Dump"))
+    join_to(mia, dump, ask_for(customer("ann@acme"), "Export"))
+    expect join_to(mia, dump, ask_for(customer("cy@cove"), "Backup")) succeeds
   })
 }
 
