@@ -32,6 +32,23 @@ pub spec fn form_no_circle(requests: Requests) -> Bool {
   every id: Text { has_lead(requests, id) }
 }
 
+// Whether its joins end at a request that stands accepted or postponed.
+pub spec fn has_answer(requests: Requests, id: Text) -> Bool {
+  any lead_id: Text {
+    leads_to(requests, id, lead_id) and stands_answered(requests, lead_id)
+  }
+}
+
+spec fn stands_answered(requests: Requests, id: Text) -> Bool {
+  requests.row(id)?.decisions.last()?.outcome is some(:accepted | :postponed(_))
+}
+
+pub spec fn loses_no_answer(before: Requests, after: Requests) -> Bool {
+  every id: Text {
+    if has_answer(before, id) { has_answer(after, id) }
+  }
+}
+
 // ## The walks
 
 // Follows a request's joins to the one that stands by itself. Returns none if they go round in a

@@ -175,10 +175,11 @@ pub fn joins_lead_somewhere(before: State, after: State) -> Bool {
 // Customers are shown a duplicate as the request that it's joined to. If that had never been heard,
 // they'd lose the answer that they were given.
 pub fn joins_keep_answers(before: State, after: State) -> Bool {
-  after.requests.all_changes(before.requests, (_, _, new_request) => {
-    request = new_request else return true
-    target = after.requests.get(request.joined_to() else return true) else return true
-    has_been_answered(target) or not has_been_answered(request)
+  after.requests.all_changes(before.requests, (id, _, request) => {
+    target = after.requests.get(request?.joined_to() else return true) else return true
+    has_been_answered(target) or joins.chain_from(before.requests, id).all(counted_id => {
+      not has_been_answered(before.requests.get(counted_id) else return true)
+    })
   })
 }
 

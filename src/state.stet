@@ -262,7 +262,7 @@ pub State is saved_state.Stored {
     proved require kept_joins
 
     kept_answers = tx.keeps_rule(
-      "a request that's been accepted or postponed is never newly joined to one that hasn't",
+      "what counts toward an accepted or postponed request is never joined to an undecided one",
       rules.joins_keep_answers(before, after),
     )
     proved require kept_answers
@@ -292,6 +292,10 @@ pub State is saved_state.Stored {
           and cases.have_same_moves(before, after) {
         cases.loses_no_company(before, after)
       }
+
+      // No change takes a customer from an accepted or postponed request back to "Not yet heard".
+      proof joins.only_changed_rows_can_lose_an_answer(before.requests, after.requests)
+      proved require joins.loses_no_answer(before.requests, after.requests)
     }
   }
 

@@ -290,6 +290,22 @@ test "a request that's been accepted or postponed is never newly joined to one t
   })
 }
 
+test "nor is a duplicate that counts toward one, at any depth" {
+  var before = sample_state()
+  decide(edit before, "themes", by_mia(:joined(each("export", "csv"))))
+  is_target_heard = each(true, false)
+  if is_target_heard { decide(edit before, "fresh", by_mia(:accepted)) }
+
+  // An earlier release could save this join, which leaves an undecided request at the top.
+  before.requests.put("old", Request {})
+  if each(false, true) { decide(edit before, "export", by_mia(:joined("old"))) }
+
+  expect is_target_heard == is_allowed_on(before, "mia", db => {
+    decide(edit db, "colors", Decision { ..by_mia(:joined("fresh")), company_count: 1 })
+    for id in ["themes", "csv", "export", "old"] { db.departures.put((id, "colors", 1), ()) }
+  })
+}
+
 test "a duplicate only stops counting toward a request if that one's record says so, for good" {
   var before = sample_state()
   decide(edit before, "themes", by_mia(:joined("export")))

@@ -132,6 +132,46 @@ pub proof fn only_changed_rows_can_close_a_circle(before: Requests, after: Reque
   }
 }
 
+pub proof fn only_changed_rows_can_lose_an_answer(before: Requests, after: Requests) {
+  spec changed_rows_keep_answers = every id: Text {
+    after.row(id) == before.row(id)
+      or not has_answer(before, id)
+      or stands_answered(after, target_of(after, id) else id)
+  }
+
+  claim if changed_rows_keep_answers { loses_no_answer(before, after) }
+
+  if not changed_rows_keep_answers { return }
+
+  prove every id: Text {
+    if stands_answered(after, target_of(after, id) else id) { has_answer(after, id) }
+  } by {
+    leads_to_own_target(after, id)
+  }
+
+  prove every lead_id: Text {
+    every id: Text {
+      if target_of(after, id) is some(next) and leads_to(after, next, lead_id) {
+        leads_to(after, id, lead_id)
+      }
+    }
+  } by {
+    duplicates_lead_there_too(after, lead_id)
+  }
+
+  prove every lead_id: Text {
+    if stands_answered(before, lead_id) {
+      every id: Text {
+        if leads_to(before, id, lead_id) { has_answer(after, id) }
+      }
+    }
+  } by {
+    leads_to_itself(before, lead_id)
+    duplicates_lead_there_too(before, lead_id)
+    passes_down(before, lead_id, id => leads_to(before, id, lead_id) and has_answer(after, id))
+  }
+}
+
 // A request keeps its duplicates as long as no other request's join is undone.
 pub proof fn family_stays(before: Requests, after: Requests, lead_id: Text) {
   require every id: Text {
