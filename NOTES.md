@@ -42,7 +42,8 @@
 - A decision records how many different companies had really asked.
 - A recorded decision and its reasoning are never changed or removed.
 - A request is never joined to itself, or to one that has itself been joined to another. So joins never form a circle.
-- A request that has ever been accepted or postponed is never newly joined to one that hasn't. Such joins that were already saved stay.
+- A request that has ever been accepted or postponed is never newly joined to one that hasn't, and nor is a duplicate that counts toward such a request, at any depth. The manager is told to decide the other first. Such joins that were already saved stay.
+- No join takes a customer from an accepted or postponed request back to "Not yet heard".
 - When a duplicate is separated or joined elsewhere, the managers' record of each request that it stops counting toward says for good which one left, when, and who decided it. Customers see only the new count.
 
 ### Secrets

@@ -23,7 +23,7 @@ These are proved for every change that the server can make:
 - Only a manager decides, in their own name and with private reasoning. Only a manager adds or edits a company.
 - A decision records how many different companies have really asked, and its condition isn't already met by that count or by the day's date.
 - A request is only joined to another that exists and isn't itself joined, and joins never form a circle. The server also refuses to start on saved rows that have one.
-- A request that has ever been accepted or postponed is never newly joined to one that hasn't.
+- A request that has ever been accepted or postponed is never newly joined to one that hasn't, and nor is a duplicate that counts toward it, at any depth. No change takes a request, or its duplicates, from accepted or postponed back to "Not yet heard".
 - Every request begins with an ask, which is one person's title and reason. People who add their voice make further asks. An ask is never removed.
 - People ask in their own name and for the company that they're placed in, and reword only their own reason. They're only placed in a company that's listed.
 - A voice only goes to a request that's public, or that its company has itself asked for.

@@ -178,6 +178,34 @@ test "a title can be taken back from voices whose request was joined to an undec
   expect requests.details(ann, db, later, id).our_asks.map(it => it.title) == ["SSO for anvils"]
 }
 
+// A move gave Zoe's ask the title of the request that it then counted toward.
+test "so can a title that a move borrowed, from a duplicate that was then joined to an undecided one" {
+  var db = State {}
+  for (user_id, company_id) in [("ann", "acme"), ("bo", "birch"), ("cy", "cove")] {
+    db.placements.put(user_id, company_id)
+  }
+
+  id = submit_as("bo", edit db, "Birch payroll feed")
+  (lender, other) = (submit_as("cy", edit db, "Cove's pay"), submit_as("cy", edit db, "Wages"))
+  decide(edit db, lender, accepted_as("Payroll for sawmills"))
+  db.asks.put((id, "moved"), Private("acme", Ask {
+    author_id: "zoe",
+    title: "Payroll for sawmills",
+    reason: "Us too.",
+    asked_at: Moment.epoch(),
+    moved_from: ["birch"],
+    titled_after: lender,
+  }))
+
+  decide(edit db, id, by_mia(:joined(other)))
+  second_as("ann", edit db, other, "Payroll for sawmills")
+  decide(edit db, lender, accepted_as("Payroll"))
+
+  ann = fake_user("ann")
+  expect requests.ours(ann, db, later).map(it => it.title) == ["Payroll"]
+  expect requests.details(ann, db, later, id).our_asks.map(it => it.title) == ["Payroll", "Payroll"]
+}
+
 test "only its author rewords a reason, and not over a newer wording" with scenarios {
   play(() => {
     ann = customer("ann@acme")

@@ -430,11 +430,13 @@ test "an ask can be moved on, and moved back, through joins and separations" wit
     :wait_for_companies(2, 2),
     :join(0, 2),
     :place_and_move(0, 3),  // Dune now earns it a hearing.
+    :join(0, 4),            // This is refused, until that one has been decided.
+    :accept(4),
     :join(0, 4),
     :place_and_move(0, 2),
     :place_and_move(0, 0),
   ]
-  play_history(steps[..each(2, 5, 7, 8)])
+  play_history(steps[..each(2, 5, 6, 9, 10)])
 }
 
 // ## Mail

@@ -192,11 +192,12 @@ test "a title that a move borrowed can be taken back, and no separation brings b
     place("zoe", "acme")
     mia.send(moving(id))
 
-    join_to(mia, id, ask_for(cy, "Cove's wages"))
-    seen = copy ann.send(Server.requests.ours())[0]
-    ann.send(seconding(seen.id, "Payroll for sawmills"))
+    wages = ask_for(cy, "Cove's wages")
+    accept_as(mia, wages, "Wages")
+    join_to(mia, id, wages)
+    ann.send(seconding(wages, "Wages"))
     accept_as(mia, lead, "Payroll")
-    expect titles_sent_to(ann, id) == ["Payroll"]
+    expect titles_sent_to(ann, id) == ["Wages", "Payroll"]
 
     place("zoe", "cove")
     mia.send(moving(id))

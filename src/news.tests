@@ -123,11 +123,13 @@ test "news of one request makes one mail, and none if it has never been heard" w
     wait_until(10, 10)
     join_to(mia, download, id)
     wait_until(11, 0)
-    join_to(mia, save, id)
-    wait_until(11, 5)
     join_to(mia, save, backup)
     wait_until(12, 0)
-    expect customer_mail(since) == ["10:25 ann Accepted: Export"]
+    join_to(mia, save, id)
+    wait_until(12, 5)
+    expect join_to(mia, save, backup) fails e and e.message.ends_with("decide the other first.")
+    wait_until(13, 0)
+    expect customer_mail(since) == ["10:25 ann Accepted: Export", "12:15 bo Accepted: Export"]
   })
 }
 
