@@ -38,11 +38,33 @@ pub fn is_visible(text: Str) -> Bool {
 // Returns whether `text` has the company's name, as whole words, in any case and with any spacing.
 // "The" and any endings may be run together with it.
 pub fn mentions(text: Str, company_name: Str) -> Bool {
-  if words(company_name).is_empty() { return text.contains(company_name) }
-  ampersands.any(ampersand => {
-    written = Lettering.of(parts(text.replace("&", ampersand)))
-    written.has_name(spellings(company_name.replace("&", ampersand)))
-  })
+  Passage.of(text).mentions(Name.of(company_name))
+}
+
+// These are read just once, however many of the other they're compared with. Each list has an item
+// for each of the `ampersands`.
+pub type Passage { text: Text, letterings: List<Lettering> }
+pub type Name { pub readonly listed: Text, has_letters: Bool, spellings: List<List<Text>> }
+
+pub fn Passage.of(text: Str) -> Passage {
+  Passage { text, letterings: ampersands.map(it => Lettering.of(parts(text.replace("&", it)))) }
+}
+
+pub fn Name.of(listed: Str) -> Name {
+  Name {
+    listed,
+    has_letters: not words(listed).is_empty(),
+    spellings: ampersands.map(it => spellings(listed.replace("&", it))),
+  }
+}
+
+pub fn Passage.mentions(self, name: Name) -> Bool {
+  if not name.has_letters { return @text.contains(name.listed) }
+  for at, written in @letterings {
+    if written.has_name(name.spellings[at]) { return true }
+  }
+
+  false
 }
 
 // Returns whether two names differ only in how they're written, or in "The" or an ending.
