@@ -1,11 +1,15 @@
 // Keeping the names of the companies that asked out of public words.
-import server/scenarios
+import test_tabs { css }
+import server/scenarios { TestClient }
 import ../share/conditions { Condition }
 import ./account { joined, signed_in }
-import ./asking { ask_for }
-import ./companies { add_company, customer }
-import ./deciding { NewNotice, accept_as, as_seen, join_to, standing }
+import ./asking { ask_for, seconding }
+import ./companies { add_company, customer, rename }
+import ./deciding { NewNotice, accept_as, as_seen, join_to, postpone_until, standing }
+import ./hearing
 import ./main { play }
+import ./moving { moving, place }
+import ./requests
 
 // Lists a company, and returns the id of a request that it has made.
 fn request_from(company: Str) -> Text {
@@ -80,5 +84,113 @@ test "everyday words don't stop a join that earns a hearing" with scenarios {
     )
     join_to(mia, request_from("T.S.A."), id)
     expect standing(mia, id).status is :due
+  })
+}
+
+// ## Duplicates' titles
+
+// Returns the id of a new request that's been postponed under its own title.
+fn postponed(asker: TestClient, title: Str) -> Text {
+  id = ask_for(asker, title)
+  postpone_until(signed_in("admin"), id, Condition { companies: 9 }, title)
+  id
+}
+
+fn duplicate_names(title: Str, company: Str) -> Text {
+  "The public title of “{title}” names {company}. Decide it again in other words first. It's among the duplicates of “Export”."
+}
+
+test "a move or a join waits until a duplicate's title no longer names the company"
+    with scenarios, test_tabs {
+  play(() => {
+    (mia, bo, cy) = (signed_in("admin"), customer("bo@birch"), customer("cy@cove"))
+    (id, dump) = (postponed(customer("di@dune"), "Export"), ask_for(bo, "Dump"))
+    feed = postponed(customer("zoe@acme"), "Birch payroll feed")
+    cy.send(seconding(feed, "Birch payroll feed"))
+    join_to(mia, feed, id)
+    place("zoe@acme", "birch")
+
+    refusal = duplicate_names("Birch payroll feed", "birch")
+    expect mia.send(moving(id)) fails e and e.message == refusal
+    expect join_to(mia, dump, id) fails e and e.message == refusal
+    expect mia.send(Server.hearing.open(id)).entry.companies == ["dune", "acme", "cove"]
+    hearing = mia.open_tab("/desk/{id}")
+    hearing.click("Move zoe's ask to birch")
+    hearing.type("Why are you moving it?", "Placed by mistake")
+    hearing.click("Move it")
+    expect hearing.has_text(css("dialog"), refusal)
+
+    postpone_until(mia, feed, Condition { companies: 9 }, "Payroll feed")
+    join_to(mia, feed, id)
+    mia.send(moving(id))
+    join_to(mia, dump, id)
+    expect cy.open_tab("/requests/{id}").screen().contains("Asked as “Payroll feed”")
+    board = cy.open_tab("/board")
+    for (search, count) in [("payroll", 1), ("birch", 0)] {
+      board.type("Search the board", search)
+      expect board.count(css(".request-card")) == count
+    }
+  })
+}
+
+test "no company that asked is given a name that's in a duplicate's title, at any depth"
+    with scenarios {
+  play(() => {
+    (mia, _) = (signed_in("admin"), customer("bo@birch"))
+    sso = postponed(customer("eve@elm"), "Nimbus SSO")
+    customer("cy@cove").send(seconding(sso, "Nimbus SSO"))
+    login = postponed(customer("di@dune"), "Login")
+    join_to(mia, sso, login)
+    join_to(mia, login, postponed(customer("ann@acme"), "Export"))
+    for company in ["elm", "acme"] {
+      expect rename(company, "Nimbus") fails e
+        and e.message == duplicate_names("Nimbus SSO", "Nimbus")
+    }
+
+    expect rename("birch", "Nimbus") succeeds
+  })
+}
+
+test "a join doesn't bring a title that names a company that asked for the other" with scenarios {
+  play(() => {
+    (mia, di) = (signed_in("admin"), customer("di@dune"))
+    (id, sso) = (postponed(customer("bo@birch"), "Export"), postponed(di, "Birch SSO"))
+    customer("cy@cove").send(seconding(sso, "Birch SSO"))
+    refusal = "The public title of “Birch SSO” names birch. Decide it again in other words first."
+    expect join_to(mia, sso, id) fails e and e.message == refusal
+
+    login = postponed(di, "Login")
+    join_to(mia, sso, login)
+    expect join_to(mia, login, id) fails e
+      and e.message == "{refusal} It's among the duplicates of “Login”."
+  })
+}
+
+test "a duplicate's message stops nothing, since no customer sees it" with scenarios {
+  play(() => {
+    (mia, id) = (signed_in("admin"), postponed(customer("bo@birch"), "Export"))
+    sso = ask_for(customer("di@dune"), "SSO")
+    accept_as(mia, sso, "SSO", "Birch and Nimbus have this")
+    expect join_to(mia, sso, id) succeeds
+    expect rename("dune", "Nimbus") succeeds
+  })
+}
+
+test "a voice counts though a title names its company, and holds up no other company"
+    with scenarios {
+  play(() => {
+    (mia, bo, di) = (signed_in("admin"), customer("bo@birch"), customer("di@dune"))
+    (id, sso) = (postponed(di, "Export"), postponed(di, "Birch SSO"))
+    join_to(mia, sso, id)
+    bo.send(seconding(id))
+    expect standing(mia, id).company_count == 2
+
+    join_to(mia, ask_for(customer("zoe@acme"), "Dump"), id)
+    rename("dune", "Nimbus")
+    place("zoe@acme", "birch")
+    mia.send(moving(id))
+    backup = postponed(customer("cy@cove"), "Backup")
+    join_to(mia, id, backup)
+    expect mia.send(Server.hearing.open(backup)).entry.companies == ["Nimbus", "birch", "cove"]
   })
 }
