@@ -194,3 +194,121 @@ test "a voice counts though a title names its company, and holds up no other com
     expect mia.send(Server.hearing.open(backup)).entry.companies == ["Nimbus", "birch", "cove"]
   })
 }
+
+// ## Generated histories
+
+const nouns: List<Text> = ["acme", "birch", "cove", "dune", "elm", "fir"]
+const people: List<Text> = ["ann@acme", "bo@birch", "cy@cove", "di@dune"]
+
+// There are four companies, and each begins with one person, who has made one request.
+type Nth = Int where 0 <= it < 4
+type Noun = Int where 0 <= it < 6
+
+type Step =
+  | retitle(Nth, Noun)
+  | join(Nth, Nth)
+  | move(request: Nth, company: Nth)
+  | rename(Nth, Noun)
+  | add_voice(person: Nth, request: Nth)
+
+data Voice { request: Int, person: Int, company: Int }
+
+// A company's name and a request's title are each one of the `nouns`.
+data Model {
+  names: List<Int> = [0, 1, 2, 3],
+  titles: List<Int> = [1, 4, 5, 4],
+  targets: List<Int?> = [none, none, none, none],
+  voices: List<Voice> = [0, 1, 2, 3].map(it => Voice { request: it, person: it, company: it }),
+}
+
+fn Model.lead_of(self, request: Int) -> Int {
+  if @targets[request] is some(target) { @lead_of(target) } else { request }
+}
+
+// Returns each request and company such that the one's title gives the other away.
+fn Model.giveaways(self) -> List<(Int, Int)> {
+  [0, 1, 2, 3].flat_map(request => {
+    @voices
+      .filter(it => @lead_of(it.request) == @lead_of(request))
+      .filter(it => @names[it.company] == @titles[request])
+      .map(it => (request, it.company))
+  })
+}
+
+// Returns none if the step is refused whatever the titles say.
+fn Model.after(self, step: Step) -> Model? {
+  var next = copy self
+  match step {
+    :retitle(request, noun) => {
+      next.titles[request] = noun
+      next.targets[request] = none
+    }
+    :join(request, target) => {
+      if request == target or @targets[target] is not none or @targets[request] == target {
+        return none
+      }
+
+      next.targets[request] = target
+    }
+    :move(request, company) => {
+      if @voices[request].company == company { return none }
+      next.voices[request].company = company
+    }
+    :rename(company, noun) => {
+      if @names.has(noun) { return none }
+      next.names[company] = noun
+    }
+    :add_voice(person, request) => {
+      lead = @lead_of(request)
+      if @voices.any(it => it.person == person and @lead_of(it.request) == lead) { return none }
+      next.voices.push(Voice { request: lead, person, company: @voices[person].company })
+    }
+  }
+
+  next
+}
+
+fn send_step(step: Step, model: Model, customers: [TestClient], ids: [Text]) {
+  mia = signed_in("admin")
+  match step {
+    :retitle(request, noun) => accept_as(mia, ids[request], nouns[noun])
+    :join(request, target) => join_to(mia, ids[request], ids[target])
+    :move(request, company) => {
+      place(people[request], nouns[model.names[company]])
+      mia.send(moving(ids[request], people[request].cut('@').0))
+    }
+    :rename(company, noun) => rename(nouns[model.names[company]], nouns[noun])
+    :add_voice(person, request) => {
+      lead = model.lead_of(request)
+      place(people[person], nouns[model.names[model.voices[person].company]])
+      customers[person].send(seconding(ids[lead], nouns[model.titles[lead]]))
+    }
+  }
+}
+
+test "no manager's change gives an asker away, and none that leaves them all hidden is refused" (
+  steps: [Step; 20],
+) with scenarios {
+  set_time_limit(5m)
+  play(() => {
+    var model = Model {}
+    customers = people.map(name => customer(name))
+    ids = [0, 1, 2, 3].map(it => postponed(customers[it], nouns[model.titles[it]]))
+    for step in steps {
+      next = model.after(step) else continue
+      refusal = refusal_of(() => send_step(step, model, customers, ids))
+      if step is :add_voice(_, _) or next.giveaways().is_empty() {
+        expect refusal is none
+      } else if not next.giveaways().all(it => model.giveaways().has(it)) {
+        expect refusal is not none
+      }
+
+      if refusal is some(message) { expect message.contains(" names ") } else { model = next }
+    }
+  })
+}
+
+fn refusal_of(call: fn() fails calls.CallError) -> Text? {
+  call() catch e { return e.message }
+  none
+}
