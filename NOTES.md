@@ -32,7 +32,7 @@
 - An ask changes company only by a manager's recorded move, to the company that its author is now placed in. Placing someone moves no ask.
 - The managers' record of each request that the ask counted toward says for good who moved whose ask, when, between which companies, and why. Customers see none of that.
 - A move isn't a hearing. The condition and the reasoning from last time stay, and whether the request is due follows the new count.
-- A move never goes to a company that the public title or message names, unless that company has already asked. The manager is told to decide it again in other words.
+- A move never goes to a company that the public title or message names, or that a duplicate's public title does, unless that company has already asked. The manager is told to decide it again in other words.
 - The new company is never shown a title that someone else at the old one wrote. It's shown the public title in its place, and the move is refused while there's none.
 
 ### Decisions
@@ -50,6 +50,7 @@
 
 - Customers never see which other companies asked, who their people are, or their reasons. They see only how many companies asked. Another company's title is seen only if a manager makes it the public one.
 - Customers only see a request that their company didn't make once a manager has accepted or postponed it, and so has given it a public title.
+- No join, move or renaming newly makes the newest public title of a request, or of its duplicates at any depth, name a company that asked. Titles that were already saved stay.
 - No move or separation tells a customer which other companies asked, or what they wrote.
 - Customers never see the private reasoning.
 - What a customer's search or suggestions find never depends on what another company wrote.
@@ -76,6 +77,7 @@
 - Deciding a joined request again separates it, with the companies that asked for it. That may leave the other short of its condition again.
 - Until a request has a public title, each company sees it under the title that its own people asked by. A colleague who adds their voice then adds it to that request, and it goes with that if the two are separated.
 - A public title or message is refused if it has the name of a company that asked for that request, with or without a leading "The" or an ending such as "Inc", "Limited", "S.A." or "Group", and however it's spaced or punctuated. That holds even if what's left is an ordinary word. A join or a company's new name is refused if it would have the same effect, until the request has been decided again in other words.
+- A move, renaming or join is also checked against the newest public title of every duplicate, but not its message, which customers don't see. A join checks each side's titles against the other's companies, even one that has asked for both. The refusal says which request to decide again, and what it's a duplicate of.
 - A name also counts when "The" or any endings are run together with it, in any case, even endings that the listed name lacks. Letters are never cut off a word of the listed name.
 - Initials that are written together with dots, as in "T.S.A.", are one word, and no ending is cut from it, so it doesn't name T Corp. The exception is a whole listed name followed by an ending, so "B.M.W.A.G." names B.M.W.
 - What follows the apostrophe in "can't", "it's", "I'm" or "we're" isn't a word. "Haven's" names Haven, and "haven't" doesn't.

@@ -90,7 +90,7 @@ export mutation join(
     "The other request has just changed. Choose it again, to see where it stands now.",
   )
   if target.request.public_title() is none { check_has_no_answer(db, case) }
-  notices.check_join(manager, db, case, target.request)
+  notices.check_join(manager, db, case, target)
   record(manager, edit db, tx, case, :joined(target.id), none, reasoning)
 }
 

@@ -5,6 +5,7 @@ import server/backend { Staff }
 import ../share/wording { Name, Passage }
 import ./access
 import ./cases { Case }
+import ./joins
 import ./records { Notice, Request }
 import ./state { State }
 
@@ -17,19 +18,22 @@ pub fn check_new(manager: Staff, db: State, case: Case, notice: Notice) {
   }
 }
 
-pub fn check_join(manager: Staff, db: State, case: Case, target: Request) {
-  check_published(target, askers_of(manager, db, case))
+pub fn check_join(manager: Staff, db: State, case: Case, target: Case) {
+  check_published(db, target, askers_of(manager, db, case))
+
+  // Customers don't see a duplicate's message.
+  check_titles(db, case, askers_of(manager, db, target))
 }
 
 pub fn check_move(manager: Staff, db: State, case: Case, company_id: Text) {
   if case.company_ids().has(company_id) { return }
-  check_published(case.request, [Name.of(access.company_name(manager, db, company_id))])
+  check_published(db, case, [Name.of(access.company_name(manager, db, company_id))])
 }
 
 pub fn check_renaming(db: State, company_id: Text, name: Str) {
   names = [Name.of(name)]
   for case in cases.all(db) {
-    if case.company_ids().has(company_id) { check_published(case.request, names) }
+    if case.company_ids().has(company_id) { check_published(db, case, names) }
   }
 }
 
@@ -37,12 +41,31 @@ fn askers_of(manager: Staff, db: State, case: Case) -> List<Name> {
   case.company_ids().map(id => Name.of(access.company_name(manager, db, id)))
 }
 
-fn check_published(request: Request, names: [Name]) {
-  notice = request.newest_notice() else return
-  (title, message) = (Passage.of(notice.title), Passage.of(notice.message))
-  if names.first_where(it => title.mentions(it) or message.mentions(it)) is some(name) {
-    fail calls.invalid(
-      "The public title or message of “{notice.title}” names {name.listed}. Decide it again in other words first."
-    )
+fn check_published(db: State, case: Case, names: [Name]) {
+  if case.request.newest_notice() is some(notice) {
+    (title, message) = (Passage.of(notice.title), Passage.of(notice.message))
+    if names.first_where(it => title.mentions(it) or message.mentions(it)) is some(name) {
+      fail calls.invalid(
+        "The public title or message of “{notice.title}” names {name.listed}. Decide it again in other words first."
+      )
+    }
+  }
+
+  check_titles(db, case, names)
+}
+
+// A duplicate's public title stays on the voices that were added under it.
+fn check_titles(db: State, case: Case, names: [Name]) {
+  for id in joins.family_of(db.requests, case.id) {
+    title = db.requests.get(id)?.public_title() else continue
+    passage = Passage.of(title)
+    name = names.first_where(it => passage.mentions(it)) else continue
+    refusal =
+      "The public title of “{title}” names {name.listed}. Decide it again in other words first."
+    if id != case.id and case.request.public_title() is some(heading) {
+      fail calls.invalid("{refusal} It's among the duplicates of “{heading}”.")
+    }
+
+    fail calls.invalid(refusal)
   }
 }
