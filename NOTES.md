@@ -2,7 +2,7 @@
 
 ## Open questions
 
-- **Should a customer find a request by a title that another company wrote?** Search is to cover every title that a request was asked under, but customers never see another company's title. A match gives that title away, a letter at a time, and "Birch payroll feed" says who asked. So a customer's search and suggestions use the public title and their own company's titles, and only managers' searches use everyone's. The cost is that someone may send a duplicate in the words that another company used. A manager can put those words in the public title.
+- **Is "N.A.S.A." another company than "N.A."?** No ending is to be cut from initials, but adding an ending to a listed name is never to make another company, and this one adds "S.A." The second rule wins wherever the initials start with a whole listed name. So "N.A.S.A." is refused beside "N.A.", and names it in a title. "S.A.S." is still listed beside "S Group".
 
 ## Rules that always hold
 
@@ -53,7 +53,7 @@
 - No join, move or renaming newly makes the newest public title of a request, or of its duplicates at any depth, name a company that asked. Titles that were already saved stay.
 - No move or separation tells a customer which other companies asked, or what they wrote.
 - Customers never see the private reasoning.
-- What a customer's search or suggestions find never depends on what another company wrote.
+- What a customer's search or suggestions find never depends on what another company wrote. So they never find a request by a title that only another company wrote.
 
 ### Searching
 
@@ -79,7 +79,7 @@
 - A public title or message is refused if it has the name of a company that asked for that request, with or without a leading "The" or an ending such as "Inc", "Limited", "S.A." or "Group", and however it's spaced or punctuated. That holds even if what's left is an ordinary word. A join or a company's new name is refused if it would have the same effect, until the request has been decided again in other words.
 - A move, renaming or join is also checked against the newest public title of every duplicate, but not its message, which customers don't see. A join checks each side's titles against the other's companies, even one that has asked for both. The refusal says which request to decide again, and what it's a duplicate of.
 - A name also counts when "The" or any endings are run together with it, in any case, even endings that the listed name lacks. Letters are never cut off a word of the listed name.
-- Initials that are written together with dots, as in "T.S.A.", are one word, and no ending is cut from it, so it doesn't name T Corp. The exception is a whole listed name followed by an ending, so "B.M.W.A.G." names B.M.W.
+- Initials that are written together with dots, as in "T.S.A.", are one word, and no ending is cut from it, so it doesn't name T Corp. The exception is a whole listed name followed by an ending, as in "B.M.W.A.G." for B.M.W.
 - What follows the apostrophe in "can't", "it's", "I'm" or "we're" isn't a word. "Haven's" names Haven, and "haven't" doesn't.
 - A voice counts even if the public title or message already names its company. The words stay until a manager decides again.
 - Customers see a count rise as it happens.
