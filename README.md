@@ -71,6 +71,8 @@ Every list reads every ask, and no ask is ever removed. The desk, the board and 
 
 The page does the searching, so it's sent every title that it may search. With 20,000 different titles of 120 letters, that's under 3 MB before compression, and a keystroke in a search takes under 0.1 s. On the Ask form it takes about 0.5 s, if they're all from the customer's own company.
 
+A join compares each side's public titles with the other's companies. With 1,000 of the longest titles and 1,000 companies on each side, that takes about 2.5 s. Joining one request to all of those, a move or a renaming takes about 0.1 s.
+
 Each mail of a mailing counts the request's companies afresh, so the work grows with the square of the people who asked. Mailing 3,000 of them takes a few seconds with a fast relay. The managers' mail lists all that's due, at up to 1.6 KB each, so with thousands due a relay may refuse it as too large.
 
 ## Finding your way
