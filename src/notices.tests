@@ -9,7 +9,6 @@ import ./deciding { NewNotice, accept_as, as_seen, join_to, postpone_until, stan
 import ./hearing
 import ./main { play }
 import ./moving { moving, place }
-import ./requests
 
 // Lists a company, and returns the id of a request that it has made.
 fn request_from(company: Str) -> Text {

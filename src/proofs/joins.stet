@@ -166,7 +166,6 @@ pub proof fn only_changed_rows_can_lose_an_answer(before: Requests, after: Reque
       }
     }
   } by {
-    leads_to_itself(before, lead_id)
     duplicates_lead_there_too(before, lead_id)
     passes_down(before, lead_id, id => leads_to(before, id, lead_id) and has_answer(after, id))
   }
