@@ -1,6 +1,6 @@
 # Not Yet, Unless
 
-A suggestion desk for a small software company. Customers ask for improvements and say why. A product manager accepts each request, joins it to a duplicate, or postpones it until a date or until a number of different companies have asked. Customers watch that condition get closer, and once it's met the request returns to the manager's desk, beside the private reasoning from last time. Those who asked are mailed 15 minutes after a decision, and managers at 08:00 UTC if there's something new on the desk. If someone was placed in the wrong company, a manager can move what they asked, from the request's page. Searches also find a request by the titles that it and its duplicates were asked under: any company's for a manager, and their own company's for a customer. NOTES.md has the rules, and the questions that are still open.
+A suggestion desk for a small software company. Customers ask for improvements and say why. A product manager accepts each request, joins it to a duplicate, or postpones it until a date or until a number of different companies have asked. Customers watch that condition get closer, and once it's met the request returns to the manager's desk, beside the private reasoning from last time. Those who asked are mailed 15 minutes after a decision, and managers at 08:00 UTC if there's something new on the desk. If someone was placed in the wrong company, a manager can move what they asked, from the request's page. Searches also find a request by the titles that it and its duplicates were asked under: any company's for a manager, and their own company's for a customer. NOTES.md has the rules.
 
 ## Starting it
 
