@@ -3,14 +3,15 @@ import server/access_test { Customer }
 import server/scenarios { TestClient, anonymous, checkpoint }
 import server/two_worlds
 import ../share/conditions { Condition }
-import ./account { email_of, joined, mailed_code, signed_in }
-import ./asking { ask_for, seconding }
-import ./companies { add_company, customer }
-import ./deciding { NewNotice, as_seen, join_to, postpone_until }
+import ./asking
+import ./deciding { NewNotice }
 import ./hearing
+import ./helpers {
+  add_company, as_seen, ask_for, customer, email_of, invited, join_to, joined, mailed_code, moving,
+  person_named, place, postpone_until, seconding, signed_in, zoe_at_birch,
+}
 import ./main { play }
-import ./moving { moving, place, zoe_at_birch }
-import ./people { invited, person_named }
+import ./people
 import ./requests
 import ./desk
 import ./reset

@@ -3,23 +3,14 @@ import server/backend { fake_user }
 import server/saved_state
 import server/scenarios { TestClient, anonymous, kill, start, wait }
 import ../share/conditions { Condition }
-import ./account { joined, signed_in }
-import ./companies { add_company, customer }
-import ./deciding { accept_as, join_to, postpone_until, standing }
+import ./helpers {
+  accept_as, add_company, ask_for, by_mia, customer, decide, join_to, joined, person_named,
+  postpone_until, seconding, signed_in, standing,
+}
 import ./main { play }
-import ./people { person_named }
+import ./people
 import ./records { Decision, Notice, Title }
 import ./requests
-import ./state { by_mia, decide }
-
-// Asks for something new, and returns the request's id.
-pub fn ask_for(asker: TestClient, title: Str, reason: Str = "It would save us time.") -> Text {
-  asker.send(Server.asking.submit(title, reason))
-}
-
-pub fn seconding(id: Str, title: Str = "Export", reason: Str = "Us too.") -> calls.ExportCall<()> {
-  Server.asking.second(Seen.of(Subject { id, title }), reason)
-}
 
 // These call the exports with no server, for rows that only an earlier release could have saved.
 const later = Moment.epoch() + 1h

@@ -4,16 +4,16 @@ import calls { Seen }
 import server/scenarios { TestClient, checkpoint, wait }
 import ../share/conditions { Condition }
 import ../share/status { Status }
-import ./account { email_of, joined, signed_in }
-import ./asking { ask_for, seconding }
-import ./companies { add_company }
-import ./deciding { accept_as, join_to, march, postpone_until }
+import ./account
 import ./desk
 import ./hearing
-import ./mailing { wait_until }
+import ./helpers {
+  accept_as, add_company, ask_for, email_of, join_to, joined, march, person_named, place,
+  postpone_until, seconding, signed_in, wait_until,
+}
 import ./main { play }
 import ./moving
-import ./people { person_named }
+import ./people
 import ./requests
 
 // ## The model

@@ -1,31 +1,7 @@
 import test_tabs { css }
 import server/scenarios { TestClient }
-import ./account { joined, signed_in }
+import ./helpers { add_company, joined, rename, signed_in }
 import ./main { play }
-
-// Adds a company whose people have addresses at `domain`, and returns its id.
-pub fn add_company(name: Str, domain: Text? = none) -> Text {
-  signed_in("admin").send(Server.companies.add(CompanyDetails { name, domain }))
-}
-
-pub fn rename(old_name: Str, name: Str) {
-  admin = signed_in("admin")
-  listed = admin.send(Server.companies.list())
-  company = listed.first_where(it => it.details.name == old_name) else panic("not listed")
-  change = Edit.of(company.details, CompanyDetails { ..company.details, name })
-  _ = admin.send(Server.companies.update(company.id, change))
-}
-
-// Has someone such as "ann@acme" join, after adding their company if it's new.
-pub fn customer(name: Str) -> TestClient {
-  company = name.cut('@').1 else panic("the name has to say where they work")
-  listed = signed_in("admin").send(Server.companies.list())
-  if not listed.any(it => it.details.name == company) {
-    _ = add_company(company, "{company}.example")
-  }
-
-  joined(name)
-}
 
 test "a manager adds a company, and corrects its name" with scenarios, test_tabs {
   play(() => {

@@ -1,49 +1,13 @@
 import tasks
 import server/scenarios { TestClient, checkpoint, wait }
-import ./account { joined, signed_in }
-import ./asking { ask_for, seconding }
-import ./companies { add_company, customer, rename }
 import ./desk
 import ./hearing
-import ./mailing { customer_mail, only_mail_to, wait_until }
+import ./helpers {
+  accept_as, add_company, as_seen, ask_for, customer, customer_mail, invited, join_to, joined,
+  march, only_mail_to, postpone_until, rename, seconding, signed_in, standing, wait_until,
+}
 import ./main { play }
-import ./people { invited }
 import ./requests
-import ./standing { Standing }
-
-// ## Helpers for every scene
-
-// A scene starts on March 1, just after 09:00 UTC.
-pub fn march(day: Int) -> time.Date { time.Date.of(2027, 3, day) else panic("March has that day") }
-
-pub fn as_seen(manager: TestClient, id: Str) -> Seen<Revision> {
-  Seen.of(entry(manager, id).revision)
-}
-
-pub fn standing(manager: TestClient, id: Str) -> Standing { entry(manager, id).standing }
-
-fn entry(manager: TestClient, id: Str) -> desk.Entry { manager.send(Server.hearing.open(id)).entry }
-
-pub fn postpone_until(
-  manager: TestClient,
-  id: Str,
-  condition: Condition,
-  title: Str = "Export",
-  reasoning: Str = "Too costly",
-) {
-  notice = NewNotice { title, message: "" }
-  manager.send(Server.deciding.postpone(as_seen(manager, id), notice, condition, reasoning))
-}
-
-pub fn accept_as(manager: TestClient, id: Str, title: Str, message: Str = "") {
-  manager.send(
-    Server.deciding.accept(as_seen(manager, id), NewNotice { title, message }, "Worth it")
-  )
-}
-
-pub fn join_to(manager: TestClient, id: Str, target_id: Str) {
-  manager.send(Server.deciding.join(as_seen(manager, id), as_seen(manager, target_id), "The same"))
-}
 
 // ## Conditions
 
@@ -69,9 +33,9 @@ test "a company counts once, through its people and a chain of duplicates" with 
     download = ask_for(ann, "Download")
     for title in ["Excel", "Spreadsheet"] { join_to(mia, ask_for(bo, title), download) }
     join_to(mia, download, id)
-    expect standing(mia, id) is Standing { status: :postponed, company_count: 2, .. }
+    expect standing(mia, id).status is :postponed and standing(mia, id).company_count == 2
     join_to(mia, ask_for(customer("cy@cove"), "Backup"), id)
-    expect standing(mia, id) is Standing { status: :due, company_count: 3, .. }
+    expect standing(mia, id).status is :due and standing(mia, id).company_count == 3
   })
 }
 
@@ -181,7 +145,7 @@ test "a due request isn't joined to an undecided one, but that can be joined to 
     expect join_to(mia, id, download) fails e and e.message == wrong_way_round
     expect mia.send(Server.desk.queue()) == queue and ann.send(Server.requests.details(id)) == page
     join_to(mia, download, id)
-    expect standing(mia, id) is Standing { status: :due, company_count: 3, .. }
+    expect standing(mia, id).status is :due and standing(mia, id).company_count == 3
   })
 }
 

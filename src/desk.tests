@@ -1,10 +1,9 @@
 import test_tabs { BrowserTab, css }
 import server/scenarios { becomes_true, kill, start, wait }
 import ../share/conditions { Condition }
-import ./account { joined, signed_in }
-import ./asking { ask_for }
-import ./companies { add_company, customer }
-import ./deciding { accept_as, join_to, march, postpone_until }
+import ./helpers {
+  accept_as, add_company, ask_for, customer, join_to, joined, march, postpone_until, signed_in,
+}
 import ./main { play }
 
 fn figures(tab: BrowserTab) -> List<Text> { tab.texts(css(".stats dd")) }

@@ -1,12 +1,10 @@
 import test_tabs { css }
 import server/scenarios { becomes_true, kill, start, wait }
 import ../share/conditions { Condition }
-import ./account { signed_in }
-import ./asking { ask_for }
-import ./companies { customer }
-import ./deciding { accept_as, join_to, march, postpone_until, standing }
+import ./helpers {
+  accept_as, ask_for, customer, invited, join_to, march, postpone_until, signed_in, standing,
+}
 import ./main { play }
-import ./people { invited }
 import ./requests
 
 test "a hearing groups the asks by company, and keeps every decision" with scenarios, test_tabs {

@@ -1,6 +1,6 @@
 import smtp
 import ../share/conditions { Condition }
-import ./deciding { march }
+import ./helpers { march }
 
 fn letter_about(notice: Notice, standing: Standing) -> Letter {
   to_customer(Update { id: "r1", notice, standing }, "https://app.example")

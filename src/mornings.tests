@@ -1,13 +1,12 @@
 import server/scenarios { Checkpoint, checkpoint, kill, set_peer, start, wait }
 import ../share/conditions { Condition }
-import ./account { email_of, signed_in }
-import ./asking { ask_for, seconding }
-import ./companies { customer }
-import ./deciding { accept_as, join_to, march, postpone_until }
-import ./mailing { only_mail_to, time_of, wait_until }
+import ./account
+import ./helpers {
+  accept_as, ask_for, customer, email_of, invited, join_to, march, moving, only_mail_to, place,
+  postpone_until, seconding, signed_in, time_of, wait_until,
+}
 import ./main { play }
-import ./moving { moving, place }
-import ./people { invited }
+import ./people
 
 // Lists the admin's mail, as in "08:00 SSO (newly due); Maps".
 fn reports(since: Checkpoint) -> List<Text> {

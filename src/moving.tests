@@ -2,39 +2,15 @@ import tasks
 import test_tabs { css }
 import server/scenarios { TestClient, kill, start, wait }
 import ../share/conditions { Condition }
-import ./account { joined, signed_in }
-import ./asking { ask_for, seconding }
-import ./companies { customer }
-import ./deciding { accept_as, join_to, postpone_until, standing }
 import ./desk
 import ./hearing
+import ./helpers {
+  accept_as, ask_for, customer, invited, join_to, moving, person_named, place, postpone_until,
+  seconding, signed_in, standing, zoe_at_birch,
+}
 import ./main { play }
-import ./people { invited, person_named }
+import ./people
 import ./requests
-
-// Places someone in a company that's already listed.
-pub fn place(name: Str, company: Str) {
-  admin = signed_in("admin")
-  listed = admin.send(Server.companies.list()).first_where(it => it.details.name == company)
-  admin.send(Server.people.place(Seen.of(person_named(name)), listed?.id else panic("not listed")))
-}
-
-pub fn zoe_at_birch() -> TestClient {
-  (zoe, _) = (joined("zoe"), customer("bea@birch"))
-  place("zoe", "birch")
-  zoe
-}
-
-// Returns the call that moves the oldest of someone's asks for a request.
-pub fn moving(
-  id: Str,
-  author: Str = "zoe",
-  reasoning: Str = "Placed by mistake",
-) -> calls.ExportCall<()> {
-  asks = signed_in("admin").send(Server.hearing.open(id)).voices.flat_map(voice => voice.asks)
-  ask = asks.filter(it => it.author == author).min_by(it => it.asked_at) else panic("they asked")
-  Server.moving.move_ask(Seen.of(ask.whereabouts), reasoning)
-}
 
 fn move_by_form(manager: TestClient, id: Str) {
   tab = manager.open_tab("/desk/{id}")

@@ -5,14 +5,14 @@ import server/scenarios {
   set_peer_behavior, start, wait,
 }
 import ../share/conditions { Condition }
-import ./account { email_of, mailed_code, signed_in }
-import ./asking { ask_for, seconding }
-import ./companies { customer }
-import ./deciding { NewNotice, accept_as, as_seen, join_to, postpone_until }
-import ./mailing { customer_mail, only_mail_to, time_of, wait_until }
+import ./account
+import ./deciding { NewNotice }
+import ./helpers {
+  accept_as, as_seen, ask_for, customer, customer_mail, email_of, join_to, mailed_code, moving,
+  only_mail_to, person_named, place, postpone_until, seconding, signed_in, time_of, wait_until,
+}
 import ./main { play }
-import ./moving { moving, place }
-import ./people { person_named }
+import ./people
 import ./reset
 import ./hearing
 

@@ -2,13 +2,13 @@
 import test_tabs { css }
 import server/scenarios { TestClient }
 import ../share/conditions { Condition }
-import ./account { joined, signed_in }
-import ./asking { ask_for, seconding }
-import ./companies { add_company, customer, rename }
-import ./deciding { NewNotice, accept_as, as_seen, join_to, postpone_until, standing }
+import ./deciding { NewNotice }
 import ./hearing
+import ./helpers {
+  accept_as, add_company, as_seen, ask_for, customer, join_to, joined, moving, place,
+  postpone_until, rename, seconding, signed_in, standing,
+}
 import ./main { play }
-import ./moving { moving, place }
 
 // Lists a company, and returns the id of a request that it has made.
 fn request_from(company: Str) -> Text {

@@ -1,25 +1,11 @@
 import test_tabs { css }
 import server/scenarios { TestClient, anonymous, checkpoint }
-import ./account { email_of, joined, mailed_code, signed_in }
-import ./companies { add_company }
+import ./helpers { add_company, email_of, invited, joined, mailed_code, person_named, signed_in }
 import ./main { play }
 import ./people
 import ./reset
 import ./roles { Role }
 import ./requests
-
-// Returns someone whom the admin has invited, and their account's id.
-pub fn invited(name: Str, role: Role = :customer) -> (TestClient, Text) {
-  (admin, since) = (signed_in("admin"), checkpoint())
-  admin.send(Server.people.invite(role, name, email_of(name)))
-  anonymous().send(Server.reset.set_password(mailed_code(name, since), "a-password"))
-  (signed_in(name), person_named(name).id)
-}
-
-pub fn person_named(name: Str) -> Person {
-  everyone = signed_in("admin").send(Server.people.list())
-  everyone.first_where(person => person.email == email_of(name)) else panic("not listed")
-}
 
 test "an admin invites someone as a manager, demotes them, and disables them"
     with scenarios, test_tabs {

@@ -2,12 +2,14 @@
 import calls { Edit }
 import test_tabs { css }
 import server/scenarios { Call, anonymous }
-import ./account { signed_in }
-import ./asking { ask_for, seconding }
-import ./companies { CompanyDetails, customer }
-import ./deciding { NewNotice, accept_as, as_seen }
+import ./account
+import ./asking
+import ./companies { CompanyDetails }
+import ./deciding { NewNotice }
+import ./helpers {
+  accept_as, as_seen, ask_for, customer, moving, place, seconding, signed_in, zoe_at_birch,
+}
 import ./main { play }
-import ./moving { moving, place, zoe_at_birch }
 import ./people
 import ./requests
 

@@ -3,12 +3,12 @@ import calls { Seen }
 import test_tabs { BrowserTab, css, open_tab }
 import server/scenarios { becomes_true, wait }
 import ../share/conditions { Condition }
-import ./account { join_by_form, signed_in }
-import ./asking { ask_for }
-import ./companies { add_company, customer }
-import ./deciding { accept_as, join_to, march, postpone_until }
+import ./helpers {
+  accept_as, add_company, ask_for, customer, join_by_form, join_to, march, person_named,
+  postpone_until, signed_in,
+}
 import ./main { play }
-import ./people { person_named }
+import ./people
 
 test "a newcomer waits until a manager places them" with scenarios, test_tabs {
   play(() => {

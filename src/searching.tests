@@ -2,12 +2,11 @@
 import test_tabs { css }
 import server/scenarios { TestClient, wait }
 import ../share/conditions { Condition }
-import ./account { signed_in }
-import ./asking { ask_for, seconding }
-import ./companies { customer }
-import ./deciding { accept_as, join_to, postpone_until }
+import ./helpers {
+  accept_as, ask_for, customer, join_to, moving, place, postpone_until, seconding, signed_in,
+  zoe_at_birch,
+}
 import ./main { play }
-import ./moving { moving, place, zoe_at_birch }
 
 data Scene {
   mia: TestClient,

@@ -2,6 +2,7 @@
 // would notice if a rule were weakened or removed.
 import time
 import ../share/conditions { Condition }
+import ./helpers { by_mia, decide, put_request }
 import ./records { Decision, Notice, Outcome }
 
 // Ann and Al work at Acme, and Bo at Birch. Ann has asked for "export", which is postponed, and
@@ -37,27 +38,6 @@ fn put_ask(edit db: State, id: Str, company_id: Str, ask: Ask) {
 }
 
 fn until_companies(count: Int) -> Outcome { :postponed(Condition { companies: count }) }
-
-pub fn by_mia(outcome: Outcome) -> Decision {
-  notice = if outcome is :joined(_) { none } else { some(Notice { title: "Export", message: "" }) }
-  Decision { outcome, notice, manager_id: "mia", decided_at: Moment.epoch(), company_count: 2 }
-}
-
-pub fn decide(edit db: State, id: Str, decision: Decision) {
-  var request = db.requests.get(id) else panic("it's in the sample")
-  db.reasonings.put((id, request.decisions.size), Private(managers, "Too costly"))
-  request.decisions.push(decision)
-  put_request(edit db, id, request)
-}
-
-// This saves the news too, so that a test breaks only the rule that it's about.
-fn put_request(edit db: State, id: Str, request: Request) {
-  db.requests.put(id, request)
-  for filed in cases.asks_under(db, id) {
-    ask = filed.row.read(private_rows.read_as(filed.row.owner)) else panic("it's their row")
-    db.news.put((ask.author_id, filed.request_id, filed.id), News { decided_at: Moment.epoch() })
-  }
-}
 
 fn put_company(edit db: State, id: Str, name: Str) {
   db.companies.put(id, Private(id, Company { name, domain: "{id}.example" }))
