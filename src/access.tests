@@ -4,11 +4,11 @@ import server/scenarios { TestClient, anonymous, checkpoint }
 import server/two_worlds
 import ../share/conditions { Condition }
 import ./asking
-import ./deciding { NewNotice }
 import ./hearing
 import ./helpers {
-  add_company, as_seen, ask_for, customer, email_of, invited, join_to, joined, mailed_code, moving,
-  person_named, place, postpone_until, seconding, signed_in, zoe_at_birch,
+  add_company, as_seen, ask_and_postpone, ask_for, customer, email_of, invited, join_to, joined,
+  mailed_code, moving, person_named, place, postpone_until, postponing, seconding, signed_in,
+  zoe_at_birch,
 }
 import ./main { play }
 import ./people
@@ -46,7 +46,7 @@ test "a customer can't tell who another company's people are" with scenarios {
   set_time_limit(5m)
   two_worlds.run(play, worlds => {
     (mia, ann, birch) = (signed_in("admin"), customer("ann@acme"), add_company("Birch"))
-    (id, since) = (postponed_export(mia, ann), checkpoint())
+    (id, since) = (export_with_duplicate(ann), checkpoint())
     _ = worlds.secretly_either(
       owner: mia,
       outsiders: [ann],
@@ -64,7 +64,7 @@ test "a customer can't tell which other company asked, or what it wrote" with sc
   two_worlds.run(play, worlds => {
     (mia, ann, bo, cy) =
       (signed_in("admin"), customer("ann@acme"), customer("bo@birch"), customer("cy@cove"))
-    (id, di) = (postponed_export(mia, ann), customer("di@dune"))
+    (id, di) = (export_with_duplicate(ann), customer("di@dune"))
     _ = worlds.secretly_either(
       owner: mia,
       outsiders: [copy ann, copy di, waiting_customer(mia), anonymous()],
@@ -115,7 +115,7 @@ test "the titles that a customer searches don't tell them what another company w
     )
 
     theirs = copy mia.send(Server.desk.list())[0].id
-    id = postponed_export(mia, ann)
+    id = export_with_duplicate(ann)
     join_to(mia, theirs, id)
     di.send(seconding(id))
   })
@@ -125,13 +125,13 @@ test "a customer can't tell what the private reasoning says" with scenarios {
   set_time_limit(5m)
   two_worlds.run(play, worlds => {
     (mia, ann, bo) = (signed_in("admin"), customer("ann@acme"), customer("bo@birch"))
-    seen = as_seen(mia, postponed_export(mia, ann))
-    (notice, condition) = (NewNotice { title: "Export", message: "" }, Condition { companies: 3 })
+    seen = as_seen(mia, export_with_duplicate(ann))
+    condition = Condition { companies: 3 }
     _ = worlds.secretly_either(
       owner: mia,
       outsiders: [copy bo, ann, waiting_customer(mia), anonymous()],
-      () => mia.post_call(Server.deciding.postpone(seen, notice, condition, "Too costly")),
-      () => mia.post_call(Server.deciding.postpone(seen, notice, condition, "They'll stay anyway")),
+      () => mia.post_call(postponing(seen, condition, reasoning: "Too costly")),
+      () => mia.post_call(postponing(seen, condition, reasoning: "They'll stay anyway")),
     )
 
     bo.send(seconding(seen.value.id))
@@ -152,7 +152,7 @@ test "a move doesn't tell the new company what someone at the old one wrote" wit
 
     seen = copy zoe.send(Server.requests.ours())[0]
     zoe.send(seconding(seen.id, seen.title))
-    join_to(mia, seen.id, postponed_export(mia, customer("cy@cove")))
+    join_to(mia, seen.id, export_with_duplicate(customer("cy@cove")))
     place("zoe", "acme")
     mia.send(moving(seen.id))
     postpone_until(mia, seen.id, Condition { companies: 3 })
@@ -164,7 +164,7 @@ test "a move doesn't tell the new company which the old one was" with scenarios 
   two_worlds.run(play, worlds => {
     (mia, ann, zoe) = (signed_in("admin"), customer("ann@acme"), joined("zoe"))
     (birch, cove, seen) = (add_company("Birch"), add_company("Cove"), Seen.of(person_named("zoe")))
-    id = postponed_export(mia, ann)
+    id = export_with_duplicate(ann)
     _ = worlds.secretly_either(
       owner: mia,
       outsiders: [ann, waiting_customer(mia)],
@@ -178,11 +178,10 @@ test "a move doesn't tell the new company which the old one was" with scenarios 
   })
 }
 
-// The request has a duplicate, which also shows two_worlds how to call `join`.
-fn postponed_export(manager: TestClient, asker: TestClient) -> Text {
-  id = ask_for(asker, "Export")
-  join_to(manager, ask_for(asker, "CSV"), id)
-  postpone_until(manager, id, Condition { companies: 3 })
+// The duplicate also shows two_worlds how to call `join`.
+fn export_with_duplicate(asker: TestClient) -> Text {
+  id = ask_and_postpone(asker, "Export", companies: 3)
+  join_to(signed_in("admin"), ask_for(asker, "CSV"), id)
   id
 }
 

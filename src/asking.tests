@@ -4,7 +4,7 @@ import server/saved_state
 import server/scenarios { TestClient, anonymous, kill, start, wait }
 import ../share/conditions { Condition }
 import ./helpers {
-  accept_as, add_company, ask_for, by_mia, customer, decide, join_to, joined, person_named,
+  accept_as, add_company, ask_for, by_mia, customer, decide, join_to, joined, person_named, place,
   postpone_until, seconding, signed_in, standing,
 }
 import ./main { play }
@@ -229,8 +229,8 @@ test "what someone asked stays with the company that they've left" with scenario
   play(() => {
     (ann, al) = (customer("ann@acme"), customer("al@acme"))
     id = ask_for(ann, "Export")
-    signed_in("admin")
-      .send(Server.people.place(Seen.of(person_named("ann@acme")), add_company("Birch")))
+    _ = add_company("Birch")
+    place("ann@acme", "Birch")
     expect ann.send(Server.requests.details(id)) fails e and e.kind is :not_found
     expect al.send(Server.requests.ours()).size == 1
   })

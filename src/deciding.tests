@@ -3,8 +3,9 @@ import server/scenarios { TestClient, checkpoint, wait }
 import ./desk
 import ./hearing
 import ./helpers {
-  accept_as, add_company, as_seen, ask_for, customer, customer_mail, invited, join_to, joined,
-  march, only_mail_to, postpone_until, rename, seconding, signed_in, standing, wait_until,
+  accept_as, accepting, add_company, as_seen, ask_for, customer, customer_mail, invited, join_to,
+  joined, march, only_mail_to, postpone_until, postponing, rename, seconding, signed_in, standing,
+  wait_until,
 }
 import ./main { play }
 import ./requests
@@ -205,15 +206,13 @@ test "a duplicate of an undecided request can be joined to another" with scenari
 
 // ## Between people
 
-const any_notice = NewNotice { title: "Export", message: "" }
-
 test "a customer can't decide, even their own request" with scenarios {
   play(() => {
     (mia, ann) = (signed_in("admin"), customer("ann@acme"))
     (seen, other) = (as_seen(mia, ask_for(ann, "Export")), as_seen(mia, ask_for(ann, "CSV")))
     for call in [
-      Server.deciding.accept(seen, any_notice, "Please"),
-      Server.deciding.postpone(seen, any_notice, Condition { companies: 2 }, "Please"),
+      accepting(seen),
+      postponing(seen, Condition { companies: 2 }),
       Server.deciding.join(seen, other, "Please"),
     ] {
       expect ann.send(call) fails e and e.kind is :forbidden
@@ -227,8 +226,7 @@ test "of three managers who decide at once, one succeeds and the others are told
     id = ask_for(customer("ann@acme"), "Export")
     seen = as_seen(managers[0], id)
     replies = simulate(only: [], () => tasks.map_index(3, i => {
-      condition = Condition { companies: 10 + i }
-      managers[i].post_call(Server.deciding.postpone(seen, any_notice, condition, "Mine"))
+      managers[i].post_call(postponing(seen, Condition { companies: 10 + i }))
     }))
 
     winner = replies.find_where(reply => reply.status() == 200) else panic("nobody succeeded")
@@ -258,8 +256,7 @@ test "a decision is refused if another company has asked since the manager looke
     (id, other) = (ask_for(ann, "Export"), ask_for(ann, "Download"))
     stale = as_seen(mia, id)
     join_to(mia, ask_for(customer("bo@birch"), "CSV"), id)
-    expect mia.send(Server.deciding.accept(stale, any_notice, "Yes")) fails e
-      and e.code == "changed_elsewhere"
+    expect mia.send(accepting(stale)) fails e and e.code == "changed_elsewhere"
     expect mia.send(Server.deciding.join(as_seen(mia, other), stale, "Same")) fails e
       and e.message.starts_with("The other request has just changed")
   })
@@ -268,15 +265,10 @@ test "a decision is refused if another company has asked since the manager looke
 test "a decision is recorded once, even if the server crashes or its disk fails" with scenarios {
   play(() => {
     (mia, id) = (signed_in("admin"), ask_for(customer("ann@acme"), "Export"))
-    postponing = Server.deciding.postpone(
-      as_seen(mia, id),
-      any_notice,
-      Condition { companies: 3 },
-      "Too costly",
-    )
+    call = postponing(as_seen(mia, id), Condition { companies: 3 }, reasoning: "Too costly")
     same_call = mia.with_header("idempotency-key", "k1")
-    _ = simulate(() => same_call.post_call(postponing))
-    same_call.send(postponing)
+    _ = simulate(() => same_call.post_call(call))
+    same_call.send(call)
     expect mia.send(Server.hearing.open(id)).rulings.map(it => it.reasoning) == ["Too costly"]
   })
 }

@@ -1,7 +1,8 @@
 // The helpers that the tests share. A scene begins with `play`, from main.tests.
 //
 // `Server.FILE.NAME(…)` makes the call that the page would. A client's `send` sends it and returns
-// the result, or fails as it would on the page. `post_call` returns the whole reply.
+// the result, or fails as it would on the page. `post_call` returns the whole reply. A helper whose
+// name ends in -ing, such as `seconding`, only makes such a call, for a scene to send as it likes.
 import calls { Edit, Seen }
 import test_tabs { BrowserTab }
 import time
@@ -10,12 +11,12 @@ import server/scenarios {
   Checkpoint, OutgoingCall, Reply, TestClient, anonymous, as_user, becomes_true, checkpoint,
   last_as_reply, wait,
 }
-import ../share/conditions { Condition }
+import ../share/conditions { CompanyTarget, Condition }
 import ../share/joining { anyone_may_join }
 import ./account
 import ./asking { Subject }
 import ./cases
-import ./companies { CompanyDetails }
+import ./companies { CompanyDetails, ListedCompany }
 import ./deciding { NewNotice, Revision }
 import ./desk
 import ./hearing
@@ -63,11 +64,7 @@ pub fn mailed_code(name: Str, since: Checkpoint) -> Text {
 // Has someone such as "ann@acme" join, after adding their company if it's new.
 pub fn customer(name: Str) -> TestClient {
   company = name.cut('@').1 else panic("the name has to say where they work")
-  listed = signed_in("admin").send(Server.companies.list())
-  if not listed.any(it => it.details.name == company) {
-    _ = add_company(company, "{company}.example")
-  }
-
+  if company_named(company) is none { _ = add_company(company, "{company}.example") }
   joined(name)
 }
 
@@ -86,9 +83,8 @@ pub fn person_named(name: Str) -> Person {
 
 // Places someone in a company that's already listed.
 pub fn place(name: Str, company: Str) {
-  admin = signed_in("admin")
-  listed = admin.send(Server.companies.list()).first_where(it => it.details.name == company)
-  admin.send(Server.people.place(Seen.of(person_named(name)), listed?.id else panic("not listed")))
+  company_id = company_named(company)?.id else panic("not listed")
+  signed_in("admin").send(Server.people.place(Seen.of(person_named(name)), company_id))
 }
 
 pub fn zoe_at_birch() -> TestClient {
@@ -126,12 +122,14 @@ pub fn add_company(name: Str, domain: Text? = none) -> Text {
   signed_in("admin").send(Server.companies.add(CompanyDetails { name, domain }))
 }
 
+pub fn company_named(name: Str) -> ListedCompany? {
+  signed_in("admin").send(Server.companies.list()).first_where(it => it.details.name == name)
+}
+
 pub fn rename(old_name: Str, name: Str) {
-  admin = signed_in("admin")
-  listed = admin.send(Server.companies.list())
-  company = listed.first_where(it => it.details.name == old_name) else panic("not listed")
+  company = company_named(old_name) else panic("not listed")
   change = Edit.of(company.details, CompanyDetails { ..company.details, name })
-  _ = admin.send(Server.companies.update(company.id, change))
+  _ = signed_in("admin").send(Server.companies.update(company.id, change))
 }
 
 // ## Asking
@@ -160,16 +158,40 @@ pub fn postpone_until(
   id: Str,
   condition: Condition,
   title: Str = "Export",
+  message: Str = "",
   reasoning: Str = "Too costly",
 ) {
-  notice = NewNotice { title, message: "" }
-  manager.send(Server.deciding.postpone(as_seen(manager, id), notice, condition, reasoning))
+  manager.send(postponing(as_seen(manager, id), condition, title, message, reasoning))
+}
+
+pub fn postponing(
+  seen: Seen<Revision>,
+  condition: Condition,
+  title: Str = "Export",
+  message: Str = "",
+  reasoning: Str = "Too costly",
+) -> calls.ExportCall<()> {
+  Server.deciding.postpone(seen, NewNotice { title, message }, condition, reasoning)
+}
+
+// Asks for something new, has the admin postpone it under the same title, and returns its id.
+pub fn ask_and_postpone(asker: TestClient, title: Str, companies: CompanyTarget = 9) -> Text {
+  id = ask_for(asker, title)
+  postpone_until(signed_in("admin"), id, Condition { companies }, title)
+  id
 }
 
 pub fn accept_as(manager: TestClient, id: Str, title: Str, message: Str = "") {
-  manager.send(
-    Server.deciding.accept(as_seen(manager, id), NewNotice { title, message }, "Worth it")
-  )
+  manager.send(accepting(as_seen(manager, id), title, message))
+}
+
+pub fn accepting(
+  seen: Seen<Revision>,
+  title: Str = "Export",
+  message: Str = "",
+  reasoning: Str = "Worth it",
+) -> calls.ExportCall<()> {
+  Server.deciding.accept(seen, NewNotice { title, message }, reasoning)
 }
 
 pub fn join_to(manager: TestClient, id: Str, target_id: Str) {

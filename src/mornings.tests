@@ -27,7 +27,7 @@ test "managers are mailed on the morning of a promised date, and of a new reques
     (mia, ann, bo) = (invited("mia", :manager).0, customer("ann@acme"), customer("bo@birch"))
     wait_until(10, 0)
     (id, at_first) = (ask_for(bo, "SSO", "For audits"), checkpoint())
-    postpone_until(mia, id, Condition { date: march(20) }, "SSO", "Too costly")
+    postpone_until(mia, id, Condition { date: march(20) }, "SSO", reasoning: "Too costly")
     wait_until(7, 59, day: 20)
     expect at_first.outgoing_calls("MAIL").size == 1  // Bo's
     wait(2m)

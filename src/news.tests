@@ -6,10 +6,10 @@ import server/scenarios {
 }
 import ../share/conditions { Condition }
 import ./account
-import ./deciding { NewNotice }
 import ./helpers {
-  accept_as, as_seen, ask_for, customer, customer_mail, email_of, join_to, mailed_code, moving,
-  only_mail_to, person_named, place, postpone_until, seconding, signed_in, time_of, wait_until,
+  accept_as, accepting, as_seen, ask_for, customer, customer_mail, email_of, join_to, mailed_code,
+  moving, only_mail_to, person_named, place, postpone_until, postponing, seconding, signed_in,
+  time_of, wait_until,
 }
 import ./main { play }
 import ./people
@@ -29,10 +29,8 @@ test "a postponement is mailed to those who asked, and to nobody else" with scen
     wait_until(10, 0)
     join_to(mia, payslips, id)
     wait_until(11, 0)
-    notice = NewNotice { title: "Payroll export", message: "Not this quarter" }
-    mia.send(
-      Server.deciding.postpone(as_seen(mia, id), notice, Condition { companies: 3 }, "Costly")
-    )
+    condition = Condition { companies: 3 }
+    postpone_until(mia, id, condition, "Payroll export", "Not this quarter", reasoning: "Costly")
     wait_until(12, 0)
     cy.send(seconding(id, "Payroll export"))
     wait_until(12, 0, day: 2)
@@ -75,10 +73,7 @@ test "a slip that's taken back isn't mailed, and nor is a refused decision" with
     wait_until(10, 12)
     bo.send(seconding(id, "Data export"))
     wait_until(10, 20)
-    notice = NewNotice { title: "Export", message: "" }
-    expect mia.send(
-      Server.deciding.postpone(stale, notice, Condition { companies: 3 }, "Costly")
-    ) fails _
+    expect mia.send(postponing(stale, Condition { companies: 3 })) fails _
     wait_until(12, 0)
 
     expect customer_mail(since) == ["10:25 ann Accepted: Data export"]
@@ -295,8 +290,7 @@ test "whatever fails, a decision is mailed if and only if it was saved" with sce
   set_time_limit(5m)
   play(() => {
     (mia, id) = (signed_in("admin"), ask_for(customer("ann@acme"), "Export"))
-    notice = NewNotice { title: "Export", message: "" }
-    (call, since) = (Server.deciding.accept(as_seen(mia, id), notice, "Worth it"), checkpoint())
+    (call, since) = (accepting(as_seen(mia, id)), checkpoint())
     _ = simulate(() => mia.post_call(call))
     wait(2h)
     expect customer_mail(since).size == mia.send(Server.hearing.open(id)).rulings.size

@@ -2,10 +2,9 @@
 import test_tabs { css }
 import server/scenarios { TestClient }
 import ../share/conditions { Condition }
-import ./deciding { NewNotice }
 import ./hearing
 import ./helpers {
-  accept_as, add_company, as_seen, ask_for, customer, join_to, joined, moving, place,
+  accept_as, add_company, ask_and_postpone, ask_for, customer, join_to, joined, moving, place,
   postpone_until, rename, seconding, signed_in, standing,
 }
 import ./main { play }
@@ -77,23 +76,14 @@ test "a name is refused beside dots and apostrophes" with scenarios {
 test "everyday words don't stop a join that earns a hearing" with scenarios {
   play(() => {
     (mia, id) = (signed_in("admin"), ask_for(customer("bo@birch"), "Export"))
-    notice = NewNotice { title: "Export", message: "It's a good idea, but we can't do it yet." }
-    mia.send(
-      Server.deciding.postpone(as_seen(mia, id), notice, Condition { companies: 2 }, "Costly")
-    )
+    message = "It's a good idea, but we can't do it yet."
+    postpone_until(mia, id, Condition { companies: 2 }, "Export", message)
     join_to(mia, request_from("T.S.A."), id)
     expect standing(mia, id).status is :due
   })
 }
 
 // ## Duplicates' titles
-
-// Returns the id of a new request that's been postponed under its own title.
-fn postponed(asker: TestClient, title: Str) -> Text {
-  id = ask_for(asker, title)
-  postpone_until(signed_in("admin"), id, Condition { companies: 9 }, title)
-  id
-}
 
 fn duplicate_names(title: Str, company: Str) -> Text {
   "The public title of “{title}” names {company}. Decide it again in other words first. It's among the duplicates of “Export”."
@@ -103,8 +93,8 @@ test "a move or a join waits until a duplicate's title no longer names the compa
     with scenarios, test_tabs {
   play(() => {
     (mia, bo, cy) = (signed_in("admin"), customer("bo@birch"), customer("cy@cove"))
-    (id, dump) = (postponed(customer("di@dune"), "Export"), ask_for(bo, "Dump"))
-    feed = postponed(customer("zoe@acme"), "Birch payroll feed")
+    (id, dump) = (ask_and_postpone(customer("di@dune"), "Export"), ask_for(bo, "Dump"))
+    feed = ask_and_postpone(customer("zoe@acme"), "Birch payroll feed")
     cy.send(seconding(feed, "Birch payroll feed"))
     join_to(mia, feed, id)
     place("zoe@acme", "birch")
@@ -136,11 +126,11 @@ test "no company that asked is given a name that's in a duplicate's title, at an
     with scenarios {
   play(() => {
     (mia, _) = (signed_in("admin"), customer("bo@birch"))
-    sso = postponed(customer("eve@elm"), "Nimbus SSO")
+    sso = ask_and_postpone(customer("eve@elm"), "Nimbus SSO")
     customer("cy@cove").send(seconding(sso, "Nimbus SSO"))
-    login = postponed(customer("di@dune"), "Login")
+    login = ask_and_postpone(customer("di@dune"), "Login")
     join_to(mia, sso, login)
-    join_to(mia, login, postponed(customer("ann@acme"), "Export"))
+    join_to(mia, login, ask_and_postpone(customer("ann@acme"), "Export"))
     for company in ["elm", "acme"] {
       expect rename(company, "Nimbus") fails e
         and e.message == duplicate_names("Nimbus SSO", "Nimbus")
@@ -153,12 +143,13 @@ test "no company that asked is given a name that's in a duplicate's title, at an
 test "a join doesn't bring a title that names a company that asked for the other" with scenarios {
   play(() => {
     (mia, di) = (signed_in("admin"), customer("di@dune"))
-    (id, sso) = (postponed(customer("bo@birch"), "Export"), postponed(di, "Birch SSO"))
+    (id, sso) =
+      (ask_and_postpone(customer("bo@birch"), "Export"), ask_and_postpone(di, "Birch SSO"))
     customer("cy@cove").send(seconding(sso, "Birch SSO"))
     refusal = "The public title of “Birch SSO” names birch. Decide it again in other words first."
     expect join_to(mia, sso, id) fails e and e.message == refusal
 
-    login = postponed(di, "Login")
+    login = ask_and_postpone(di, "Login")
     join_to(mia, sso, login)
     expect join_to(mia, login, id) fails e
       and e.message == "{refusal} It's among the duplicates of “Login”."
@@ -167,7 +158,7 @@ test "a join doesn't bring a title that names a company that asked for the other
 
 test "a duplicate's message stops nothing, since no customer sees it" with scenarios {
   play(() => {
-    (mia, id) = (signed_in("admin"), postponed(customer("bo@birch"), "Export"))
+    (mia, id) = (signed_in("admin"), ask_and_postpone(customer("bo@birch"), "Export"))
     sso = ask_for(customer("di@dune"), "SSO")
     accept_as(mia, sso, "SSO", "Birch and Nimbus have this")
     expect join_to(mia, sso, id) succeeds
@@ -179,7 +170,7 @@ test "a voice counts though a title names its company, and holds up no other com
     with scenarios {
   play(() => {
     (mia, bo, di) = (signed_in("admin"), customer("bo@birch"), customer("di@dune"))
-    (id, sso) = (postponed(di, "Export"), postponed(di, "Birch SSO"))
+    (id, sso) = (ask_and_postpone(di, "Export"), ask_and_postpone(di, "Birch SSO"))
     join_to(mia, sso, id)
     bo.send(seconding(id))
     expect standing(mia, id).company_count == 2
@@ -188,7 +179,7 @@ test "a voice counts though a title names its company, and holds up no other com
     rename("dune", "Nimbus")
     place("zoe@acme", "birch")
     mia.send(moving(id))
-    backup = postponed(customer("cy@cove"), "Backup")
+    backup = ask_and_postpone(customer("cy@cove"), "Backup")
     join_to(mia, id, backup)
     expect mia.send(Server.hearing.open(backup)).entry.companies == ["Nimbus", "birch", "cove"]
   })
@@ -292,7 +283,7 @@ test "no manager's change gives an asker away, and none that leaves them all hid
   play(() => {
     var model = Model {}
     customers = people.map(name => customer(name))
-    ids = [0, 1, 2, 3].map(it => postponed(customers[it], nouns[model.titles[it]]))
+    ids = [0, 1, 2, 3].map(it => ask_and_postpone(customers[it], nouns[model.titles[it]]))
     for step in steps {
       next = model.after(step) else continue
       refusal = refusal_of(() => send_step(step, model, customers, ids))

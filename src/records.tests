@@ -5,9 +5,10 @@ import server/scenarios { Call, anonymous }
 import ./account
 import ./asking
 import ./companies { CompanyDetails }
-import ./deciding { NewNotice }
+import ./deciding
 import ./helpers {
-  accept_as, as_seen, ask_for, customer, moving, place, seconding, signed_in, zoe_at_birch,
+  accept_as, accepting, as_seen, ask_for, customer, moving, place, postponing, seconding, signed_in,
+  zoe_at_birch,
 }
 import ./main { play }
 import ./people
@@ -46,8 +47,6 @@ fn calls_with_required_text() -> List<Call> {
   (id, other) = (ask_for(ann, "Export", "Audits"), ask_for(ann, "CSV"))
   accept_as(mia, id, "Export")
   (seen, ask_id) = (as_seen(mia, other), copy ann.send(Server.requests.details(id)).our_asks[0].id)
-  (notice, untitled) =
-    (NewNotice { title: "CSV", message: "" }, NewNotice { title: "HERE", message: "" })
   acme = copy mia.send(Server.companies.list())[0]
   unnamed = CompanyDetails { name: "HERE", domain: none }
   condition = Condition { companies: 2 }
@@ -59,10 +58,10 @@ fn calls_with_required_text() -> List<Call> {
     ann.new_call(Server.asking.submit("Export", "HERE")),
     bo.new_call(seconding(id, reason: "HERE")),
     ann.new_call(Server.asking.reword(id, ask_id, Edit.of("Audits", "HERE"))),
-    mia.new_call(Server.deciding.accept(seen, untitled, "Worth it")),
-    mia.new_call(Server.deciding.accept(seen, notice, "HERE")),
-    mia.new_call(Server.deciding.postpone(seen, untitled, condition, "Too costly")),
-    mia.new_call(Server.deciding.postpone(seen, notice, condition, "HERE")),
+    mia.new_call(accepting(seen, "HERE")),
+    mia.new_call(accepting(seen, "CSV", reasoning: "HERE")),
+    mia.new_call(postponing(seen, condition, "HERE")),
+    mia.new_call(postponing(seen, condition, "CSV", reasoning: "HERE")),
     mia.new_call(Server.deciding.join(seen, as_seen(mia, id), "HERE")),
     mia.new_call(moving(misplaced, reasoning: "HERE")),
     mia.new_call(Server.companies.add(unnamed)),

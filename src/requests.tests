@@ -1,21 +1,19 @@
 // The customers' screens.
-import calls { Seen }
 import test_tabs { BrowserTab, css, open_tab }
 import server/scenarios { becomes_true, wait }
 import ../share/conditions { Condition }
 import ./helpers {
-  accept_as, add_company, ask_for, customer, join_by_form, join_to, march, person_named,
+  accept_as, add_company, ask_and_postpone, ask_for, customer, join_by_form, join_to, march, place,
   postpone_until, signed_in,
 }
 import ./main { play }
-import ./people
 
 test "a newcomer waits until a manager places them" with scenarios, test_tabs {
   play(() => {
-    (acme, tab) = (add_company("Acme"), open_tab("/"))
+    (_, tab) = (add_company("Acme"), open_tab("/"))
     join_by_form(tab, "zoe")
     expect tab.is_visible("Nearly there, zoe")
-    signed_in("admin").send(Server.people.place(Seen.of(person_named("zoe")), acme))
+    place("zoe", "Acme")
     expect becomes_true(5s, () => tab.address() == "/requests")
     expect tab.has_text(css("main"), "Nobody at your company has asked") and tab.is_visible("Acme")
   })
@@ -129,10 +127,8 @@ test "the board has what's been decided, and the company's list has only its own
 
 test "a customer is shown a likely duplicate, and earns it a hearing" with scenarios, test_tabs {
   play(() => {
-    (mia, ann) = (signed_in("admin"), customer("ann@acme"))
-    for title in ["Themes", "Export"] {
-      postpone_until(mia, ask_for(ann, title), Condition { companies: 2 }, title)
-    }
+    ann = customer("ann@acme")
+    for title in ["Themes", "Export"] { _ = ask_and_postpone(ann, title, companies: 2) }
 
     tab = customer("bo@birch").open_tab("/ask")
     tab.type("What would you like?", "Nightly exports")

@@ -8,6 +8,8 @@ import ./helpers {
 }
 import ./main { play }
 
+const five_companies = Condition { companies: 5 }
+
 data Scene {
   mia: TestClient,
   ann: TestClient,
@@ -27,12 +29,8 @@ fn payroll_scene() -> Scene {
   (payslips, salary_report) = (ask_for(bo, "Payslips"), ask_for(cy, "Salary report"))
   join_to(mia, salary_report, payslips)
   join_to(mia, payslips, wage_file)
-  postpone_as(mia, wage_file, "Payroll export")
+  postpone_until(mia, wage_file, five_companies, "Payroll export")
   Scene { mia, ann, al, bo, cy, wage_file, payslips, salary_report }
-}
-
-fn postpone_as(manager: TestClient, id: Str, title: Str) {
-  postpone_until(manager, id, Condition { companies: 5 }, title)
 }
 
 // Returns what's found on either shelf, after checking that each tab counts what it lists.
@@ -103,12 +101,12 @@ test "the Ask form ranks a request by its one best title, and offers three"
     with scenarios, test_tabs {
   play(() => {
     Scene { mia, ann, al, .. } = payroll_scene()
-    postpone_as(mia, ask_for(ann, "Wage chart"), "Cost graphs")
+    postpone_until(mia, ask_for(ann, "Wage chart"), five_companies, "Cost graphs")
     expect suggested(al, "wage") == ["Payroll export", "Cost graphs"]
     expect suggested(al, "payroll wage chart") == ["Cost graphs", "Payroll export"]
 
-    postpone_as(mia, ask_for(ann, "Wage bands"), "Grades")
-    postpone_as(mia, ask_for(ann, "Wage slips"), "Printing")
+    postpone_until(mia, ask_for(ann, "Wage bands"), five_companies, "Grades")
+    postpone_until(mia, ask_for(ann, "Wage slips"), five_companies, "Printing")
     expect suggested(al, "wage") == ["Payroll export", "Cost graphs", "Grades"]
     expect suggested(al, "wage slip") == ["Printing", "Payroll export", "Cost graphs"]
   })
@@ -140,7 +138,7 @@ test "a duplicate takes its titles along, when it's separated or joined elsewher
       expect on_board(bo, "payslips") == ["Payroll export"]
     } else {
       other = ask_for(ann, "Printing")
-      postpone_as(mia, other, "Printing")
+      postpone_until(mia, other, five_companies, "Printing")
       join_to(mia, payslips, other)
       expect on_board(cy, "salary") == ["Printing"] and on_board(bo, "payslips") == ["Printing"]
     }
@@ -163,9 +161,9 @@ test "a voice for a duplicate counts under that duplicate's newest public title"
     with scenarios, test_tabs {
   play(() => {
     Scene { mia, al, bo, wage_file, payslips, .. } = payroll_scene()
-    postpone_as(mia, payslips, "Sawmill stubs")
+    postpone_until(mia, payslips, five_companies, "Sawmill stubs")
     al.send(seconding(payslips, "Sawmill stubs"))
-    postpone_as(mia, payslips, "Pay advice")
+    postpone_until(mia, payslips, five_companies, "Pay advice")
     join_to(mia, payslips, wage_file)
     expect on_board(al, "sawmill").is_empty() and on_board(al, "advice") == ["Payroll export"]
     expect on_board(bo, "advice").is_empty()
@@ -186,7 +184,7 @@ test "a move brings the title that its author wrote, and no title of a colleague
     for id in [own, theirs] { mia.send(moving(id)) }
     expect on_board(al, "bonus") == ["Payroll export"] and on_board(bo, "bonus").is_empty()
     expect on_board(al, "birch").is_empty() and on_board(bo, "birch") == ["Payroll export"]
-    postpone_as(mia, wage_file, "Pay data feed")
+    postpone_until(mia, wage_file, five_companies, "Pay data feed")
     expect on_board(al, "payroll").is_empty()
   })
 }
@@ -241,7 +239,7 @@ test "a manager finds a duplicate's titles only where it has gone" with scenario
       accept_as(mia, salary_report, "Earnings summary")
       [("salary", "Earnings summary"), ("payslips", "Payroll export"), ("wage", "Payroll export")]
     } else {
-      postpone_as(mia, printing, "Printing")
+      postpone_until(mia, printing, five_companies, "Printing")
       join_to(mia, payslips, printing)
       [("salary", "Printing"), ("payslips", "Printing"), ("wage", "Payroll export")]
     }
@@ -270,7 +268,7 @@ test "the search for a join keeps its order and its limit, and all that it found
   set_time_limit(2m)
   play(() => {
     Scene { mia, ann, bo, .. } = payroll_scene()
-    postpone_as(mia, ask_for(ann, "Wage chart"), "Cost graphs")
+    postpone_until(mia, ask_for(ann, "Wage chart"), five_companies, "Cost graphs")
     count = each(1, 48, 49, 50, 51)
     titles = List.filled_by(count, at => Text("Wage {at}"))
     for title in titles { _ = ask_for(ann, title) }
