@@ -9,6 +9,84 @@ import ./helpers {
 }
 import ./main { play }
 
+// ## What a manager is refused
+
+test "what customers will read can't name a company that asked" with scenarios {
+  play(() => {
+    (mia, id) = (signed_in("admin"), ask_for(customer("ann@acme"), "Export"))
+    join_to(mia, ask_for(customer("bo@birch"), "CSV"), id)
+    expect accept_as(mia, id, "Export", "As Birch asked") fails e
+      and e.message.starts_with("This names birch")
+    expect postpone_until(mia, id, Condition { companies: 3 }, "Acme's export") fails e
+      and e.message.starts_with("This names acme")
+  })
+}
+
+test "a request isn't joined to one whose message names its company" with scenarios {
+  play(() => {
+    (mia, id) = (signed_in("admin"), ask_for(customer("ann@acme"), "Export"))
+    duplicate = ask_for(customer("bo@birch"), "CSV")
+    accept_as(mia, id, "Export", "Birch wants this too")
+    expect join_to(mia, duplicate, id) fails e
+      and e.message
+        == "The public title or message of “Export” names birch. Decide it again in other words first."
+    accept_as(mia, id, "Export", "Others want this too")
+    join_to(mia, duplicate, id)
+  })
+}
+
+type Slip = write_name | join_company | give_name
+
+test "whichever of a manager's changes would put an asker's name in public is refused"
+    with scenarios {
+  play(() => {
+    (mia, ann) = (signed_in("admin"), customer("ann@acme"))
+    (id, duplicate) = (ask_for(ann, "Export"), ask_for(ann, "Download"))
+    join_to(mia, ask_for(customer("bo@brich"), "CSV"), duplicate)
+    (title, message) = each(("Export for Birch", ""), ("Export", "As Birch asked"))
+
+    // Any two of these are harmless, so only the last may be refused.
+    var slips: List<Slip> = copy Slip.all
+    while not slips.is_empty() {
+      slip = slips.remove(each(0..slips.size))
+      is_refused = match slip {
+        :write_name => accept_as(mia, id, title, message) fails _
+        :join_company => join_to(mia, duplicate, id) fails _
+        :give_name => rename("brich", "Birch") fails _
+      }
+
+      expect is_refused == slips.is_empty()
+    }
+  })
+}
+
+// ## Ways to write a name
+
+test "a company's name is refused without its spelled-out ending too" with scenarios {
+  play(() => {
+    _ = (
+      add_company("Acme Corporation", "acme.example"),
+      add_company("Dune Limited", "dune.example"),
+    )
+    (mia, id) = (signed_in("admin"), ask_for(joined("ann@acme"), "SSO"))
+    join_to(mia, ask_for(joined("di@dune"), "SAML"), id)
+    expect accept_as(mia, id, "SSO for Acme") fails e
+      and e.message.starts_with("This names Acme Corporation")
+    expect postpone_until(mia, id, Condition { companies: 3 }, "SSO for Dune") fails e
+      and e.message.starts_with("This names Dune Limited")
+    accept_as(mia, id, "Limited SSO for any corporation")
+  })
+}
+
+test "a company's name is refused beside a symbol, or without its space" with scenarios {
+  play(() => {
+    _ = add_company("Harbor Freight", "harbor.example")
+    (mia, id) = (signed_in("admin"), ask_for(joined("hal@harbor"), "SSO"))
+    title = each("Harbor Freight→SAP sync", "SSO for Harbor Freight™", "SSO for harborfreight.com")
+    expect accept_as(mia, id, title) fails e and e.message.starts_with("This names Harbor Freight")
+  })
+}
+
 // Lists a company, and returns the id of a request that it has made.
 fn request_from(company: Str) -> Text {
   _ = add_company(company, "asker.example")

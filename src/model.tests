@@ -1,5 +1,5 @@
-// Plays generated histories against the real server, and compares what the manager and each
-// customer then see with a plain model.
+// A plain model of the whole app. Generated histories are played against it and the real server, to
+// compare what the manager and each customer are shown and mailed.
 import calls { Seen }
 import server/scenarios { TestClient, checkpoint, wait }
 import ../share/conditions { Condition }
@@ -15,6 +15,7 @@ import ./main { play }
 import ./moving
 import ./people
 import ./requests
+import ./standing { Standing }
 
 // ## The model
 

@@ -3,6 +3,7 @@ import calls { Edit }
 import test_tabs { css }
 import server/scenarios { Call, anonymous }
 import ./account
+import ../share/conditions { Condition }
 import ./asking
 import ./companies { CompanyDetails }
 import ./deciding
