@@ -136,6 +136,20 @@ test "only its author rewords a reason, and not over a newer wording" with scena
   })
 }
 
+test "a reason is marked as edited once its words have changed, even if they're changed back"
+    with scenarios {
+  play(() => {
+    ann = customer("ann@acme")
+    id = ask_for(ann, "Export", "For audits")
+    for (reason, is_edited) in [("For audits", false), ("For tax", true), ("For audits", true)] {
+      shown = copy ann.send(Server.requests.details(id)).our_asks[0]
+      _ = ann.send(Server.asking.reword(id, shown.id, Edit.of(shown.reason, reason)))
+      saved = copy ann.send(Server.requests.details(id)).our_asks[0]
+      expect saved.reason == reason and saved.is_edited == is_edited
+    }
+  })
+}
+
 test "what someone asked stays with the company that they've left" with scenarios {
   play(() => {
     (ann, al) = (customer("ann@acme"), customer("al@acme"))

@@ -1,6 +1,6 @@
 import test_tabs { css }
 import server/scenarios { TestClient }
-import ./helpers { add_company, joined, rename, signed_in }
+import ./helpers { add_company, joined, person_named, rename, signed_in }
 import ./main { play }
 
 test "a manager adds a company, and corrects its name" with scenarios, test_tabs {
@@ -89,6 +89,28 @@ test "companies with different initials are all listed" with scenarios {
   play(() => {
     names: List<Text> = ["N.A.S.A.", "N.S.A.", "I.A.G.", "I.S.A.", "S Group", "S.A.S."]
     for name in each(copy names, names.reversed()) { expect add_company(name) succeeds }
+  })
+}
+
+test "a name is refused if it's a listed one with an ending added or taken off" with scenarios {
+  play(() => {
+    for name in ["N.A.", "Visa", "ElmLtd"] { _ = add_company(name) }
+    for name in ["N.A.S.A.", "Vi"] {
+      expect add_company(name) fails e and e.message.contains("already a company")
+    }
+
+    expect add_company("ElmInc") succeeds
+  })
+}
+
+test "a domain that's set later places only those who join after that" with scenarios {
+  play(() => {
+    (id, _) = (add_company("Elm"), joined("zoe@elm"))
+    listed = CompanyDetails { name: "Elm", domain: none }
+    change = Edit.of(listed, CompanyDetails { ..listed, domain: "elm.example" })
+    _ = signed_in("admin").send(Server.companies.update(id, change))
+    _ = joined("eve@elm")
+    expect person_named("zoe@elm").is_waiting and person_named("eve@elm").company == "Elm"
   })
 }
 

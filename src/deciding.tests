@@ -129,6 +129,16 @@ test "a duplicate of an undecided request can be joined to another" with scenari
   })
 }
 
+test "a duplicate isn't joined to the same request twice" with scenarios {
+  play(() => {
+    (mia, id) = (signed_in("admin"), ask_for(customer("ann@acme"), "Export"))
+    dump = ask_for(customer("bo@birch"), "Dump")
+    join_to(mia, dump, id)
+    expect join_to(mia, dump, id) fails e and e.message == "Those two are already joined."
+    expect mia.send(Server.hearing.open(dump)).rulings.size == 1
+  })
+}
+
 // ## Between people
 
 test "a customer can't decide, even their own request" with scenarios {

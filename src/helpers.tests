@@ -8,7 +8,7 @@ import test_tabs { BrowserTab }
 import time
 import server/private_rows { Private }
 import server/scenarios {
-  Checkpoint, OutgoingCall, Reply, TestClient, anonymous, as_user, becomes_true, checkpoint,
+  Call, Checkpoint, OutgoingCall, Reply, TestClient, anonymous, as_user, becomes_true, checkpoint,
   last_as_reply, wait,
 }
 import ../share/conditions { CompanyTarget, Condition }
@@ -207,6 +207,14 @@ pub fn moving(
   asks = signed_in("admin").send(Server.hearing.open(id)).voices.flat_map(voice => voice.asks)
   ask = asks.filter(it => it.author == author).min_by(it => it.asked_at) else panic("they asked")
   Server.moving.move_ask(Seen.of(ask.whereabouts), reasoning)
+}
+
+// ## Text that a parameter's type refuses
+
+// Sends a call with the text in place of HERE, and returns the status and any refusal.
+pub fn answer_with(call: Call, text: Str) -> (Int, Text) {
+  reply = Call { ..call, body: call.body.replace("HERE", text) }.send()
+  (reply.status(), if reply.status() == 200 { "" } else { reply.text_at("message") })
 }
 
 // ## Time and mail

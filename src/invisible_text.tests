@@ -8,8 +8,8 @@ import ./asking
 import ./companies { CompanyDetails }
 import ./deciding
 import ./helpers {
-  accept_as, accepting, as_seen, ask_for, customer, moving, place, postponing, seconding, signed_in,
-  zoe_at_birch,
+  accept_as, accepting, answer_with, as_seen, ask_for, customer, moving, place, postponing,
+  seconding, signed_in, zoe_at_birch,
 }
 import ./main { play }
 import ./people
@@ -69,11 +69,6 @@ fn calls_with_required_text() -> List<Call> {
     mia.new_call(Server.companies.update(acme.id, Edit.of(acme.details, unnamed))),
     mia.new_call(Server.people.invite(:customer, "HERE", "zed@example.com")),
   ]
-}
-
-fn answer_with(call: Call, text: Str) -> (Int, Text) {
-  reply = Call { ..call, body: call.body.replace("HERE", text) }.send()
-  (reply.status(), if reply.status() == 200 { "" } else { reply.text_at("message") })
 }
 
 test "every call refuses invisible text in the words that it refuses a space" with scenarios {

@@ -150,6 +150,21 @@ test "only those who are enabled managers with their mail on are sent it" with s
   })
 }
 
+test "a manager who has yet to accept their invitation is sent it too" with scenarios {
+  play(() => {
+    signed_in("admin").send(Server.people.invite(:manager, "Max", email_of("max")))
+    _ = ask_for(customer("ann@acme"), "Export")
+    wait_until(7, 0, day: 2)
+    since = checkpoint()
+    pass_morning(2)
+    for name in ["max", "admin"] {
+      mail = only_mail_to(name, since)
+      expect time_of(mail) == "08:00"
+      expect mail.header("subject") == "On the desk: 0 due, 1 not yet heard"
+    }
+  })
+}
+
 test "a delayed mail keeps its marks for three days, unless its news has been dealt with"
     with scenarios {
   play(() => {

@@ -1,6 +1,9 @@
 import test_tabs { css }
 import server/scenarios { TestClient, anonymous, checkpoint }
-import ./helpers { add_company, email_of, invited, joined, mailed_code, person_named, signed_in }
+import ./account
+import ./helpers {
+  add_company, ask_for, customer, email_of, invited, joined, mailed_code, person_named, signed_in,
+}
 import ./main { play }
 import ./people
 import ./reset
@@ -48,6 +51,32 @@ test "an admin can disable another, even the first, but not themselves" with sce
     ann.send(Server.people.set_disabled(person_named("admin").id, true))
     expect first.send(Server.people.list()) fails e and e.kind is :signed_out
     expect ann.send(Server.people.set_disabled(ann_id, true)) fails e and e.kind is :forbidden
+  })
+}
+
+test "a disabled customer can't sign in, and has their requests again once they're enabled"
+    with scenarios {
+  play(() => {
+    _ = ask_for(customer("bo@birch"), "Export")
+    (admin, id) = (signed_in("admin"), person_named("bo@birch").id)
+    admin.send(Server.people.set_disabled(id, true))
+    expect anonymous().send(Server.account.sign_in(email_of("bo@birch"), "a-password")) fails e
+      and e.message == "That account has been disabled."
+    admin.send(Server.people.set_disabled(id, false))
+    expect signed_in("bo@birch").send(Server.requests.ours()).map(it => it.title) == ["Export"]
+  })
+}
+
+test "a withdrawn invitation ends its link, frees its address and gives no role" with scenarios {
+  play(() => {
+    (admin, since) = (signed_in("admin"), checkpoint())
+    admin.send(Server.people.invite(:manager, "Zed", email_of("zed")))
+    code = mailed_code("zed", since)
+    admin.send(Server.people.withdraw(person_named("zed").id))
+    expect admin.send(Server.people.list()).map(it => it.name) == ["Admin"]
+    expect anonymous().send(Server.reset.set_password(code, "a-password")) fails e
+      and e.message == "This link has been used or has expired."
+    expect joined("zed").send(Server.account.me()).role is :customer
   })
 }
 

@@ -157,6 +157,19 @@ test "a customer rewords their reason, and a colleague sees that it's edited"
   })
 }
 
+test "a manager can't add a voice on the customers' page, and is led to the hearing"
+    with scenarios, test_tabs {
+  play(() => {
+    (mia, id) = (signed_in("admin"), ask_for(customer("ann@acme"), "Export"))
+    accept_as(mia, id, "Export")
+    tab = mia.open_tab("/requests/{id}")
+    expect not tab.is_visible("Add my voice")
+    tab.click("Open its hearing")
+    expect tab.address() == "/desk/{id}" and tab.is_visible("Who asked, and why")
+    expect tab.texts(css("h1")) == ["Export"]
+  })
+}
+
 test "an old link follows a chain of joins, to a record that keeps its counts"
     with scenarios, test_tabs {
   play(() => {
