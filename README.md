@@ -61,7 +61,7 @@ These are checked on every change, and aren't proved: people are placed only by 
 Everything else is only tested. That includes all that the page shows and sends, who may give out roles, invisible text, stale screens, people acting at once, lost replies and crashes. Generated histories of decisions, voices, placings, moves and passing days compare what the manager and each customer are shown, can search by and are mailed with a plain model. Others add renamings, and check that no manager's change makes a title name a company that asked.
 
 Three checks catch a manager's slips. They're only tested, and each misses some:
-- **A public title or message that names a company that asked is refused,** as is a join, a move or a renaming that would have that effect, there or in the newest public title of any duplicate. A voice counts even if a title names its company. A title that a move borrowed from another request is only checked against that request's companies. A nickname, a hint, a person's name or an ending that share/wording.stet doesn't list gets through. A name counts when "The" or an ending is run together with it, and that has two limits. Letters are never cut off a word of the listed name, so "Vi" doesn't name Visa, and nor does "Elm" name a company that's listed as "ElmLtd". And a word that only looks like a name with "The" or an ending is refused, so "Texas" names Tex.
+- **A public title or message that names a company that asked is refused,** as is a join, a move or a renaming that would have that effect, there or in the newest public title of any duplicate. A voice counts even if a title names its company. A title that a move borrowed from another request is only checked against that request's companies. A nickname, a hint, a person's name or an ending that src/company_names.stet doesn't list gets through. A name counts when "The" or an ending is run together with it, and that has two limits. Letters are never cut off a word of the listed name, so "Vi" doesn't name Visa, and nor does "Elm" name a company that's listed as "ElmLtd". And a word that only looks like a name with "The" or an ending is refused, so "Texas" names Tex.
 - **A company can't be listed again under another spelling.** The same two limits apply, whichever name came first. So "ElmInc" gets in beside "ElmLtd", and "Texas" is refused beside "Tex". The proofs take each listed company for a different one, so one that's listed twice can count twice.
 - **A public mail service can't be a company's domain.** One that src/public_mail.stet doesn't list gets through, and anyone with an address there can then read that company's asks.
 

@@ -5,8 +5,9 @@ import fields
 import unicode
 import server/backend { Staff, Tx }
 import server/private_rows { Private }
-import ../share/wording
+import ../share/visible_text { is_visible }
 import ./access
+import ./company_names
 import ./notices
 import ./public_mail
 import ./records { Company, CompanyName }
@@ -57,7 +58,7 @@ fn details_of(company: Company) -> CompanyDetails {
 // A company that was listed twice would count twice toward a condition.
 fn check_not_listed(manager: Staff, db: State, id: Str, name: Str) {
   for other in list(manager, db) {
-    if other.id != id and wording.is_same_company(name, other.details.name) {
+    if other.id != id and company_names.is_same_company(name, other.details.name) {
       fail calls.invalid(
         "There's already a company called “{other.details.name}”. If this is another, add a word that tells them apart.",
         field: "name",
@@ -69,7 +70,7 @@ fn check_not_listed(manager: Staff, db: State, id: Str, name: Str) {
 fn checked_company(db: State, id: Str, details: CompanyDetails) -> Company {
   unnamed = calls.invalid("Enter a name of up to 80 characters.", field: "name")
   name = CompanyName.of(unicode.trim(details.name)) else fail unnamed
-  if not wording.is_visible(name) { fail unnamed }
+  if not is_visible(name) { fail unnamed }
   if db.companies.find(it => it.name, unicode.name_key(name)) is some((other, _)) and other != id {
     fail calls.invalid("There's already a company with that name.", field: "name")
   }

@@ -2,9 +2,9 @@
 // manager's slip, such as leaving a customer's own title as it was. It can't catch a hint.
 import calls
 import server/backend { Staff }
-import ../share/wording { Name, Passage }
 import ./access
 import ./cases { Case }
+import ./company_names { Name, Passage }
 import ./joins
 import ./records { Notice, Request }
 import ./state { State }

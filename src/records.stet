@@ -1,6 +1,6 @@
 // The rows that the server saves. A form shows the message that follows each `where`.
 import ../share/conditions { Condition }
-import ../share/wording { is_visible }
+import ../share/visible_text { is_visible }
 
 pub type UserName = Text
   where not it.is_blank() and it.char_count() <= 100, "Enter a name of up to 100 characters."

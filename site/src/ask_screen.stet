@@ -1,7 +1,7 @@
 // Where a customer asks for something new.
 import router
 import widgets/toasts
-import ../../share/wording
+import ../../share/likeness { best_likeness }
 import ../../src/asking
 import ../../src/requests { Summary }
 import ./how_it_works { HowItWorks }
@@ -61,12 +61,12 @@ view AskScreen() at "/ask" in Shell {
 }
 
 fn most_like(title: Str, published: [Summary]) -> List<Summary> {
-  var similar = published.filter(request => likeness(title, request) > 0)
-  similar.sort_by(request => -likeness(title, request))
+  var similar = published.filter(request => likeness_to(title, request) > 0)
+  similar.sort_by(request => -likeness_to(title, request))
   similar.truncate(max_suggestions)
   similar
 }
 
-fn likeness(title: Str, request: Summary) -> Int {
-  wording.best_likeness(title, [request.title] + request.asked_titles)
+fn likeness_to(title: Str, request: Summary) -> Int {
+  best_likeness(title, [request.title] + request.asked_titles)
 }

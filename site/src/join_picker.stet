@@ -2,8 +2,8 @@
 import text_search
 import widgets/combobox { Combobox }
 import ../../share/conditions { different_companies }
+import ../../share/likeness { likeness }
 import ../../share/status { condition_text }
-import ../../share/wording
 import ../../src/desk { Entry }
 import ./standing_views { StatusBadge, companies_text }
 
@@ -12,7 +12,7 @@ const max_options = 50
 // `on.pick` gets none when the manager types over their choice.
 pub view JoinPicker(entry: Entry, others: [Entry], target: Entry?, on.pick: Entry?) {
   var typed = ""
-  live likeliest_first = others.sorted_by(other => -wording.likeness(entry.title, other.title))
+  live likeliest_first = others.sorted_by(other => -likeness(entry.title, other.title))
   live options = options_for(@typed, @likeliest_first)
 
   <div class="field">

@@ -1,4 +1,15 @@
-import unicode
+import ../share/visible_text { is_visible }
+
+fn mentions(text: Str, company_name: Str) -> Bool {
+  Passage.of(text).mentions(Name.of(company_name))
+}
+
+expect mentions("For ACME’s warehouse", "Acme, Inc.")
+expect mentions("Café Olé-style menus", "cafe ole")
+expect mentions("Ask\nHarbor  Freight.", "Harbor Freight")
+expect not mentions("Discover more", "Cove")
+expect not mentions("Freight labels", "Harbor Freight")
+expect not mentions("", "!!!")
 
 const written_endings: List<Text> = [
   "Inc",
@@ -204,15 +215,4 @@ test mentions {
   "Group exports", "Group Nine"             => false
   "Salt the passwords", "Salt and Pepper"   => false
   "A dark theme", "Dark Company Outfitters" => false
-}
-
-test "text is invisible just if it's all spaces and characters that Unicode ignores by default" {
-  for code in 0..=0x10ffff {
-    char = Char.of(code) else continue
-    is_unseen = "{char}".is_blank() or unicode.is_default_ignorable(char)
-    expect is_visible("{char}") != is_unseen and is_visible(" {char}\u{200e}") != is_unseen
-    if is_unseen { expect is_visible("{char}a{char}") }
-  }
-
-  expect not is_visible("")
 }

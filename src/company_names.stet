@@ -1,6 +1,6 @@
-// Comparing what people have written, word by word.
-import text_search
+// Finding a company's name in what people have written.
 import unicode
+import ../share/words { is_in_word, words }
 
 // People usually leave these off when they mention a company. Each is written without its dots and
 // spaces, so "sa" also stands for "S.A.", and "andco" for "and Co".
@@ -21,26 +21,6 @@ const ampersands: List<Text> = [" ", " and "]
 const contractions: List<Text> = ["d", "ll", "m", "re", "s", "t", "ve"]
 const apostrophes: List<Text> = ["'", "’", "‘", "´", "`"]
 
-const filler_words: List<Text> = [
-  "add", "all", "and", "any", "are", "can", "for", "from", "have", "into", "let", "need", "not",
-  "our", "please", "that", "the", "this", "want", "when", "with",
-]
-
-// Returns false for text that has only spaces, and characters that Unicode ignores by default.
-pub fn is_visible(text: Str) -> Bool {
-  for char in text.chars {
-    if not char.is_space() and not unicode.is_default_ignorable(char) { return true }
-  }
-
-  false
-}
-
-// Returns whether `text` has the company's name, as whole words, in any case and with any spacing.
-// "The" and any endings may be run together with it.
-pub fn mentions(text: Str, company_name: Str) -> Bool {
-  Passage.of(text).mentions(Name.of(company_name))
-}
-
 // These are read just once, however many of the other they're compared with. Each list has an item
 // for each of the `ampersands`.
 pub type Passage { text: Text, letterings: List<Lettering> }
@@ -58,6 +38,8 @@ pub fn Name.of(listed: Str) -> Name {
   }
 }
 
+// Returns whether it has the company's name, as whole words, in any case and with any spacing.
+// "The" and any endings may be run together with it.
 pub fn Passage.mentions(self, name: Name) -> Bool {
   if not name.has_letters { return @text.contains(name.listed) }
   for at, written in @letterings {
@@ -237,56 +219,3 @@ fn are_contracted(part: Part, next: Part) -> Bool {
     and contractions.has(next.letters)
     and not (part.letters is "d" | "l" and next.has_capital)
 }
-
-// Counts the telling words that two titles share, to suggest which may be duplicates.
-pub fn likeness(title: Str, other_title: Str) -> Int {
-  keywords(title).intersection(keywords(other_title)).size
-}
-
-// The same for whichever one of several titles shares the most.
-pub fn best_likeness(title: Str, other_titles: [Text]) -> Int {
-  wanted = keywords(title)
-  other_titles.map(other => wanted.intersection(keywords(other)).size).max() else 0
-}
-
-fn keywords(title: Str) -> Set<Text> {
-  telling = words(title).filter(word => word.size > 2 and not filler_words.has(word))
-  Set.of(telling.map(word => Text(word.strip_suffix("s") else word)))
-}
-
-// Returns the words in lower case, without accents, punctuation or symbols.
-fn words(text: Str) -> List<Text> {
-  var spaced = ""
-  for char in text.chars {
-    if not is_in_word(char) {
-      spaced.push(' ')
-    } else if may_be_a_whole_word(char) {
-      spaced.add(" {char} ")
-    } else {
-      spaced.push_char(char)
-    }
-  }
-
-  text_search.fold(spaced).words().list().map(word => Text(word))
-}
-
-fn is_in_word(char: Char) -> Bool {
-  unicode.is_word_char(char) and not unicode.is_default_ignorable(char)
-}
-
-// These scripts put no space after a name.
-fn may_be_a_whole_word(char: Char) -> Bool {
-  unicode.script(char) is :han | :hiragana | :katakana | :hangul | :thai | :lao | :khmer | :myanmar
-}
-
-expect mentions("For ACME’s warehouse", "Acme, Inc.")
-expect mentions("Café Olé-style menus", "cafe ole")
-expect mentions("Ask\nHarbor  Freight.", "Harbor Freight")
-expect not mentions("Discover more", "Cove")
-expect not mentions("Freight labels", "Harbor Freight")
-expect not mentions("", "!!!")
-
-expect likeness("Export invoices to CSV", "CSV invoice export, please") == 3
-expect likeness("Add a theme for the app", "Add an export for the audit") == 0
-expect best_likeness("payroll wage chart", ["Payroll export", "Wage file"]) == 1
-expect best_likeness("payroll wage chart", ["Cost graphs", "Wage chart", "Wage file"]) == 2
