@@ -1,4 +1,14 @@
-// Finding a company's name in what people have written.
+// Finding a company's name in what people have written. Spacing and punctuation make no difference
+// to a name, so it's found by its letters, which have to start and stop where words do.
+//
+// 1. A name and a text are each cut into `Part`s. "Acme's S.A." has acme, s, s and a.
+// 2. A `Name` makes its parts into spellings. "The Body Shop Ltd" has bodyshopltd and bodyshop.
+// 3. A `Passage` makes a text's parts into a `Lettering`, which is all its letters run together,
+//    and the places where its words start and stop.
+// 4. The passage mentions the name if some of its words are one of those spellings, with nothing
+//    but "The" before that and endings after it.
+//
+// A Name or a Passage is made once, however many of the other it's compared with.
 import unicode
 import ../share/words { is_in_word, words }
 
@@ -14,67 +24,73 @@ const endings: List<Text> = [
   "spzoo", "srl", "sro", "ug",
 ]
 
-// "&" may be left out or spelled out.
-const ampersands: List<Text> = [" ", " and "]
+// ## Comparing
 
-// What follows the apostrophe in "can't", "it's" and their like, and the marks typed for one.
-const contractions: List<Text> = ["d", "ll", "m", "re", "s", "t", "ve"]
-const apostrophes: List<Text> = ["'", "’", "‘", "´", "`"]
+pub type Name { pub readonly listed: Text, has_letters: Bool, spellings: BothWays<List<Text>> }
+pub type Passage { text: Text, lettering: BothWays<Lettering> }
 
-// These are read just once, however many of the other they're compared with. Each list has an item
-// for each of the `ampersands`.
-pub type Passage { text: Text, letterings: List<Lettering> }
-pub type Name { pub readonly listed: Text, has_letters: Bool, spellings: List<List<Text>> }
+// "&" may be left out or spelled out. So names and texts are read both ways, and each reading is
+// compared with its like.
+data BothWays<T> { without_and: T, with_and: T }
 
-pub fn Passage.of(text: Str) -> Passage {
-  Passage { text, letterings: ampersands.map(it => Lettering.of(parts(text.replace("&", it)))) }
+fn read_both_ways<T: Owned>(text: Str, reader: fn([Part]) -> T) -> BothWays<T> {
+  BothWays {
+    without_and: reader(parts(text.replace("&", " "))),
+    with_and: reader(parts(text.replace("&", " and "))),
+  }
 }
 
 pub fn Name.of(listed: Str) -> Name {
   Name {
     listed,
     has_letters: not words(listed).is_empty(),
-    spellings: ampersands.map(it => spellings(listed.replace("&", it))),
+    spellings: read_both_ways(listed, spellings),
   }
 }
 
-// Returns whether it has the company's name, as whole words, in any case and with any spacing.
-// "The" and any endings may be run together with it.
-pub fn Passage.mentions(self, name: Name) -> Bool {
-  if not name.has_letters { return @text.contains(name.listed) }
-  for at, written in @letterings {
-    if written.has_name(name.spellings[at]) { return true }
-  }
+pub fn Passage.of(text: Str) -> Passage {
+  Passage { text, lettering: read_both_ways(text, Lettering.of) }
+}
 
-  false
+// Such a passage only mentions a name that takes up all of it.
+fn Passage.as_one_word(text: Str) -> Passage {
+  Passage { text, lettering: read_both_ways(text, Lettering.as_one_word) }
+}
+
+pub fn Passage.mentions(self, name: Name) -> Bool {
+  // A name such as "🚀" has an empty spelling, which says nothing. So its symbols have to be there.
+  if not name.has_letters and not @text.contains(name.listed) { return false }
+  @lettering.without_and.has_name(name.spellings.without_and)
+    or @lettering.with_and.has_name(name.spellings.with_and)
 }
 
 // Returns whether two names differ only in how they're written, or in "The" or an ending.
 pub fn is_same_company(name: Str, other_name: Str) -> Bool {
-  is_way_to_write(name, other_name) or is_way_to_write(other_name, name)
+  Passage.as_one_word(name).mentions(Name.of(other_name))
+    or Passage.as_one_word(other_name).mentions(Name.of(name))
 }
 
-// Returns whether the whole of `text` names the company.
-fn is_way_to_write(text: Str, company_name: Str) -> Bool {
-  // A name that has no letters, such as "🚀", is only known by its symbols.
-  if words(company_name).is_empty() and not text.contains(company_name) { return false }
-  ampersands.any(ampersand => {
-    written = Lettering.of(parts(text.replace("&", ampersand))).as_one_word()
-    not written.letters.is_empty()
-      and written.has_name(spellings(company_name.replace("&", ampersand)))
-  })
-}
+// ## A name's spellings
 
 // Returns a name's letters without a leading "The", and then again as each ending is dropped. It
 // never drops the only word left.
-fn spellings(company_name: Str) -> List<Text> {
-  written = parts(company_name)
+fn spellings(written: [Part]) -> List<Text> {
   var name = whole_words(written)
   if name.size > 1 and written[0].letters == "the" { name.remove(0) }
   var found: List<Text> = [name.join("")]
   while start_of_ending(name) is some(start) {
     name.truncate(start)
     found.push(name.join(""))
+  }
+
+  found
+}
+
+fn whole_words(written: [Part]) -> List<Text> {
+  var found = List<Text>()
+  for part in written {
+    if part.link is :new_word { found.push("") }
+    found[found.size - 1].add(part.letters)
   }
 
   found
@@ -89,11 +105,13 @@ fn start_of_ending(name: [Text]) -> Int? {
   none
 }
 
+// ## A text's lettering
+
 // A text's letters and digits, and some places in them.
 data Lettering {
   letters: Text = "",
-  starts: List<Int> = [],          // where a word starts
-  stops: Set<Int> = Set(),         // where a word stops
+  starts: List<Int> = [],          // where a name may start
+  stops: Set<Int> = Set(),         // where a name and its endings may stop
   mid_initials: Set<Int> = Set(),  // between two initials
   breaks: Set<Int> = Set(),        // at any gap but those in "S.A." and "A/S"
 }
@@ -117,14 +135,21 @@ fn Lettering.of(written: [Part]) -> Lettering {
     found.letters.add(part.letters)
   }
 
+  // A text that has no words may still have a name that has no letters.
+  if written.is_empty() { found.starts.push(0) }
   found.stops.add(found.letters.size)
   found
 }
 
-fn Lettering.as_one_word(take self) -> Lettering {
-  Lettering { ..self, starts: [0], stops: Set.of([@letters.size]), breaks: Set() }
+// If there are no letters, there's no word. So "🚀 Inc" is the same company as "🚀", but "🚀🚀"
+// isn't.
+fn Lettering.as_one_word(written: [Part]) -> Lettering {
+  if written.is_empty() { return Lettering {} }
+  Lettering { letters, mid_initials, .. } = take Lettering.of(written)
+  Lettering { starts: [0], stops: Set.of([letters.size]), letters, mid_initials }
 }
 
+// Returns whether some of its words are one of a name's spellings, with any "The" and endings.
 // Initials only have an ending in them if a whole name comes before it. So "B.M.W.A.G." names
 // B.M.W., but "T.S.A." doesn't name T Corp.
 fn Lettering.has_name(self, spelled: [Text]) -> Bool {
@@ -133,7 +158,10 @@ fn Lettering.has_name(self, spelled: [Text]) -> Bool {
     loop {
       for dropped, name in spelled {
         stop = @letters.size - (rest.strip_prefix(name) else continue).size
-        if (dropped == 0 or not @mid_initials.has(stop)) and @has_only_endings(stop) { return true }
+        is_whole_name = dropped == 0
+        if (is_whole_name or not @mid_initials.has(stop)) and @has_only_endings(stop) {
+          return true
+        }
       }
 
       rest = rest.strip_prefix("the") else break
@@ -162,21 +190,17 @@ fn Lettering.has_only_endings(self, from: Int) -> Bool {
   false
 }
 
-// "T.S.A." and "can't" are each one word, of several parts.
-type Link = new_word | initial | contraction
+// ## Parts
 
 // A run of letters and digits, in lower case and without accents. `gap` is what comes before it.
 data Part { gap: Text, letters: Text, has_capital: Bool, link: Link = :new_word }
 
-fn whole_words(written: [Part]) -> List<Text> {
-  var found = List<Text>()
-  for part in written {
-    if part.link is :new_word { found.push("") }
-    found[found.size - 1].add(part.letters)
-  }
+// How a part follows the one before. "T.S.A." and "can't" are each one word, of several parts.
+type Link = new_word | initial | contraction
 
-  found
-}
+// What follows the apostrophe in "can't", "it's" and their like, and the marks typed for one.
+const contractions: List<Text> = ["d", "ll", "m", "re", "s", "t", "ve"]
+const apostrophes: List<Text> = ["'", "’", "‘", "´", "`"]
 
 fn parts(text: Str) -> List<Part> {
   var found = List<Part>(), rest = text

@@ -209,6 +209,8 @@ test mentions {
   "For Salt & Pepper", "Salt and Pepper"    => true
   "SSO for IBM", "I.B.M."                   => true
   "SSO for 🚀", "🚀"                        => true
+  "🚀!", "🚀"                               => true
+  "SSO", "🚀"                               => false
   "Limited exports", "Dune Limited"         => false
   "SSO for Limited", "Limited Inc"          => true
   "Fix the export", "The Limited"           => false
