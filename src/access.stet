@@ -141,19 +141,6 @@ pub fn Viewer.case_containing(self, db: State, id: Text) -> CaseView {
   @view_of(cases.containing(db, id))
 }
 
-// The title that someone sees a case under, and which of its requests that belongs to.
-pub data Heading { request_id: Text, title: Title, titled_after: Text? = none }
-
-// Returns none if they may not see the case. A title that another company wrote might say who that
-// is, so they get the manager's, or else their own.
-pub fn Viewer.heading_of(self, requests: Requests, case: CaseView) -> Heading? {
-  if case.request.public_title() is some(title) { return Heading { request_id: case.id, title } }
-  first = try case.our_asks.first()
-  ask = try @own(first.row)
-  title = cases.title_shown(requests, try requests.get(first.request_id), ask)
-  Heading { request_id: first.request_id, title, titled_after: ask.titled_after }
-}
-
 // Returns none unless they wrote it themselves, for the company that they're in now.
 pub fn Viewer.written(self, stored: Private<Ask>) -> Ask? {
   ask = try @own(stored)

@@ -2,11 +2,12 @@
 import calls { Edit, Seen }
 import server/backend { Tx, User }
 import server/private_rows { Private }
-import ./access { Heading }
+import ./access
 import ./cases
 import ./records { Ask, NewReason, NewTitle, Reason, Request }
 import ./rules { max_daily_asks }
 import ./state { State }
+import ./titles { Heading }
 
 // Returns the new request's id.
 export mutation submit(
@@ -53,7 +54,7 @@ export mutation second(
   viewer = access.viewer(db, user)
   company_id = viewer.company_to_ask_for()
   case = viewer.case_containing(db, seen.value.id)
-  heading = viewer.heading_of(db.requests, case) else fail cases.no_such_request()
+  heading = titles.heading_for(viewer, db.requests, case) else fail cases.no_such_request()
   seen.check_unchanged(Subject { id: case.id, title: heading.title })
   if not viewer.may_second(case) { fail calls.invalid("You've already asked for this.") }
   file_ask(edit db, edit tx, company_id, heading, reason)

@@ -147,24 +147,6 @@ pub fn first_ask(db: State, request_id: Text) -> Private<Ask>? {
   db.asks.all().under(request_id).limit(1).values().first()
 }
 
-// Returns the title that customers see on one of a request's asks. One that a move gave it follows
-// the newest public title too, which is the request's own as soon as that has one.
-pub fn title_shown(requests: Requests, request: Request, ask: Ask) -> Title {
-  id = ask.titled_after else return request.title_asked_by(ask)
-  request.public_title()
-    else requests.get(id)?.public_title()
-    else panic("a decision is never removed")
-}
-
-// Returns the title that an ask finds its request by. It's the one that its own company is shown,
-// so a title that was taken back finds nothing.
-pub fn title_to_search(requests: Requests, request_id: Text, ask: Ask) -> Text {
-  claim counts_under(requests, request_id, ask, result)
-
-  requests.read(request_id, request => Text(title_shown(requests, request, ask)))
-    else panic("a request is never removed")
-}
-
 pub fn is_older(a: FiledAsk, b: FiledAsk) -> Bool {
   if a.id == b.id { a.request_id < b.request_id } else { a.id < b.id }
 }

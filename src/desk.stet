@@ -8,6 +8,7 @@ import ./deciding { Revision, revision_of }
 import ./records { Outcome, Reason }
 import ./standing { Standing }
 import ./state { State }
+import ./titles
 
 // Only the list of every request is searched, so only that has `asked_titles`.
 pub data Entry {
@@ -112,11 +113,11 @@ fn asked_titles(manager: Staff, db: State, case: Case) -> List<Text> {
     }
   }
 
-  titles = case.asks.map(filed => {
-    cases.title_to_search(db.requests, filed.request_id, access.open(manager, filed.row))
+  found = case.asks.map(filed => {
+    titles.to_search(db.requests, filed.request_id, access.open(manager, filed.row))
   })
 
-  Set.of(titles).into_list()
+  Set.of(found).into_list()
 }
 
 pub fn ruling_at(manager: Staff, db: State, case: Case, position: Int) -> Ruling {

@@ -9,6 +9,7 @@ import ./notices
 import ./records { Ask, Move, NewReason }
 import ./roles
 import ./state { State }
+import ./titles
 
 // Where an ask counts, and where its author is. If either has changed since the manager looked,
 // they're asked again.
@@ -46,7 +47,7 @@ export mutation move_ask(
 
   case = cases.containing(db, request_id)
   notices.check_move(manager, db, case, to)
-  ask = fit_to_show(manager, db, request_id, case.id, asked)
+  ask = titles.fit_to_move(manager, db, request_id, case.id, asked)
   move = Move {
     author_id: ask.author_id,
     from: row.owner,
@@ -89,35 +90,4 @@ fn record(edit db: State, request_id: Text, id: Text, position: Int, move: Priva
 fn company_of(db: State, tx: Tx, user_id: Text) -> Text? {
   member = try tx.members.get(user_id)
   if roles.with_rank(member.role) is :customer { db.placements.get(user_id) } else { none }
-}
-
-// A voice may have a colleague's title, which could say who the old company is. So unless its
-// author wrote the title, it takes a public one.
-fn fit_to_show(manager: Staff, db: State, request_id: Text, lead_id: Text, ask: Ask) -> Ask {
-  claim if succeeds {
-    result == Ask { ..ask, title: result.title, titled_after: result.titled_after }
-  }
-
-  claim if succeeds {
-    (result.titled_after is some(id) and db.requests.row(id)?.public_title() == result.title)
-      or (result == ask and wrote_its_title(db, request_id, ask))
-  }
-
-  first = access.first_ask(manager, db, request_id)
-  if first.author_id == ask.author_id and first.title == ask.title { return ask }
-  for id in [request_id, lead_id, ask.titled_after else lead_id] {
-    title = db.requests.get(id)?.public_title() else continue
-    return Ask { ..ask, title, titled_after: id }
-  }
-
-  fail calls.invalid(
-    "Someone else wrote this ask's title, and the request has no public one to show in its place. Accept or postpone it first."
-  )
-}
-
-spec fn wrote_its_title(db: State, request_id: Text, ask: Ask) -> Bool {
-  cases.first_ask(db, request_id) is some(stored)
-    and stored.read(private_rows.read_as(stored.owner)) is some(first)
-    and first.author_id == ask.author_id
-    and first.title == ask.title
 }

@@ -37,6 +37,7 @@ pub data Ask {
   moved_from: List<Text> = [],
 
   // The id of a request whose public title stands in for one that this company mustn't see.
+  // titles.stet says how that's used.
   titled_after: Text? = none,
 }
 
@@ -92,13 +93,6 @@ pub fn Request.newest_notice(self) -> Notice? {
 
 // Returns the title that a manager last gave it.
 pub fn Request.public_title(self) -> Title? { @newest_notice()?.title }
-
-// Returns the title that customers see on one of this request's asks. A voice that was added under
-// a public title follows the newest, so that a manager who has said too much can take it back.
-pub fn Request.title_asked_by(self, ask: Ask) -> Title {
-  was_public = @decisions.any(it => it.notice?.title == ask.title and it.decided_at <= ask.asked_at)
-  if was_public and @public_title() is some(newest) { newest } else { ask.title }
-}
 
 // The latest decision that an ask's author has yet to be mailed about. It's queued once it has
 // waited long enough. It has no words, since those are settled at each try.

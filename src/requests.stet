@@ -4,10 +4,11 @@ import time
 import server/backend { Now, User }
 import ./access { CaseView, Viewer }
 import ./cases { FiledAsk }
+import ./joins
 import ./records { Outcome, Reason, Request }
 import ./standing { Standing, standing_of }
 import ./state { Requests, State }
-import ./joins
+import ./titles
 
 // Only the board is searched, so only that has `asked_titles`.
 pub data Summary {
@@ -143,7 +144,7 @@ fn summarize(requests: Requests, viewer: Viewer, case: CaseView, now: Moment) ->
 
   Summary {
     id: case.id,
-    title: try viewer.heading_of(requests, case)?.title,
+    title: try titles.heading_for(viewer, requests, case)?.title,
     standing: standing_of(case.request, time.date(now), case.company_count),
     is_ours: not case.our_asks.is_empty(),
   }
@@ -155,12 +156,12 @@ fn asked_titles(requests: Requests, viewer: Viewer, case: CaseView) -> List<Text
     result.has(title) == cases.has_title(requests, case.our_asks, title)
   }
 
-  titles = case.our_asks.map(filed => {
+  found = case.our_asks.map(filed => {
     ask = viewer.own(filed.row) else panic("a view has only their company's asks")
-    cases.title_to_search(requests, filed.request_id, ask)
+    titles.to_search(requests, filed.request_id, ask)
   })
 
-  Set.of(titles).into_list()
+  Set.of(found).into_list()
 }
 
 pub fn describe(db: State, viewer: Viewer, filed: FiledAsk) -> OurAsk {
@@ -170,7 +171,7 @@ pub fn describe(db: State, viewer: Viewer, filed: FiledAsk) -> OurAsk {
     id: filed.id,
     request_id: filed.request_id,
     author: db.name_of(ask.author_id),
-    title: cases.title_shown(db.requests, request, ask),
+    title: titles.of_ask(db.requests, request, ask),
     reason: ask.reason,
     asked_at: ask.asked_at,
     joined_at: if request.joined_to() is none {
