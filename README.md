@@ -77,7 +77,7 @@ Each mail of a mailing counts the request's companies afresh, so the work grows 
 
 ## Finding your way
 
-- src/records.stet has the saved rows, src/state.stet and src/rules.stet the rules about them, and src/access.stet who may read them.
+- src/records.stet has the saved rows, src/state.stet and src/rules/ the rules about them, and src/access.stet who may read them.
 - share/conditions.stet, src/joins.stet, src/cases.stet and src/standing.stet work out where a request stands. The lemmas are in src/proofs/, and proofs/found/ is written by `stet prove`.
 - Customers call src/asking.stet and src/requests.stet. Managers call desk, hearing, deciding, moving, companies and people. src/notices.stet keeps askers' names out of what they publish.
 - src/news.stet mails customers and src/mornings.stet managers, in the words of src/letters.stet and through src/mailing.stet.

@@ -132,13 +132,14 @@ pub State is saved_state.Stored {
   staff_role = Role.manager.rank()  // The lowest rank for an export that takes `Staff`.
 
   // This runs after every change, whichever mutation, job or sign-up made it. If a rule is broken,
-  // nothing is saved. Each `proved require` has `stet prove` show that no change breaks its rule.
+  // nothing is saved.
   fn rules(before: State, after: State, edit tx: saved_state.Tx) {
+    // A new table won't compile until it's listed here, so that its rules aren't forgotten.
     State {
-      names,
-      companies,
-      placements,
-      muted,
+      names: _,
+      companies: _,
+      placements: _,
+      muted: _,
       asks: _,
       requests: _,
       reasonings: _,
@@ -149,144 +150,17 @@ pub State is saved_state.Stored {
       newest_request_seen: _,
     } = after
 
-    is_manager = tx.role >= Role.manager.rank()
+    rules.about_people(before, after, edit tx)
+    rules.about_asks(before, after, edit tx)
+    rules.about_moves(before, after, edit tx)
+    rules.about_decisions(before, after, edit tx)
+    rules.about_joins(before, after, edit tx)
+    rules.about_news(before, after, edit tx)
 
-    only_own_name = names.all_changes(before.names, (id, _, _) => is_manager or id == tx.user_id)
-    tx.guard_rule("only a manager can set someone else's name", only_own_name)
-
-    only_own_switch = muted.all_changes(before.muted, (id, _, _) => id == tx.user_id)
-    kept_switches = tx.keeps_rule("people turn only their own mail off or on", only_own_switch)
-    proved require kept_switches
-
-    companies_are_managed = companies.all_changes(
-      before.companies,
-      (id, _, company) => is_manager and company?.owner == id,
-    )
-    kept_companies = tx.keeps_rule(
-      "only a manager can add or edit a company, and nobody can remove one",
-      companies_are_managed,
-    )
-    proved require kept_companies
-
-    placed_properly = placements.all_changes(before.placements, (id, old_company, company) => {
-      is_manager
-        or (id == tx.user_id
-          and old_company is none
-          and company == before.company_by_email(tx.members, id))
-    })
-
-    tx.guard_rule("people are placed by a manager, or by their email's domain", placed_properly)
-
-    // The desk shows each request's first ask and its companies' names, so one that was missing
-    // would keep every hearing from the managers.
-    companies_exist =
-      placements.all_new_values(before.placements, id => id, id => companies.has(id))
-    kept_places =
-      tx.keeps_rule("people are only placed in a company that's listed", companies_exist)
-    proved require kept_places
-
-    kept_firsts =
-      tx.keeps_rule("a request begins with an ask", rules.requests_begin_with_an_ask(before, after))
-    proved require kept_firsts
-
-    kept_asks = tx.keeps_rule(
-      "a customer asks for their own company, and an ask is never removed",
-      rules.asks_are_for_own_company(before, after, tx),
-    )
-    proved require kept_asks
-
-    kept_moves = tx.keeps_rule(
-      "an ask changes company only by a manager's recorded move to its author's own company",
-      rules.moves_are_recorded(before, after, tx),
-    )
-    proved require kept_moves
-
-    kept_titles = tx.keeps_rule(
-      "a moved ask has a title that its author wrote, or else a public one",
-      rules.moves_bring_no_other_title(before, after),
-    )
-    proved require kept_titles
-
-    kept_known = tx.keeps_rule(
-      "a voice only goes to a request that's public, or that its company has itself asked for",
-      rules.asks_are_for_known_requests(before, after),
-    )
-    proved require kept_known
-
-    kept_pace = tx.keeps_rule(
-      "no company asks more than its share in a day",
-      rules.no_company_floods(before, after, tx),
-    )
-    proved require kept_pace
-
-    kept_words = tx.keeps_rule(
-      "people ask in their own name, and reword only their own reason",
-      rules.words_are_their_own(before, after, tx),
-    )
-    proved require kept_words
-
-    kept_record = tx.keeps_rule(
-      "a request changes only by a new decision, and the earlier ones stay as they were",
-      rules.record_only_grows(before, after),
-    )
-    proved require kept_record
-
-    kept_signed = tx.keeps_rule(
-      "only a manager decides, in their own name and with their reasoning",
-      rules.decisions_are_signed(before, after, tx),
-    )
-    proved require kept_signed
-
-    kept_reasonings = tx.keeps_rule(
-      "no reasoning is saved ahead of its decision",
-      rules.reasonings_have_decisions(before, after),
-    )
-    proved require kept_reasonings
-
-    kept_counts = tx.keeps_rule(
-      "a decision records how many companies have really asked",
-      rules.counts_are_true(before, after),
-    )
-    proved require kept_counts
-
-    kept_unmet = tx.keeps_rule(
-      "a condition isn't already met when it's set",
-      rules.conditions_start_unmet(before, after),
-    )
-    proved require kept_unmet
-
-    kept_joins = tx.keeps_rule(
-      "a request is only joined to one that stands by itself",
-      rules.joins_lead_somewhere(before, after),
-    )
-    proved require kept_joins
-
-    kept_answers = tx.keeps_rule(
-      "what counts toward an accepted or postponed request is never joined to an undecided one",
-      rules.joins_keep_answers(before, after),
-    )
-    proved require kept_answers
-
-    kept_departures = tx.keeps_rule(
-      "a duplicate only stops counting toward a request if that one's record says so, for good",
-      rules.departures_are_recorded(before, after),
-    )
-    proved require kept_departures
-
-    kept_told = tx.keeps_rule(
-      "a decision is saved with news for everyone who has asked for its request or a duplicate",
-      rules.decisions_are_news(before, after, tx),
-    )
-    proved require kept_told
-
-    kept_news = tx.keeps_rule(
-      "only a decision makes news, and none is removed before it's been queued to be mailed",
-      rules.news_is_of_decisions(before, after, tx),
-    )
-    proved require kept_news
-
-    // No count falls without a decision or a move, so nothing else takes a request off the desk.
+    // These two are only proved, and never run. The `if` leaves out the changes in state.tests,
+    // which break rules on purpose. None of the server's own changes skips its proof.
     if not tx.skips_proof {
+      // No count falls without a decision or a move, so nothing else takes a request off the desk.
       proof cases.only_a_decision_loses_a_company(before, after)
       proved require if cases.have_same_decisions(before, after)
           and cases.have_same_moves(before, after) {
