@@ -48,8 +48,8 @@ h1, h2, h3 { font-family: var(--font-heading); overflow-wrap: anywhere }
 .tight { --gap: .5rem }
 .loose { --gap: 2.25rem }
 .loose > * { --gap: 1rem }
-.voice h3 { font-size: 1.15rem }
-.voice > div + div { margin-top: .6rem }
+.asking-company h3 { font-size: 1.15rem }
+.asking-company > div + div { margin-top: .6rem }
 .due { border-color: color-mix(in oklab, var(--earned) 55%, var(--border)) }
 .due > header { flex-wrap: wrap }
 .side-by-side { display: grid; gap: 1rem; grid-template-columns: repeat(auto-fit, minmax(min(20rem, 100%), 1fr)) }

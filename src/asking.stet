@@ -32,8 +32,8 @@ export mutation submit(
 // What a customer was looking at when they said that they need it too.
 pub data Subject { id: Text, title: Text }
 
-// Adds the user's voice to a request that someone else has made. It's filed under the one whose
-// title they saw, so that it stays with that if a join is undone.
+// Seconds a request that someone else has made, which adds the user's voice to it. That's filed
+// under the request whose title they saw, so that it stays with that if a join is undone.
 export mutation second(
   user: User,
   edit db: State,

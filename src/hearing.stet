@@ -21,7 +21,7 @@ pub data HeardAsk {
 }
 
 // A company that asked, with what each of its people said.
-pub data Voice { key company_id: Text, company: Text, asks: List<HeardAsk> }
+pub data AskingCompany { key company_id: Text, company: Text, asks: List<HeardAsk> }
 
 // A duplicate that stopped counting toward the request, and the decision that took it away.
 pub data Departure {
@@ -46,7 +46,7 @@ pub data HeardMove {
 // request, and `targets` are those that it has ever been joined to.
 pub data Hearing {
   entry: Entry,
-  voices: List<Voice>,
+  voices: List<AskingCompany>,  // This has first asks too. Its name is part of the export.
   rulings: List<Ruling>,
   departures: List<Departure>,
   moves: List<HeardMove>,
@@ -60,7 +60,7 @@ export query open(manager: Staff, db: State, now: Now, id: Text) -> Hearing {
   target_ids = Set.of(decisions.filter_map(decision => decision.joined_to())).into_list()
   Hearing {
     entry: desk.entry_for(manager, db, case, now),
-    voices: case.company_ids().map(company_id => voice_of(manager, db, case, company_id)),
+    voices: case.company_ids().map(company_id => asking_company(manager, db, case, company_id)),
     rulings: List.filled_by(
       decisions.size,
       position => desk.ruling_at(manager, db, case, position),
@@ -108,7 +108,7 @@ fn heard_move(manager: Staff, db: State, move: Move) -> HeardMove {
   }
 }
 
-fn voice_of(manager: Staff, db: State, case: Case, company_id: Str) -> Voice {
+fn asking_company(manager: Staff, db: State, case: Case, company_id: Str) -> AskingCompany {
   asks = case.asks.filter(filed => filed.row.owner == company_id).map(filed => {
     Ask { author_id, title, reason, asked_at, is_edited, .. } = access.open(manager, filed.row)
     whereabouts = moving.whereabouts_of(db, filed, author_id)
@@ -122,5 +122,5 @@ fn voice_of(manager: Staff, db: State, case: Case, company_id: Str) -> Voice {
     HeardAsk { id: filed.id, author, title, reason, asked_at, is_edited, whereabouts, move_to }
   })
 
-  Voice { company_id, company: access.company_name(manager, db, company_id), asks }
+  AskingCompany { company_id, company: access.company_name(manager, db, company_id), asks }
 }

@@ -18,7 +18,7 @@ test "a hearing groups the asks by company, and keeps every decision" with scena
 
     tab = mia.open_tab("/desk/{id}")
     expect tab.is_visible("Asked 3 times, by 2 companies")
-    expect tab.texts(css(".voice :is(h3, strong, .written)"))
+    expect tab.texts(css(".asking-company :is(h3, strong, .written)"))
       == ["acme", "ann", "For audits", "al", "For safety", "birch", "bo", "For charts"]
     expect tab.texts(css(".record :is(.byline > *, .terms, .written)")) == [
       "Accepted",

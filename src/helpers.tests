@@ -204,7 +204,7 @@ pub fn moving(
   author: Str = "zoe",
   reasoning: Str = "Placed by mistake",
 ) -> calls.ExportCall<()> {
-  asks = signed_in("admin").send(Server.hearing.open(id)).voices.flat_map(voice => voice.asks)
+  asks = signed_in("admin").send(Server.hearing.open(id)).voices.flat_map(it => it.asks)
   ask = asks.filter(it => it.author == author).min_by(it => it.asked_at) else panic("they asked")
   Server.moving.move_ask(Seen.of(ask.whereabouts), reasoning)
 }

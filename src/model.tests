@@ -46,7 +46,7 @@ type Fate = undecided | accepted | duplicate_of(Int) | until_companies(Int) | un
 
 // `titled_after` is the request whose public title it was added under, or was given by a move.
 // `news_at` is the minute of the latest decision that its author hasn't been mailed about.
-data Voice {
+data Ask {
   request: Int,
   person: Int,
   company: Int,
@@ -65,7 +65,7 @@ data Model {
   public_titles: List<Text> = List.filled(5, ""),
   reasonings: List<Text> = List.filled(5, ""),
   employers: List<Int> = first_employers,
-  voices: List<Voice> = [],
+  asks: List<Ask> = [],
   departures: List<Departure> = [],
   moves: List<Move> = [],
   day: Int = 1,
@@ -92,8 +92,8 @@ fn Model.decide(edit self, request: Int, fate: Fate) {
   earlier = copy self
   @fates[request] = fate
   @was_found_due[request] = false
-  for edit voice in @voices {
-    if earlier.counts_toward(voice.request, request) { voice.news_at = @minute }
+  for edit ask in @asks {
+    if earlier.counts_toward(ask.request, request) { ask.news_at = @minute }
   }
 
   for from in 0..askers.size {
@@ -110,26 +110,26 @@ fn Model.publish(edit self, request: Int, title: Str) {
 
 fn first_title(request: Int) -> Text { "Wish {request}" }
 
-fn Model.title_of(self, voice: Voice) -> Text {
-  lender = voice.titled_after else return first_title(voice.request)
-  @public_titles[if @is_published[voice.request] { voice.request } else { lender }]
+fn Model.title_of(self, ask: Ask) -> Text {
+  lender = ask.titled_after else return first_title(ask.request)
+  @public_titles[if @is_published[ask.request] { ask.request } else { lender }]
 }
 
-fn Model.titles_of(self, voices: [Voice]) -> List<Text> {
-  Set.of(voices.map(voice => @title_of(voice))).into_list()
+fn Model.titles_of(self, asks: [Ask]) -> List<Text> {
+  Set.of(asks.map(ask => @title_of(ask))).into_list()
 }
 
 fn Model.leads(self) -> List<Int> {
   [0, 1, 2, 3, 4].filter(request => @lead_of(request) == request)
 }
 
-fn Model.voices_for(self, lead: Int) -> List<Voice> {
-  @voices.filter(voice => @lead_of(voice.request) == lead)
+fn Model.asks_for(self, lead: Int) -> List<Ask> {
+  @asks.filter(ask => @lead_of(ask.request) == lead)
 }
 
 fn Model.company_count(self, lead: Int) -> Int {
   var has_asked = [false; 4]
-  for voice in @voices_for(lead) { has_asked[voice.company] = true }
+  for ask in @asks_for(lead) { has_asked[ask.company] = true }
   has_asked.count(it => it)
 }
 
@@ -145,50 +145,50 @@ fn Model.progress(self, lead: Int) -> Progress {
   Progress { status: if is_met { :due } else { :postponed }, company_count, condition }
 }
 
-fn Model.own_voices(self, person: Int, lead: Int) -> List<Voice> {
-  @voices_for(lead).filter(voice => voice.company == @employers[person])
+fn Model.own_asks(self, person: Int, lead: Int) -> List<Ask> {
+  @asks_for(lead).filter(ask => ask.company == @employers[person])
 }
 
 fn Model.may_see(self, person: Int, lead: Int) -> Bool {
-  @is_published[lead] or not @own_voices(person, lead).is_empty()
+  @is_published[lead] or not @own_asks(person, lead).is_empty()
 }
 
 // Until a request is published, a company only knows it as the one that it asked for.
 fn Model.request_seen_by(self, person: Int, lead: Int) -> Int {
-  if @is_published[lead] { lead } else { @own_voices(person, lead)[0].request }
+  if @is_published[lead] { lead } else { @own_asks(person, lead)[0].request }
 }
 
 fn Model.title_seen_by(self, person: Int, lead: Int) -> Text {
   if @is_published[lead] { return @public_titles[lead] }
-  @own_voices(person, lead).first().map(voice => @title_of(voice)) else first_title(lead)
+  @own_asks(person, lead).first().map(ask => @title_of(ask)) else first_title(lead)
 }
 
 fn Model.may_add_voice(self, person: Int, lead: Int) -> Bool {
-  @may_see(person, lead) and @own_voices(person, lead).all(voice => voice.person != person)
+  @may_see(person, lead) and @own_asks(person, lead).all(ask => ask.person != person)
 }
 
-// Returns the request whose public title a voice would take if it were moved.
-fn Model.lender_for(self, voice: Voice) -> Int? {
-  if @is_published[voice.request] { return voice.request }
-  if @is_published[@lead_of(voice.request)] { @lead_of(voice.request) } else { voice.titled_after }
+// Returns the request whose public title an ask would take if it were moved.
+fn Model.lender_for(self, ask: Ask) -> Int? {
+  if @is_published[ask.request] { return ask.request }
+  if @is_published[@lead_of(ask.request)] { @lead_of(ask.request) } else { ask.titled_after }
 }
 
-fn Model.may_move(self, voice: Voice) -> Bool {
-  @employers[voice.person] != voice.company
-    and (askers[voice.request] == voice.person or @lender_for(voice) is not none)
+fn Model.may_move(self, ask: Ask) -> Bool {
+  @employers[ask.person] != ask.company
+    and (askers[ask.request] == ask.person or @lender_for(ask) is not none)
 }
 
 fn Model.move(edit self, at: Int, reasoning: Str) {
-  voice = copy @voices[at]
-  company = @employers[voice.person]
-  summary: Text = "{company_names[voice.company]} to {company_names[company]}: {reasoning}"
+  ask = copy @asks[at]
+  company = @employers[ask.person]
+  summary: Text = "{company_names[ask.company]} to {company_names[company]}: {reasoning}"
   for request in 0..askers.size {
-    if @counts_toward(voice.request, request) { @moves.push(Move { request, summary }) }
+    if @counts_toward(ask.request, request) { @moves.push(Move { request, summary }) }
   }
 
-  @voices[at].company = company
-  wrote_its_title = askers[voice.request] == voice.person and voice.titled_after is none
-  if not wrote_its_title { @voices[at].titled_after = @lender_for(voice) }
+  @asks[at].company = company
+  wrote_its_title = askers[ask.request] == ask.person and ask.titled_after is none
+  if not wrote_its_title { @asks[at].titled_after = @lender_for(ask) }
 }
 
 // Lets time pass, and returns the person and the request of each mail that goes meanwhile.
@@ -198,17 +198,15 @@ fn Model.pass(edit self, minutes: Int) -> List<(Int, Int)> {
   earlier = copy self
   for person in 0..names.size {
     for lead in earlier.leads() {
-      news = earlier.voices_for(lead).filter(it => it.person == person and it.news_at is not none)
+      news = earlier.asks_for(lead).filter(it => it.person == person and it.news_at is not none)
       if news.any(it => it.news_at is some(at) and at + 15 > @minute) { continue }
       still_counts = news.any(it => it.company == @employers[person])
       if still_counts and @is_published[lead] and not @is_muted[person] {
         mailed.push((person, lead))
       }
 
-      for edit voice in @voices {
-        if voice.person == person and earlier.lead_of(voice.request) == lead {
-          voice.news_at = none
-        }
+      for edit ask in @asks {
+        if ask.person == person and earlier.lead_of(ask.request) == lead { ask.news_at = none }
       }
     }
   }
@@ -260,7 +258,7 @@ fn take_step(step: Step, edit model: Model, cast: Cast, words: Str) {
       expect is_allowed != (customers[person].send(call) fails _)
       if not is_allowed { return }
       seen = model.request_seen_by(person, lead)
-      model.voices.push(Voice {
+      model.asks.push(Ask {
         request: seen,
         person,
         company: model.employers[person],
@@ -268,7 +266,7 @@ fn take_step(step: Step, edit model: Model, cast: Cast, words: Str) {
         titled_after: if model.is_published[lead] {
           some(lead)
         } else {
-          model.own_voices(person, lead)[0].titled_after
+          model.own_asks(person, lead)[0].titled_after
         },
       })
     }
@@ -277,14 +275,14 @@ fn take_step(step: Step, edit model: Model, cast: Cast, words: Str) {
       mia.send(Server.people.place(Seen.of(person_named(names[person])), company_ids[company]))
     }
     :place_and_move(turn, company) => {
-      at = model.voices.size - 1 - turn % model.voices.size
-      voice = copy model.voices[at]
-      take_step(:place(voice.person, company), edit model, cast, words)
-      heard = mia.send(Server.hearing.open(ids[voice.request])).voices.flat_map(it => it.asks)
-      ask = heard.first_where(it => it.reason == voice.reason) else panic("an ask is never removed")
-      is_allowed = model.may_move(voice)
+      at = model.asks.size - 1 - turn % model.asks.size
+      ask = copy model.asks[at]
+      take_step(:place(ask.person, company), edit model, cast, words)
+      heard = mia.send(Server.hearing.open(ids[ask.request])).voices.flat_map(it => it.asks)
+      shown = heard.first_where(it => it.reason == ask.reason) else panic("an ask is never removed")
+      is_allowed = model.may_move(ask)
       expect is_allowed
-        != (mia.send(Server.moving.move_ask(Seen.of(ask.whereabouts), words)) fails _)
+        != (mia.send(Server.moving.move_ask(Seen.of(shown.whereabouts), words)) fails _)
       if is_allowed { model.move(at, words) }
     }
   }
@@ -311,7 +309,7 @@ fn check_desk(model: Model, cast: Cast) {
   expect listed.map(entry => (entry.id, progress_in(entry.standing)))
     == model.leads().map(lead => (cast.ids[lead], model.progress(lead)))
   expect listed.map(entry => entry.asked_titles)
-    == model.leads().map(lead => model.titles_of(model.voices_for(lead)))
+    == model.leads().map(lead => model.titles_of(model.asks_for(lead)))
 
   due = model.leads().filter(lead => model.progress(lead).status is :due)
   expect cast.mia.send(Server.desk.queue()).due
@@ -329,7 +327,7 @@ fn check_record(model: Model, cast: Cast, request: Int) {
 
 fn check_lists(model: Model, cast: Cast, person: Int) {
   client = cast.customers[person]
-  ours = model.leads().filter(lead => not model.own_voices(person, lead).is_empty()).reversed()
+  ours = model.leads().filter(lead => not model.own_asks(person, lead).is_empty()).reversed()
   expect client.send(Server.requests.ours()).map(it => (it.id, progress_in(it.standing)))
     == ours.map(lead => (cast.ids[lead], model.progress(lead)))
 
@@ -338,9 +336,8 @@ fn check_lists(model: Model, cast: Cast, person: Int) {
   listed = client.send(Server.requests.board())
   expect listed.map(it => (it.id, progress_in(it.standing), it.is_ours))
     == board.map(lead => (cast.ids[lead], model.progress(lead), ours.has(lead)))
-  expect listed.map(it => (it.title, it.asked_titles)) == board.map(
-    lead => (model.public_titles[lead], model.titles_of(model.own_voices(person, lead)))
-  )
+  expect listed.map(it => (it.title, it.asked_titles))
+    == board.map(lead => (model.public_titles[lead], model.titles_of(model.own_asks(person, lead))))
 }
 
 fn check_page(model: Model, cast: Cast, person: Int, request: Int) {
@@ -354,7 +351,7 @@ fn check_page(model: Model, cast: Cast, person: Int, request: Int) {
   page = client.send(opening)
   expect page.summary.id == cast.ids[lead]
   expect progress_in(page.summary.standing) == model.progress(lead)
-  expect page.our_asks.map(ask => ask.reason) == model.own_voices(person, lead).map(it => it.reason)
+  expect page.our_asks.map(ask => ask.reason) == model.own_asks(person, lead).map(it => it.reason)
   expect page.may_second == model.may_add_voice(person, lead)
 }
 
@@ -365,7 +362,7 @@ fn set_the_scene(edit model: Model) -> Cast {
   for request, person in askers {
     reason: Text = "Request {request}"
     ids.push(ask_for(customers[person], first_title(request), reason))
-    model.voices.push(Voice { request, person, company: first_employers[person], reason })
+    model.asks.push(Ask { request, person, company: first_employers[person], reason })
   }
 
   Cast { mia: signed_in("admin"), customers, company_ids, ids }

@@ -133,7 +133,7 @@ test "only a customer who's enabled and placed where their ask counts is mailed"
     ((mia, ann, bo, cy), zoe) = (cast(), customer("zoe@birch"))
     id = ask_for(ann, "Audit log")
     postpone_until(mia, id, Condition { companies: 9 }, "Audit log")
-    for voice in [bo, cy, zoe] { voice.send(seconding(id, "Audit log")) }
+    for asker in [bo, cy, zoe] { asker.send(seconding(id, "Audit log")) }
     wait_until(10, 0, day: 2)
     since = checkpoint()
     accept_as(mia, id, "Audit log")

@@ -279,14 +279,14 @@ type Step =
   | rename(Nth, Noun)
   | add_voice(person: Nth, request: Nth)
 
-data Voice { request: Int, person: Int, company: Int }
+data Ask { request: Int, person: Int, company: Int }
 
 // A company's name and a request's title are each one of the `nouns`.
 data Model {
   names: List<Int> = [0, 1, 2, 3],
   titles: List<Int> = [1, 4, 5, 4],
   targets: List<Int?> = [none, none, none, none],
-  voices: List<Voice> = [0, 1, 2, 3].map(it => Voice { request: it, person: it, company: it }),
+  asks: List<Ask> = [0, 1, 2, 3].map(it => Ask { request: it, person: it, company: it }),
 }
 
 fn Model.lead_of(self, request: Int) -> Int {
@@ -296,7 +296,7 @@ fn Model.lead_of(self, request: Int) -> Int {
 // Returns each request and company such that the one's title gives the other away.
 fn Model.giveaways(self) -> List<(Int, Int)> {
   [0, 1, 2, 3].flat_map(request => {
-    @voices
+    @asks
       .filter(it => @lead_of(it.request) == @lead_of(request))
       .filter(it => @names[it.company] == @titles[request])
       .map(it => (request, it.company))
@@ -319,8 +319,8 @@ fn Model.after(self, step: Step) -> Model? {
       next.targets[request] = target
     }
     :move(request, company) => {
-      if @voices[request].company == company { return none }
-      next.voices[request].company = company
+      if @asks[request].company == company { return none }
+      next.asks[request].company = company
     }
     :rename(company, noun) => {
       if @names.has(noun) { return none }
@@ -328,8 +328,8 @@ fn Model.after(self, step: Step) -> Model? {
     }
     :add_voice(person, request) => {
       lead = @lead_of(request)
-      if @voices.any(it => it.person == person and @lead_of(it.request) == lead) { return none }
-      next.voices.push(Voice { request: lead, person, company: @voices[person].company })
+      if @asks.any(it => it.person == person and @lead_of(it.request) == lead) { return none }
+      next.asks.push(Ask { request: lead, person, company: @asks[person].company })
     }
   }
 
@@ -348,7 +348,7 @@ fn send_step(step: Step, model: Model, customers: [TestClient], ids: [Text]) {
     :rename(company, noun) => rename(nouns[model.names[company]], nouns[noun])
     :add_voice(person, request) => {
       lead = model.lead_of(request)
-      place(people[person], nouns[model.names[model.voices[person].company]])
+      place(people[person], nouns[model.names[model.asks[person].company]])
       customers[person].send(seconding(ids[lead], nouns[model.titles[lead]]))
     }
   }

@@ -25,7 +25,8 @@ pub type NewUserName = UserName where is_visible(it), "Enter a name of up to 100
 pub type NewTitle = Title where is_visible(it), "Enter a title of up to 120 characters."
 pub type NewReason = Reason where is_visible(it), "Say why, in up to 4,000 characters."
 
-// One person's voice for a request. `title` is the one that they asked by.
+// What one person said of a request. Each ask after a request's first is also called a voice.
+// `title` is the one that they asked by.
 pub data Ask {
   author_id: Text,
   title: Title,

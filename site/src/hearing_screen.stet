@@ -3,7 +3,7 @@ import avatar { Avatar }
 import icons { Icon }
 import widgets/relative_time { RelativeTime }
 import ../../src/desk { Entry, Ruling }
-import ../../src/hearing { Departure, HeardAsk, HeardMove, Hearing, Voice }
+import ../../src/hearing { AskingCompany, Departure, HeardAsk, HeardMove, Hearing }
 import ./decision_form { DecisionForm }
 import ./layout { Shell }
 import ./manager_views { PrivateReasoning }
@@ -31,7 +31,7 @@ view HearingScreen(id: Text) at "/desk/{id}" in Shell {
   live entries = await Server.desk.list()
   live entry = @heard.entry
   live events = newest_first(@heard)
-  live ask_count = @heard.voices.sum(voice => voice.asks.size)
+  live ask_count = @heard.voices.sum(asker => asker.asks.size)
 
   <title>{@entry.title}</title>
   <header>
@@ -63,7 +63,7 @@ view HearingScreen(id: Text) at "/desk/{id}" in Shell {
       <section class="stack">
         <h2>"Who asked, and why"</h2>
         <ul class="asks">
-          for voice in @heard.voices { <VoiceItem voice={voice} title={@entry.title}/> }
+          for asker in @heard.voices { <CompanyItem asker={asker} title={@entry.title}/> }
         </ul>
       </section>
       if not @heard.duplicates.is_empty() { <Duplicates entries={@heard.duplicates}/> }
@@ -106,11 +106,11 @@ view MoveItem(move: HeardMove) {
   </RecordNote>
 }
 
-view VoiceItem(voice: Voice, title: Str) {
-  <li class="voice">
-    <Avatar name={voice.company}/>
-    <h3>{voice.company}</h3>
-    for ask in voice.asks {
+view CompanyItem(asker: AskingCompany, title: Str) {
+  <li class="asking-company">
+    <Avatar name={asker.company}/>
+    <h3>{asker.company}</h3>
+    for ask in asker.asks {
       <div>
         <p class="byline">
           <strong>{ask.author}</strong>
@@ -119,7 +119,7 @@ view VoiceItem(voice: Voice, title: Str) {
           if ask.title != title { <q>{ask.title}</q> }
         </p>
         <p class="written">{ask.reason}</p>
-        if ask.move_to is some(to) { <MoveOffer ask={ask} from={voice.company} to={to}/> }
+        if ask.move_to is some(to) { <MoveOffer ask={ask} from={asker.company} to={to}/> }
       </div>
     }
   </li>

@@ -46,7 +46,7 @@ view PeopleScreen() at "/people" in Shell {
         }
         "actions" => {
           if person.may_change {
-            <PersonMenu person={person} is_admin={@is_admin} on.move={@placed_id = person.id}/>
+            <PersonMenu person={person} is_admin={@is_admin} on.place={@placed_id = person.id}/>
           }
         }
         else => "{@table.cell_text(person, field)}"
@@ -72,11 +72,11 @@ view NameCell(person: Person) {
   </div>
 }
 
-view PersonMenu(person: Person, is_admin: Bool, on.move) {
+view PersonMenu(person: Person, is_admin: Bool, on.place) {
   <Menu class="ghost icon" aria-label="Change {person.email}">
     view label() { <Icon name={icons.ellipsis}/> }
     if person.company is not none {
-      <MenuItem on.click={on.move()}>"Move to another company"</MenuItem>
+      <MenuItem on.click={on.place()}>"Move to another company"</MenuItem>
     }
     for role in Role.all.filter(it => is_admin and it != person.role) key role {
       <MenuItem on.click={await Server.people.set_role(person.id, role)}>
