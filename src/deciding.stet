@@ -89,7 +89,7 @@ export mutation join(
     revision_of(target),
     "The other request has just changed. Choose it again, to see where it stands now.",
   )
-  if target.request.public_title() is none { check_has_no_answer(db, case) }
+  if not target.request.is_published() { check_nothing_published(db, case) }
   notices.check_join(manager, db, case, target)
   record(manager, edit db, tx, case, :joined(target.id), none, reasoning)
 }
@@ -101,15 +101,15 @@ fn unchanged_case(db: State, seen: Seen<Revision>) -> Case {
 }
 
 // Its customers would go back to "Not yet heard" if it were joined to an undecided request.
-fn check_has_no_answer(db: State, case: Case) {
-  if case.request.public_title() is not none {
+fn check_nothing_published(db: State, case: Case) {
+  if case.request.is_published() {
     fail calls.invalid(
       "This request has been accepted or postponed, and the other never has. Join them the other way round, or decide the other first."
     )
   }
 
   chain = joins.chain_from(db.requests, case.id)
-  if chain.any(id => db.requests.get(id)?.public_title() is not none) {
+  if chain.any(id => db.requests.get(id)?.is_published() == true) {
     fail calls.invalid(
       "This request counts toward one that has been accepted or postponed, and the other never has been. To join them, decide the other first."
     )

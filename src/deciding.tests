@@ -89,7 +89,7 @@ test "a request that was once postponed isn't joined to an undecided one later" 
   })
 }
 
-const would_lose_answer = "This request counts toward one that has been accepted or postponed, and the other never has been. To join them, decide the other first."
+const counts_toward_published = "This request counts toward one that has been accepted or postponed, and the other never has been. To join them, decide the other first."
 
 test "a duplicate of a postponed request isn't joined to an undecided one" with scenarios {
   play(() => {
@@ -103,7 +103,7 @@ test "a duplicate of a postponed request isn't joined to an undecided one" with 
     wait_until(10, 0)
 
     since = checkpoint()
-    expect join_to(mia, dump, backup) fails e and e.message == would_lose_answer
+    expect join_to(mia, dump, backup) fails e and e.message == counts_toward_published
     expect progress_listed_for(bo) == ["Export: 2 of 3"]
     wait_until(11, 0)
     postpone_until(mia, backup, Condition { companies: 5 }, "Backup")

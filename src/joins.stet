@@ -32,20 +32,20 @@ pub spec fn form_no_circle(requests: Requests) -> Bool {
   every id: Text { has_lead(requests, id) }
 }
 
-// Whether its joins end at a request that stands accepted or postponed.
-pub spec fn has_answer(requests: Requests, id: Text) -> Bool {
+// Whether its joins end at a request that's published.
+pub spec fn has_published_lead(requests: Requests, id: Text) -> Bool {
   any lead_id: Text {
-    leads_to(requests, id, lead_id) and stands_answered(requests, lead_id)
+    leads_to(requests, id, lead_id) and is_published_lead(requests, lead_id)
   }
 }
 
-spec fn stands_answered(requests: Requests, id: Text) -> Bool {
+spec fn is_published_lead(requests: Requests, id: Text) -> Bool {
   requests.row(id)?.decisions.last()?.outcome is some(:accepted | :postponed(_))
 }
 
-pub spec fn loses_no_answer(before: Requests, after: Requests) -> Bool {
+pub spec fn keep_published_leads(before: Requests, after: Requests) -> Bool {
   every id: Text {
-    if has_answer(before, id) { has_answer(after, id) }
+    if has_published_lead(before, id) { has_published_lead(after, id) }
   }
 }
 

@@ -84,7 +84,7 @@ fn Model.counts_toward(self, request: Int, other: Int) -> Bool {
   request == other or (@fates[request] is :duplicate_of(next) and @counts_toward(next, other))
 }
 
-fn Model.has_been_answered(self, request: Int) -> Bool {
+fn Model.counts_toward_published(self, request: Int) -> Bool {
   [0, 1, 2, 3, 4].any(other => @is_published[other] and @counts_toward(request, other))
 }
 
@@ -226,7 +226,7 @@ fn take_step(step: Step, edit model: Model, cast: Cast, words: Str) {
       is_allowed = request != target
         and model.lead_of(target) == target
         and model.fates[request] != :duplicate_of(target)
-        and (model.is_published[target] or not model.has_been_answered(request))
+        and (model.is_published[target] or not model.counts_toward_published(request))
       expect is_allowed != (join_to(mia, ids[request], ids[target]) fails _)
       if is_allowed { model.decide(request, :duplicate_of(target)) }
     }

@@ -108,7 +108,7 @@ test "a join or a separation is news only to those who asked for the duplicate o
   })
 }
 
-test "news of one request makes one mail, and none if it has never been heard" with scenarios {
+test "news of one request makes one mail, and none if it isn't published" with scenarios {
   play(() => {
     (mia, ann, bo, cy) = cast()
     (id, download) = (ask_for(ann, "Export"), ask_for(ann, "Download"))

@@ -95,6 +95,10 @@ pub fn Request.newest_notice(self) -> Notice? {
 // Returns the title that a manager last gave it.
 pub fn Request.public_title(self) -> Title? { @newest_notice()?.title }
 
+// A request is published once it has ever been accepted or postponed, even if it's been joined
+// since.
+pub fn Request.is_published(self) -> Bool { @public_title() is not none }
+
 // The latest decision that an ask's author has yet to be mailed about. It's queued once it has
 // waited long enough. It has no words, since those are settled at each try.
 pub data News { decided_at: Moment, is_queued: Bool = false }

@@ -67,7 +67,7 @@ export query ours(user: User, db: State, now: Now) -> List<Summary> {
   visible.filter(summary => summary.is_ours).reversed()
 }
 
-// Lists what has been accepted or postponed, with the most widely wanted first.
+// Lists what has been published, with the most widely wanted first.
 export query board(user: User, db: State, now: Now) -> List<Summary> {
   claim succeeds == access.may_see_requests(db, user)
   claim if succeeds {
@@ -100,7 +100,7 @@ export query board(user: User, db: State, now: Now) -> List<Summary> {
   }
 
   viewer = access.viewer(db, user)
-  published = viewer.all_cases(db).filter(case => case.request.public_title() is not none)
+  published = viewer.all_cases(db).filter(case => case.request.is_published())
   published
     .map(case => Summary {
       ..summarize(db.requests, viewer, case, now) else panic("it has a public title"),

@@ -17,6 +17,11 @@ import ./joins
 
 fn is_by_manager(tx: Tx) -> Bool { tx.role >= Role.manager.rank() }
 
+// This doesn't call `Request.is_published`, so that a slip there can't get past the rules.
+fn is_published(request: Request) -> Bool {
+  request.decisions.any(it => it.outcome is :accepted | :postponed(_))
+}
+
 // main.stet's claim keeps anything but `State.rules` from reaching this.
 fn opened<T: Copy + Owned>(stored: Private<T>) -> T {
   stored.read(private_rows.read_as(stored.owner)) else panic("that's the row's own reader")

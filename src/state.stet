@@ -167,9 +167,9 @@ pub State is saved_state.Stored {
         cases.loses_no_company(before, after)
       }
 
-      // No change takes a customer from an accepted or postponed request back to "Not yet heard".
-      proof joins.only_changed_rows_can_lose_an_answer(before.requests, after.requests)
-      proved require joins.loses_no_answer(before.requests, after.requests)
+      // No change takes a customer from a published request back to "Not yet heard".
+      proof joins.only_changed_rows_can_lose_a_published_lead(before.requests, after.requests)
+      proved require joins.keep_published_leads(before.requests, after.requests)
     }
   }
 

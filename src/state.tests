@@ -261,11 +261,11 @@ test "a request is only joined to one that stands by itself" {
   expect not is_allowed("mia", db => decide(edit db, "fresh", by_mia(:joined(target))))
 }
 
-test "a request that's been accepted or postponed is never newly joined to one that hasn't" {
+test "a published request is never newly joined to one that isn't" {
   expect is_allowed("mia", db => decide(edit db, "fresh", by_mia(:joined("themes"))))
-  is_target_heard = each(true, false)
-  expect is_target_heard == is_allowed("mia", db => {
-    if is_target_heard { decide(edit db, "themes", by_mia(:accepted)) }
+  is_target_published = each(true, false)
+  expect is_target_published == is_allowed("mia", db => {
+    if is_target_published { decide(edit db, "themes", by_mia(:accepted)) }
     decide(edit db, "export", by_mia(:joined("themes")))
   })
 }
@@ -273,14 +273,14 @@ test "a request that's been accepted or postponed is never newly joined to one t
 test "nor is a duplicate that counts toward one, at any depth" {
   var before = sample_state()
   decide(edit before, "themes", by_mia(:joined(each("export", "csv"))))
-  is_target_heard = each(true, false)
-  if is_target_heard { decide(edit before, "fresh", by_mia(:accepted)) }
+  is_target_published = each(true, false)
+  if is_target_published { decide(edit before, "fresh", by_mia(:accepted)) }
 
   // An earlier release could save this join, which leaves an undecided request at the top.
   before.requests.put("old", Request {})
   if each(false, true) { decide(edit before, "export", by_mia(:joined("old"))) }
 
-  expect is_target_heard == is_allowed_on(before, "mia", db => {
+  expect is_target_published == is_allowed_on(before, "mia", db => {
     decide(edit db, "colors", Decision { ..by_mia(:joined("fresh")), company_count: 1 })
     for id in ["themes", "csv", "export", "old"] { db.departures.put((id, "colors", 1), ()) }
   })

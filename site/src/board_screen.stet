@@ -1,4 +1,4 @@
-// Every request that has been postponed or accepted, so that a customer can add their voice.
+// Every published request, so that a customer can add their voice.
 import text_search
 import widgets/tabs { Panel, Tabs }
 import ../../src/requests { Summary }

@@ -132,19 +132,19 @@ pub proof fn only_changed_rows_can_close_a_circle(before: Requests, after: Reque
   }
 }
 
-pub proof fn only_changed_rows_can_lose_an_answer(before: Requests, after: Requests) {
-  spec changed_rows_keep_answers = every id: Text {
+pub proof fn only_changed_rows_can_lose_a_published_lead(before: Requests, after: Requests) {
+  spec changed_rows_keep_theirs = every id: Text {
     after.row(id) == before.row(id)
-      or not has_answer(before, id)
-      or stands_answered(after, target_of(after, id) else id)
+      or not has_published_lead(before, id)
+      or is_published_lead(after, target_of(after, id) else id)
   }
 
-  claim if changed_rows_keep_answers { loses_no_answer(before, after) }
+  claim if changed_rows_keep_theirs { keep_published_leads(before, after) }
 
-  if not changed_rows_keep_answers { return }
+  if not changed_rows_keep_theirs { return }
 
   prove every id: Text {
-    if stands_answered(after, target_of(after, id) else id) { has_answer(after, id) }
+    if is_published_lead(after, target_of(after, id) else id) { has_published_lead(after, id) }
   } by {
     leads_to_own_target(after, id)
   }
@@ -160,14 +160,18 @@ pub proof fn only_changed_rows_can_lose_an_answer(before: Requests, after: Reque
   }
 
   prove every lead_id: Text {
-    if stands_answered(before, lead_id) {
+    if is_published_lead(before, lead_id) {
       every id: Text {
-        if leads_to(before, id, lead_id) { has_answer(after, id) }
+        if leads_to(before, id, lead_id) { has_published_lead(after, id) }
       }
     }
   } by {
     duplicates_lead_there_too(before, lead_id)
-    passes_down(before, lead_id, id => leads_to(before, id, lead_id) and has_answer(after, id))
+    passes_down(
+      before,
+      lead_id,
+      id => leads_to(before, id, lead_id) and has_published_lead(after, id),
+    )
   }
 }
 

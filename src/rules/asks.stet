@@ -13,7 +13,7 @@ pub fn about_asks(before: State, after: State, edit tx: Tx) {
   proved require kept_asks
 
   kept_known = tx.keeps_rule(
-    "a voice only goes to a request that's public, or that its company has itself asked for",
+    "a voice only goes to a request that's published, or that its company has itself asked for",
     asks_are_for_known_requests(before, after),
   )
   proved require kept_known
@@ -53,7 +53,7 @@ fn asks_are_for_known_requests(before: State, after: State) -> Bool {
   after.asks.all_changes(before.asks, (key, old_ask, new_ask) => {
     (none, some(ask), some(request)) =
       (old_ask, new_ask, before.requests.get(key.0)) else return true
-    request.public_title() is not none
+    is_published(request)
       or cases.filed_at(before, key.0).any(earlier => earlier.row.owner == ask.owner)
   })
 }

@@ -8,11 +8,11 @@ pub fn about_joins(before: State, after: State, edit tx: Tx) {
   )
   proved require kept_joins
 
-  kept_answers = tx.keeps_rule(
-    "what counts toward an accepted or postponed request is never joined to an undecided one",
-    joins_keep_answers(before, after),
+  kept_published = tx.keeps_rule(
+    "what counts toward a published request is never joined to an undecided one",
+    published_stays_published(before, after),
   )
-  proved require kept_answers
+  proved require kept_published
 
   kept_departures = tx.keeps_rule(
     "a duplicate only stops counting toward a request if that one's record says so, for good",
@@ -30,19 +30,15 @@ fn joins_lead_somewhere(before: State, after: State) -> Bool {
   })
 }
 
-// Customers are shown a duplicate as the request that it's joined to. If that had never been heard,
-// they'd lose the answer that they were given.
-fn joins_keep_answers(before: State, after: State) -> Bool {
+// Customers are shown a duplicate as the request that it's joined to. If that weren't published,
+// they'd go back to "Not yet heard".
+fn published_stays_published(before: State, after: State) -> Bool {
   after.requests.all_changes(before.requests, (id, _, request) => {
     target = after.requests.get(request?.joined_to() else return true) else return true
-    has_been_answered(target) or joins.chain_from(before.requests, id).all(counted_id => {
-      not has_been_answered(before.requests.get(counted_id) else return true)
+    is_published(target) or joins.chain_from(before.requests, id).all(counted_id => {
+      not is_published(before.requests.get(counted_id) else return true)
     })
   })
-}
-
-fn has_been_answered(request: Request) -> Bool {
-  request.decisions.any(it => it.outcome is :accepted | :postponed(_))
 }
 
 fn departures_are_recorded(before: State, after: State) -> Bool {
