@@ -12,7 +12,6 @@ import server/scenarios {
   last_as_reply, wait,
 }
 import ../share/conditions { CompanyTarget, Condition }
-import ../share/joining { anyone_may_join }
 import ./account
 import ./asking { Subject }
 import ./cases
@@ -42,7 +41,6 @@ pub fn signed_in(name: Str) -> TestClient {
 }
 
 pub fn joined(name: Str) -> TestClient {
-  if not anyone_may_join { return invited(name).0 }
   since = checkpoint()
   _ = post_join(name, none)
   as_user(name).with_login(post_join(name, mailed_code(name, since)))
@@ -94,11 +92,6 @@ pub fn zoe_at_birch() -> TestClient {
 }
 
 pub fn join_by_form(tab: BrowserTab, name: Str) {
-  if not anyone_may_join {
-    _ = invited(name)
-    return sign_in_by_form(tab, name, "a-password")
-  }
-
   tab.click("Create an account")
   tab.type("Email", email_of(name))
   tab.type("Name", name)
