@@ -6,7 +6,6 @@ import zone { Zone }
 import server/jobs
 import server/members { Member }
 import server/saved_state { Tx }
-import ./account_mail
 import ./cases
 import ./desk
 import ./letters { DueItem, Report }
@@ -109,9 +108,9 @@ fn queue(edit db: State, edit tx: Tx) {
   }
 }
 
-// Sends what's queued until the server stops. `account_mail` logs what's wrong with the settings.
+// Sends what's queued until the server stops. If the settings are wrong, it all stays queued.
 pub fn send_queued() {
-  (mailer, site_url) = account_mail.read_settings() catch _ { return }
+  (mailer, site_url) = mail_settings.read() catch _ { return }
   MorningMails {}.run_calls(
     database,
     :one_peer,

@@ -7,7 +7,6 @@ import server/jobs
 import server/members { Member }
 import server/saved_state { Tx }
 import ../share/news_delay { news_delay }
-import ./account_mail
 import ./cases
 import ./joins
 import ./letters { Update }
@@ -119,9 +118,9 @@ fn queue(edit db: State, edit tx: Tx, key: NewsKey) {
   NewsMails {}.add(edit tx, author_id, QueuedNews { author_id, request_id, ask_id, decided_at })
 }
 
-// Sends what's queued until the server stops. `account_mail` logs what's wrong with the settings.
+// Sends what's queued until the server stops. If the settings are wrong, it all stays queued.
 pub fn send_queued() {
-  (mailer, site_url) = account_mail.read_settings() catch _ { return }
+  (mailer, site_url) = mail_settings.read() catch _ { return }
   NewsMails {}.run(
     database,
     :one_peer,
