@@ -2,7 +2,8 @@
 import locale
 import ./conditions { Condition }
 
-// A request is `due` if it was postponed and has earned another hearing.
+// A request is `due` if it was postponed and has earned another hearing. The order matters: "Our
+// requests" is sorted by it, and the managers' filter by status lists them in it.
 pub type Status = due | undecided | postponed | accepted | joined
 
 pub table status_label(status: Status) -> Str {

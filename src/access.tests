@@ -192,7 +192,8 @@ fn waiting_customer(manager: TestClient) -> TestClient {
   invited("wyn").0
 }
 
-// List what a lower role may use after `except`, so that a route that's added later is refused too.
+// What a manager may use comes after `except`, so a route that's added later has to refuse them
+// too.
 const only_for_admins = """
   /_calls/people/* except /_calls/people/list /_calls/people/invite /_calls/people/withdraw
   /_calls/people/set_disabled /_calls/people/place

@@ -4,7 +4,7 @@ import server/scenarios { becomes_true, wait }
 import ../share/conditions { Condition }
 import ./helpers {
   accept_as, add_company, ask_and_postpone, ask_for, customer, join_by_form, join_to, march, place,
-  postpone_until, signed_in,
+  postpone_until, seconding, signed_in,
 }
 import ./main { play }
 
@@ -192,5 +192,18 @@ test "a company's newest request comes first" with scenarios, test_tabs {
     ann = customer("ann@acme")
     for title in ["Maps", "Export", "Themes"] { _ = ask_for(ann, title) }
     expect ann.open_tab("/requests").texts(css("h3")) == ["Themes", "Export", "Maps"]
+  })
+}
+
+test "a company's list has what's due, then what's not yet heard, postponed and accepted"
+    with scenarios, test_tabs {
+  play(() => {
+    (mia, ann) = (signed_in("admin"), customer("ann@acme"))
+    _ = ask_for(ann, "Maps")
+    due = ask_and_postpone(ann, "Export", companies: 2)
+    customer("bo@birch").send(seconding(due))
+    _ = ask_and_postpone(ann, "Themes")
+    accept_as(mia, ask_for(ann, "Search"), "Search")
+    expect ann.open_tab("/requests").texts(css("h3")) == ["Export", "Maps", "Themes", "Search"]
   })
 }

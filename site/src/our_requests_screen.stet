@@ -7,6 +7,9 @@ import ./request_card { RequestCard }
 view OurRequestsScreen() at "/requests" in Shell {
   live ours = await Server.requests.ours()
 
+  // This is the order in which `Status` is declared. Within a status, the newest stays first.
+  live by_status = @ours.sorted_by(it => Int(it.standing.status))
+
   <title>"Our requests"</title>
   <header>
     <hgroup>
@@ -21,8 +24,6 @@ view OurRequestsScreen() at "/requests" in Shell {
     </p>
   }
   <ul class="cards tiles">
-    for request in @ours.sorted_by(it => Int(it.standing.status)) {
-      <RequestCard request={request}/>
-    }
+    for request in @by_status { <RequestCard request={request}/> }
   </ul>
 }
