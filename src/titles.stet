@@ -70,7 +70,7 @@ pub fn heading_for(viewer: Viewer, requests: Requests, case: CaseView) -> Headin
 // ## A moved ask's title
 
 // Returns the ask as its new company may see it. A colleague's title could say who the old company
-// is, so unless its author wrote the title, it borrows a public one. `lead_id` heads its case.
+// is, so unless its author wrote the title, it borrows a public one.
 pub fn fit_to_move(manager: Staff, db: State, request_id: Text, lead_id: Text, ask: Ask) -> Ask {
   claim if succeeds {
     result == Ask { ..ask, title: result.title, titled_after: result.titled_after }
@@ -83,12 +83,9 @@ pub fn fit_to_move(manager: Staff, db: State, request_id: Text, lead_id: Text, a
 
   first = access.first_ask(manager, db, request_id)
   if first.author_id == ask.author_id and first.title == ask.title { return ask }
-  if borrowing(db.requests, request_id, ask) is some(from_own) { return from_own }
-  if borrowing(db.requests, lead_id, ask) is some(from_lead) { return from_lead }
-
-  // Old data: it has borrowed before, and its request has since been joined to an undecided one.
-  if ask.titled_after is some(id) and borrowing(db.requests, id, ask) is some(as_before) {
-    return as_before
+  for id in lenders(request_id, lead_id, ask) {
+    title = db.requests.get(id)?.public_title() else continue
+    return Ask { ..ask, title, titled_after: id }
   }
 
   fail calls.invalid(
@@ -96,9 +93,13 @@ pub fn fit_to_move(manager: Staff, db: State, request_id: Text, lead_id: Text, a
   )
 }
 
-// Returns none if the lender has no public title.
-fn borrowing(requests: Requests, lender_id: Text, ask: Ask) -> Ask? {
-  Ask { ..ask, title: try requests.get(lender_id)?.public_title(), titled_after: lender_id }
+// Returns the requests whose public title a moved ask may borrow. The best is its own, and then the
+// one that heads its case.
+fn lenders(request_id: Text, lead_id: Text, ask: Ask) -> List<Text> {
+  // Old data: it may have borrowed before, and since been joined to an undecided request. Neither
+  // of the first two then has a public title, so it goes back to the earlier lender.
+  earlier = ask.titled_after else return [request_id, lead_id]
+  [request_id, lead_id, earlier]
 }
 
 // ## What the claims mean
