@@ -1,6 +1,6 @@
 # Notes
 
-There are no open questions. README.md explains the words that are used here. A request is *published* once it has ever been accepted or postponed.
+There are no open questions. README.md explains the words that are used here.
 
 ## Rules that always hold
 
