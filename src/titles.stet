@@ -29,12 +29,13 @@ import ./state { Requests, State }
 // Returns the title that an ask's own company sees on it. `request` is the one that it's filed
 // under. A copied or borrowed title follows the newest, which is its own request's if that has one.
 pub fn of_ask(requests: Requests, request: Request, ask: Ask) -> Title {
-  if ask.titled_after is some(lender_id) {
-    return request.public_title()
-      else requests.get(lender_id)?.public_title()
-      else panic("a decision is never removed")
-  }
+  lender_id = ask.titled_after else return written_or_copied(request, ask)
+  request.public_title()
+    else requests.get(lender_id)?.public_title()
+    else panic("a decision is never removed")
+}
 
+fn written_or_copied(request: Request, ask: Ask) -> Title {
   is_copied =
     request.decisions.any(it => it.notice?.title == ask.title and it.decided_at <= ask.asked_at)
   if is_copied and request.public_title() is some(newest) { newest } else { ask.title }
